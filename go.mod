@@ -1,0 +1,3 @@
+module sparecolumns
+
+go 1.23
