@@ -1,0 +1,57 @@
+// A client's custom fields, and the records that each applies to.
+import json { Json }
+import ./layout { Layout, Name, Situation }
+import ./refusal { Refusal }
+import ./shapes { Shape, TypeName, Width }
+
+pub data Field { name: Text, shape: Shape, applies: Set<Situation> }
+
+// Leaving out `kinds` or `statuses` means all of them.
+data FieldEntry {
+  name: Name,
+  type_name: TypeName,
+  width: Width?,
+  kinds: List<Text>?,
+  statuses: List<Text>?,
+}
+
+FieldEntry is Json { type_name as "type" }
+
+// Returns the fields in the file's order, which is their priority.
+pub fn parse(source: [u8], vendor: Layout) -> List<Field> {
+  entries = json.decode_strict<List<FieldEntry>>(source) catch e { fail Refusal { message: "{e}" } }
+  layout.check_names("field", entries.map(entry => entry.name))
+  entries.map(entry => Field {
+    name: entry.name,
+    shape: layout.shape_of("field {entry.name}", entry.type_name, entry.width),
+    applies: entry.applies(vendor),
+  })
+}
+
+// Only the pairs that the layout has count. So a field for paid records never meets a field for
+// tickets, unless tickets can be paid.
+fn FieldEntry.applies(self, vendor: Layout) -> Set<Situation> {
+  of_kinds = vendor.situations.filter(situation => is_chosen(@kinds, situation.kind))
+  for kind in @kinds else [] {
+    if not of_kinds.any(situation => situation.kind == kind) {
+      fail Refusal { message: "field {@name}: the layout has no kind {kind}" }
+    }
+  }
+
+  applies = of_kinds.filter(situation => is_chosen(@statuses, situation.status))
+  for status in @statuses else [] {
+    if not applies.any(situation => situation.status == status) {
+      fail Refusal { message: "field {@name}: none of its kinds has the status {status}" }
+    }
+  }
+
+  if applies.is_empty() {
+    fail Refusal { message: "field {@name}: it applies to no record" }
+  }
+
+  applies
+}
+
+fn is_chosen(choice: List<Text>?, name: Str) -> Bool {
+  if choice is some(names) { names.has(name) } else { true }
+}

@@ -1,0 +1,42 @@
+import ./samples { field, scope }
+
+fn vendor() -> Layout {
+  Layout { situations: scope("invoice/open invoice/paid ticket/open ticket/closed"), columns: [] }
+}
+
+// Parses a flag named f that has these other members.
+fn flag_with(members: Str) -> List<Field> {
+  parse(`[{"name": "f", "type": "flag"` + members + "}]", vendor())
+}
+
+test "a field applies to each of its kinds in each of its statuses that the kind has" {
+  expect flag_with("") == [field("f", "invoice/open invoice/paid ticket/open ticket/closed", :flag)]
+  expect flag_with(`, "kinds": ["ticket"]`) == [field("f", "ticket/open ticket/closed", :flag)]
+  expect flag_with(`, "statuses": ["open"]`) == [field("f", "invoice/open ticket/open", :flag)]
+  expect flag_with(`, "kinds": ["invoice", "ticket"], "statuses": ["paid", "closed"]`)
+    == [field("f", "invoice/paid ticket/closed", :flag)]
+}
+
+test "a misspelling is refused, since it would change where the field applies" {
+  expect flag_with(`, "kinds": ["tiket"]`) fails Refusal {
+    message: "field f: the layout has no kind tiket",
+  }
+
+  expect flag_with(`, "kinds": ["ticket"], "statuses": ["open", "paid"]`) fails Refusal {
+    message: "field f: none of its kinds has the status paid",
+  }
+
+  expect flag_with(`, "status": ["paid"]`) fails Refusal { .. }
+}
+
+test "a field that applies to nothing is refused" {
+  expect flag_with(each(`, "kinds": []`, `, "statuses": []`)) fails Refusal {
+    message: "field f: it applies to no record",
+  }
+}
+
+test "two fields can't have one name" {
+  expect flag_with(`}, {"name": "f", "type": "date"`) fails Refusal {
+    message: "field f: that name is already taken",
+  }
+}

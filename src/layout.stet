@@ -1,0 +1,63 @@
+// The vendor's layout: the kinds of record with their statuses, and the spare columns.
+import json { Json }
+import ./refusal { Refusal }
+import ./shapes { Shape, TypeName, Width }
+
+pub type Name = Text where not it.is_empty(), "can't be empty"
+
+// A record's kind and status, which together decide the fields that apply to it.
+pub data Situation { kind: Text, status: Text }
+
+pub Situation is Shown {
+  fn text(self) -> Text { "{@kind}/{@status}" }
+}
+
+pub data Column { name: Text, shape: Shape }
+pub data Layout { situations: Set<Situation>, columns: List<Column> }
+
+// Every record and every line of an export has these, besides its custom fields.
+pub const fixed_columns: List<Text> = ["id", "kind", "status"]
+
+pub data ColumnEntry { name: Name, type_name: TypeName, width: Width? }
+pub ColumnEntry is Json { type_name as "type" }
+
+data LayoutFile is Json { kinds: Map<Text, List<Text>>, columns: List<ColumnEntry> }
+
+pub fn Layout.parse(source: [u8]) -> Layout {
+  file = json.decode_strict<LayoutFile>(source) catch e { fail Refusal { message: "{e}" } }
+  Layout { situations: situations_of(file.kinds), columns: columns_of(file.columns) }
+}
+
+pub fn situations_of(statuses_by_kind: Map<Text, List<Text>>) -> Set<Situation> {
+  var situations = Set<Situation>()
+  for kind, statuses in statuses_by_kind {
+    for status in statuses { situations.add(Situation { kind, status }) }
+  }
+
+  situations
+}
+
+pub fn columns_of(entries: [ColumnEntry]) -> List<Column> {
+  check_names("column", entries.map(entry => entry.name))
+  entries.map(entry => Column {
+    name: entry.name,
+    shape: shape_of("column {entry.name}", entry.type_name, entry.width),
+  })
+}
+
+// Refuses a name that's repeated, or that a fixed column has. `noun` says what they're names of.
+pub fn check_names(noun: Str, names: [Text]) {
+  var seen = Set.of(fixed_columns)
+  for name in names {
+    if not seen.add(name) {
+      fail Refusal { message: "{noun} {name}: that name is already taken" }
+    }
+  }
+}
+
+pub fn shape_of(owner: Str, type_name: TypeName, width: Width?) -> Shape {
+  Shape.of(type_name, width) else {
+    problem = if width is none { "needs a width" } else { "can't have a width" }
+    fail Refusal { message: "{owner}: the type {type_name} {problem}" }
+  }
+}
