@@ -12,6 +12,10 @@ pub Situation is Shown {
   fn text(self) -> Text { "{@kind}/{@status}" }
 }
 
+pub fn describe(situations: Set<Situation>) -> Text {
+  situations.map(situation => situation.text()).join(", ")
+}
+
 pub data Column { name: Text, shape: Shape }
 pub data Layout { situations: Set<Situation>, columns: List<Column> }
 

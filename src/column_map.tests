@@ -1,0 +1,40 @@
+import ./samples { columns, field }
+
+fn with_po() -> ColumnMap {
+  var map = ColumnMap(columns([:text(10), :date]))
+  map.place(Placement(field("po", "invoice/open invoice/paid"), 0))
+  map
+}
+
+test "fields that never meet share a column" {
+  var map = with_po()
+  map.place(Placement(field("queue", "ticket/open"), 0))
+  map.place(Placement(field("voided_on", "invoice/void", :date), 0))
+  expect map.placements.map(placement => placement.column) == [0, 0, 0]
+}
+
+test "fields that meet need different columns" {
+  var map = with_po()
+  paid_on = field("paid_on", "order/paid invoice/paid", :date)
+  expect map.place(Placement(paid_on, 0)) fails Refusal {
+    message: "fields po and paid_on are both in column C0, and would meet on invoice/paid",
+  }
+
+  map.place(Placement(paid_on, 1))
+  expect map.find("paid_on")?.column == 1
+}
+
+test "a field needs a column that exists and can carry it, and has only one" {
+  var map = with_po()
+  expect map.place(Placement(field("memo", "ticket", :text(11)), 0)) fails Refusal {
+    message: "field memo is text(11), which doesn't fit its column C0, text(10)",
+  }
+
+  expect map.place(Placement(field("memo", "ticket"), 2)) fails Refusal {
+    message: "field memo: its column isn't in the layout",
+  }
+
+  expect map.place(Placement(field("po", "ticket"), 0)) fails Refusal {
+    message: "field po: it's in the map twice",
+  }
+}
