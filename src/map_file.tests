@@ -1,0 +1,42 @@
+import ./samples { columns, field, scope }
+
+// As the Go module writes it.
+const old_map = `{"columns":[{"name":"C0","type":"text","width":10},{"name":"C1","type":"date"}],`
+  + `"fields":[{"name":"po","type":"text","width":10,"column":"C0","applies":{"order":["open"]}},`
+  + `{"name":"due","type":"date","column":"C1","applies":{"order":["open","sent"]}}]}`
+
+test "the old writer's map is read, and written again with the same members" {
+  map = parse(old_map)
+  expect map.columns == columns([:text(10), :date])
+  expect map.placements
+    == [Placement(field("po", "order"), 0), Placement(field("due", "order order/sent", :date), 1)]
+  expect encode(map) == json.pretty(old_map) + "\n"
+}
+
+test "what a narrowed or removed field holds is saved" {
+  var map = ColumnMap(columns([:text(10)]))
+  map.place(Placement { field: field("po", "order"), column: 0, held: scope("order quote") })
+  map.place(Placement { field: field("gone", ""), column: 0, held: scope("ticket") })
+  expect parse(encode(map)).placements == map.placements
+}
+
+test "a map that was edited to break a rule is refused" {
+  expect parse(old_map.replace(`"column":"C1"`, `"column":"C0"`)) fails Refusal {
+    message: "fields po and due are both in column C0, and would meet on order/open",
+  }
+
+  expect parse(old_map.replace(`"column":"C1"`, `"column":"C2"`)) fails Refusal {
+    message: "field due: the map has no column C2",
+  }
+}
+
+test "a member that a save would lose is refused" {
+  expect parse(old_map.replace(`"column":"C1"`, `"column":"C1","note":"x"`)) fails Refusal { .. }
+}
+
+test "a damaged map is refused, or else reads back as it was understood" (at: u16, byte: u8) {
+  var source = copy old_map.bytes
+  source[Int(at) % source.size] = byte
+  map = parse(source) catch _ { return }
+  expect parse(encode(map)).placements == map.placements
+}
