@@ -1,0 +1,72 @@
+// The records to export, which come as CSV with a column for each custom field.
+import csv
+import ./fields { Field }
+import ./layout { Layout, Situation }
+import ./refusal { Refusal }
+
+// `values` has an entry for each field that applies, which is empty if the field is blank. A field
+// that isn't applicable has no entry.
+pub data Record { id: Text, situation: Situation, values: Map<Text, Text> }
+
+// The text is parsed each time that it's used, since records take far more memory than their CSV.
+pub data Records { text: Str, vendor: read Layout, wanted: [Field] }
+
+// Passes on each record in order, and fails at the first that doesn't match the fields.
+pub fn Records.for_each<E>(self, handle: fn(Record) fails E) {
+  var reader = csv.named_reader(@text, ',') catch e { fail Refusal { message: "{e}" } }
+  positions = @find_columns(reader.names)
+  while reader.next() catch e { fail Refusal { message: "{e}" } } {
+    record = @parse_row(reader.row, positions) catch problem {
+      fail Refusal { message: "line {reader.line}: {problem.message}" }
+    }
+
+    handle(record)
+  }
+}
+
+// Where each cell is in a row. `of_fields` is in the order of the fields.
+data Positions { id: Size, kind: Size, status: Size, of_fields: List<Size> }
+
+fn Records.find_columns(self, header: [Text]) -> Positions {
+  for name in header {
+    if not layout.fixed_columns.has(name) and not @wanted.any(field => field.name == name) {
+      fail Refusal { message: "the column {name} isn't one of the fields" }
+    }
+  }
+
+  Positions {
+    id: find_column(header, "id"),
+    kind: find_column(header, "kind"),
+    status: find_column(header, "status"),
+    of_fields: @wanted.map(field => find_column(header, field.name)),
+  }
+}
+
+fn find_column(header: [Text], name: Str) -> Size {
+  header.find_where(each => each == name) else fail Refusal { message: "there's no column {name}" }
+}
+
+fn Records.parse_row(self, row: [Text], positions: Positions) -> Record {
+  situation = Situation { kind: row[positions.kind], status: row[positions.status] }
+  if not @vendor.situations.has(situation) {
+    fail Refusal { message: "the layout has no kind and status {situation.text()}" }
+  }
+
+  var values = Map<Text, Text>()
+  for at, field in @wanted {
+    value = row[positions.of_fields[at]]
+    if field.applies.has(situation) {
+      if not field.shape.allows(value) {
+        fail Refusal {
+          message: "{field.name} is {field.shape.describe()}, so it can't be \"{value}\"",
+        }
+      }
+
+      values[field.name] = value
+    } else if not value.is_empty() {
+      fail Refusal { message: "{field.name} has a value, but doesn't apply to {situation.text()}" }
+    }
+  }
+
+  Record { id: row[positions.id], situation, values }
+}
