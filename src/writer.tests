@@ -1,0 +1,31 @@
+import ./column_map { Placement }
+import ./layout { Layout }
+import ./samples { columns, field, scope }
+
+// Exports the rows with po and queue both in the first column.
+fn export_of(rows: Str) -> Text {
+  vendor = Layout { situations: scope("order ticket note"), columns: columns([:text(10), :flag]) }
+  wanted = [field("po", "order"), field("queue", "ticket")]
+  var map = ColumnMap(vendor.columns)
+  for each in wanted { map.place(Placement(each, 0)) }
+  write(map, Records { text: "id,kind,status,po,queue\n{rows}", vendor, wanted })
+}
+
+const header = "id\tkind\tstatus\tC0\tC1\n"
+
+test "a shared column has the value of whichever field applies" {
+  expect export_of("1,order,open,A7,\n2,ticket,open,,sales\n")
+    == header + "1\torder\topen\tA7\t\\N\n2\tticket\topen\tsales\t\\N\n"
+}
+
+test "blank, not applicable and a value that looks like it are all different" {
+  expect export_of("1,order,open,,\n2,note,open,,\n3,order,open,\\N,\n")
+    == header + "1\torder\topen\t\t\\N\n2\tnote\topen\t\\N\t\\N\n3\torder\topen\t\\\\N\t\\N\n"
+}
+
+test "a value can't end its cell or its line" {
+  expect export_of("a\tb,order,open,\"\t\r\n\\t\",\n")
+    == header + "a\\tb\torder\topen\t\\t\\r\\n\\\\t\t\\N\n"
+}
+
+test "with no records there's just the header" { expect export_of("") == header }
