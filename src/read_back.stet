@@ -1,0 +1,47 @@
+// Checks a map and an export by having the old reader read them.
+import glue
+import ./old_reader { Reader, Reading }
+import ./records { Record, Records }
+
+pub data Mismatch { message: Text }
+
+// Fails unless the old reader gives back exactly the source's records, in order, with every field
+// but those in `left_out`. It gets the files' own text, so it shares nothing with the writer.
+pub fn verify(map_json: Str, contents: Str, source: Records, left_out: Set<Text>) {
+  compare(map_json, contents, source, left_out) catch glue.LibraryError(e) {
+    fail Mismatch { message: e.message }
+  }
+}
+
+fn compare(map_json: Str, contents: Str, source: Records, left_out: Set<Text>) {
+  var reader = Reader.open(map_json, contents)
+  source.for_each(record => {
+    reading = reader.next() else fail Mismatch { message: "record {record.id} is missing" }
+    if not is_same(record, reading, left_out) {
+      fail Mismatch { message: "record {record.id} reads back differently" }
+    }
+  })
+
+  if reader.next() is some(extra) { fail Mismatch { message: "record {extra.id} is extra" } }
+}
+
+fn is_same(record: Record, reading: Reading, left_out: Set<Text>) -> Bool {
+  claim if result {
+    reading.id == record.id
+      and reading.kind == record.situation.kind
+      and reading.status == record.situation.status
+  }
+
+  // A blank is some("") and "not applicable" is none, so this tells them apart.
+  claim if result {
+    every name: Text {
+      reading.values.get(name) == if left_out.has(name) { none } else { record.values.get(name) }
+    }
+  }
+
+  reading.id == record.id
+    and reading.kind == record.situation.kind
+    and reading.status == record.situation.status
+    and record.values.all((name, value) => left_out.has(name) or reading.values.get(name) == value)
+    and reading.values.all((name, _) => record.values.has(name) and not left_out.has(name))
+}

@@ -1,0 +1,99 @@
+import csv
+import ./column_map { ColumnMap, Placement }
+import ./layout { Layout }
+import ./map_file
+import ./samples { columns, field, scope }
+import ./shapes { Shape }
+import ./writer
+
+// Exports the rows with po and queue in one column, and verifies that after making a change to it.
+fn verify_export(rows: Str, shape: Shape = :text(10), from: Str = "id", to: Str = "id") {
+  vendor = Layout { situations: scope("order ticket note"), columns: columns([shape]) }
+  wanted = [field("po", "order", shape), field("queue", "ticket", shape)]
+  var map = ColumnMap(vendor.columns)
+  for each in wanted { map.place(Placement(each, 0)) }
+  source = Records { text: "id,kind,status,po,queue\n{rows}", vendor, wanted }
+  verify(map_file.encode(map), writer.write(map, source).replace(from, to), source, Set())
+}
+
+fn order_row(id: Str, po: Str) -> Text {
+  var out = csv.Writer.for_programs(',')
+  out.write_row([id, "order", "open", po, ""])
+  out.take_text()
+}
+
+table Awkward | text: Str {
+  backslash   | `\`
+  n           | "N"
+  t           | "t"
+  tab         | "\t"
+  line_feed   | "\n"
+  cr          | "\r"
+  quote       | "\""
+  space       | " "
+  zero        | "\u{0}"
+  bom         | "\u{feff}"
+  emoji       | "😀"
+}
+
+test "text made of awkward characters reads back" (parts: List<Awkward>) {
+  value = parts.map(part => part.text).join("")
+  verify_export(order_row(value, value), :text(max(parts.size, 1)))
+}
+
+test "any value that a shape allows reads back" (id: Text, value: Text, shape: Shape) {
+  if shape.allows(value) { verify_export(order_row(id, value), shape) }
+}
+
+test "the old reader takes the extreme dates and numbers that are allowed here" {
+  verify_export(order_row("1", each("0000-02-29", "0001-01-01", "9999-12-31", "")), :date)
+  verify_export(order_row("1", each("-0", "007.500", "9".repeat(40))), :number(40))
+}
+
+const three_rows = "1,order,open,A7,\n2,ticket,open,,\n3,note,open,,\n"
+
+test "a changed value, id or status is noticed" {
+  verify_export(three_rows)
+  (from, to) = each(("A7", "A7 "), ("A7", ""), ("\n1\t", "\n01\t"), ("open\tA7", "paid\tA7"))
+  expect verify_export(three_rows, from: from, to: to) fails Mismatch {
+    message: "record 1 reads back differently",
+  }
+}
+
+test "a blank that became not applicable is noticed" {
+  expect verify_export(three_rows, from: "\t\n", to: "\t\\N\n") fails Mismatch {
+    message: "record 2 reads back differently",
+  }
+}
+
+test "a lost or an added record is noticed" {
+  last = "3\tnote\topen\t\\N\n"
+  expect verify_export(three_rows, from: last, to: "") fails Mismatch {
+    message: "record 3 is missing",
+  }
+
+  expect verify_export(three_rows, from: last, to: last + last) fails Mismatch {
+    message: "record 3 is extra",
+  }
+}
+
+test "the old reader's own complaint is passed on" {
+  expect verify_export(three_rows, from: "A7", to: "A\t7") fails Mismatch {
+    message: "line 2: expected 4 cells, but found 5",
+  }
+}
+
+test "only the fields that were left out may be absent" {
+  vendor = Layout { situations: scope("order"), columns: [] }
+  source = Records {
+    text: "id,kind,status,po\n1,order,open,\n",
+    vendor,
+    wanted: [field("po", "order")],
+  }
+
+  map = ColumnMap(vendor.columns)
+  verify(map_file.encode(map), writer.write(map, source), source, Set.of(["po"]))
+  expect verify(map_file.encode(map), writer.write(map, source), source, Set()) fails Mismatch {
+    ..,
+  }
+}
