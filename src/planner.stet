@@ -1,0 +1,58 @@
+// Decides which column each field goes in, and which fields won't fit.
+import ./column_map { ColumnMap, Placement }
+import ./fields { Field }
+import ./layout { Column }
+import ./published
+import ./seating { Puzzle, Seating }
+
+pub data Plan { map: ColumnMap, misfits: List<Misfit> }
+pub data Misfit { field: Field, reason: Reason }
+
+pub type Reason =
+  | no_column  // None of the columns can carry its type and width.
+  | held       // Published fields that it would meet are in all those that can.
+  | undecided  // No room was found, though there may be some.
+
+type Outcome = seated(Size) | left_out(Reason)
+
+// Published fields stay where they are. The others are taken in order, and one is left out if it
+// doesn't fit beside those that were taken before it.
+pub fn plan(previous: ColumnMap, columns: [Column], wanted: [Field]) -> Plan {
+  claim if succeeds { published.is_kept(previous, result.map) }
+
+  var map = published.carry_over(previous, columns, wanted), misfits = List<Misfit>()
+  unplaced = wanted.filter(field => previous.find(field.name) is none)
+  outcomes = arrange(map, unplaced)
+  for at, field in unplaced {
+    match outcomes[at] {
+      :seated(column) => map.place(Placement(field, column)) catch e {
+        panic("the search broke a rule: {e.message}")
+      }
+      :left_out(reason) => misfits.push(Misfit { field, reason })
+    }
+  }
+
+  Plan { map, misfits }
+}
+
+// Proposes a column for each field. The map checks each one, so nothing here can make fields clash.
+fn arrange(taken: ColumnMap, unplaced: [Field]) -> List<Outcome> {
+  puzzle = Puzzle(taken, unplaced)
+  var board = Seating(puzzle), reasons = List<Reason?>()
+  for at, field in unplaced {
+    can_be_carried = taken.columns.any(column => column.shape.can_carry(field.shape))
+    reasons.push(if can_be_carried { admit(edit board, at) } else { :no_column })
+  }
+
+  List.filled_by(unplaced.size, at => match board.seats[at] {
+    some(column) => Outcome.seated(column)
+    none => Outcome.left_out(reasons[at] else panic("a field that was admitted keeps a seat"))
+  })
+}
+
+// Seats the field, or says why not.
+fn admit(edit board: Seating, field: Size) -> Reason? {
+  if board.puzzle.options[field].is_empty() { return :held }
+  if board.seat_if_free(field) { return none }
+  :undecided
+}

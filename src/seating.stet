@@ -1,0 +1,95 @@
+// The search's view of the problem: fields that need a column, and where each is so far. Fields and
+// columns are both numbered by position.
+import ./column_map { ColumnMap }
+import ./fields { Field }
+import ./layout { Situation }
+import ./shapes { Shape }
+
+pub data Puzzle {
+  column_count: Size,
+  // For each field, the columns that can carry it and that no published field denies it, best
+  // first.
+  options: List<List<Size>>,
+  // For each field, the other fields that it meets.
+  rivals: List<List<Size>>,
+}
+
+pub fn Puzzle.new(taken: ColumnMap, unplaced: [Field]) -> Puzzle {
+  var groups = Map<Situation, List<Size>>()
+  for at, field in unplaced {
+    for situation in field.applies { groups.get_or_insert(situation, []).push(at) }
+  }
+
+  Puzzle {
+    column_count: taken.columns.size,
+    options: unplaced.map(field => options_of(field, taken)),
+    rivals: List.filled_by(unplaced.size, at => rivals_of(at, unplaced, groups)),
+  }
+}
+
+// A position is for good once it's published, so a field prefers the column that other fields are
+// least likely to need: one that isn't text, and then the narrowest.
+fn options_of(field: Field, taken: ColumnMap) -> List<Size> {
+  denied = Set.of(taken.placements.filter_map(other => {
+    if other.held.has_any(field.applies) { other.column } else { none }
+  }))
+
+  var options = List<Size>()
+  for at, column in taken.columns {
+    if column.shape.can_carry(field.shape) and not denied.has(at) { options.push(at) }
+  }
+
+  options.sorted_by(at => scarcity(taken.columns[at].shape))
+}
+
+fn scarcity(column: Shape) -> (Bool, Int) { (column is :text(_), column.width()) }
+
+fn rivals_of(field: Size, unplaced: [Field], groups: Map<Situation, List<Size>>) -> List<Size> {
+  var is_met = List.filled(unplaced.size, false), rivals = List<Size>()
+  for situation in unplaced[field].applies {
+    group = groups.get(situation) else panic("every situation of a field has a group")
+    for other in group { is_met[other] = true }
+  }
+
+  for other, meets in is_met {
+    if meets and other != field { rivals.push(other) }
+  }
+
+  rivals
+}
+
+pub type Seating {
+  pub readonly puzzle: read Puzzle,
+  pub readonly seats: List<Size?>,
+  // For each column and each field, how many of the field's rivals are in that column.
+  blockers: List<List<Int>>,
+}
+
+pub fn Seating.new(puzzle: Puzzle) -> Seating {
+  field_count = puzzle.options.size
+  Seating {
+    puzzle,
+    seats: List<Size?>.filled(field_count, none),
+    blockers: List.filled(puzzle.column_count, List.filled(field_count, 0)),
+  }
+}
+
+pub fn Seating.blocker_count(self, field: Size, column: Size) -> Int { @blockers[column][field] }
+
+pub fn Seating.seat(edit self, field: Size, column: Size) {
+  require @seats[field] is none and @blocker_count(field, column) == 0
+
+  @seats[field] = column
+  edit counts = @blockers[column]
+  for rival in @puzzle.rivals[field] { counts[rival] += 1 }
+}
+
+// Puts the field in its best column that has room as things stand, and returns whether there was
+// one.
+pub fn Seating.seat_if_free(edit self, field: Size) -> Bool {
+  column =
+    @puzzle.options[field].first_where(each => @blocker_count(field, each) == 0) else return false
+
+  @seat(field, column)
+  true
+}
