@@ -52,9 +52,13 @@ pub fn Shape.describe(self) -> Text {
   if @declared_width() is some(width) { "{@type_name()}({width})" } else { "{@type_name()}" }
 }
 
-// Whether a column of this shape can hold every value of the field. A text column takes any type.
+// Whether a column of this shape can hold every value of the field.
 pub fn Shape.can_carry(self, field: Shape) -> Bool {
-  (self is :text(_) or @type_name() == field.type_name()) and field.width() <= @width()
+  @takes_type_of(field) and field.width() <= @width()
+}
+
+pub fn Shape.takes_type_of(self, field: Shape) -> Bool {
+  self is :text(_) or @type_name() == field.type_name()
 }
 
 // Every shape allows a blank.

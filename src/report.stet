@@ -1,0 +1,79 @@
+// Describes a plan for the person who runs the command.
+import printf
+import ./column_map { ColumnMap, Placement }
+import ./fields { Field }
+import ./layout
+import ./planner { Misfit, Plan }
+
+// `previous` is the published map, which says which of the fields are new.
+pub fn describe(plan: Plan, previous: ColumnMap) -> Text {
+  var lines = column_lines(plan.map, previous)
+  for misfit in plan.misfits {
+    lines.push("")
+    lines.append(explanation(misfit, plan.map))
+  }
+
+  // The names come from the input files, so they mustn't be able to control a terminal.
+  lines.map(line => printf.replace_control_chars(line) + "\n").join("")
+}
+
+fn column_lines(map: ColumnMap, previous: ColumnMap) -> List<Text> {
+  List.filled_by(map.columns.size, at => {
+    labels = map.placements.filter_map(placement => {
+      if placement.column == at { label(placement.field, previous) } else { none }
+    })
+
+    occupants = if labels.is_empty() { "unused" } else { labels.join(", ") }
+    "{map.columns[at].name} {map.columns[at].shape.describe()}: {occupants}"
+  })
+}
+
+fn label(field: Field, previous: ColumnMap) -> Text {
+  if field.applies.is_empty() { return "{field.name} (removed)" }
+  if previous.find(field.name) is none { "{field.name} (new)" } else { field.name }
+}
+
+// Gives the reason, and then what is in the way in each column that could carry the field.
+fn explanation(misfit: Misfit, map: ColumnMap) -> List<Text> {
+  field = misfit.field
+  var lines: List<Text> = [
+    "Left out: {field.name}, {field.shape.describe()}",
+    "  {reason(misfit, map)}",
+  ]
+  for at, column in map.columns {
+    if not column.shape.can_carry(field.shape) { continue }
+    obstacles = map.placements.filter_map(other => {
+      if other.column == at { obstacle(other, field) } else { none }
+    })
+
+    lines.push("  {column.name}: {obstacles.join("; ")}")
+  }
+
+  lines
+}
+
+fn reason(misfit: Misfit, map: ColumnMap) -> Text {
+  match misfit.reason {
+    :no_column => "No spare column can carry it. {widest_hint(misfit.field, map)}"
+    :held => "Published fields, which can't move, are in every column that can carry it."
+    :undecided => "No room was found, though there may be some."
+  }
+}
+
+fn widest_hint(field: Field, map: ColumnMap) -> Text {
+  candidates = map.columns.filter(column => column.shape.takes_type_of(field.shape))
+  widest = candidates.max_by(column => column.shape.width()) else return "None takes its type."
+
+  "The widest that takes its type is {widest.name}, {widest.shape.describe()}."
+}
+
+fn obstacle(other: Placement, field: Field) -> Text? {
+  meeting = other.field.applies.intersection(field.applies)
+  if not meeting.is_empty() {
+    return "meets {other.field.name} on {layout.describe(meeting)}"
+  }
+
+  reserved = other.held.intersection(field.applies)
+  if reserved.is_empty() { return none }
+  "older maps have {other.field.name} there on {layout.describe(reserved)}"
+}

@@ -1,0 +1,42 @@
+import ./samples { columns, field }
+import ./shapes { Shape }
+
+// The report for `wanted`, once `earlier` has been published.
+fn report_of(shapes: [Shape], wanted: [Field], earlier: [Field] = []) -> Text {
+  previous = planner.plan(ColumnMap([]), columns(shapes), earlier).map
+  describe(planner.plan(previous, columns(shapes), wanted), previous)
+}
+
+test "each column lists its fields, and marks those that are new or removed" {
+  (po, gone, queue) = (field("po", "order"), field("gone", "quote"), field("queue", "ticket"))
+  expect report_of([:text(10), :flag], [po, queue], [po, gone])
+    == "C0 text(10): po, gone (removed), queue (new)\nC1 flag: unused\n"
+}
+
+test "a field that's too wide is told how wide it could be" {
+  expect report_of([:text(8), :number(9), :date], [field("cost", "order", :number(12))])
+    .ends_with("""
+      Left out: cost, number(12)
+        No spare column can carry it. The widest that takes its type is C1, number(9).
+
+      """)
+
+  expect report_of([:date], [field("po", "order")]).ends_with("None takes its type.\n")
+}
+
+test "a field is told what it meets in each column, and where" {
+  (po, gone) = (field("po", "order/open order/paid"), field("gone", "order/open ticket"))
+  memo = field("memo", "order/paid ticket")
+  expect report_of([:text(10), :text(10), :flag], [po, memo], [po, gone]).ends_with("""
+    Left out: memo, text(10)
+      Published fields, which can't move, are in every column that can carry it.
+      C0: meets po on order/paid
+      C1: older maps have gone there on ticket/open
+
+    """)
+}
+
+test "a name can't add a line or control the terminal" {
+  expect report_of([:text(10)], [field("a\n\u{1b}", "order")])
+    == "C0 text(10): a\u{fffd}\u{fffd} (new)\n"
+}
