@@ -18,12 +18,13 @@ import ./writer
 
 // Writes a client's map.json and export.tsv, sharing spare columns between fields that never meet.
 data Options {
-  layout_file: cli.File,   // the vendor's kinds, statuses and spare columns, as JSON
-  fields_file: cli.File,   // the client's custom fields, most important first, as JSON
+  layout_file: cli.File,  // the vendor's kinds, statuses and spare columns, as JSON
+  fields_file: cli.File,  // the client's custom fields, most important first, as JSON
   records_file: cli.File,  // the records, as CSV
-  folder: cli.File,        // the client's folder, whose map.json is what has been published
-  new_client: Bool,        // allow the folder to have no map yet
-  dry_run: Bool,           // plan and check, but write nothing
+  folder: cli.File,  // the client's folder, whose map.json is what has been published
+  new_client: Bool,  // allow the folder to have no map yet
+  dry_run: Bool,  // plan and check, but write nothing
+  effort: planner.Effort = planner.default_effort,  // search up to N steps for each field
 }
 
 Options is cli.Cli {
@@ -55,7 +56,7 @@ fn run(options: Options) -> u8 {
 
   _lock = lock_folder(options)
   previous = load_published(folder, options.new_client)
-  plan = planner.plan(previous, vendor.columns, wanted) catch e {
+  plan = planner.plan(previous, vendor.columns, wanted, options.effort) catch e {
     fail Refusal { message: "a published field can't keep its position: {e.message}" }
   }
 

@@ -3,26 +3,38 @@ import ./column_map { ColumnMap, Placement }
 import ./fields { Field }
 import ./layout { Column }
 import ./published
+import ./search
 import ./seating { Puzzle, Seating }
 
 pub data Plan { map: ColumnMap, misfits: List<Misfit> }
 pub data Misfit { field: Field, reason: Reason }
 
 pub type Reason =
-  | no_column  // None of the columns can carry its type and width.
-  | held       // Published fields that it would meet are in all those that can.
-  | undecided  // No room was found, though there may be some.
+  | no_column            // None of the columns can carry its type and width.
+  | held                 // Published fields that it would meet are in all those that can.
+  | tangled(List<Text>)  // However these earlier fields are arranged, they leave it no room.
+  | undecided            // The search ran out of steps, so there may be room.
+
+// The most steps that a search takes for one field. This is graph coloring, so with no limit some
+// inputs would never finish.
+pub type Effort = Int where it >= 1
+pub const default_effort: Effort = 20_000
 
 type Outcome = seated(Size) | left_out(Reason)
 
 // Published fields stay where they are. The others are taken in order, and one is left out if it
-// doesn't fit beside those that were taken before it.
-pub fn plan(previous: ColumnMap, columns: [Column], wanted: [Field]) -> Plan {
+// doesn't fit beside those that were taken before it, however they're arranged.
+pub fn plan(
+  previous: ColumnMap,
+  columns: [Column],
+  wanted: [Field],
+  effort: Effort = default_effort,
+) -> Plan {
   claim if succeeds { published.is_kept(previous, result.map) }
 
   var map = published.carry_over(previous, columns, wanted), misfits = List<Misfit>()
   unplaced = wanted.filter(field => previous.find(field.name) is none)
-  outcomes = arrange(map, unplaced)
+  outcomes = arrange(map, unplaced, effort)
   for at, field in unplaced {
     match outcomes[at] {
       :seated(column) => map.place(Placement(field, column)) catch e {
@@ -36,12 +48,17 @@ pub fn plan(previous: ColumnMap, columns: [Column], wanted: [Field]) -> Plan {
 }
 
 // Proposes a column for each field. The map checks each one, so nothing here can make fields clash.
-fn arrange(taken: ColumnMap, unplaced: [Field]) -> List<Outcome> {
+fn arrange(taken: ColumnMap, unplaced: [Field], effort: Effort) -> List<Outcome> {
   puzzle = Puzzle(taken, unplaced)
   var board = Seating(puzzle), reasons = List<Reason?>()
   for at, field in unplaced {
     can_be_carried = taken.columns.any(column => column.shape.can_carry(field.shape))
-    reasons.push(if can_be_carried { admit(edit board, at) } else { :no_column })
+    reasons.push(if can_be_carried { admit(edit board, at, unplaced, effort) } else { :no_column })
+  }
+
+  // Making room for a later field may have made some for one that was given up on.
+  for at, reason in reasons {
+    if reason is some(:undecided) { _ = board.seat_if_free(at) }
   }
 
   List.filled_by(unplaced.size, at => match board.seats[at] {
@@ -50,9 +67,13 @@ fn arrange(taken: ColumnMap, unplaced: [Field]) -> List<Outcome> {
   })
 }
 
-// Seats the field, or says why not.
-fn admit(edit board: Seating, field: Size) -> Reason? {
+// Seats the field, moving others if it has to, or says why not.
+fn admit(edit board: Seating, field: Size, unplaced: [Field], effort: Effort) -> Reason? {
   if board.puzzle.options[field].is_empty() { return :held }
   if board.seat_if_free(field) { return none }
-  :undecided
+  match search.make_room(edit board, field, effort) {
+    :found => none
+    :impossible(others) => :tangled(others.map(other => unplaced[other].name))
+    :out_of_steps => :undecided
+  }
 }

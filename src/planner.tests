@@ -37,3 +37,25 @@ test "a removed field's column is reused only for records that it never applied 
   expect after.misfits == [Misfit { field: field("a", "order"), reason: :held }]
   expect after.map.find("b")?.column == 0
 }
+
+// a meets b, which meets c, which meets d. Taking the first free column puts a with d.
+fn chain() -> List<Field> {
+  [field("a", "p"), field("d", "r"), field("b", "p q"), field("c", "q r")]
+}
+
+test "fields that aren't published yet are moved to make room" {
+  made = first_plan([:text(10), :text(10)], chain())
+  [a, d, b, c] = made.positions() else panic("all four fit")
+  expect a == c and d == b and a != b
+}
+
+test "three fields that meet in pairs need three columns, though no record has more than two" {
+  wanted = [field("a", "p q"), field("bystander", "s"), field("b", "q r"), field("c", "r p")]
+  expect first_plan([:text(10), :text(10)], wanted).misfits
+    == [Misfit { field: wanted[3], reason: :tangled(["a", "b"]) }]
+}
+
+test "a search that runs out of steps doesn't say that the field can't fit" {
+  wanted = [field("a", "p q"), field("b", "q r"), field("c", "r p")]
+  expect plan(ColumnMap([]), columns([:text(10), :text(10)]), wanted, 1).reasons() == [:undecided]
+}

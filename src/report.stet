@@ -56,7 +56,8 @@ fn reason(misfit: Misfit, map: ColumnMap) -> Text {
   match misfit.reason {
     :no_column => "No spare column can carry it. {widest_hint(misfit.field, map)}"
     :held => "Published fields, which can't move, are in every column that can carry it."
-    :undecided => "No room was found, though there may be some."
+    :tangled(others) => "No arrangement has room for it as well as {others.join(", ")}."
+    :undecided => "The search gave up, so it may still fit. Try a larger --effort."
   }
 }
 

@@ -61,27 +61,57 @@ fn rivals_of(field: Size, unplaced: [Field], groups: Map<Situation, List<Size>>)
 pub type Seating {
   pub readonly puzzle: read Puzzle,
   pub readonly seats: List<Size?>,
-  // For each column and each field, how many of the field's rivals are in that column.
+  // For each field, how many of its options have none of its rivals.
+  pub readonly free_counts: List<Int>,
+  // For each column and each field, how many of the field's rivals are in that column. It's one
+  // more if the column isn't among the field's options, so that 0 always means that there's room.
   blockers: List<List<Int>>,
 }
 
 pub fn Seating.new(puzzle: Puzzle) -> Seating {
   field_count = puzzle.options.size
+  var blockers = List.filled(puzzle.column_count, List.filled(field_count, 1))
+  for field, options in puzzle.options {
+    for column in options { blockers[column][field] = 0 }
+  }
+
   Seating {
     puzzle,
     seats: List<Size?>.filled(field_count, none),
-    blockers: List.filled(puzzle.column_count, List.filled(field_count, 0)),
+    free_counts: puzzle.options.map(options => Int(options.size)),
+    blockers,
   }
 }
 
 pub fn Seating.blocker_count(self, field: Size, column: Size) -> Int { @blockers[column][field] }
+
+pub fn Seating.seated_fields(self) -> List<Size> {
+  var seated = List<Size>()
+  for field, column in @seats {
+    if column is not none { seated.push(field) }
+  }
+
+  seated
+}
 
 pub fn Seating.seat(edit self, field: Size, column: Size) {
   require @seats[field] is none and @blocker_count(field, column) == 0
 
   @seats[field] = column
   edit counts = @blockers[column]
-  for rival in @puzzle.rivals[field] { counts[rival] += 1 }
+  for rival in @puzzle.rivals[field] {
+    if counts[rival] == 0 { @free_counts[rival] -= 1 }
+    counts[rival] += 1
+  }
+}
+
+pub fn Seating.unseat(edit self, field: Size) {
+  column = @seats[field].take() else panic("only a seated field is unseated")
+  edit counts = @blockers[column]
+  for rival in @puzzle.rivals[field] {
+    counts[rival] -= 1
+    if counts[rival] == 0 { @free_counts[rival] += 1 }
+  }
 }
 
 // Puts the field in its best column that has room as things stand, and returns whether there was
@@ -92,4 +122,12 @@ pub fn Seating.seat_if_free(edit self, field: Size) -> Bool {
 
   @seat(field, column)
   true
+}
+
+// Replaces the whole arrangement.
+pub fn Seating.reseat(edit self, seats: [Size?]) {
+  for field in @seated_fields() { @unseat(field) }
+  for field, seat in seats {
+    if seat is some(column) { @seat(field, column) }
+  }
 }
