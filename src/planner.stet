@@ -1,7 +1,8 @@
 // Decides which column each field goes in, and which fields won't fit.
 import ./column_map { ColumnMap, Placement }
+import ./crowding
 import ./fields { Field }
-import ./layout { Column }
+import ./layout { Column, Situation }
 import ./published
 import ./search
 import ./seating { Puzzle, Seating }
@@ -12,8 +13,12 @@ pub data Misfit { field: Field, reason: Reason }
 pub type Reason =
   | no_column            // None of the columns can carry its type and width.
   | held                 // Published fields that it would meet are in all those that can.
+  | crowded(Shortage)    // One record has more fields than there are columns for them.
   | tangled(List<Text>)  // However these earlier fields are arranged, they leave it no room.
   | undecided            // The search ran out of steps, so there may be room.
+
+// The misfit and the `others` all apply in `situation`, and can use only `columns`, by position.
+pub data Shortage { situation: Situation, others: List<Text>, columns: List<Size> }
 
 // The most steps that a search takes for one field. This is graph coloring, so with no limit some
 // inputs would never finish.
@@ -71,6 +76,11 @@ fn arrange(taken: ColumnMap, unplaced: [Field], effort: Effort) -> List<Outcome>
 fn admit(edit board: Seating, field: Size, unplaced: [Field], effort: Effort) -> Reason? {
   if board.puzzle.options[field].is_empty() { return :held }
   if board.seat_if_free(field) { return none }
+  if crowding.find(board, field, unplaced) is some(crowd) {
+    others = crowd.others.map(other => unplaced[other].name)
+    return :crowded(Shortage { situation: crowd.situation, others, columns: crowd.columns })
+  }
+
   match search.make_room(edit board, field, effort) {
     :found => none
     :impossible(others) => :tangled(others.map(other => unplaced[other].name))

@@ -59,3 +59,10 @@ test "a search that runs out of steps doesn't say that the field can't fit" {
   wanted = [field("a", "p q"), field("b", "q r"), field("c", "r p")]
   expect plan(ColumnMap([]), columns([:text(10), :text(10)]), wanted, 1).reasons() == [:undecided]
 }
+
+test "one field too many on a record is explained by counting, with no search" {
+  wanted = List.filled_by(41, at => field("f{at}", "order"))
+  spare = columns(List.filled_by(40, at => Shape.text(10 + at)))
+  [:crowded(shortage)] = plan(ColumnMap([]), spare, wanted, 1).reasons() else panic("it's crowded")
+  expect shortage.others.size == 40 and shortage.columns.size == 40
+}

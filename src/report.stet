@@ -3,7 +3,7 @@ import printf
 import ./column_map { ColumnMap, Placement }
 import ./fields { Field }
 import ./layout
-import ./planner { Misfit, Plan }
+import ./planner { Misfit, Plan, Shortage }
 
 // `previous` is the published map, which says which of the fields are new.
 pub fn describe(plan: Plan, previous: ColumnMap) -> Text {
@@ -56,9 +56,17 @@ fn reason(misfit: Misfit, map: ColumnMap) -> Text {
   match misfit.reason {
     :no_column => "No spare column can carry it. {widest_hint(misfit.field, map)}"
     :held => "Published fields, which can't move, are in every column that can carry it."
+    :crowded(shortage) => describe_shortage(shortage, map)
     :tangled(others) => "No arrangement has room for it as well as {others.join(", ")}."
     :undecided => "The search gave up, so it may still fit. Try a larger --effort."
   }
+}
+
+fn describe_shortage(shortage: Shortage, map: ColumnMap) -> Text {
+  columns = shortage.columns.map(at => map.columns[at].name)
+  "On {shortage.situation.text()} records, {shortage.others.size + 1} fields compete for "
+    + "{columns.size.with_noun("column", "columns")} ({columns.join(", ")}): "
+    + "this one and {shortage.others.join(", ")}."
 }
 
 fn widest_hint(field: Field, map: ColumnMap) -> Text {

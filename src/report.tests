@@ -40,3 +40,24 @@ test "a name can't add a line or control the terminal" {
   expect report_of([:text(10)], [field("a\n\u{1b}", "order")])
     == "C0 text(10): a\u{fffd}\u{fffd} (new)\n"
 }
+
+test "a crowded record names just the fields that compete for the same columns" {
+  wanted = [field("po", "order ticket"), field("rush", "order", :flag), field("memo", "order")]
+  expect report_of([:text(10), :flag], wanted).ends_with("""
+    Left out: memo, text(10)
+      On order/open records, 2 fields compete for 1 column (C0): this one and po.
+      C0: meets po on order/open
+
+    """)
+}
+
+test "fields that are tangled across several kinds of record are named" {
+  wanted = [field("a", "order quote"), field("b", "quote ticket"), field("c", "ticket order")]
+  expect report_of([:text(10), :text(10)], wanted).ends_with("""
+    Left out: c, text(10)
+      No arrangement has room for it as well as a, b.
+      C0: meets a on order/open
+      C1: meets b on ticket/open
+
+    """)
+}

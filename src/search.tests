@@ -57,6 +57,12 @@ test "a field is left out only if no assignment has room for it, and its reason 
     match misfit.reason {
       :no_column => expect not can_all_fit(spare, [], [field])
       :held => expect can_all_fit(spare, [], [field]) and not can_all_fit(spare, pinned, [field])
+      :crowded(shortage) => {
+        crowd = accepted.filter(other => shortage.others.has(other.name)) + [field]
+        expect crowd.size == shortage.columns.size + 1
+        expect crowd.all(each => each.applies.has(shortage.situation))
+        expect not can_all_fit(spare, pinned, crowd)
+      }
       :tangled(names) => {
         others = accepted.filter(other => names.has(other.name))
         expect others.size == names.size and not can_all_fit(spare, pinned, others + [field])
