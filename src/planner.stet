@@ -4,6 +4,7 @@ import ./crowding
 import ./fields { Field }
 import ./layout { Column, Situation }
 import ./published
+import ./repair
 import ./search
 import ./seating { Puzzle, Seating }
 
@@ -20,8 +21,8 @@ pub type Reason =
 // The misfit and the `others` all apply in `situation`, and can use only `columns`, by position.
 pub data Shortage { situation: Situation, others: List<Text>, columns: List<Size> }
 
-// The most steps that a search takes for one field. This is graph coloring, so with no limit some
-// inputs would never finish.
+// The most steps that each of the two searches takes for one field. This is graph coloring, so with
+// no limit some inputs would never finish.
 pub type Effort = Int where it >= 1
 pub const default_effort: Effort = 20_000
 
@@ -84,6 +85,6 @@ fn admit(edit board: Seating, field: Size, unplaced: [Field], effort: Effort) ->
   match search.make_room(edit board, field, effort) {
     :found => none
     :impossible(others) => :tangled(others.map(other => unplaced[other].name))
-    :out_of_steps => :undecided
+    :out_of_steps => if repair.make_room(edit board, field, effort) { none } else { :undecided }
   }
 }

@@ -85,6 +85,10 @@ pub fn Seating.new(puzzle: Puzzle) -> Seating {
 
 pub fn Seating.blocker_count(self, field: Size, column: Size) -> Int { @blockers[column][field] }
 
+pub fn Seating.rivals_in(self, field: Size, column: Size) -> List<Size> {
+  @puzzle.rivals[field].filter(rival => @seats[rival] == column)
+}
+
 pub fn Seating.seated_fields(self) -> List<Size> {
   var seated = List<Size>()
   for field, column in @seats {

@@ -1,0 +1,58 @@
+import ./column_map { ColumnMap }
+import ./fields { Field }
+import ./planner
+import ./samples { columns, field }
+import ./search
+import ./seating { Puzzle }
+import ./shapes { Shape }
+
+fn text_columns(count: Size) -> ColumnMap { ColumnMap(columns(List.filled(count, Shape.text(10)))) }
+
+// These all fit in eight columns, since they're made by cutting up each column's kinds of record.
+fn tightly_packed(fields_per_column: Size, seed: Int) -> List<Field> {
+  var rng = random.new(seed), kinds = List.filled_by(40, at => "kind{at}"), packed = List<Field>()
+  for _ in 0..8 {
+    rng.shuffle(edit kinds)
+    for part in kinds[..4 * fields_per_column].chunks(4) {
+      packed.push(field("f{packed.size}", part.join(" ")))
+    }
+  }
+
+  rng.shuffle(edit packed)
+  packed
+}
+
+fn fits_by_search_alone(spare: ColumnMap, wanted: [Field]) -> Bool {
+  puzzle = Puzzle(spare, wanted)
+  var board = Seating(puzzle)
+  for at in 0..wanted.size {
+    if board.seat_if_free(at) { continue }
+    if search.make_room(edit board, at, planner.default_effort) is not :found { return false }
+  }
+
+  true
+}
+
+test "tight maps are completed, even those that the exhaustive search gives up on" {
+  spare = text_columns(8)
+  clients = List.filled_by(8, seed => tightly_packed(7, seed))
+  expect clients.any(wanted => not fits_by_search_alone(spare, wanted))
+  for wanted in clients {
+    expect planner.plan(spare, spare.columns, wanted).misfits.is_empty()
+  }
+}
+
+// With eight fields to a column, neither search finds the answer in so few steps.
+test "a map that's too hard to complete is never called impossible" {
+  spare = text_columns(8)
+  misfits = planner.plan(spare, spare.columns, tightly_packed(8, seed: 1), 2000).misfits
+  expect not misfits.is_empty() and misfits.all(misfit => misfit.reason == :undecided)
+}
+
+test "a repair that fails puts every field back" (steps: u8) {
+  puzzle = Puzzle(text_columns(2), [field("a", "p q"), field("b", "q r"), field("c", "r p")])
+  var board = Seating(puzzle)
+  expect board.seat_if_free(0) and board.seat_if_free(1)
+  expect not make_room(edit board, 2, steps)
+  expect board.seats == [some(0), some(1), none] and board.free_counts == [1, 1, 0]
+}
