@@ -6,3 +6,4 @@ limits src/main.stet
   may edit $4
 
 foreign src/old_reader sandboxed
+foreign src/old_writer sandboxed
