@@ -1,4 +1,12 @@
-import ./samples { columns, field, scope }
+import random
+import ./layout { Layout }
+import ./map_file
+import ./old_reader { Reader }
+import ./planner
+import ./read_back
+import ./records { Records }
+import ./samples { columns, field, random_field, random_situations, scope }
+import ./writer
 
 fn shared_column() -> ColumnMap {
   var map = ColumnMap(columns([:text(10), :text(20)]))
@@ -52,5 +60,53 @@ test "the layout may gain columns at its end, but not lose or reorder any" {
 
   expect carry_over(before, before.columns.reversed(), []) fails Refusal {
     message: "the layout's spare column 1 is no longer C0",
+  }
+}
+
+// One record for each situation, in which every value says which field it belongs to.
+fn labeled_records(vendor: Layout, wanted: [Field]) -> Text {
+  var text = (layout.fixed_columns + wanted.map(each => each.name)).join(",") + "\n"
+  for situation in vendor.situations {
+    cells = wanted.map(each => if each.applies.has(situation) { each.name } else { "" })
+    text.add("1,{situation.kind},{situation.status},{cells.join(",")}\n")
+  }
+
+  text
+}
+
+test "over many releases no field moves, and no map reads one field as another" (seed: u64) {
+  var rng = random.new(seed), maps = List<Text>(), exports = List<Text>()
+  var wanted = Map<Text, Field>(), first_columns = Map<Text, Size>(), previous = ColumnMap([])
+  vendor = Layout { situations: scope(random_situations), columns: columns([:text(10); 3]) }
+  for _ in 0..10 {
+    // Remove one field, and add or redefine another.
+    var changed = copy wanted
+    _ = changed.swap_remove("f{rng.below(12)}")
+    name = "f{rng.below(8)}"
+    changed[name] = Field { ..random_field(edit rng, name), shape: :text(10) }
+
+    current = changed.values()
+    made = planner.plan(previous, vendor.columns, current) catch _ { continue }
+    for placement in made.map.placements {
+      expect first_columns.get_or_insert(placement.field.name, placement.column) == placement.column
+    }
+
+    text = labeled_records(vendor, current)
+    source = Records { text, vendor, wanted: current }
+    (map_json, contents) = (map_file.encode(made.map), writer.write(made.map, source))
+    read_back.verify(map_json, contents, source, Set.of(made.misfits.map(each => each.field.name)))
+    maps.push(map_json)
+    exports.push(contents)
+    previous = map_file.parse(map_json)
+    wanted = changed
+  }
+
+  for map_json in maps {
+    for contents in exports {
+      var reader = Reader.open(map_json, contents)
+      while reader.next() is some(reading) {
+        expect reading.values.all((name, value) => value == name)
+      }
+    }
   }
 }
