@@ -1,5 +1,7 @@
 // These tests run the real main, and the real Go reader, on a simulated machine.
-import server/scenarios { CommandResult, read_file, run_command, write_file }
+import system { FakeDisk }
+import server/scenarios { CommandResult, check_concurrent, read_file, run_command, write_file }
+import ./old_reader { OldReader }
 
 const vendor_json = `{"kinds": {"order": ["open", "paid"], "ticket": ["open"]},`
   + `"columns": [{"name": "T1", "type": "text", "width": 10}]}`
@@ -117,4 +119,48 @@ test "a damaged map isn't taken for a missing one" with scenarios {
     expect ran.exit_code == 2 and ran.stderr.starts_with("spare-columns: map.json: ")
     expect read_file("out/map.json") == ""
   })
+}
+
+table Run | arguments: Str {
+  first   | "layout fields records out --new-client"
+  second  | "layout fields2 records2 out --new-client"
+  dry_run | "layout fields2 records2 out --new-client --dry-run"
+}
+
+test "two runs at once act as if one ran after the other" with scenarios {
+  (one, other) = (each(Run.all), each(Run.all))
+  with_tool(() => check_concurrent(one.arguments, other.arguments))
+}
+
+test "nothing is written if the old reader can't read it" with scenarios {
+  with_tool(() => {
+    OldReader.next.answer_next(none)
+    expect run_command("layout fields records out --new-client") == CommandResult {
+      exit_code: 3,
+      stderr: "spare-columns: nothing was written, since the old reader disagrees: "
+        + "record 1 is missing\n",
+    }
+
+    expect read_file("out/map.json") is none and read_file("out/export.tsv") is none
+  })
+}
+
+test "a power cut or a disk error never leaves the export ahead of its map"
+    with Fs, Disk, FileInfo, FileControl = FakeDisk.new() {
+  io.make_folders("out")
+  save("out", "old map", "old export")
+  change = each(0..16)
+  if each(true, false) { Disk.power_loss_after = change } else { Fs.failing_changes = [change] }
+  is_saved = {
+    save("out", "new map", "new export")
+    true
+  } catch _ {
+    false
+  }
+
+  Disk.restart(each(0..10))
+
+  found = "{io.read_text("out/map.json")}, {io.read_text("out/export.tsv")}"
+  expect found is "old map, old export" | "new map, old export" | "new map, new export"
+  if is_saved { expect found == "new map, new export" }
 }
