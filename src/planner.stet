@@ -38,10 +38,18 @@ pub fn plan(
 ) -> Plan {
   claim if succeeds { published.is_kept(previous, result.map) }
 
+  // No field goes missing in silence.
+  claim if succeeds {
+    every field in wanted { is_accounted_for(field.name, result.map, result.misfits) }
+  }
+
   var map = published.carry_over(previous, columns, wanted), misfits = List<Misfit>()
   unplaced = wanted.filter(field => previous.find(field.name) is none)
   outcomes = arrange(map, unplaced, effort)
   for at, field in unplaced {
+    invariant published.is_kept(previous, map)
+    invariant every done in unplaced[..at] { is_accounted_for(done.name, map, misfits) }
+
     match outcomes[at] {
       :seated(column) => map.place(Placement(field, column)) catch e {
         panic("the search broke a rule: {e.message}")
@@ -51,6 +59,11 @@ pub fn plan(
   }
 
   Plan { map, misfits }
+}
+
+spec fn is_accounted_for(name: Str, map: ColumnMap, misfits: [Misfit]) -> Bool {
+  map.placements.any(placement => placement.field.name == name)
+    or misfits.any(misfit => misfit.field.name == name)
 }
 
 // Proposes a column for each field. The map checks each one, so nothing here can make fields clash.
