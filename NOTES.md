@@ -16,3 +16,24 @@
 4. Nothing is written unless the old reader has read it back.
 5. No field is left out without an explanation, and none is called impossible if it could fit.
 6. A client who still has an older map never reads one field's value as another's.
+
+## Other rules
+- A published field may change its type, width, kinds or statuses if it still fits where it is. If it
+  doesn't, the whole run is refused. Give it a new name to have it placed afresh.
+- A removed field stays in the map and applies to nothing, and gets its column back if it returns.
+  Once no client has an older map, deleting its entry from map.json frees its place. So does deleting
+  a narrowed field's `reserved`.
+- The layout may gain columns at its end, but a published map's columns can't be renamed, reordered
+  or removed. The old reader needs the new map once the header has changed.
+- A new field prefers a column that isn't text, then the narrowest, then the first. The same input
+  always gives the same map.
+- A value is never cut, rounded or reformatted. One that doesn't match its field, or whose field
+  doesn't apply to its record, refuses the whole run, even if that field was left out.
+- A number is digits with an optional minus sign and an optional fraction. A width counts code points.
+- Empty text is blank. Ids are passed on as they are, and needn't be unique.
+- An unknown JSON member, kind, status or CSV column is refused, as is a field that applies to no
+  record or has no CSV column. No field or spare column can be named id, kind or status.
+- `--new-client` never discards a map that's already there.
+- The map is saved before the export. A run that stops in between leaves the new map with the old
+  export, where new fields read as not applicable. Running it again mends that.
+- Runs on the same folder take turns.
