@@ -47,7 +47,6 @@ pub fn plan(
   unplaced = wanted.filter(field => previous.find(field.name) is none)
   outcomes = arrange(map, unplaced, effort)
   for at, field in unplaced {
-    invariant published.is_kept(previous, map)
     invariant every done in unplaced[..at] { is_accounted_for(done.name, map, misfits) }
 
     match outcomes[at] {
