@@ -39,7 +39,7 @@ data WriteFailed { cause: io.Error }
 
 // The only files that are saved are a map and an export that the old reader has read back.
 claim before save(_, map_json, contents) { read_back.verify(map_json, contents, _, _) returned _ }
-claim never uses io.save except [save]
+claim never uses files except [files.read, io.make_folders, io.lock, save]
 
 fn run(options: Options) -> u8 {
   claim if options.dry_run { save never called }
