@@ -33,7 +33,8 @@
 - Empty text is blank. Ids are passed on as they are, and needn't be unique.
 - An unknown JSON member, kind, status or CSV column is refused, as is a field that applies to no
   record or has no CSV column. No field or spare column can be named id, kind or status.
-- `--new-client` never discards a map that's already there.
+- `--new-client` never discards a map that's already there. A folder that has an export but no map is
+  refused, even with `--new-client`, until the map is put back or the export is taken away.
 - The map is saved before the export. A run that stops in between leaves the new map with the old
   export, where new fields read as not applicable. Running it again mends that.
 - Runs on the same folder take turns.

@@ -22,7 +22,7 @@ data Options {
   fields_file: cli.File,  // the client's custom fields, most important first, as JSON
   records_file: cli.File,  // the records, as CSV
   folder: cli.File,  // the client's folder, whose map.json is what has been published
-  new_client: Bool,  // allow the folder to have no map yet
+  new_client: Bool,  // allow the folder to have no map and no export yet
   dry_run: Bool,  // plan and check, but write nothing
   effort: planner.Effort = planner.default_effort,  // search up to N steps for each field
 }
@@ -100,9 +100,13 @@ fn lock_folder(options: Options) -> io.Lock? {
   io.lock("{folder}/") catch io.Error { reason: :missing, .. } { fail no_map() }
 }
 
-// Starting afresh has to be asked for, or a mistyped folder would move all of a client's fields.
+// Starting afresh has to be asked for, or a mistyped folder would move all of a client's fields. An
+// export shows that positions were published, so then it can't even be asked for.
 fn load_published(folder: Path, is_new_client: Bool) -> ColumnMap {
+  // This comes first, since another run may save a map and then an export during a dry run.
+  has_export = io.exists(export_path(folder))
   source = io.read(map_path(folder)) catch io.Error { reason: :missing, .. } {
+    if has_export { fail lost_map() }
     if is_new_client { return ColumnMap([]) }
     fail no_map()
   }
@@ -112,6 +116,13 @@ fn load_published(folder: Path, is_new_client: Bool) -> ColumnMap {
 
 fn no_map() -> Refusal {
   Refusal { message: "there's no map.json in the folder. For a new client, add --new-client" }
+}
+
+fn lost_map() -> Refusal {
+  Refusal {
+    message: "the folder has an export.tsv but no map.json. Put back the map that it was written "
+      + "with, or its published fields could move",
+  }
 }
 
 // The map goes first, so that no export ever has a position that isn't on record. If the run stops

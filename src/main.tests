@@ -82,6 +82,20 @@ test "a folder with no map needs --new-client" with scenarios {
   )
 }
 
+test "a folder that has lost its map isn't taken for a new client's" with scenarios {
+  with_tool(() => {
+    publish_first()
+    scenarios.remove_file("out/map.json")
+
+    // Placed afresh, paid_on would take the column that po was published in.
+    expect_refused(
+      "layout fields2 records2 out" + each("", " --new-client") + each("", " --dry-run"),
+      "the folder has an export.tsv but no map.json. Put back the map that it was written with, "
+        + "or its published fields could move",
+    )
+  })
+}
+
 test "a change that would move a published field is refused" with scenarios {
   with_tool(() => {
     publish_first()
