@@ -16,6 +16,7 @@
 4. Nothing is written unless the old reader has read it back.
 5. No field is left out without an explanation, and none is called impossible if it could fit.
 6. A client who still has an older map never reads one field's value as another's.
+7. However a run stops, an export that's in the folder can be read with the map beside it.
 
 ## Other rules
 - A published field may change its type, width, kinds or statuses if it still fits where it is. If it
@@ -35,6 +36,9 @@
   record or has no CSV column. No field or spare column can be named id, kind or status.
 - `--new-client` never discards a map that's already there. A folder that has an export but no map is
   refused, even with `--new-client`, until the map is put back or the export is taken away.
-- The map is saved before the export. A run that stops in between leaves the new map with the old
-  export, where new fields read as not applicable. Running it again mends that.
+- The map is replaced before the export, and neither is until the new export is on the disk. A run
+  that stops in between leaves the new map with the old export, where new fields read as not
+  applicable. If the run added a column, narrowed one or changed its type, so that the old reader
+  could refuse that pair, it removes the old export first, and may leave the folder with none.
+  Running it again mends either.
 - Runs on the same folder take turns.

@@ -3,6 +3,8 @@
 // Plans a client's column map, writes the export, has the old reader read both back, and only then
 // saves them in the client's folder.
 import cli
+import file_changes
+import file_details
 import io
 import system
 import ./column_map { ColumnMap }
@@ -10,6 +12,7 @@ import ./fields
 import ./layout { Layout }
 import ./map_file
 import ./planner
+import ./published
 import ./read_back { Mismatch }
 import ./records { Records }
 import ./refusal { Refusal }
@@ -38,7 +41,10 @@ const exit_failed: u8 = 3
 data WriteFailed { cause: io.Error }
 
 // The only files that are saved are a map and an export that the old reader has read back.
-claim before save(_, map_json, contents) { read_back.verify(map_json, contents, _, _) returned _ }
+claim before save(_, map_json, contents, _) {
+  read_back.verify(map_json, contents, _, _) returned _
+}
+
 claim never uses files except [files.read, io.make_folders, io.lock, save]
 
 fn run(options: Options) -> u8 {
@@ -64,7 +70,9 @@ fn run(options: Options) -> u8 {
   contents = writer.write(plan.map, source) catch e { fail about(options.records_file, e) }
   left_out = Set.of(plan.misfits.map(misfit => misfit.field.name))
   read_back.verify(map_json, contents, source, left_out)
-  if not options.dry_run { save(folder, map_json, contents) }
+  if not options.dry_run {
+    save(folder, map_json, contents, published.reads_old_export(previous, plan.map))
+  }
 
   placed = "{wanted.size - left_out.size} of {wanted.size.with_noun("field", "fields")}"
   outcome = if options.dry_run { "Nothing was written" } else { "Wrote map.json and export.tsv" }
@@ -125,11 +133,24 @@ fn lost_map() -> Refusal {
   }
 }
 
-// The map goes first, so that no export ever has a position that isn't on record. If the run stops
-// in between, the new map still reads the old export, since it keeps every position.
-fn save(folder: Path, map_json: Str, contents: Str) {
-  io.save(map_path(folder), map_json) catch cause { fail WriteFailed { cause } }
-  io.save(export_path(folder), contents) catch cause { fail WriteFailed { cause } }
+// The two files can't be replaced in one step. The map goes first, so that no export ever has a
+// position that isn't on record, and an old export that it can't read goes before that. All of this
+// waits until the new export is on the disk, so that running out of room changes nothing.
+fn save(folder: Path, map_json: Str, contents: Str, keeps_old_export: Bool) {
+  file_changes.save_by_writer(export_path(folder), (edit new_export) => {
+    new_export.add(contents)
+    new_export.sync()
+    if not keeps_old_export { remove_export(folder) }
+    io.save(map_path(folder), map_json)
+  }) catch cause {
+    fail WriteFailed { cause }
+  }
+}
+
+// If export.tsv is a link, it has to stay, since the new export is saved where it leads.
+fn remove_export(folder: Path) {
+  if io.stat(export_path(folder)) is none { return }
+  io.remove(file_details.resolve_inside(folder, "export.tsv", :follow))
 }
 
 fn report_error(exit_code: u8, message: Str) -> u8 {

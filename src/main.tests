@@ -1,7 +1,9 @@
 // These tests run the real main, and the real Go reader, on a simulated machine.
 import system { FakeDisk }
-import server/scenarios { CommandResult, check_concurrent, read_file, run_command, write_file }
-import ./old_reader { OldReader }
+import server/scenarios {
+  CommandResult, check_concurrent, main_host, read_file, run_command, write_file,
+}
+import ./old_reader { OldReader, Reader }
 
 const vendor_json = `{"kinds": {"order": ["open", "paid"], "ticket": ["open"]},`
   + `"columns": [{"name": "T1", "type": "text", "width": 10}]}`
@@ -35,12 +37,14 @@ fn publish_first() {
   }
 }
 
+fn client_files() -> (Text?, Text?) { (read_file("out/map.json"), read_file("out/export.tsv")) }
+
 // Expects the command to be refused with this message, and to leave the client's files alone.
 fn expect_refused(arguments: Str, message: Str) {
-  before = (read_file("out/map.json"), read_file("out/export.tsv"))
+  before = client_files()
   expect run_command(arguments)
     == CommandResult { exit_code: 2, stderr: "spare-columns: {message}\n" }
-  expect (read_file("out/map.json"), read_file("out/export.tsv")) == before
+  expect client_files() == before
 }
 
 test "a second run with the same input writes the same files" with scenarios {
@@ -162,11 +166,11 @@ test "nothing is written if the old reader can't read it" with scenarios {
 test "a power cut or a disk error never leaves the export ahead of its map"
     with Fs, Disk, FileInfo, FileControl = FakeDisk.new() {
   io.make_folders("out")
-  save("out", "old map", "old export")
+  save("out", "old map", "old export", true)
   change = each(0..16)
   if each(true, false) { Disk.power_loss_after = change } else { Fs.failing_changes = [change] }
   is_saved = {
-    save("out", "new map", "new export")
+    save("out", "new map", "new export", true)
     true
   } catch _ {
     false
@@ -177,4 +181,83 @@ test "a power cut or a disk error never leaves the export ahead of its map"
   found = "{io.read_text("out/map.json")}, {io.read_text("out/export.tsv")}"
   expect found is "old map, old export" | "new map, old export" | "new map, new export"
   if is_saved { expect found == "new map, new export" }
+}
+
+// Ways for the second release's layout to differ from the first's.
+table LayoutChange | from: Str | to: Str                               | keeps_export: Bool {
+  unchanged        | `10}`     | `10}`                                 | true
+  widened_column   | `10}`     | `20}`                                 | true
+  narrowed_column  | `10}`     | `1}`                                  | false
+  added_column     | `10}`     | `10}, {"name": "D1", "type": "date"}` | false
+}
+
+// Writes the inputs of a second release, which narrows both fields, and returns its
+// command line.
+fn second_release(change: LayoutChange) -> Text {
+  write_file("layout", vendor_json.replace(change.from, change.to))
+  write_file("fields", "[{po}, {queue}]".replace("10", "1"))
+  write_file("records", "id,kind,status,po,queue\n3,order,paid,B,\n")
+  "layout fields records out"
+}
+
+// Returns what a client gets from the folder's two files, or none if there's no export.
+fn read_by_client() -> Text? {
+  map_json = read_file("out/map.json") else panic("a published map is never lost")
+  var reader = Reader.open(map_json, try read_file("out/export.tsv")), found = List<Text>()
+  while reader.next() is some(reading) {
+    found.push(reading.id)
+    for name, value in reading.values { found.push("{name}={value}") }
+  }
+
+  found.join(" ")
+}
+
+test "whatever stops a run, the old reader reads what's left, and a rerun mends it" with scenarios {
+  change = each(LayoutChange.all)
+  with_tool(() => {
+    publish_first()
+    (first_map, command) = (read_file("out/map.json"), second_release(change))
+    ran = simulate(() => run_command(command))
+
+    has_new_map = read_file("out/map.json") != first_map
+    match read_by_client() {
+      some("1 po=A7 2 queue=") => expect change.keeps_export or not has_new_map
+      some("3 po=B") => expect has_new_map
+      some(other) => panic("the client read {other}")
+      none => expect not change.keeps_export
+    }
+
+    if ran.exit_code == 0 { expect read_by_client() == "3 po=B" }
+    expect run_command(command).exit_code == 0 and read_by_client() == "3 po=B"
+  })
+}
+
+test "a disk with no room for the export leaves both files as they were" with scenarios {
+  with_tool(() => {
+    publish_first()
+    (before, command) = (client_files(), second_release(each(LayoutChange.all)))
+    write_file("records", "id,kind,status,po,queue\n" + "3,order,paid,B,\n".repeat(2000))
+    main_host().edit_disk(disk => { disk.free_bytes = 10_000 })
+    expect run_command(command).exit_code == 3 and client_files() == before
+  })
+}
+
+test "an export that's replaced keeps its permissions, and a link to it still works"
+    with scenarios {
+  with_tool(() => {
+    publish_first()
+    main_host().run_function(() => {
+      io.rename("out/export.tsv", "out/private.tsv")
+      file_details.chmod("out/private.tsv", 0o600)
+      file_details.make_symlink("private.tsv", "out/export.tsv")
+    })
+
+    expect run_command(second_release(each(LayoutChange.all))).exit_code == 0
+    main_host().run_function(() => {
+      expect file_details.link_target("out/export.tsv") == "private.tsv".bytes
+      expect io.read_text("out/export.tsv").contains("\n3\torder\tpaid\tB")
+      expect file_details.metadata("out/private.tsv", true) is some(details)
+        and (details.mode & 0o777) == 0o600
+    })
+  })
 }

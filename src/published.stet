@@ -36,6 +36,13 @@ pub fn carry_over(published: ColumnMap, columns: [Column], wanted: [Field]) -> C
   next
 }
 
+// Whether the old reader, given the `next` map, takes any export that was written with the
+// published one. It refuses another header, and a value that the column can't hold.
+pub fn reads_old_export(published: ColumnMap, next: ColumnMap) -> Bool {
+  published.columns.size == next.columns.size
+    and every at, column in published.columns { next.columns[at].shape.can_carry(column.shape) }
+}
+
 fn updated(was: Placement, wanted: [Field]) -> Placement {
   claim stays(was, result)
 
