@@ -36,7 +36,7 @@
   record or has no CSV column. No field or spare column can be named id, kind or status.
 - `--new-client` never discards a map that's already there. A folder that has an export but no map is
   refused, even with `--new-client`, until the map is put back or the export is taken away.
-- The map is replaced before the export, and neither is until the new export is on the disk. A run
+- The map is replaced before the export, and neither is until both new files are on the disk. A run
   that stops in between leaves the new map with the old export, where new fields read as not
   applicable. If the run added a column, narrowed one or changed its type, so that the old reader
   could refuse that pair, it removes the old export first, and may leave the folder with none.

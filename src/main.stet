@@ -50,6 +50,17 @@ claim never uses files except [files.read, io.make_folders, io.lock, save]
 fn run(options: Options) -> u8 {
   claim if options.dry_run { save never called }
 
+  // A run succeeds only if its files and its report were written, and 0 means that every field fit.
+  claim if succeeds {
+    (options.dry_run or save returned _) and io.write_stdout returned _
+  }
+
+  claim if succeeds {
+    any planner.plan(_, _, _, _) returned plan {
+      result == if plan.misfits.is_empty() { 0 } else { 1 }
+    }
+  }
+
   vendor = parse_file(options.layout_file, source => Layout.parse(source))
   wanted = parse_file(options.fields_file, source => fields.parse(source, vendor))
   text = io.read_text(options.records_file.path())
@@ -135,16 +146,36 @@ fn lost_map() -> Refusal {
 
 // The two files can't be replaced in one step. The map goes first, so that no export ever has a
 // position that isn't on record, and an old export that it can't read goes before that. All of this
-// waits until the new export is on the disk, so that running out of room changes nothing.
+// waits until both new files are on the disk, so that one that can't be written changes nothing.
 fn save(folder: Path, map_json: Str, contents: Str, keeps_old_export: Bool) {
-  file_changes.save_by_writer(export_path(folder), (edit new_export) => {
-    new_export.add(contents)
-    new_export.sync()
-    if not keeps_old_export { remove_export(folder) }
-    io.save(map_path(folder), map_json)
+  // Each file gets its own text, and no failure is swallowed.
+  claim before save_after(path, text, _) {
+    (path == map_path(folder) and text == map_json)
+      or (path == export_path(folder) and text == contents)
+  }
+
+  claim if succeeds {
+    save_after(map_path(folder), _, _) returned _
+      and save_after(export_path(folder), _, _) returned _
+  }
+
+  claim if keeps_old_export { remove_export never called }
+  claim never uses files except [save_after, remove_export]
+
+  save_after(export_path(folder), contents, () => {
+    save_after(map_path(folder), map_json, () => if not keeps_old_export { remove_export(folder) })
   }) catch cause {
     fail WriteFailed { cause }
   }
+}
+
+// Puts the text on the disk, calls `first`, and only then replaces the file.
+fn save_after(path: Path, text: Str, first: fn() fails io.Error) {
+  file_changes.save_by_writer(path, (edit new_file) => {
+    new_file.add(text)
+    new_file.sync()
+    first()
+  })
 }
 
 // If export.tsv is a link, it has to stay, since the new export is saved where it leads.
@@ -158,6 +189,15 @@ fn report_error(exit_code: u8, message: Str) -> u8 {
 }
 
 fn main() -> u8 {
+  // The codes are spelled out as README.md gives them, so that a slip in a constant is caught too.
+  claim every run(_) returned code { result == code }
+  claim if run failed { result == 2 or result == 3 }
+  claim if read_back.verify failed Mismatch(_) or save failed or io.write_stdout failed {
+    result == 3
+  }
+
+  claim if result == 2 { save never called }
+
   options = cli.read<Options>("spare-columns") catch e { return cli.report(e) }
   run(options) catch e {
     match e {

@@ -1,7 +1,7 @@
 // These tests run the real main, and the real Go reader, on a simulated machine.
 import system { FakeDisk }
 import server/scenarios {
-  CommandResult, check_concurrent, main_host, read_file, run_command, write_file,
+  CommandResult, check_concurrent, main_host, read_file, start_command, run_command, write_file,
 }
 import ./old_reader { OldReader, Reader }
 
@@ -259,5 +259,40 @@ test "an export that's replaced keeps its permissions, and a link to it still wo
       expect file_details.metadata("out/private.tsv", true) is some(details)
         and (details.mode & 0o777) == 0o600
     })
+  })
+}
+
+test "a file that can't be written exits with 3, and is named" with scenarios {
+  with_tool(() => {
+    publish_first()
+    (before, command) = (client_files(), second_release(each(LayoutChange.all)))
+    path = each("out/map.json", "out/export.tsv")
+    main_host().run_function(() => file_details.chmod(system.any_path(path), 0o400))
+    expect run_command(command)
+      == CommandResult { exit_code: 3, stderr: "spare-columns: {path}: access is denied\n" }
+    expect client_files() == before
+  })
+}
+
+test "a folder that can't be made exits with 3" with scenarios {
+  with_tool(() => {
+    main_host().run_function(() => file_details.chmod(".", 0o500))
+    expect run_command("layout fields records out --new-client")
+      == CommandResult { exit_code: 3, stderr: "spare-columns: out: access is denied\n" }
+  })
+}
+
+test "a report that's lost exits with 3" with scenarios {
+  with_tool(() => {
+    tool = start_command("layout fields records out --new-client", has_piped_output: true)
+    tool.close_output()
+    expect tool.wait_for_exit(1m) == 3 and read_file("out/export.tsv") == first_export
+  })
+}
+
+test "a command line that's wrong exits with 2" with scenarios {
+  with_tool(() => {
+    ran = run_command("layout fields records" + each("", " out --new-client --effort 0", " out -x"))
+    expect ran.exit_code == 2 and client_files() == (none, none)
   })
 }
