@@ -49,6 +49,7 @@ claim never uses files except [files.read, io.make_folders, io.lock, save]
 
 fn run(options: Options) -> u8 {
   claim if options.dry_run { save never called }
+  claim before planner.plan(_, _, _, effort) { effort == options.effort }
 
   // A run succeeds only if its files and its report were written, and 0 means that every field fit.
   claim if succeeds {
@@ -189,6 +190,10 @@ fn report_error(exit_code: u8, message: Str) -> u8 {
 }
 
 fn main() -> u8 {
+  claim before run(options) {
+    last cli.read<Options> returned given and identical(given, options)
+  }
+
   // The codes are spelled out as README.md gives them, so that a slip in a constant is caught too.
   claim every run(_) returned code { result == code }
   claim if run failed { result == 2 or result == 3 }

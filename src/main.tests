@@ -69,6 +69,36 @@ test "a field that won't fit is explained, and the rest is exported" with scenar
   })
 }
 
+test "--effort says when the search gives up" with scenarios {
+  with_tool(() => {
+    // Each pair of these meets, and there are two columns. It takes a search two steps to see that.
+    write_file(
+      "layout",
+      """
+        \{"kinds": \{"p": ["open"], "q": ["open"], "r": ["open"]},
+         "columns": [\{"name": "F1", "type": "flag"}, \{"name": "F2", "type": "flag"}]}
+        """,
+    )
+    write_file(
+      "fields",
+      """
+        [\{"name": "a", "type": "flag", "kinds": ["p", "q"]},
+         \{"name": "b", "type": "flag", "kinds": ["q", "r"]},
+         \{"name": "c", "type": "flag", "kinds": ["r", "p"]}]
+        """,
+    )
+    write_file("records", "id,kind,status,a,b,c\n")
+
+    (option, reason) = each(
+      (" --effort 1", "The search gave up, so it may still fit. Try a larger --effort."),
+      (" --effort 2", "No arrangement has room for it as well as a, b."),
+      ("", "No arrangement has room for it as well as a, b."),
+    )
+    ran = run_command("layout fields records out --new-client{option}")
+    expect ran.exit_code == 1 and ran.stdout.contains("Left out: c, flag\n  {reason}\n")
+  })
+}
+
 test "a dry run writes nothing" with scenarios {
   with_tool(() => {
     ran = run_command("layout fields records out --new-client --dry-run")

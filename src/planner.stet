@@ -38,6 +38,10 @@ pub fn plan(
 ) -> Plan {
   claim if succeeds { published.is_kept(previous, result.map) }
 
+  // Both searches get just the steps that were asked for.
+  claim before search.make_room(_, _, steps) { steps == effort }
+  claim before repair.make_room(_, _, steps) { steps == effort }
+
   // No field goes missing in silence.
   claim if succeeds {
     every field in wanted { is_accounted_for(field.name, result.map, result.misfits) }

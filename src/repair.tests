@@ -49,6 +49,14 @@ test "a map that's too hard to complete is never called impossible" {
   expect not misfits.is_empty() and misfits.all(misfit => misfit.reason == :undecided)
 }
 
+test "a repair takes no more steps than it's given" {
+  // b meets both a and d, so it takes a step to push one of them out, and another to seat that.
+  puzzle = Puzzle(text_columns(2), [field("a", "p"), field("d", "q"), field("b", "p q")])
+  var board = Seating(puzzle)
+  board.reseat([some(0), some(1), none])
+  expect not make_room(edit board, 2, 1) and make_room(edit board, 2, 2)
+}
+
 test "a repair that fails puts every field back" (steps: u8) {
   puzzle = Puzzle(text_columns(2), [field("a", "p q"), field("b", "q r"), field("c", "r p")])
   var board = Seating(puzzle)
