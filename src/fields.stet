@@ -17,20 +17,55 @@ data FieldEntry {
 
 FieldEntry is Json { type_name as "type" }
 
+pub spec fn has_distinct_names(fields: [Field]) -> Bool {
+  every i in 0..fields.size, j in 0..i { fields[i].name != fields[j].name }
+}
+
+// The field has the entry's name and type, and applies to just the records that it chooses.
+spec fn FieldEntry.defines(self, field: Field, vendor: Layout) -> Bool {
+  field.name == @name
+    and field.shape.type_name() == @type_name
+    and field.shape.declared_width() == @width
+    and every record: Situation { field.applies.has(record) == @chooses(record, vendor) }
+}
+
+spec fn FieldEntry.chooses(self, record: Situation, vendor: Layout) -> Bool {
+  vendor.situations.has(record)
+    and (if @kinds is some(kinds) { kinds.has(record.kind) })
+    and (if @statuses is some(statuses) { statuses.has(record.status) })
+}
+
 // Returns the fields in the file's order, which is their priority.
 pub fn parse(source: [u8], vendor: Layout) -> List<Field> {
+  claim if succeeds { has_distinct_names(result) }
+  claim if succeeds {
+    json.decode_strict<List<FieldEntry>>(source) returns entries
+      and result.size == entries.size
+      and every at, entry in entries { entry.defines(result[at], vendor) }
+  }
+
   entries = json.decode_strict<List<FieldEntry>>(source) catch e { fail Refusal { message: "{e}" } }
   layout.check_names("field", entries.map(entry => entry.name))
-  entries.map(entry => Field {
-    name: entry.name,
-    shape: layout.shape_of("field {entry.name}", entry.type_name, entry.width),
-    applies: entry.applies(vendor),
-  })
+  entries.map(entry => entry.field(vendor))
+}
+
+fn FieldEntry.field(self, vendor: Layout) -> Field {
+  claim if succeeds { @defines(result, vendor) }
+
+  Field {
+    name: @name,
+    shape: layout.shape_of("field {@name}", @type_name, @width),
+    applies: @applies(vendor),
+  }
 }
 
 // Only the pairs that the layout has count. So a field for paid records never meets a field for
 // tickets, unless tickets can be paid.
 fn FieldEntry.applies(self, vendor: Layout) -> Set<Situation> {
+  claim if succeeds {
+    every record: Situation { result.has(record) == @chooses(record, vendor) }
+  }
+
   of_kinds = vendor.situations.filter(situation => is_chosen(@kinds, situation.kind))
   for kind in @kinds else [] {
     if not of_kinds.any(situation => situation.kind == kind) {

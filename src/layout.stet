@@ -51,6 +51,10 @@ pub fn columns_of(entries: [ColumnEntry]) -> List<Column> {
 
 // Refuses a name that's repeated, or that a fixed column has. `noun` says what they're names of.
 pub fn check_names(noun: Str, names: [Text]) {
+  claim if succeeds {
+    every i in 0..names.size, j in 0..i { names[i] != names[j] }
+  }
+
   var seen = Set.of(fixed_columns)
   for name in names {
     if not seen.add(name) {

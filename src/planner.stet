@@ -36,7 +36,23 @@ pub fn plan(
   wanted: [Field],
   effort: Effort = default_effort,
 ) -> Plan {
+  proved require fields.has_distinct_names(wanted)
   claim if succeeds { published.is_kept(previous, result.map) }
+
+  // The map has the columns and the fields as they're defined now.
+  claim if succeeds {
+    result.map.columns == columns
+      and every placement in result.map.placements { published.is_current(placement, wanted) }
+  }
+
+  // Two fields that the fields file lets meet are never in one column.
+  claim if succeeds {
+    every a in wanted, b in wanted, of_a in result.map.placements, of_b in result.map.placements {
+      if of_a.field.name == a.name and of_b.field.name == b.name and of_a.column == of_b.column {
+        a.name == b.name or not a.applies.has_any(b.applies)
+      }
+    }
+  }
 
   // Both searches get just the steps that were asked for.
   claim before search.make_room(_, _, steps) { steps == effort }
@@ -47,11 +63,24 @@ pub fn plan(
     every field in wanted { is_accounted_for(field.name, result.map, result.misfits) }
   }
 
+  // No field that's in the map is reported as left out, which would excuse it from being read back.
+  claim if succeeds {
+    every misfit in result.misfits, placement in result.map.placements {
+      misfit.field.name != placement.field.name
+    }
+  }
+
   var map = published.carry_over(previous, columns, wanted), misfits = List<Misfit>()
   unplaced = wanted.filter(field => previous.find(field.name) is none)
+  prove fields.has_distinct_names(unplaced)
+  prove every placement in map.placements, field in unplaced { placement.field.name != field.name }
   outcomes = arrange(map, unplaced, effort)
   for at, field in unplaced {
     invariant every done in unplaced[..at] { is_accounted_for(done.name, map, misfits) }
+    invariant every next in unplaced[at..] { not is_accounted_for(next.name, map, misfits) }
+    invariant every misfit in misfits, placement in map.placements {
+      misfit.field.name != placement.field.name
+    }
 
     match outcomes[at] {
       :seated(column) => map.place(Placement(field, column)) catch e {

@@ -20,10 +20,26 @@ spec fn stays(was: Placement, now: Placement) -> Bool {
   now.field.name == was.field.name and now.column == was.column and now.held.has_all(was.held)
 }
 
+// The map's copy of a field is the one in the fields file. If that has none, it applies to nothing.
+pub spec fn is_current(placement: Placement, wanted: [Field]) -> Bool {
+  (placement.field.applies.is_empty() or any field in wanted { field.name == placement.field.name })
+    and every field in wanted {
+      if field.name == placement.field.name { identical(field, placement.field) }
+    }
+}
+
 // Returns a map of just the published fields, as they're defined now. It fails if one has changed
 // so that it can't stay where it is.
 pub fn carry_over(published: ColumnMap, columns: [Column], wanted: [Field]) -> ColumnMap {
+  proved require fields.has_distinct_names(wanted)
   claim if succeeds { is_kept(published, result) }
+  claim if succeeds {
+    result.columns == columns and result.placements.size == published.placements.size
+  }
+
+  claim if succeeds {
+    every placement in result.placements { is_current(placement, wanted) }
+  }
 
   for at, column in published.columns {
     if columns.get(at)?.name != column.name {
@@ -44,7 +60,8 @@ pub fn reads_old_export(published: ColumnMap, next: ColumnMap) -> Bool {
 }
 
 fn updated(was: Placement, wanted: [Field]) -> Placement {
-  claim stays(was, result)
+  proved require fields.has_distinct_names(wanted)
+  claim stays(was, result) and is_current(result, wanted)
 
   field = wanted.first_where(each => each.name == was.field.name)
     else return Placement { ..was, field: Field { ..was.field, applies: Set() } }
