@@ -4,7 +4,7 @@ import ./layout { Layout, Name, Situation }
 import ./refusal { Refusal }
 import ./shapes { Shape, TypeName, Width }
 
-pub data Field { name: Text, shape: Shape, applies: Set<Situation> }
+pub data Field { name: Name, shape: Shape, applies: Set<Situation> }
 
 // Leaving out `kinds` or `statuses` means all of them.
 data FieldEntry {

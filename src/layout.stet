@@ -16,7 +16,7 @@ pub fn describe(situations: Set<Situation>) -> Text {
   situations.map(situation => situation.text()).join(", ")
 }
 
-pub data Column { name: Text, shape: Shape }
+pub data Column { name: Name, shape: Shape }
 pub data Layout { situations: Set<Situation>, columns: List<Column> }
 
 // Every record and every line of an export has these, besides its custom fields.
@@ -32,16 +32,49 @@ pub fn Layout.parse(source: [u8]) -> Layout {
   Layout { situations: situations_of(file.kinds), columns: columns_of(file.columns) }
 }
 
+pub spec fn is_listed(record: Situation, statuses_by_kind: Map<Text, List<Text>>) -> Bool {
+  statuses_by_kind.get(record.kind) is some(statuses) and statuses.has(record.status)
+}
+
 pub fn situations_of(statuses_by_kind: Map<Text, List<Text>>) -> Set<Situation> {
+  claim every record: Situation { result.has(record) == is_listed(record, statuses_by_kind) }
+
   var situations = Set<Situation>()
   for kind, statuses in statuses_by_kind {
-    for status in statuses { situations.add(Situation { kind, status }) }
+    invariant every record: Situation {
+      situations.has(record) == (is_listed(record, statuses_by_kind) and not _rest.has(record.kind))
+    }
+
+    spec before = situations
+    for at, status in statuses {
+      invariant every record: Situation {
+        situations.has(record)
+          == (before.has(record) or (record.kind == kind and statuses[..at].has(record.status)))
+      }
+
+      situations.add(Situation { kind, status })
+    }
   }
 
   situations
 }
 
+pub spec fn ColumnEntry.defines(self, column: Column) -> Bool {
+  column.name == @name
+    and column.shape.type_name() == @type_name
+    and column.shape.declared_width() == @width
+}
+
+pub spec fn has_distinct_names(columns: [Column]) -> Bool {
+  every i in 0..columns.size, j in 0..i { columns[i].name != columns[j].name }
+}
+
 pub fn columns_of(entries: [ColumnEntry]) -> List<Column> {
+  claim if succeeds { has_distinct_names(result) }
+  claim if succeeds {
+    result.size == entries.size and every at, entry in entries { entry.defines(result[at]) }
+  }
+
   check_names("column", entries.map(entry => entry.name))
   entries.map(entry => Column {
     name: entry.name,

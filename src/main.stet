@@ -80,7 +80,7 @@ fn run(options: Options) -> u8 {
 
   map_json = map_file.encode(plan.map)
   contents = writer.write(plan.map, source) catch e { fail about(options.records_file, e) }
-  left_out = Set.of(plan.misfits.map(misfit => misfit.field.name))
+  left_out = plan.left_out()
   read_back.verify(map_json, contents, source, left_out)
   if not options.dry_run {
     save(folder, map_json, contents, published.reads_old_export(previous, plan.map))

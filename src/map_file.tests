@@ -1,4 +1,5 @@
 import ./samples { columns, field, scope }
+import ./shapes { Shape }
 
 // As the Go module writes it.
 const old_map = `{"columns":[{"name":"C0","type":"text","width":10},{"name":"C1","type":"date"}],`
@@ -18,6 +19,26 @@ test "what a narrowed or removed field holds is saved" {
   map.place(Placement { field: field("po", "order"), column: 0, held: scope("order quote") })
   map.place(Placement { field: field("gone", ""), column: 0, held: scope("ticket") })
   expect parse(encode(map)).placements == map.placements
+}
+
+// The proof says what a map loads as, but not that it loads.
+test "a saved map loads, whatever its names" (
+  column: Name,
+  name: Name,
+  shape: Shape,
+  applies: Set<Situation>,
+  reserved: Set<Situation>,
+) {
+  if layout.fixed_columns.has(column) { return }  // A layout can't have such a column.
+  var map = ColumnMap([Column { name: column, shape }])
+  map.place(Placement {
+    field: Field { name, shape, applies },
+    column: 0,
+    held: applies.union(reserved),
+  })
+
+  loaded = parse(encode(map))
+  expect loaded.columns == map.columns and loaded.placements == map.placements
 }
 
 test "a map that was edited to break a rule is refused" {

@@ -11,6 +11,12 @@ import ./seating { Puzzle, Seating }
 pub data Plan { map: ColumnMap, misfits: List<Misfit> }
 pub data Misfit { field: Field, reason: Reason }
 
+pub fn Plan.left_out(self) -> Set<Text> {
+  var names = Set<Text>()
+  for misfit in @misfits { names.add(misfit.field.name) }
+  names
+}
+
 pub type Reason =
   | no_column            // None of the columns can carry its type and width.
   | held                 // Published fields that it would meet are in all those that can.

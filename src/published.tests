@@ -94,7 +94,7 @@ test "over many releases no field moves, and no map reads one field as another" 
     text = labeled_records(vendor, current)
     source = Records { text, vendor, wanted: current }
     (map_json, contents) = (map_file.encode(made.map), writer.write(made.map, source))
-    read_back.verify(map_json, contents, source, Set.of(made.misfits.map(each => each.field.name)))
+    read_back.verify(map_json, contents, source, made.left_out())
     maps.push(map_json)
     exports.push(contents)
     previous = map_file.parse(map_json)
