@@ -45,10 +45,29 @@ claim before save(_, map_json, contents, _) {
   read_back.verify(map_json, contents, _, _) returned _
 }
 
+// The map that's saved keeps every position in the one that was in that folder. It starts afresh
+// only if the folder had neither a map nor an export.
+claim before save(folder, map_json, _, _) {
+  last planner.plan returned plan
+    and map_file.is_file_of(map_json, plan.map)
+    and if last io.read(path, _) returned found {
+      path == map_path(folder) and any was: ColumnMap {
+        map_file.is_file_of(found, was) and published.is_kept(was, plan.map)
+      }
+    } else {
+      io.read(map_path(folder), _) failed io.Error { reason: :missing, .. }
+        and io.exists(export_path(folder)) returned false
+    }
+}
+
 claim never uses files except [files.read, io.make_folders, io.lock, save]
 
 fn run(options: Options) -> u8 {
   claim if options.dry_run { save never called }
+  claim before load_published(_, is_new_client) {
+    is_new_client == options.new_client and (options.dry_run or io.lock returned _)
+  }
+
   claim before planner.plan(_, _, _, effort) { effort == options.effort }
 
   // A run succeeds only if its files and its report were written, and 0 means that every field fit.

@@ -69,6 +69,25 @@ test "a field that won't fit is explained, and the rest is exported" with scenar
   })
 }
 
+test "a removed field's place stays reserved from run to run, until it returns" with scenarios {
+  with_tool(() => {
+    publish_first()
+    first_map = read_file("out/map.json")
+    write_file("fields3", "[{queue}, {paid_on}]")
+    write_file("records3", "id,kind,status,queue,paid_on\n3,order,paid,,2027-01-09\n")
+
+    // The second of these runs knows of po only as a field that was removed.
+    for _ in 0..2 {
+      ran = run_command("layout fields3 records3 out")
+      expect ran.exit_code == 1 and ran.stdout.contains("older maps have po there on order/paid\n")
+      expect read_file("out/export.tsv") == "id\tkind\tstatus\tT1\n3\torder\tpaid\t\\N\n"
+    }
+
+    expect run_command("layout fields records out").exit_code == 0
+    expect read_file("out/map.json") == first_map
+  })
+}
+
 test "--effort says when the search gives up" with scenarios {
   with_tool(() => {
     // Each pair of these meets, and there are two columns. It takes a search two steps to see that.
