@@ -8,7 +8,7 @@ import file_details
 import io
 import system
 import ./column_map { ColumnMap }
-import ./fields
+import ./fields { Field }
 import ./layout { Layout }
 import ./map_file
 import ./planner
@@ -62,13 +62,45 @@ claim before save(folder, map_json, _, _) {
 
 claim never uses files except [files.read, io.make_folders, io.lock, save]
 
+// The layout and the fields are what was parsed from their files.
+spec fn was_read(options: Options, vendor: Layout, wanted: [Field]) -> Bool {
+  last Layout.parse(layout_json) returned parsed_layout
+    and identical(parsed_layout, vendor)
+    and io.read(options.layout_file.path(), _) returned layout_json
+    and last fields.parse(fields_json, given) returned parsed_fields
+    and identical(given, vendor)
+    and identical(parsed_fields, wanted)
+    and io.read(options.fields_file.path(), _) returned fields_json
+}
+
 fn run(options: Options) -> u8 {
   claim if options.dry_run { save never called }
   claim before load_published(_, is_new_client) {
     is_new_client == options.new_client and (options.dry_run or io.lock returned _)
   }
 
+  claim before save(folder, _, _, _) { folder == options.folder.path() }
   claim before planner.plan(_, _, _, effort) { effort == options.effort }
+
+  // The plan and the check are of the files that the command line names.
+  claim before planner.plan(_, columns, wanted, _) {
+    last Layout.parse returned vendor
+      and columns == vendor.columns
+      and was_read(options, vendor, wanted)
+  }
+
+  claim before read_back.verify(_, _, source, _) {
+    was_read(options, source.vendor, source.wanted) and any io.read_text(path, _) returned text {
+      path == options.records_file.path() and text == source.text
+    }
+  }
+
+  // The check lets off only the fields that the plan left out.
+  claim before read_back.verify(_, _, _, left_out) {
+    last planner.plan returned plan and every name in left_out {
+      any misfit in plan.misfits { misfit.field.name == name }
+    }
+  }
 
   // A run succeeds only if its files and its report were written, and 0 means that every field fit.
   claim if succeeds {

@@ -8,6 +8,26 @@ pub data Mismatch { message: Text }
 // Fails unless the old reader gives back exactly the source's records, in order, with every field
 // but those in `left_out`. It gets the files' own text, so it shares nothing with the writer.
 pub fn verify(map_json: Str, contents: Str, source: Records, left_out: Set<Text>) {
+  claim before Reader.open(map, export) { map == map_json and export == contents }
+  claim before Records.for_each(records, _) { identical(records, source) }
+
+  // Each record is compared with the reader's next one, and neither has any left over.
+  claim before is_same(record, reading, excused) {
+    last Records.parse_row returned parsed
+      and identical(parsed, record)
+      and last Reader.next returned some(next)
+      and identical(next, reading)
+      and identical(excused, left_out)
+  }
+
+  claim if succeeds {
+    Records.for_each returned _
+      and is_same never returned false
+      and is_same.calls.size == Records.parse_row.calls.size
+      and Reader.next.calls.size == is_same.calls.size + 1
+      and last Reader.next returned none
+  }
+
   compare(map_json, contents, source, left_out) catch glue.LibraryError(e) {
     fail Mismatch { message: e.message }
   }

@@ -28,6 +28,12 @@ pub fn Records.for_each<E>(self, handle: fn(Record) fails E) {
 data Positions { id: Size, kind: Size, status: Size, of_fields: List<Size> }
 
 fn Records.find_columns(self, header: [Text]) -> Positions {
+  claim if succeeds {
+    [header[result.id], header[result.kind], header[result.status]] == ["id", "kind", "status"]
+      and result.of_fields.size == @wanted.size
+      and every at, field in @wanted { header.get(result.of_fields[at]) == field.name }
+  }
+
   for name in header {
     if not layout.fixed_columns.has(name) and not @wanted.any(field => field.name == name) {
       fail Refusal { message: "the column {name} isn't one of the fields" }
@@ -43,10 +49,32 @@ fn Records.find_columns(self, header: [Text]) -> Positions {
 }
 
 fn find_column(header: [Text], name: Str) -> Size {
+  claim if succeeds { header.get(result) == name }
+
   header.find_where(each => each == name) else fail Refusal { message: "there's no column {name}" }
 }
 
+// A field that applies has its cell as it is, and one that doesn't has no entry and lost nothing.
+spec fn has_cell(values: Map<Text, Text>, situation: Situation, field: Field, cell: Str) -> Bool {
+  if field.applies.has(situation) {
+    values.get(field.name) == cell and field.shape.allows(cell)
+  } else {
+    not values.has(field.name) and cell.is_empty()
+  }
+}
+
 fn Records.parse_row(self, row: [Text], positions: Positions) -> Record {
+  claim if succeeds {
+    result.id == row[positions.id]
+      and result.situation == Situation { kind: row[positions.kind], status: row[positions.status] }
+  }
+
+  claim if succeeds and fields.has_distinct_names(@wanted) {
+    every at, field in @wanted {
+      has_cell(result.values, result.situation, field, row[positions.of_fields[at]])
+    }
+  }
+
   situation = Situation { kind: row[positions.kind], status: row[positions.status] }
   if not @vendor.situations.has(situation) {
     fail Refusal { message: "the layout has no kind and status {situation.text()}" }
@@ -54,6 +82,12 @@ fn Records.parse_row(self, row: [Text], positions: Positions) -> Record {
 
   var values = Map<Text, Text>()
   for at, field in @wanted {
+    invariant if fields.has_distinct_names(@wanted) {
+      (every done in 0..at {
+        has_cell(values, situation, @wanted[done], row[positions.of_fields[done]])
+      }) and every next in at..@wanted.size { not values.has(@wanted[next].name) }
+    }
+
     value = row[positions.of_fields[at]]
     if field.applies.has(situation) {
       if not field.shape.allows(value) {
