@@ -1,7 +1,7 @@
 // What a new map owes to the one that a client already has.
 import ./column_map { ColumnMap, Placement }
 import ./fields { Field }
-import ./layout { Column }
+import ./layout { Column, Situation }
 import ./refusal { Refusal }
 
 // Every published field is in the column of the same position and name, and still holds it
@@ -67,4 +67,23 @@ fn updated(was: Placement, wanted: [Field]) -> Placement {
     else return Placement { ..was, field: Field { ..was.field, applies: Set() } }
 
   Placement { field, column: was.column, held: was.held.union(field.applies) }
+}
+
+// What's kept from each release to the next is kept over any number of them.
+pub proof fn is_kept_for_good(first: ColumnMap, second: ColumnMap, third: ColumnMap) {
+  require is_kept(first, second) and is_kept(second, third)
+  claim is_kept(first, third)
+}
+
+// Where two releases of a map use one column for one record, it's for the same field. So neither
+// map reads a value in the other's export as another field's.
+pub proof fn is_never_misread(older: ColumnMap, newer: ColumnMap, record: Situation) {
+  require is_kept(older, newer)
+  claim every was in older.placements, now in newer.placements {
+    if was.column == now.column
+        and was.field.applies.has(record)
+        and now.field.applies.has(record) {
+      was.field.name == now.field.name
+    }
+  }
 }
