@@ -1,4 +1,6 @@
 // These tests run the real main, and the real Go reader, on a simulated machine.
+import json
+import random { Rng }
 import system { FakeDisk }
 import server/scenarios {
   CommandResult, check_concurrent, main_host, read_file, start_command, run_command, write_file,
@@ -344,4 +346,143 @@ test "a command line that's wrong exits with 2" with scenarios {
     ran = run_command("layout fields records" + each("", " out --new-client --effort 0", " out -x"))
     expect ran.exit_code == 2 and client_files() == (none, none)
   })
+}
+
+// What follows is a model of a client's releases. It calls none of the program's code, and learns
+// each field's position from the export alone.
+const model_records: List<Text> = ["a,open", "a,paid", "b,open", "b,paid", "c,open", "c,paid"]
+
+data ModelField { name: Text, kinds: List<Text>, statuses: List<Text> }
+data ModelPlace { column: Int, held: Set<Text> }
+
+fn ModelField.applies(self) -> Set<Text> {
+  Set.of(@kinds.flat_map(kind => @statuses.map(status => "{kind},{status}")))
+}
+
+// Each record is there twice: once with every field's name as its value, and once all blank.
+fn ModelField.value(self, record: Str, id: Str) -> Text? {
+  if not @applies().has(record) { none } else if id == "named" { @name } else { "" }
+}
+
+fn some_of(edit rng: Rng, words: Str) -> List<Text> {
+  var chosen: List<Text> = words.words().map(word => "{word}")
+  rng.shuffle(edit chosen)
+  chosen.truncate(1 + rng.below(2))
+  chosen
+}
+
+// Removes a field now and then, adds or redefines one or two, and changes their order.
+fn revised(edit rng: Rng, take wanted: List<ModelField>) -> List<ModelField> {
+  removed = "f{rng.below(12)}"
+  wanted.retain(field => field.name != removed)
+  for _ in 0..=rng.below(2) {
+    name = "f{rng.below(8)}"
+    wanted.retain(field => field.name != name)
+    wanted.push(ModelField {
+      name,
+      kinds: some_of(edit rng, "a b c"),
+      statuses: some_of(edit rng, "open paid"),
+    })
+  }
+
+  rng.shuffle(edit wanted)
+  wanted
+}
+
+// Has a line for each record, which ends with the cells that `cells_of` gives for it and its id.
+fn model_table(names: [Text], separator: Str, cells_of: fn(Str, Str) -> List<Text>) -> Text {
+  var lines: List<Text> = ["id,kind,status" + names.map(name => ",{name}").join("")]
+  for record in model_records {
+    for id in ["named", "blank"] {
+      lines.push("{id},{record}" + cells_of(record, id).map(cell => ",{cell}").join(""))
+    }
+  }
+
+  lines.join("\n").replace(",", separator) + "\n"
+}
+
+fn write_release(columns: [Text], wanted: [ModelField]) {
+  text = `"type": "text", "width": 10`
+  kinds = ["a", "b", "c"].map(kind => "\"{kind}\": [\"open\", \"paid\"]")
+  spare = columns.map(name => "\{\"name\": \"{name}\", {text}}")
+  write_file("layout", "\{\"kinds\": \{{kinds.join(",")}}, \"columns\": [{spare.join(",")}]}")
+
+  entries = wanted.map(field => {
+    choice = "\"kinds\": {json.encode(field.kinds)}, \"statuses\": {json.encode(field.statuses)}"
+    "\{\"name\": \"{field.name}\", {text}, {choice}}"
+  })
+
+  write_file("fields", "[{entries.join(",")}]")
+  write_file("records", model_table(wanted.map(field => field.name), ",", (record, id) => {
+    wanted.map(field => field.value(record, id) else "")
+  }))
+}
+
+fn is_taken(places: Map<Text, ModelPlace>, name: Str, place: ModelPlace) -> Bool {
+  places.any(
+    (other, its) => other != name and its.column == place.column and its.held.has_any(place.held)
+  )
+}
+
+fn column_in(export: Str, name: Str) -> Int? {
+  for line in export.lines() {
+    if line.split('\t').list().find(name) is some(at) { return at - 3 }
+  }
+
+  none
+}
+
+fn model_export(columns: [Text], wanted: [ModelField], places: Map<Text, ModelPlace>) -> Text {
+  model_table(columns, "\t", (record, id) => List.filled_by(columns.size, at => {
+    values = wanted.filter_map(field => {
+      if places.get(field.name)?.column == at { field.value(record, id) } else { none }
+    })
+
+    if values.is_empty() { `\N` } else { values.join(" and ") }
+  }))
+}
+
+test "over many releases, the command agrees with a model of what's published" (seed: u64)
+    with scenarios {
+  var rng = random.new(seed), columns: List<Text> = ["T0", "T1"]
+  var last_wanted = List<ModelField>(), last_places = Map<Text, ModelPlace>()
+  with_tool(
+    () => for _ in 0..8 {
+      wanted = revised(edit rng, last_wanted)
+      if rng.below(6) == 0 { columns.push("T{columns.size}") }
+      write_release(columns, wanted)
+      before = client_files()
+      ran = run_command("layout fields records out --new-client")
+
+      // A published field holds its column wherever it has ever applied.
+      var places = copy last_places
+      for field in wanted {
+        if edit places.get(field.name) is some(place) { place.held.add_all(field.applies()) }
+      }
+
+      if places.any((name, place) => is_taken(places, name, place)) {
+        expect ran.exit_code == 2 and client_files() == before
+        continue
+      }
+
+      export = read_file("out/export.tsv") else panic("the run was refused: {ran.stderr}")
+      for field in wanted {
+        if not places.has(field.name) and column_in(export, field.name) is some(column) {
+          places[field.name] = ModelPlace { column, held: field.applies() }
+        }
+      }
+
+      expect export == model_export(columns, wanted, places)
+      expect not places.any((name, place) => is_taken(places, name, place))
+      expect ran.exit_code == if wanted.all(field => places.has(field.name)) { 0 } else { 1 }
+      for field in wanted {
+        expect ran.stdout.contains("Left out: {field.name},") != places.has(field.name)
+        expect places.has(field.name) or every column in 0..columns.size {
+          is_taken(places, field.name, ModelPlace { column, held: field.applies() })
+        }
+      }
+
+      (last_wanted, last_places) = (wanted, places)
+    }
+  )
 }
