@@ -40,3 +40,10 @@ test "two fields can't have one name" {
     message: "field f: that name is already taken",
   }
 }
+
+test "a field can't have a fixed column's name" {
+  name = each("id", "kind", "status")
+  expect parse(`[{"name": "` + name + `", "type": "flag"}]`, vendor()) fails Refusal {
+    message: "field {name}: that name is already taken",
+  }
+}

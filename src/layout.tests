@@ -24,3 +24,8 @@ test "a mistake in a column is refused" {
   expect refusal_of(`{"name": "A", "type": "text", "width": 0}`).contains("columns[0].width")
   expect refusal_of(`{"name": "", "type": "flag"}`).contains("columns[0].name")
 }
+
+test "an unknown member is refused" {
+  expect Layout.parse(`{"kinds": {}, "columns": [], "spare": []}`) fails Refusal { .. }
+  expect refusal_of(`{"name": "A", "type": "flag", "size": 1}`).ends_with("isn't allowed here")
+}

@@ -180,6 +180,17 @@ test "bad input is refused, and names its file" with scenarios {
   })
 }
 
+test "a bad value refuses the run, even if its field was left out" with scenarios {
+  with_tool(() => {
+    publish_first()
+    write_file("records2", "id,kind,status,po,paid_on\n3,order,paid,B8,soon\n")
+    expect_refused(
+      "layout fields2 records2 out",
+      `records2: line 2: paid_on is date, so it can't be "soon"`,
+    )
+  })
+}
+
 test "a damaged map isn't taken for a missing one" with scenarios {
   with_tool(() => {
     publish_first()

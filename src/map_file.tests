@@ -51,6 +51,13 @@ test "a map that was edited to break a rule is refused" {
   }
 }
 
+test "deleting what a field has reserved frees that place" {
+  narrowed = old_map.replace(`["open"]}`, `["open"]},"reserved":{"quote":["open"]}`)
+  var held = parse(narrowed), freed = parse(old_map)
+  expect held.place(Placement(field("memo", "quote"), 0)) fails Refusal { .. }
+  expect freed.place(Placement(field("memo", "quote"), 0)) succeeds
+}
+
 test "a member that a save would lose is refused" {
   expect parse(old_map.replace(`"column":"C1"`, `"column":"C1","note":"x"`)) fails Refusal { .. }
 }

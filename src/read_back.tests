@@ -1,6 +1,7 @@
 import csv
 import ./column_map { ColumnMap, Placement }
-import ./layout { Layout }
+import ./fields { Field }
+import ./layout { Column, Layout, Situation }
 import ./map_file
 import ./samples { columns, field, scope }
 import ./shapes { Shape }
@@ -39,6 +40,22 @@ table Awkward | text: Str {
 test "text made of awkward characters reads back" (parts: List<Awkward>) {
   value = parts.map(part => part.text).join("")
   verify_export(order_row(value, value), :text(max(parts.size, 1)))
+}
+
+test "a column, a field, a kind and a status may have awkward names" (parts: List<Awkward>) {
+  name = "x" + parts.map(part => part.text).join("")
+  situations = Set.of([Situation { kind: name, status: name }])
+  vendor = Layout { situations, columns: [Column { name, shape: :flag }] }
+  wanted = [Field { name, shape: :flag, applies: situations }]
+  var map = ColumnMap(vendor.columns), out = csv.Writer.for_programs(',')
+  map.place(Placement(wanted[0], 0))
+  out.write_row(["id", "kind", "status", name])
+  out.write_row(["", name, name, "Y"])
+
+  text = out.take_text()
+  source = Records { text, vendor, wanted }
+  expect writer.write(map, source).ends_with("\tY\n")
+  verify(map_file.encode(map), writer.write(map, source), source, Set())
 }
 
 test "any value that a shape allows reads back" (id: Text, value: Text, shape: Shape) {
