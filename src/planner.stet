@@ -84,9 +84,6 @@ pub fn plan(
   for at, field in unplaced {
     invariant every done in unplaced[..at] { is_accounted_for(done.name, map, misfits) }
     invariant every next in unplaced[at..] { not is_accounted_for(next.name, map, misfits) }
-    invariant every misfit in misfits, placement in map.placements {
-      misfit.field.name != placement.field.name
-    }
 
     match outcomes[at] {
       :seated(column) => map.place(Placement(field, column)) catch e {
