@@ -245,6 +245,8 @@ fn main() -> u8 {
     last cli.read<Options> returned given and identical(given, options)
   }
 
+  claim run called or cli.read<Options> failed
+
   // The codes are spelled out as README.md gives them, so that a slip in a constant is caught too.
   claim every run(_) returned code { result == code }
   claim if run failed { result == 2 or result == 3 }
