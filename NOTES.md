@@ -8,6 +8,9 @@
 - **When does a field count as published?** Here, as soon as a map that has it is written.
 - **May the place of a removed or narrowed field be used again?** Here it isn't, because a client that
   still has an older map would read the new field's values as the old field's.
+- **If a run that changes the columns stops halfway, is no export better than an unreadable one?** Here
+  it is, so that nobody sends a client a pair of files that their reader refuses. The two files can't
+  be replaced in one step, so one of those outcomes has to be possible.
 
 ## Rules that must always hold
 1. Two fields that can apply to the same record never share a column.

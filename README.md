@@ -23,7 +23,8 @@ Placed 8 of 9 fields, and the old reader read every value back. Wrote map.json a
 
 The last operand is the client's folder. Its map.json is the record of what has been published, so
 keep it, and leave out `--new-client` from then on. To take over from the old writer, put its map
-there. Writing a map fixes its positions, so look first with `--dry-run`.
+there. A folder with an export but no map is refused, since its positions would be lost. Writing a map
+fixes its positions, so look first with `--dry-run`.
 
 | Exit code | Meaning |
 |-|-|
@@ -48,23 +49,44 @@ The types are `text` and `number`, which have a `width` in characters, `date` (2
 
 ## How sure it is
 **Proved:**
-- In any column map, two fields that apply to the same kind and status never share a column, and each
-  field's column allows every value that the field does. The search isn't proved: each position that
-  it proposes is checked as it enters the map.
-- A plan keeps each published field in the column of the same position and name, and still reserves
-  that column wherever the field ever applied.
-- Each field is either in the plan's map or on its list of those left out.
-- When a record's cells are chosen, no field's value overwrites another's, and a column that no field
-  uses for that record is not applicable.
-- No map or export is saved unless that same text has passed the check below, and a dry run saves none.
+- **Sharing.** Two fields that the fields file lets apply to the same kind and status never share a
+  column in the saved map. That map has each placed field with the type, kinds and statuses that the
+  file gives it now, in a column that allows every value that the field does. The search isn't
+  proved: each position that it proposes is checked as it enters the map.
+- **Positions.** The saved map.json keeps each field of the map.json that was in the folder, removed
+  ones too, in the column of the same position and name, and still reserves that column wherever the
+  field ever applied. A run starts afresh only if it found neither a map nor an export. If a saved
+  map loads, it loads as it was saved.
+- **Older maps.** So over any number of runs, two maps never use one column of one record for
+  different fields, unless map.json was edited or replaced in between.
+- **Left-out fields.** Each field is in the plan's map or on its list of those left out, never both.
+- **Cells.** A CSV row's cells become its record's values unchanged, or else the row is refused. When
+  the record's spare cells are chosen, no field's value overwrites another's, and a column that no
+  field uses for that record is not applicable.
+- **Saving.** No map or export is saved unless that same text has passed the check below. The check
+  is of the files on the command line, compares every record that's parsed from them, and lets off
+  only the fields that the plan left out. A dry run saves neither file.
+- **Exit codes.** A run exits with 0 or 1 only if its report was written and, unless it's a dry run,
+  both saves succeeded. It's 0 just when no field was left out. A failed save, report or check exits
+  with 3, and a run that exits with 2 hasn't begun to save.
+- **Effort.** Both searches are given just the steps that `--effort` asks for.
+
+The proofs go from the bytes that the JSON library reads, and the rows that the CSV library gives, to
+the text that's handed over to be saved. They don't say that good input is accepted.
 
 **Checked on every run:** the Go reader gives back each record and each exported value exactly, with
-blank and not applicable told apart.
+blank and not applicable told apart. That is what covers the export's text and its escapes.
 
-**Only tested:** reading the inputs, and so which records a field applies to; saving and loading the
-map; the Go module; and the report. Also that a field is called impossible only when it is (against
-trying every assignment), that older maps never read one field as another, that the old writer's map
-gives the same export byte for byte, two runs at once, and power cuts.
+**Only tested:**
+- That good input is accepted, and that a saved map loads. The whole command is compared with a model
+  over many releases of a client's fields.
+- Reading the layout, going through the CSV's rows, which values a type allows, the Go module, and
+  the report, with its explanation of each field that was left out.
+- That a field is called impossible only when it is (against trying every assignment), and that the
+  searches stop when their steps run out.
+- That the old writer's map gives the same export byte for byte.
+- Writing the files, and two runs at once. After a kill, a power cut or a disk error at each step,
+  the Go reader reads any export that's left, using the map beside it.
 
 The records and the export are held in memory. 200,000 records with 1,000 fields and 100 columns (320
 MB of CSV) took about 40 seconds and 620 MB, not counting the Go reader's process.
