@@ -163,6 +163,35 @@ test "a change that would move a published field is refused" with scenarios {
   })
 }
 
+test "a field that its column can no longer carry is placed afresh under a new name"
+    with scenarios {
+  with_tool(() => {
+    publish_first()
+    write_file(
+      "layout",
+      vendor_json.replace(`10}`, `1}, {"name": "T2", "type": "text", "width": 10}`),
+    )
+    write_file("fields", "[{po.replace(`"po"`, `"po2"`)}]")
+    write_file("records", "id,kind,status,po2\n1,order,open,A7\n")
+
+    // The second of these runs loads the map that the first saved.
+    for _ in 0..2 {
+      ran = run_command("layout fields records out")
+      expect ran.stderr == "" and ran.exit_code == 0
+      expect ran.stdout.starts_with("T1 text(1): po (removed), queue (removed)\n")
+      expect read_file("out/export.tsv") == "id\tkind\tstatus\tT1\tT2\n1\torder\topen\t\\N\tA7\n"
+    }
+
+    // They can't come back as they were.
+    write_file("fields", "[{po}]")
+    expect_refused(
+      "layout fields records out",
+      "a published field can't keep its position: field po is text(10), which doesn't fit its "
+        + "column T1, text(1)",
+    )
+  })
+}
+
 test "bad input is refused, and names its file" with scenarios {
   with_tool(() => {
     publish_first()
