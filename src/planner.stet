@@ -43,6 +43,7 @@ pub fn plan(
   effort: Effort = default_effort,
 ) -> Plan {
   proved require fields.has_distinct_names(wanted)
+  claim if published.can_stay(previous, columns, wanted) { succeeds }
   claim if succeeds { published.is_kept(previous, result.map) }
 
   // The map has the columns and the fields as they're defined now.

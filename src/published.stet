@@ -28,10 +28,32 @@ pub spec fn is_current(placement: Placement, wanted: [Field]) -> Bool {
     }
 }
 
+// The published columns are still there, and no field in the fields file has outgrown its place.
+pub spec fn can_stay(published: ColumnMap, columns: [Column], wanted: [Field]) -> Bool {
+  has_same_start(published.columns, columns)
+    and every was in published.placements, field in wanted {
+      if field.name == was.field.name {
+        columns[was.column].shape.can_carry(field.shape) and every other in published.placements {
+          if other.column == was.column and other.field.name != field.name {
+            is_clear_of(field, other, wanted)
+          }
+        }
+      }
+    }
+}
+
+// The field applies nowhere that the other one ever did, or does now.
+spec fn is_clear_of(field: Field, other: Placement, wanted: [Field]) -> Bool {
+  not field.applies.has_any(other.held) and every now in wanted {
+    if now.name == other.field.name { not field.applies.has_any(now.applies) }
+  }
+}
+
 // Returns a map of just the published fields, as they're defined now. It fails if one has changed
 // so that it can't stay where it is.
 pub fn carry_over(published: ColumnMap, columns: [Column], wanted: [Field]) -> ColumnMap {
   proved require fields.has_distinct_names(wanted)
+  claim if can_stay(published, columns, wanted) { succeeds }
   claim if succeeds { is_kept(published, result) }
   claim if succeeds {
     result.columns == columns and result.placements.size == published.placements.size
