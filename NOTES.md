@@ -24,9 +24,9 @@
 ## Other rules
 - A published field may change its type, width, kinds or statuses if it still fits where it is. If it
   doesn't, the whole run is refused. Give it a new name to have it placed afresh.
-- A removed field stays in the map and applies to nothing, and gets its column back if it returns.
-  Once no client has an older map, deleting its entry from map.json frees its place. So does deleting
-  a narrowed field's `reserved`.
+- A removed field stays in the map and applies to nothing, so its column needn't fit it any longer.
+  If it returns, it gets that column back, and has to fit there. Once no client has an older map,
+  deleting its entry from map.json frees its place. So does deleting a narrowed field's `reserved`.
 - The layout may gain columns at its end, but a published map's columns can't be renamed, reordered
   or removed. The old reader needs the new map once the header has changed.
 - A new field prefers a column that isn't text, then the narrowest, then the first. The same input

@@ -16,10 +16,11 @@ pub type ColumnMap {
   pub readonly columns: List<Column>,
   pub readonly placements: List<Placement> = [],
 }
-  // Each field is in a column that can hold all of its values.
+  // Each field is in a column that can hold all of its values. One that was removed has none.
   claim every placement in @placements {
     placement.column < @columns.size
-      and @columns[placement.column].shape.can_carry(placement.field.shape)
+      and (placement.field.applies.is_empty()
+        or @columns[placement.column].shape.can_carry(placement.field.shape))
   }
   // No field is there twice, and fields that share a column hold it for different records.
   claim every i in 0..@placements.size, j in 0..i {
@@ -46,7 +47,7 @@ pub fn ColumnMap.place(edit self, placement: Placement) {
   column = @columns.get(placement.column)
     else fail Refusal { message: "field {field.name}: its column isn't in the layout" }
 
-  if not column.shape.can_carry(field.shape) {
+  if not field.applies.is_empty() and not column.shape.can_carry(field.shape) {
     fail Refusal {
       message: "field {field.name} is {field.shape.describe()}, which doesn't fit its column "
         + "{column.name}, {column.shape.describe()}",

@@ -70,7 +70,15 @@ pub fn carry_over(published: ColumnMap, columns: [Column], wanted: [Field]) -> C
   }
 
   var next = ColumnMap(columns)
-  for was in published.placements { next.place(updated(was, wanted)) }
+  for at, was in published.placements {
+    invariant next.columns == columns and next.placements.size == at
+    invariant every done, now in next.placements {
+      is_update_of(now, published.placements[done], wanted)
+    }
+
+    next.place(updated(was, wanted))
+  }
+
   next
 }
 
@@ -81,9 +89,16 @@ pub fn reads_old_export(published: ColumnMap, next: ColumnMap) -> Bool {
     and every at, column in published.columns { next.columns[at].shape.can_carry(column.shape) }
 }
 
+// It's the same field in the same place, and holds no more than it did or needs to.
+spec fn is_update_of(now: Placement, was: Placement, wanted: [Field]) -> Bool {
+  stays(was, now)
+    and is_current(now, wanted)
+    and every record in now.held { was.held.has(record) or now.field.applies.has(record) }
+}
+
 fn updated(was: Placement, wanted: [Field]) -> Placement {
   proved require fields.has_distinct_names(wanted)
-  claim stays(was, result) and is_current(result, wanted)
+  claim is_update_of(result, was, wanted)
 
   field = wanted.first_where(each => each.name == was.field.name)
     else return Placement { ..was, field: Field { ..was.field, applies: Set() } }
