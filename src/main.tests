@@ -120,6 +120,27 @@ test "--effort says when the search gives up" with scenarios {
   })
 }
 
+test "a run that has published its map doesn't suggest a larger --effort" with scenarios {
+  with_tool(() => {
+    // These all fit, but only if d or a is moved from the first column that's free.
+    write_release(
+      ["T0", "T1"],
+      [
+        ModelField { name: "a", kinds: ["a"], statuses: ["open"] },
+        ModelField { name: "d", kinds: ["c"], statuses: ["open"] },
+        ModelField { name: "b", kinds: ["a", "b"], statuses: ["open"] },
+        ModelField { name: "c", kinds: ["b", "c"], statuses: ["open"] },
+      ],
+    )
+
+    command = "layout fields records out --new-client"
+    expect run_command("{command} --dry-run").exit_code == 0
+    ran = run_command("{command} --effort 1")
+    expect ran.exit_code == 1 and run_command(command).exit_code == 1
+    expect not ran.stdout.contains("Try a larger --effort")
+  })
+}
+
 test "a dry run writes nothing" with scenarios {
   with_tool(() => {
     ran = run_command("layout fields records out --new-client --dry-run")
