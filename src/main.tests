@@ -547,3 +547,21 @@ test "over many releases, the command agrees with a model of what's published" (
     }
   )
 }
+
+test "if the report suggests a larger --effort, it's not too late for one" (seed: u64)
+    with scenarios {
+  var rng = random.new(seed), wanted = List<ModelField>()
+  command = "layout fields records out --new-client"
+  with_tool(
+    () => for _ in 0..2 {
+      for _ in 0..4 { wanted = revised(edit rng, wanted) }
+      write_release(["T0", "T1", "T2"], wanted)
+      at_best = run_command("{command} --dry-run")
+      for option in [" --dry-run", ""] {
+        if run_command("{command} --effort 1{option}").stdout.contains("Try a larger --effort") {
+          expect run_command("{command} --dry-run") == at_best
+        }
+      }
+    }
+  )
+}
