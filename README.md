@@ -39,7 +39,8 @@ demo/ has an example of each input.
 - **The fields** are listed most important first. A field applies to each of its `kinds` in each of
   its `statuses`, and leaving either out means all of them. It's left out if it can't fit beside the
   published fields and the earlier ones that fit, however the unpublished ones are arranged. On a
-  very tight map the search may give up, which it says, and `--effort` lets it try for longer.
+  tight map the search may give up, which it says. `--effort` lets it try for longer, but only until
+  the map is written, so choose one with `--dry-run`.
 - **The records** are CSV, with `id`, `kind`, `status` and a column for each field. An empty cell is
   blank where its field applies, and otherwise not applicable.
 - **The export** has tabs between its cells. An empty cell is blank, and `\N` is not applicable.

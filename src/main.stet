@@ -140,7 +140,7 @@ fn run(options: Options) -> u8 {
   placed = "{wanted.size - left_out.size} of {wanted.size.with_noun("field", "fields")}"
   outcome = if options.dry_run { "Nothing was written" } else { "Wrote map.json and export.tsv" }
   summary = "Placed {placed}, and the old reader read every value back. {outcome}.\n"
-  io.write_stdout("{report.describe(plan, previous)}\n{summary}") catch cause {
+  io.write_stdout("{report.describe(plan, previous, options.dry_run)}\n{summary}") catch cause {
     fail WriteFailed { cause }
   }
 

@@ -111,7 +111,12 @@ test "--effort says when the search gives up" with scenarios {
     write_file("records", "id,kind,status,a,b,c\n")
 
     (option, reason) = each(
-      (" --effort 1", "The search gave up, so it may still fit. Try a larger --effort."),
+      (" --effort 1 --dry-run", "The search gave up, so it may still fit. Try a larger --effort."),
+      (
+        " --effort 1",
+        "The search gave up, so it might have fit. Now that the other fields are published, "
+          + "they can't move to make room.",
+      ),
       (" --effort 2", "No arrangement has room for it as well as a, b."),
       ("", "No arrangement has room for it as well as a, b."),
     )

@@ -5,12 +5,12 @@ import ./fields { Field }
 import ./layout
 import ./planner { Misfit, Plan, Shortage }
 
-// `previous` is the published map, which says which of the fields are new.
-pub fn describe(plan: Plan, previous: ColumnMap) -> Text {
+// `previous` is the map that the run found, which says which of the fields are new.
+pub fn describe(plan: Plan, previous: ColumnMap, is_dry_run: Bool) -> Text {
   var lines = column_lines(plan.map, previous)
   for misfit in plan.misfits {
     lines.push("")
-    lines.append(explanation(misfit, plan.map))
+    lines.append(explanation(misfit, plan.map, is_dry_run))
   }
 
   // The names come from the input files, so they mustn't be able to control a terminal.
@@ -34,11 +34,11 @@ fn label(field: Field, previous: ColumnMap) -> Text {
 }
 
 // Gives the reason, and then what is in the way in each column that could carry the field.
-fn explanation(misfit: Misfit, map: ColumnMap) -> List<Text> {
+fn explanation(misfit: Misfit, map: ColumnMap, is_dry_run: Bool) -> List<Text> {
   field = misfit.field
   var lines: List<Text> = [
     "Left out: {field.name}, {field.shape.describe()}",
-    "  {reason(misfit, map)}",
+    "  {reason(misfit, map, is_dry_run)}",
   ]
   for at, column in map.columns {
     if not column.shape.can_carry(field.shape) { continue }
@@ -52,13 +52,15 @@ fn explanation(misfit: Misfit, map: ColumnMap) -> List<Text> {
   lines
 }
 
-fn reason(misfit: Misfit, map: ColumnMap) -> Text {
+fn reason(misfit: Misfit, map: ColumnMap, is_dry_run: Bool) -> Text {
   match misfit.reason {
     :no_column => "No spare column can carry it. {widest_hint(misfit.field, map)}"
     :held => "Published fields, which can't move, are in every column that can carry it."
     :crowded(shortage) => describe_shortage(shortage, map)
     :tangled(others) => "No arrangement has room for it as well as {others.join(", ")}."
-    :undecided => "The search gave up, so it may still fit. Try a larger --effort."
+    :undecided if is_dry_run => "The search gave up, so it may still fit. Try a larger --effort."
+    :undecided => "The search gave up, so it might have fit. Now that the other fields are "
+      + "published, they can't move to make room."
   }
 }
 

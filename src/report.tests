@@ -4,7 +4,7 @@ import ./shapes { Shape }
 // The report for `wanted`, once `earlier` has been published.
 fn report_of(shapes: [Shape], wanted: [Field], earlier: [Field] = []) -> Text {
   previous = planner.plan(ColumnMap([]), columns(shapes), earlier).map
-  describe(planner.plan(previous, columns(shapes), wanted), previous)
+  describe(planner.plan(previous, columns(shapes), wanted), previous, is_dry_run: false)
 }
 
 test "each column lists its fields, and marks those that are new or removed" {
