@@ -64,3 +64,19 @@ test "a repair that fails puts every field back" (steps: u8) {
   expect not make_room(edit board, 2, steps)
   expect board.seats == [some(0), some(1), none] and board.free_counts == [1, 1, 0]
 }
+
+test "a date that was moved to make room doesn't keep a text column that it has no need of" {
+  spare = columns([:text(10), :text(10), :date])
+  wanted = [
+    field("a", "p r", :date),
+    field("b", "p q", :date),
+    field("c", "r", :date),
+    field("d", "q"),
+    field("e", "p q"),
+  ]
+
+  // Three steps are too few for the exhaustive search. A later release adds a text field.
+  first = planner.plan(ColumnMap([]), spare, wanted, 3)
+  expect first.misfits.is_empty()
+  expect planner.plan(first.map, spare, wanted + [field("memo", "r")]).misfits.is_empty()
+}
