@@ -1,7 +1,8 @@
 import ./column_map { ColumnMap }
 import ./fields { Field }
+import ./layout { Column }
 import ./planner
-import ./samples { columns, field }
+import ./samples { columns, field, random_field, random_shape }
 import ./search
 import ./seating { Puzzle }
 import ./shapes { Shape }
@@ -79,4 +80,29 @@ test "a date that was moved to make room doesn't keep a text column that it has 
   first = planner.plan(ColumnMap([]), spare, wanted, 3)
   expect first.misfits.is_empty()
   expect planner.plan(first.map, spare, wanted + [field("memo", "r")]).misfits.is_empty()
+}
+
+// The model's own version of the order in NOTES.md: not text, then the narrowest, then the first.
+fn preference(spare: [Column], at: Size) -> (Bool, Int, Int) {
+  (spare[at].shape is :text(_), spare[at].shape.width(), at)
+}
+
+fn has_room(map: ColumnMap, at: Size, newcomer: Field) -> Bool {
+  map.columns[at].shape.can_carry(newcomer.shape)
+    and map.placements.all(other => other.column != at or not other.held.has_any(newcomer.applies))
+}
+
+test "whichever search made room, no field passes over a better column that's free" (seed: u64) {
+  var rng = random.new(seed)
+  spare = columns(List.filled_by(6, _ => random_shape(edit rng, width: 10 + rng.below(3))))
+  wanted = List.filled_by(20, at => random_field(edit rng, "f{at}"))
+  made = planner.plan(ColumnMap([]), spare, wanted, each(2, 8, planner.default_effort))
+  for at in 0..spare.size {
+    expect not made.misfits.any(misfit => has_room(made.map, at, misfit.field))
+    for placement in made.map.placements {
+      if has_room(made.map, at, placement.field) {
+        expect preference(spare, placement.column) < preference(spare, at)
+      }
+    }
+  }
 }
