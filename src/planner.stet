@@ -111,9 +111,14 @@ fn arrange(taken: ColumnMap, unplaced: [Field], effort: Effort) -> List<Outcome>
     reasons.push(if can_be_carried { admit(edit board, at, unplaced, effort) } else { :no_column })
   }
 
-  // Making room for a later field may have made some for one that was given up on.
-  for at, reason in reasons {
-    if reason is some(:undecided) { _ = board.seat_if_free(at) }
+  // Moving fields about may have made room for one that was given up on, or freed a better column
+  // for one that's seated. This ends, since no field ever moves to a worse column.
+  loop {
+    for at, reason in reasons {
+      if reason is some(:undecided) and board.seats[at] is none { _ = board.seat_if_free(at) }
+    }
+
+    if not board.move_to_better_columns() { break }
   }
 
   List.filled_by(unplaced.size, at => match board.seats[at] {

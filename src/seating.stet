@@ -121,11 +121,27 @@ pub fn Seating.unseat(edit self, field: Size) {
 // Puts the field in its best column that has room as things stand, and returns whether there was
 // one.
 pub fn Seating.seat_if_free(edit self, field: Size) -> Bool {
-  column =
-    @puzzle.options[field].first_where(each => @blocker_count(field, each) == 0) else return false
-
+  column = @best_free_column(field) else return false
   @seat(field, column)
   true
+}
+
+// Moves each seated field in turn to its best column that has room, and returns whether any moved.
+pub fn Seating.move_to_better_columns(edit self) -> Bool {
+  var has_moved = false
+  for field in @seated_fields() {
+    column = @best_free_column(field) else panic("a seated field's own column has room for it")
+    if @seats[field] == column { continue }
+    @unseat(field)
+    @seat(field, column)
+    has_moved = true
+  }
+
+  has_moved
+}
+
+fn Seating.best_free_column(self, field: Size) -> Size? {
+  @puzzle.options[field].first_where(column => @blocker_count(field, column) == 0)
 }
 
 // Replaces the whole arrangement.
