@@ -235,6 +235,23 @@ test "bad input is refused, and names its file" with scenarios {
   })
 }
 
+test "the export doesn't replace the map or the fields file" with scenarios {
+  with_tool(() => {
+    publish_first()
+    if each(true, false) {
+      write_file("out/export.tsv", "[{po}, {queue}]")
+      expect_refused(
+        "layout out/export.tsv records out",
+        "out/export.tsv: the export would replace it",
+      )
+    } else {
+      scenarios.remove_file("out/export.tsv")
+      main_host().run_function(() => file_details.make_symlink("map.json", "out/export.tsv"))
+      expect_refused("layout fields records out", "out/map.json: the export would replace it")
+    }
+  })
+}
+
 test "a bad value refuses the run, even if its field was left out" with scenarios {
   with_tool(() => {
     publish_first()
