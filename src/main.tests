@@ -252,6 +252,33 @@ test "the export doesn't replace the map or the fields file" with scenarios {
   })
 }
 
+const every_file: List<Text> = ["layout", "fields", "records", "map.json", "export.tsv"]
+
+test "if any two of a run's files are one, it's refused, and none of them changes" with scenarios {
+  (link, target) = (each(every_file), each(every_file))
+  if link == target { return }
+  is_new_client = each(true, false)
+  with_tool(() => {
+    if not is_new_client { publish_first() }
+    main_host().run_function(() => {
+      io.make_folders("out")
+      for name in every_file[..3] { io.rename("./{name}", "out/{name}") }
+
+      // If only the link's name has a file, that's the one that both names get.
+      if io.exists("out/{link}") and not io.exists("out/{target}") {
+        io.rename("out/{link}", "out/{target}")
+      }
+
+      io.remove("out/{link}")
+      file_details.make_symlink_below(io.Folder.open_to_edit("out"), link, target)
+    })
+
+    before = every_file.map(name => read_file("out/{name}"))
+    expect run_command("out/layout out/fields out/records out --new-client").exit_code == 2
+    expect every_file.map(name => read_file("out/{name}")) == before
+  })
+}
+
 test "a bad value refuses the run, even if its field was left out" with scenarios {
   with_tool(() => {
     publish_first()
