@@ -38,7 +38,9 @@
 - An unknown JSON member, kind, status or CSV column is refused, as is a field that applies to no
   record or has no CSV column. No field or spare column can be named id, kind or status.
 - `--new-client` never discards a map that's already there. A folder that has an export but no map is
-  refused, even with `--new-client`, until the map is put back or the export is taken away.
+  refused, even with `--new-client`, until the map is put back or the export is taken away. So is one
+  whose map.json is a link to a file that's missing.
+- A run is refused if export.tsv is the same file as the map or one of the inputs.
 - The map is replaced before the export, and neither is until both new files are on the disk. A run
   that stops in between leaves the new map with the old export, where new fields read as not
   applicable. If the run added a column, narrowed one or changed its type, so that the old reader

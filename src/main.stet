@@ -119,10 +119,11 @@ fn run(options: Options) -> u8 {
   source = Records { text, vendor, wanted }
 
   folder = options.folder.path()
-  if io.is_same_file(options.records_file.path(), export_path(folder)) {
-    fail Refusal { message: "{options.records_file}: the export would replace it" }
+  for input in [options.layout_file, options.fields_file, options.records_file] {
+    check_is_not_export(input.path(), folder)
   }
 
+  check_is_not_export(map_path(folder), folder)
   _lock = lock_folder(options)
   previous = load_published(folder, options.new_client)
   plan = planner.plan(previous, vendor.columns, wanted, options.effort) catch e {
@@ -159,6 +160,12 @@ fn about(file: cli.File, problem: Refusal) -> Refusal {
 fn map_path(folder: Path) -> Path { "{folder}/map.json" }
 fn export_path(folder: Path) -> Path { "{folder}/export.tsv" }
 
+fn check_is_not_export(path: Path, folder: Path) {
+  if io.is_same_file(path, export_path(folder)) {
+    fail Refusal { message: "{path}: the export would replace it" }
+  }
+}
+
 // Two runs that planned from the same map could each publish a different position for a field. A
 // dry run publishes nothing, so it needs no lock.
 fn lock_folder(options: Options) -> io.Lock? {
@@ -174,10 +181,15 @@ fn lock_folder(options: Options) -> io.Lock? {
 // Starting afresh has to be asked for, or a mistyped folder would move all of a client's fields. An
 // export shows that positions were published, so then it can't even be asked for.
 fn load_published(folder: Path, is_new_client: Bool) -> ColumnMap {
-  // This comes first, since another run may save a map and then an export during a dry run.
+  // These come first, since another run may save a map and then an export during a dry run.
   has_export = io.exists(export_path(folder))
+  has_map_or_link = io.exists(map_path(folder))
   source = io.read(map_path(folder)) catch io.Error { reason: :missing, .. } {
     if has_export { fail lost_map() }
+    if has_map_or_link {
+      fail Refusal { message: "map.json is a link to a file that's missing" }
+    }
+
     if is_new_client { return ColumnMap([]) }
     fail no_map()
   }

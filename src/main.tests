@@ -177,6 +177,20 @@ test "a folder that has lost its map isn't taken for a new client's" with scenar
   })
 }
 
+test "a link to a map that's missing isn't taken for a new client's folder" with scenarios {
+  with_tool(() => {
+    main_host().run_function(() => {
+      io.make_folders("out")
+      file_details.make_symlink("gone.json", "out/map.json")
+    })
+
+    expect_refused(
+      "layout fields records out --new-client",
+      "map.json is a link to a file that's missing",
+    )
+  })
+}
+
 test "a change that would move a published field is refused" with scenarios {
   with_tool(() => {
     publish_first()
