@@ -235,6 +235,9 @@ fn save(folder: Path, map_json: Str, contents: Str, keeps_old_export: Bool) {
 
 // Puts the text on the disk, calls `first`, and only then replaces the file.
 fn save_after(path: Path, text: Str, first: fn() fails io.Error) {
+  claim before file_changes.Writer.add(_, bytes) { bytes == text.bytes } except [first]
+  claim if succeeds { file_changes.Writer.add.calls.size == 1 } except [first]
+
   file_changes.save_by_writer(path, (edit new_file) => {
     new_file.add(text)
     new_file.sync()

@@ -1,4 +1,5 @@
 // Checks a map and an export by having the old reader read them.
+import csv
 import glue
 import ./old_reader { Reader, Reading }
 import ./records { Record, Records }
@@ -9,7 +10,27 @@ pub data Mismatch { message: Text }
 // but those in `left_out`. It gets the files' own text, so it shares nothing with the writer.
 pub fn verify(map_json: Str, contents: Str, source: Records, left_out: Set<Text>) {
   claim before Reader.open(map, export) { map == map_json and export == contents }
-  claim before Records.for_each(records, _) { identical(records, source) }
+  claim before Records.for_each(given, _) { identical(given, source) }
+
+  // The writer goes through the rows in the same way, so comparing can't show that one was skipped
+  // or changed. Each row of the source's text is parsed as it is, by the header's columns.
+  claim before csv.named_reader(text, _, _) { text == source.text }
+  claim before Records.find_columns(given, header) {
+    identical(given, source) and last csv.named_reader returned rows and header == rows.names
+  }
+
+  claim before Records.parse_row(given, row, positions) {
+    identical(given, source)
+      and last csv.Reader.next(rows) returned true
+      and row == rows.row
+      and last Records.find_columns returned found
+      and identical(found, positions)
+  }
+
+  claim if succeeds {
+    records.next_row.calls.size == Records.parse_row.calls.size + 1
+      and last csv.Reader.next returned false
+  }
 
   // Each record is compared with the reader's next one, and neither has any left over.
   claim before is_same(record, reading, excused) {

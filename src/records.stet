@@ -15,13 +15,21 @@ pub data Records { text: Str, vendor: read Layout, wanted: [Field] }
 pub fn Records.for_each<E>(self, handle: fn(Record) fails E) {
   var reader = csv.named_reader(@text, ',') catch e { fail Refusal { message: "{e}" } }
   positions = @find_columns(reader.names)
-  while reader.next() catch e { fail Refusal { message: "{e}" } } {
+  while next_row(edit reader) {
     record = @parse_row(reader.row, positions) catch problem {
       fail Refusal { message: "line {reader.line}: {problem.message}" }
     }
 
     handle(record)
   }
+}
+
+fn next_row(edit reader: csv.Reader) -> Bool {
+  claim if succeeds {
+    csv.Reader.next.calls.size == 1 and csv.Reader.next returned result
+  }
+
+  reader.next() catch e { fail Refusal { message: "{e}" } }
 }
 
 // Where each cell is in a row. `of_fields` is in the order of the fields.
