@@ -32,6 +32,7 @@ fixes its positions, so look first with `--dry-run`.
 | 1 | Some were left out and explained. The rest were exported. |
 | 2 | The input was refused, or a published field can't stay where it is. No file was written. |
 | 3 | The old reader disagreed, so no file was written, or a file or the report couldn't be written. |
+| 101, 102 | The program or the old reader crashed, or memory ran out. |
 
 ## The files
 demo/ has an example of each input.
@@ -58,36 +59,43 @@ The types are `text` and `number`, which have a `width` in characters, `date` (2
   ones too, in the column of the same position and name, and still reserves that column wherever the
   field ever applied. A run starts afresh only if it found neither a map nor an export. If a saved
   map loads, it loads as it was saved.
-- **Older maps.** So over any number of runs, two maps never use one column of one record for
-  different fields, unless map.json was edited or replaced in between.
+- **Older maps.** So over any number of runs that take turns, two maps never use one column of one
+  record for different fields, unless map.json was edited, replaced or removed in between.
+- **Changes.** A plan is refused only if a published column has lost its name or position, or if a
+  field that's still in the fields file no longer fits its column, or now applies where another field
+  of that column does or once did.
 - **Left-out fields.** Each field is in the plan's map or on its list of those left out, never both.
 - **Cells.** A CSV row's cells become its record's values unchanged, or else the row is refused. When
   the record's spare cells are chosen, no field's value overwrites another's, and a column that no
   field uses for that record is not applicable.
 - **Saving.** No map or export is saved unless that same text has passed the check below. The check
-  is of the files on the command line, compares every record that's parsed from them, and lets off
+  is of the files on the command line, compares a record for every row of the CSV, and lets off
   only the fields that the plan left out. A dry run saves neither file.
 - **Exit codes.** A run exits with 0 or 1 only if its report was written and, unless it's a dry run,
-  both saves succeeded. It's 0 just when no field was left out. A failed save, report or check exits
-  with 3, and a run that exits with 2 hasn't begun to save.
+  both saves succeeded. It's 0 just when no field was left out. A failed save or report, or an old
+  reader that disagrees, exits with 3, and a run that exits with 2 hasn't begun to save.
 - **Effort.** Both searches are given just the steps that `--effort` asks for.
 
 The proofs go from the bytes that the JSON library reads, and the rows that the CSV library gives, to
-the text that's handed over to be saved. They don't say that good input is accepted.
+the text that's handed over to be saved. Apart from the plan, they don't say that good input is
+accepted.
 
 **Checked on every run:** the Go reader gives back each record and each exported value exactly, with
-blank and not applicable told apart. That is what covers the export's text and its escapes.
+blank and not applicable told apart. That is what covers the values' text and their escapes. The
+reader skips the cells that no field uses for a record, so this doesn't cover those.
 
 **Only tested:**
 - That good input is accepted, and that a saved map loads. The whole command is compared with a model
   over many releases of a client's fields.
-- Reading the layout, going through the CSV's rows, which values a type allows, the Go module, and
-  the report, with its explanation of each field that was left out.
-- That a field is called impossible only when it is (against trying every assignment), and that the
-  searches stop when their steps run out.
+- Reading the layout, which values a type allows, the Go module, and the report, with its explanation
+  of each field that was left out.
+- That a cell which no field uses is written as `\N`. A client with an older map relies on that.
+- That a field is called impossible only when it is (against trying every assignment), that a new
+  field gets its best free column, and that the searches stop when their steps run out.
 - That the old writer's map gives the same export byte for byte.
-- Writing the files, and two runs at once. After a kill, a power cut or a disk error at each step,
-  the Go reader reads any export that's left, using the map beside it.
+- Writing the files, that the export replaces neither the map nor an input, and two runs at once.
+  After a kill, a power cut or a disk error at each step, the Go reader reads any export that's left,
+  using the map beside it.
 
 The records and the export are held in memory. 200,000 records with 1,000 fields and 100 columns (320
 MB of CSV) took about 40 seconds and 620 MB, not counting the Go reader's process.
