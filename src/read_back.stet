@@ -7,7 +7,7 @@ import ./records { Record, Records }
 pub data Mismatch { message: Text }
 
 // Fails unless the old reader gives back exactly the source's records, in order, with every field
-// but those in `left_out`. It gets the files' own text, so it shares nothing with the writer.
+// but those in `left_out`. The reader gets nothing but the two files' own text.
 pub fn verify(map_json: Str, contents: Str, source: Records, left_out: Set<Text>) {
   claim before Reader.open(map, export) { map == map_json and export == contents }
   claim before Records.for_each(given, _) { identical(given, source) }
