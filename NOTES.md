@@ -1,25 +1,8 @@
 # Notes
 
 ## Open questions
-- **What is the vendor's format?** The spec doesn't say, so the Go module defines one: tab-separated
-  lines, with `\N` for "not applicable" and an empty cell for "blank".
-- **Should a field that won't fit stop the whole export?** Here it doesn't. The rest is written, the
-  field is explained, and the exit code says that something was left out.
-- **Should a run publish its map if the search gave up on a field?** Here it does, and that field is
-  then out for good, though it might have fit. It could instead be refused until someone confirms.
-  But a client with hundreds of fields and too few columns often has several such fields.
-- **Should a field that applies by status alone share with one that applies by kind alone?** Here it
-  does, if that kind has no such status. Should the vendor add it, every run is refused until one of
-  the two is limited or renamed. Keeping them apart would take more columns.
 - **Do any of the old writer's maps have a text or number field with no width, or a `null` list or
   `applies`?** The Go module allows those. Here they're refused until they're filled in by hand.
-- **When does a field count as published?** Here, as soon as a map that has it is written.
-- **May the place of a removed or narrowed field be used again?** Here it isn't, because a client that
-  still has an older map would read the new field's values as the old field's.
-- **If a run that changes the columns stops halfway, is no export better than an unreadable one?** Here
-  it is, so that nobody sends a client a pair of files that their reader refuses. The two files can't
-  be replaced in one step, so one of those outcomes has to be possible. The export that the next run
-  makes then has the default permissions, so keep exports private by their folder's permissions.
 
 ## Rules that must always hold
 1. Two fields that can apply to the same record never share a column.
@@ -31,6 +14,17 @@
 7. However a run stops, an export that's in the folder can be read with the map beside it.
 
 ## Other rules
+- The vendor's format is the one that the Go module defines: tab-separated lines, with `\N` for "not
+  applicable" and an empty cell for "blank".
+- A field that won't fit doesn't stop the rest. They're written, the field is explained, and the exit
+  code says that something was left out.
+- Writing a map publishes every field in it. A run publishes even if the search gave up on a field,
+  which is then out for good, though it might have fit.
+- Fields share by the statuses that the layout has today. So one that applies by status alone may
+  share with one of a kind that has no such status. Should the vendor add it, every run is refused
+  until one of the two is limited or renamed.
+- A removed or narrowed field's place stays reserved, because a client that still has an older map
+  would read a new field's values as the old field's.
 - A published field may change its type, width, kinds or statuses if it still fits where it is. If it
   doesn't, the whole run is refused. Give it a new name to have it placed afresh.
 - A removed field stays in the map and applies to nothing, so its column needn't fit it any longer.
@@ -51,6 +45,7 @@
   refused, even with `--new-client`, until the map is put back or the export is taken away. So is one
   whose map.json is a link to a file that's missing.
 - A run is refused if export.tsv is the same file as the map or one of the inputs.
+- No export is better than an unreadable one, since the two files can't be replaced in one step.
 - The map is replaced before the export, and neither is until both new files are on the disk. A run
   that stops in between leaves the new map with the old export, where a field reads as not
   applicable unless both maps have it apply. If the run added a column, narrowed one or changed its
