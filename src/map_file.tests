@@ -62,6 +62,30 @@ test "a member that a save would lose is refused" {
   expect parse(old_map.replace(`"column":"C1"`, `"column":"C1","note":"x"`)) fails Refusal { .. }
 }
 
+fn refusal_of(source: Str) -> Text {
+  _ = parse(source) catch e { return e.message }
+  "accepted"
+}
+
+test "a map that lacks what it needs is refused" {
+  (from, to, message) = each(
+    (`"columns":[`, `"columns":null,"other":[`, `"columns": is null`),
+    (`"fields":[`, `"fields":[null,`, `"fields[0]": is null`),
+    (`,"applies":{"order":["open"]}`, "", `"fields[0].applies": is needed`),
+    (`["open"]`, "[null]", `"fields[0].applies.*[0]": is null`),
+    (`,"width":10}`, "}", "column C0: the type text needs a width"),
+    (`"text","width":10}`, `"number"}`, "column C0: the type number needs a width"),
+    (`"date"}`, `"date","width":"10"}`, `"columns[1].width": must be a whole number`),
+  )
+
+  expect refusal_of(old_map.replace(from, to)) == message
+}
+
+test "a width below 1 isn't taken for no width" {
+  (width, next) = (each(0, -1), each("}", ","))  // A column's width is its last member.
+  expect parse(old_map.replace(`"width":10` + next, "\"width\":{width}{next}")) fails Refusal { .. }
+}
+
 test "a damaged map is refused, or else reads back as it was understood" (at: u16, byte: u8) {
   var source = copy old_map.bytes
   source[Int(at) % source.size] = byte

@@ -1,11 +1,14 @@
 // Checks that a client who moves from the old writer to the new one sees no difference.
 import csv
+import json { Json }
+import random { Rng }
 import ./column_map { ColumnMap }
 import ./layout { Layout }
 import ./map_file
 import ./planner
 import ./records { Records }
 import ./samples { columns, field, scope }
+import ./shapes { TypeName }
 import ./writer
 
 type Value = Text where it.char_count() <= 40
@@ -45,4 +48,100 @@ test "given the old writer's map, the export is the same byte for byte" (
 
   kept = planner.plan(map_file.parse(legacy.map_json), vendor.columns, wanted).map
   expect writer.write(kept, source) == legacy.contents
+}
+
+// The Go module's types, where none stands for nil, and a width of 0 for no width.
+data GoMap { columns: List<GoColumn>, fields: List<GoField> }
+data GoColumn { name: Text, type_name: TypeName, width: Int = 0 }
+
+data GoField {
+  name: Text,
+  type_name: TypeName,
+  width: Int = 0,
+  column: Text = "",
+  applies: Map<Text, List<Text>?>?,
+}
+
+GoMap is Json
+GoColumn is Json { type_name as "type" }
+GoField is Json { type_name as "type" }
+
+fn has_width(type_name: TypeName) -> Bool { type_name is :text | :number }
+
+// Has a field and a column of each type, in different orders. `stray` is a date's or a flag's
+// width, which may be any number.
+fn random_go_map(edit rng: Rng, types: [TypeName], stray: Int) -> GoMap {
+  var map = GoMap { columns: [], fields: [] }
+  for at, type_name in types {
+    map.columns.push(GoColumn {
+      name: "C{at}",
+      type_name,
+      width: if has_width(type_name) { 2 + rng.below(20) } else { stray },
+    })
+
+    map.fields.push(GoField {
+      name: "f{at}",
+      type_name,
+      width: if has_width(type_name) { rng.below(3) } else { min(stray, rng.below(3)) },
+      applies: if rng.below(4) == 0 { none } else { random_applies(edit rng) },
+    })
+  }
+
+  rng.shuffle(edit map.columns)
+  map
+}
+
+fn random_applies(edit rng: Rng) -> Map<Text, List<Text>?> {
+  var applies = Map<Text, List<Text>?>()
+  for kind in Kind.all {
+    match rng.below(5) {
+      0 => {}
+      1 => applies[kind.name] = none
+      2 => applies[kind.name] = some([])
+      else => applies[kind.name] = some(["open"])
+    }
+  }
+
+  applies
+}
+
+test "whatever map the old writer makes, it's read as the old writer meant it" (
+  types: List<TypeName>,
+  stray: i8,
+  seed: u64,
+) {
+  var rng = random.new(seed)
+  blanks = Kind.all.map(kind => Reading { id: "1", kind: kind.name, status: "open", values: Map() })
+  legacy = OldWriter.write(json.encode(random_go_map(edit rng, types, stray)), blanks)
+  (made, map) = (json.decode<GoMap>(legacy.map_json), map_file.parse(legacy.map_json))
+
+  expect map.placements.size == types.size
+  for at, entry in made.fields {
+    placement = map.placements[at]
+    column = made.columns[placement.column]
+    expect placement.field.name == entry.name and column.name == entry.column
+    expect placement.field.shape.type_name() == entry.type_name
+    if has_width(entry.type_name) {
+      expect placement.field.shape.width()
+        == if entry.width == 0 { column.width } else { entry.width }
+    }
+  }
+
+  // The old export is blank just where a field applies.
+  vendor = Layout { situations: scope("order ticket note"), columns: map.columns }
+  wanted =
+    map.placements.map(placement => placement.field).filter(each => not each.applies.is_empty())
+  text = "id,kind,status"
+    + wanted.map(each => ",{each.name}").join("")
+    + "\n"
+    + Kind.all.map(kind => "1,{kind.name},open" + ",".repeat(wanted.size) + "\n").join("")
+  kept = planner.plan(map, vendor.columns, wanted).map
+  expect kept.placements == map.placements
+  expect writer.write(kept, Records { text, vendor, wanted }) == legacy.contents
+
+  saved = map_file.encode(kept)
+  expect not saved.contains("null")
+  resaved = json.decode<GoMap>(saved)
+  expect resaved.columns.all(column => (column.width != 0) == has_width(column.type_name))
+  expect resaved.fields.all(entry => (entry.width != 0) == has_width(entry.type_name))
 }
