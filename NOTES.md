@@ -1,12 +1,11 @@
 # Notes
 
 ## Open questions
-- **Do any of the old writer's maps have a text or number field with no width, or a `null` list or
-  `applies`?** The Go module allows those. Here they're refused until they're filled in by hand.
+None.
 
 ## Rules that must always hold
 1. Two fields that can apply to the same record never share a column.
-2. A field that was published to a client keeps its position.
+2. A field that was published to a client keeps its position, as does each in a map that's taken over.
 3. Every exported value reads back exactly, and a blank is never confused with "not applicable".
 4. Nothing is written unless the old reader has read it back.
 5. No field is left out without an explanation, and none is called impossible if it could fit.
@@ -41,6 +40,13 @@
 - Empty text is blank. Ids are passed on as they are, and needn't be unique.
 - An unknown JSON member, kind, status or CSV column is refused, as is a field that applies to no
   record or has no CSV column. No field or spare column can be named id, kind or status.
+- In map.json alone, as the old writer allows:
+  - A null `fields`, `applies` or list of statuses is empty, and a field that so applies to nothing is
+    like any removed field. A missing `fields` or `applies` is refused, as is a null `columns`.
+  - A text or number field with no width is as wide as its column, unless the fields file defines it.
+    A text or number column needs a width, and a width below 1 is refused for those types.
+  - A date's or a flag's width is ignored, whatever whole number it is.
+- A map is saved with no nulls, and with a width on just the text and number fields and columns.
 - `--new-client` never discards a map that's already there. A folder that has an export but no map is
   refused, even with `--new-client`, until the map is put back or the export is taken away. So is one
   whose map.json is a link to a file that's missing.

@@ -2,25 +2,36 @@
 import json { Json }
 import ./column_map { ColumnMap, Placement }
 import ./fields { Field }
-import ./layout { Column, ColumnEntry, Name, Situation }
+import ./layout { Column, Name, Situation }
 import ./refusal { Refusal }
-import ./shapes { TypeName, Width }
+import ./shapes { Shape, TypeName, Width }
 
-data MapFile { columns: List<ColumnEntry>, fields: List<FieldEntry> }
+// Go may write an empty list or map as null, which is none here.
+data MapFile { columns: List<ColumnEntry>, fields: List<FieldEntry>? }
 MapFile is Json { is_saved = true }
 
+// Go lets a date or a flag have any width, which means nothing.
+data ColumnEntry { name: Name, type_name: TypeName, width: Int? }
+ColumnEntry is Json { type_name as "type" }
+
+type StatusesByKind = Map<Text, List<Text>?>
+
 // `applies` and `reserved` list statuses by kind. The Go module skips `reserved`, which is where
-// the field applied in an earlier map but doesn't now.
+// the field applied in an earlier map but doesn't now. With no width, it's as wide as its column.
 data FieldEntry {
   name: Name,
   type_name: TypeName,
-  width: Width?,
+  width: Int?,
   column: Text,
-  applies: Map<Text, List<Text>>,
-  reserved: Map<Text, List<Text>>?,
+  applies: StatusesByKind?,
+  reserved: StatusesByKind?,
 }
 
 FieldEntry is Json { type_name as "type" }
+
+// The members that may be null, but not missing, which a MapFile can't tell apart.
+data NeededMembers is Json { fields: List<NeededFieldMembers>?? }
+data NeededFieldMembers is Json { applies: json.RawJson }
 
 // The text is a map file that has just this map's columns and fields, in the same order.
 pub spec fn is_file_of(text: [u8], map: ColumnMap) -> Bool {
@@ -30,30 +41,65 @@ pub spec fn is_file_of(text: [u8], map: ColumnMap) -> Bool {
 }
 
 spec fn MapFile.lists(self, map: ColumnMap) -> Bool {
+  entries = @fields else []
   @columns.size == map.columns.size
-    and @fields.size == map.placements.size
+    and entries.size == map.placements.size
     and (every at, entry in @columns { entry.defines(map.columns[at]) })
-    and every at, entry in @fields { entry.defines(map.placements[at], map.columns) }
+    and every at, entry in entries { entry.defines(map.placements[at], map.columns) }
+}
+
+spec fn ColumnEntry.defines(self, column: Column) -> Bool {
+  column.name == @name and is_shape(column.shape, @type_name, @width)
 }
 
 spec fn FieldEntry.defines(self, placement: Placement, columns: [Column]) -> Bool {
   placement.field.name == @name
-    and placement.field.shape.type_name() == @type_name
-    and placement.field.shape.declared_width() == @width
-    and columns.get(placement.column)?.name == @column
+    and columns.get(placement.column) is some(column)
+    and column.name == @column
+    and is_shape(placement.field.shape, @type_name, @width else column.shape.width())
     and every record: Situation {
-      placement.field.applies.has(record) == layout.is_listed(record, @applies)
+      placement.field.applies.has(record) == is_listed(record, @applies)
         and placement.held.has(record) == @holds(record)
     }
 }
 
 spec fn FieldEntry.holds(self, record: Situation) -> Bool {
-  layout.is_listed(record, @applies)
-    or (@reserved is some(reserved) and layout.is_listed(record, reserved))
+  is_listed(record, @applies) or is_listed(record, @reserved)
+}
+
+spec fn is_shape(shape: Shape, type_name: TypeName, width: Int?) -> Bool {
+  shape.type_name() == type_name and if shape.declared_width() is some(size) { width == size }
+}
+
+spec fn is_listed(record: Situation, listed: StatusesByKind?) -> Bool {
+  listed is some(by_kind)
+    and by_kind.get(record.kind) is some(some(statuses))
+    and statuses.has(record.status)
+}
+
+// It has no null, and a width just where the type has one.
+spec fn MapFile.is_in_todays_form(self) -> Bool {
+  (every entry in @columns { (entry.width is not none) == entry.type_name.has_width() })
+    and @fields is some(entries)
+    and every entry in entries { entry.is_in_todays_form() }
+}
+
+spec fn FieldEntry.is_in_todays_form(self) -> Bool {
+  (@width is not none) == @type_name.has_width()
+    and @applies is some(applies)
+    and has_no_null(applies)
+    and if @reserved is some(reserved) { has_no_null(reserved) }
+}
+
+spec fn has_no_null(by_kind: StatusesByKind) -> Bool {
+  every kind: Text { by_kind.get(kind) is not some(none) }
 }
 
 pub fn encode(map: ColumnMap) -> Text {
   claim is_file_of(result, map)
+  claim any file: MapFile {
+    json.means_as_saved(result, file) and file.is_in_todays_form()
+  }
 
   file = MapFile {
     columns: map.columns.map(column => ColumnEntry {
@@ -68,7 +114,7 @@ pub fn encode(map: ColumnMap) -> Text {
 }
 
 fn FieldEntry.of(placement: Placement, columns: [Column]) -> FieldEntry {
-  claim result.defines(placement, columns)
+  claim result.defines(placement, columns) and result.is_in_todays_form()
 
   field = placement.field
   reserved = placement.held.difference(field.applies)
@@ -82,15 +128,37 @@ fn FieldEntry.of(placement: Placement, columns: [Column]) -> FieldEntry {
   }
 }
 
-fn statuses_by_kind(situations: Set<Situation>) -> Map<Text, List<Text>> {
-  claim every record: Situation { layout.is_listed(record, result) == situations.has(record) }
+fn statuses_by_kind(situations: Set<Situation>) -> StatusesByKind {
+  claim every record: Situation { is_listed(record, result) == situations.has(record) }
+  claim has_no_null(result)
 
-  var by_kind = Map<Text, List<Text>>()
+  var by_kind = StatusesByKind()
   for situation in situations {
-    by_kind.get_or_insert(situation.kind, []).push(situation.status)
+    if edit by_kind.get(situation.kind) is some(some(statuses)) {
+      statuses.push(situation.status)
+    } else {
+      by_kind[situation.kind] = some([situation.status])
+    }
   }
 
   by_kind
+}
+
+fn situations_of(listed: StatusesByKind?) -> Set<Situation> {
+  claim every record: Situation { result.has(record) == is_listed(record, listed) }
+
+  given = listed else return Set()
+  var by_kind = Map<Text, List<Text>>()
+  for kind, statuses in given {
+    invariant every record: Situation {
+      layout.is_listed(record, by_kind)
+        == (is_listed(record, listed) and not _rest.has(record.kind))
+    }
+
+    by_kind[kind] = statuses else []
+  }
+
+  layout.situations_of(by_kind)
 }
 
 pub fn parse(source: [u8]) -> ColumnMap {
@@ -100,13 +168,13 @@ pub fn parse(source: [u8]) -> ColumnMap {
   }
 
   file = json.decode_saved<MapFile>(source) catch e { fail Refusal { message: "{e}" } }
-  columns = layout.columns_of(file.columns)
+  check_needed_members(source)
+  entries = file.fields else []
+  columns = columns_of(file.columns)
   var map = ColumnMap(columns)
-  for at, entry in file.fields {
+  for at, entry in entries {
     invariant map.placements.size == at and map.columns == columns
-    invariant every done, placement in map.placements {
-      file.fields[done].defines(placement, columns)
-    }
+    invariant every done, placement in map.placements { entries[done].defines(placement, columns) }
 
     map.place(entry.placement(columns))
   }
@@ -114,6 +182,8 @@ pub fn parse(source: [u8]) -> ColumnMap {
   prove file.lists(map)
   prove every saved: ColumnMap {
     if is_file_of(source, saved) { file.lists(saved) }
+  } by {
+    means_one_file(source, file, saved)
   }
 
   prove every saved: ColumnMap {
@@ -125,6 +195,11 @@ pub fn parse(source: [u8]) -> ColumnMap {
   map
 }
 
+fn check_needed_members(source: [u8]) {
+  members = json.decode<NeededMembers>(source) catch e { fail Refusal { message: "{e}" } }
+  if members.fields is none { fail Refusal { message: `"fields": is needed` } }
+}
+
 // The next run loads the map that this one saved, and so knows all that was published.
 pub proof fn loads_as_saved(saved: ColumnMap) {
   claim if parse(encode(saved)) returns loaded { is_same(loaded, saved) }
@@ -134,11 +209,33 @@ spec fn is_same(a: ColumnMap, b: ColumnMap) -> Bool {
   a.columns == b.columns and a.placements == b.placements
 }
 
+proof fn means_one_file(source: [u8], file: MapFile, map: ColumnMap) {
+  require every other: MapFile {
+    if json.means_as_saved(json.unmarked(source), other) { json.is_copy(file, other) }
+  }
+
+  require is_file_of(source, map)
+  claim file.lists(map)
+}
+
 proof fn lists_one_map(file: MapFile, a: ColumnMap, b: ColumnMap) {
   require file.lists(a) and file.lists(b) and layout.has_distinct_names(a.columns)
   claim is_same(a, b)
 
   prove every at, placement in a.placements { placement.held == b.placements[at].held }
+}
+
+fn columns_of(entries: [ColumnEntry]) -> List<Column> {
+  claim if succeeds { layout.has_distinct_names(result) }
+  claim if succeeds {
+    result.size == entries.size and every at, entry in entries { entry.defines(result[at]) }
+  }
+
+  layout.columns_of(entries.map(entry => layout.ColumnEntry {
+    name: entry.name,
+    type_name: entry.type_name,
+    width: width_of("column {entry.name}", entry.type_name, entry.width),
+  }))
 }
 
 fn FieldEntry.placement(self, columns: [Column]) -> Placement {
@@ -147,8 +244,17 @@ fn FieldEntry.placement(self, columns: [Column]) -> Placement {
   column = columns.find_where(each => each.name == @column)
     else fail Refusal { message: "field {@name}: the map has no column {@column}" }
 
-  shape = layout.shape_of("field {@name}", @type_name, @width)
-  applies = layout.situations_of(@applies)
-  held = applies.union(layout.situations_of(@reserved else Map()))
+  width = width_of("field {@name}", @type_name, @width else columns[column].shape.width())
+  shape = layout.shape_of("field {@name}", @type_name, width)
+  applies = situations_of(@applies)
+  held = applies.union(situations_of(@reserved))
   Placement { field: Field { name: @name, shape, applies }, column, held }
+}
+
+// Drops a date's or a flag's width.
+fn width_of(owner: Str, type_name: TypeName, given: Int?) -> Width? {
+  claim if succeeds and result is some(width) { given == width }
+
+  if not type_name.has_width() { return none }
+  Width.of(try given) else fail Refusal { message: "{owner}: its width must be at least 1" }
 }

@@ -12,6 +12,8 @@ pub type Shape = text(Width) | number(Width) | date | flag
 pub type TypeName = text | number | date | flag
 pub TypeName is Json
 
+pub fn TypeName.has_width(self) -> Bool { self is :text | :number }
+
 const date_width = 10  // As in 2027-01-09.
 
 // Returns none unless text and numbers have a width, and dates and flags don't.
