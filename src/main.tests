@@ -581,6 +581,24 @@ test "an export that's replaced keeps its permissions, and a link to it still wo
   })
 }
 
+fn set_mode(path: Path, mode: Int) {
+  main_host().run_function(() => file_details.chmod(path, mode))
+}
+
+fn export_mode() -> Int? {
+  main_host().run_function(() => file_details.metadata("out/export.tsv", true)?.mode)
+}
+
+test "a private export is still private after a run that's killed and run again" with scenarios {
+  with_tool(() => {
+    publish_first()
+    set_mode("out/export.tsv", 0o600)
+    command = second_release(:added_column)
+    _ = simulate(only: [:crash], () => run_command(command))
+    expect run_command(command).exit_code == 0 and export_mode() == 0o600
+  })
+}
+
 test "a file that can't be written exits with 3, and is named" with scenarios {
   with_tool(() => {
     publish_first()
