@@ -520,9 +520,9 @@ fn second_release(change: LayoutChange) -> Text {
 }
 
 // Returns what a client gets from the folder's two files, or none if there's no export.
-fn read_by_client() -> Text? {
+fn read_by_client(export: Path = "out/export.tsv") -> Text? {
   map_json = read_file("out/map.json") else panic("a published map is never lost")
-  var reader = Reader.open(map_json, try read_file("out/export.tsv")), found = List<Text>()
+  var reader = Reader.open(map_json, try read_file(export.display())), found = List<Text>()
   while reader.next() is some(reading) {
     found.push(reading.id)
     for name, value in reading.values { found.push("{name}={value}") }
@@ -582,7 +582,10 @@ test "an export that's replaced keeps its permissions, and a link to it still wo
 }
 
 fn set_mode(path: Path, mode: Int) {
-  main_host().run_function(() => file_details.chmod(path, mode))
+  main_host().run_function(() => {
+    file_details.chmod(path, mode)
+    io.sync(path)
+  })
 }
 
 fn export_mode() -> Int? {
@@ -597,6 +600,120 @@ test "a private export is still private after a run that's killed and run again"
     _ = simulate(only: [:crash], () => run_command(command))
     expect run_command(command).exit_code == 0 and export_mode() == 0o600
   })
+}
+
+type Mode = Int where 0 <= it <= 0o777
+type Fault = kill | power_cut | disk_error
+
+// A run that's stopped after this many changes to the disk. A whole one makes fewer than 30.
+type Changes = Int where 0 <= it <= 30
+data Stop { fault: Fault, after: Changes, adds_column: Bool, seed: u8 }
+
+// Where the export is kept. Only the owner can look in out/safe.
+table Home      | file: Path            | prefix: Str {
+  in_place      | "out/export.tsv"      | ""
+  behind_link   | "out/linked.tsv"      | ""
+  in_own_folder | "out/safe/export.tsv" | "safe/"
+}
+
+fn move_export(home: Home, mode: Mode) {
+  main_host().edit_disk(disk => { disk.ignores_modes = true })
+  set_mode("out/export.tsv", mode)
+  if home is :in_place { return }
+  main_host().run_function(() => {
+    file_details.make_folder("out/safe", 0o700)
+    io.rename("out/export.tsv", home.file)
+    file_details.make_symlink(
+      if home is :behind_link { "linked.tsv" } else { "safe/export.tsv" },
+      "out/export.tsv",
+    )
+
+    io.sync("out")
+  })
+}
+
+fn run_until(stop: Stop) -> CommandResult {
+  main_host().edit_disk(disk => match stop.fault {
+    :kill => disk.snapshot_at = stop.after
+    :power_cut => disk.power_loss_after = stop.after
+    :disk_error => disk.failing_changes = [stop.after]
+  })
+
+  ran = run_command("layout fields records out")
+  main_host().edit_disk(disk => {
+    match stop.fault {
+      :kill => disk = disk.at_snapshot()
+      :power_cut => disk.restart(stop.seed)
+      :disk_error => {}
+    }
+
+    (disk.snapshot_at, disk.power_loss_after, disk.failing_changes) = (-1, -1, [])
+  })
+
+  ran
+}
+
+data Found { name: Text, mode: Int, is_link: Bool, has_records: Bool }
+
+// Everything in the client's folder, at any depth.
+fn survey() -> List<Found> {
+  folder: Path = "out"
+  main_host().run_function(() => io.walk(folder, _ => true).map(entry => {
+    path = folder.inside(entry.name) else panic("a listed name is valid")
+    details = file_details.metadata(path, false) else panic("it was just listed")
+    Found {
+      name: entry.name,
+      mode: details.mode,
+      is_link: details.kind is :link,
+      has_records: details.kind is :file and io.read(path).contains("named\t"),
+    }
+  }))
+}
+
+fn expect_stops_change_nothing(home: Home, mode: Mode, stops: [Stop]) {
+  var columns: List<Text> = ["T0"]
+  wanted = [ModelField { name: "po", kinds: ["a"], statuses: ["open"] }]
+  write_release(columns, wanted)
+  expect run_command("layout fields records out --new-client").exit_code == 0
+  (default_mode, reading) = (export_mode(), read_by_client())
+  move_export(home, mode)
+  before = survey()
+
+  for stop in stops {
+    if stop.adds_column { columns.push("T{columns.size}") }
+    write_release(columns, wanted)
+    ran = run_until(stop)
+
+    // An error in setting a new file's mode doesn't stop a run. std warns, and leaves that file to
+    // its owner alone, who puts it right here.
+    if stop.fault is :disk_error and ran.exit_code == 0 {
+      expect export_mode() == mode or export_mode() == (mode & 0o600)
+      set_mode(home.file, mode)
+      set_mode("out/map.json", default_mode else panic("there was an export"))
+    }
+
+    if read_by_client(home.file) is some(left) { expect left == reading }
+    for found in survey() {
+      if found.has_records {
+        expect found.mode == mode and found.name.starts_with(home.prefix)
+      }
+    }
+  }
+
+  expect run_command("layout fields records out").exit_code == 0
+  expect survey() == before and read_by_client(home.file) == reading
+
+  // Nothing is remembered once a run is complete.
+  main_host().run_function(() => io.rename(home.file, "sent.tsv"))
+  expect run_command("layout fields records out").exit_code == 0 and export_mode() == default_mode
+}
+
+test "however many runs are stopped, the same people can read the records" (
+  home: Home,
+  mode: Mode,
+  stops: [Stop; 4],
+) with scenarios {
+  with_tool(() => expect_stops_change_nothing(home, mode, stops))
 }
 
 test "a file that can't be written exits with 3, and is named" with scenarios {
