@@ -11,6 +11,7 @@ None.
 5. No field is left out without an explanation, and none is called impossible if it could fit.
 6. A client who still has an older map never reads one field's value as another's.
 7. However a run stops, an export that's in the folder can be read with the map beside it.
+8. Stopping a run and running it again never lets more people read the client's records.
 
 ## Other rules
 - The vendor's format is the one that the Go module defines: tab-separated lines, with `\N` for "not
@@ -55,6 +56,12 @@ None.
 - The map is replaced before the export, and neither is until both new files are on the disk. A run
   that stops in between leaves the new map with the old export, where a field reads as not
   applicable unless both maps have it apply. If the run added a column, narrowed one or changed its
-  type, so that the old reader could refuse that pair, it removes the old export first, and may leave
-  the folder with none. Running it again mends either.
+  type, so that the old reader could refuse that pair, it first renames the old export to
+  .export.tsv.set-aside, beside where it was, and may leave the folder with no export.tsv. Running it
+  again mends either, and a complete run clears whatever files the stopped ones left.
+- A new export has the permissions of the one that it replaces, or else of the one that a stopped run
+  set aside. With neither, or in a folder with no map, it gets the default ones.
+- export.tsv may be a link to a file in the folder or below it. If that file is missing or set aside,
+  and the link is absolute, it has to have no `..` and begin with the folder's real path, or with the
+  absolute path on the command line. Otherwise the run may exit with 3, having changed nothing.
 - Runs on the same folder take turns.

@@ -4,13 +4,13 @@
 // saves them in the client's folder.
 import cli
 import file_changes
-import file_details
 import io
 import system
 import ./column_map { ColumnMap }
 import ./fields { Field }
 import ./layout { Layout }
 import ./map_file
+import ./old_export
 import ./planner
 import ./published
 import ./read_back { Mismatch }
@@ -209,26 +209,53 @@ fn lost_map() -> Refusal {
 }
 
 // The two files can't be replaced in one step. The map goes first, so that no export ever has a
-// position that isn't on record, and an old export that it can't read goes before that. All of this
-// waits until both new files are on the disk, so that one that can't be written changes nothing.
+// position that isn't on record, and an old export that it can't read is set aside before that. All
+// of this waits until both new files are on the disk, so that one that can't be written changes
+// nothing.
 fn save(folder: Path, map_json: Str, contents: Str, keeps_old_export: Bool) {
   // Each file gets its own text, and no failure is swallowed.
   claim before save_after(path, text, _) {
     (path == map_path(folder) and text == map_json)
       or (path == export_path(folder) and text == contents)
+      or (last old_export.recover returned some(aside) and path == aside and text == contents)
   }
 
   claim if succeeds {
     save_after(map_path(folder), _, _) returned _
-      and save_after(export_path(folder), _, _) returned _
+      and (save_after(export_path(folder), _, _) returned _
+        or old_export.put_back(folder) returned _)
   }
 
-  claim if keeps_old_export { remove_export never called }
-  claim never uses files except [save_after, remove_export]
+  // What was set aside comes back only with the new text in it.
+  claim before old_export.put_back(_) {
+    last old_export.recover(folder, _) returned some(aside)
+      and save_after(aside, contents, _) returned _
+  }
 
-  save_after(export_path(folder), contents, () => {
-    save_after(map_path(folder), map_json, () => if not keeps_old_export { remove_export(folder) })
-  }) catch cause {
+  claim if keeps_old_export { old_export.set_aside never called }
+  claim never uses files except [
+    files.read,
+    save_after,
+    old_export.recover,
+    old_export.set_aside,
+    old_export.put_back,
+    old_export.discard,
+  ]
+
+  {
+    if old_export.recover(folder, is_new_client: not io.exists(map_path(folder))) is some(aside) {
+      save_after(aside, contents, () => save_after(map_path(folder), map_json, () => {}))
+      old_export.put_back(folder)
+    } else {
+      save_after(export_path(folder), contents, () => {
+        save_after(map_path(folder), map_json, () => if not keeps_old_export {
+          old_export.set_aside(folder)
+        })
+      })
+
+      old_export.discard(folder)
+    }
+  } catch cause {
     fail WriteFailed { cause }
   }
 }
@@ -243,12 +270,6 @@ fn save_after(path: Path, text: Str, first: fn() fails io.Error) {
     new_file.sync()
     first()
   })
-}
-
-// If export.tsv is a link, it has to stay, since the new export is saved where it leads.
-fn remove_export(folder: Path) {
-  if io.stat(export_path(folder)) is none { return }
-  io.remove(file_details.resolve_inside(folder, "export.tsv", :follow))
 }
 
 fn report_error(exit_code: u8, message: Str) -> u8 {

@@ -1,4 +1,5 @@
 // These tests run the real main, and the real Go reader, on a simulated machine.
+import file_details
 import json
 import random { Rng }
 import system { FakeDisk }
@@ -581,8 +582,16 @@ test "an export that's replaced keeps its permissions, and a link to it still wo
   })
 }
 
+// Runs `work` on the tool's machine, where no mode stands in its way.
+fn as_root<T: Owned>(work: fn() -> T fails io.Error) -> T {
+  ignored_modes = main_host().edit_disk(disk => replace(edit disk.ignores_modes, true))
+  outcome = main_host().run_function(() => work())
+  main_host().edit_disk(disk => { disk.ignores_modes = ignored_modes })
+  outcome
+}
+
 fn set_mode(path: Path, mode: Int) {
-  main_host().run_function(() => {
+  as_root(() => {
     file_details.chmod(path, mode)
     io.sync(path)
   })
@@ -617,7 +626,8 @@ table Home      | file: Path            | prefix: Str {
 }
 
 fn move_export(home: Home, mode: Mode) {
-  main_host().edit_disk(disk => { disk.ignores_modes = true })
+  // Only root can replace a file that its owner may not write.
+  main_host().edit_disk(disk => { disk.ignores_modes = (mode & 0o200) == 0 })
   set_mode("out/export.tsv", mode)
   if home is :in_place { return }
   main_host().run_function(() => {
@@ -658,7 +668,7 @@ data Found { name: Text, mode: Int, is_link: Bool, has_records: Bool }
 // Everything in the client's folder, at any depth.
 fn survey() -> List<Found> {
   folder: Path = "out"
-  main_host().run_function(() => io.walk(folder, _ => true).map(entry => {
+  as_root(() => io.walk(folder, _ => true).map(entry => {
     path = folder.inside(entry.name) else panic("a listed name is valid")
     details = file_details.metadata(path, false) else panic("it was just listed")
     Found {
@@ -687,15 +697,17 @@ fn expect_stops_change_nothing(home: Home, mode: Mode, stops: [Stop]) {
     // An error in setting a new file's mode doesn't stop a run. std warns, and leaves that file to
     // its owner alone, who puts it right here.
     if stop.fault is :disk_error and ran.exit_code == 0 {
-      expect export_mode() == mode or export_mode() == (mode & 0o600)
+      expect export_mode() == mode or export_mode() == (mode & 0o700)
       set_mode(home.file, mode)
       set_mode("out/map.json", default_mode else panic("there was an export"))
     }
 
-    if read_by_client(home.file) is some(left) { expect left == reading }
+    if read_by_client(home.file) is some(left) { expect left == reading and export_mode() == mode }
+
+    // After a power cut, an unfinished file may not have been given all of its mode yet.
     for found in survey() {
       if found.has_records {
-        expect found.mode == mode and found.name.starts_with(home.prefix)
+        expect (found.mode & ~mode) == 0 and found.name.starts_with(home.prefix)
       }
     }
   }
@@ -714,6 +726,48 @@ test "however many runs are stopped, the same people can read the records" (
   stops: [Stop; 4],
 ) with scenarios {
   with_tool(() => expect_stops_change_nothing(home, mode, stops))
+}
+
+// Generated stops seldom meet the few steps at which one leaves something for the next to spoil.
+test "a run that's killed and one that then loses power lose no permissions" with scenarios {
+  first = Stop { fault: :kill, after: each(8..=18), adds_column: true, seed: 0 }
+  second = Stop { fault: :power_cut, after: each(0..=12), adds_column: false, seed: each(1, 2, 3) }
+  with_tool(() => expect_stops_change_nothing(:in_own_folder, 0o640, [first, second]))
+}
+
+test "a new client doesn't get the permissions that a stopped run left" with scenarios {
+  after = each(0..=20)
+  with_tool(() => {
+    publish_first()
+    default_mode = export_mode()
+    set_mode("out/export.tsv", 0o666)
+    command = second_release(:added_column)
+    _ = run_until(Stop { fault: :kill, after, adds_column: true, seed: 0 })
+    main_host()
+      .run_function(() => for name in ["map.json", "export.tsv"] { io.remove("out/{name}") })
+    expect run_command("{command} --new-client").exit_code == 0 and export_mode() == default_mode
+    expect survey().map(found => found.name) == ["export.tsv", "map.json"]
+  })
+}
+
+test "a mode that's set after a stopped run is the one that's kept" with scenarios {
+  (first, second) = (each(10..=20), each(5..=15))
+  with_tool(() => {
+    publish_first()
+    command = second_release(:added_column)
+    _ = run_until(Stop { fault: :kill, after: first, adds_column: true, seed: 0 })
+    if export_mode() is none { return }
+    set_mode("out/export.tsv", 0o600)
+    write_file(
+      "layout",
+      vendor_json.replace(
+        "10}",
+        `10}, {"name": "D1", "type": "date"}, {"name": "F1", "type": "flag"}`,
+      ),
+    )
+    _ = run_until(Stop { fault: :kill, after: second, adds_column: true, seed: 0 })
+    expect run_command(command).exit_code == 0 and export_mode() == 0o600
+  })
 }
 
 test "a file that can't be written exits with 3, and is named" with scenarios {
