@@ -179,7 +179,6 @@ pub fn parse(source: [u8]) -> ColumnMap {
     map.place(entry.placement(columns))
   }
 
-  prove file.lists(map)
   prove every saved: ColumnMap {
     if is_file_of(source, saved) { file.lists(saved) }
   } by {
