@@ -23,8 +23,12 @@ Placed 8 of 9 fields, and the old reader read every value back. Wrote map.json a
 
 The last operand is the client's folder. Its map.json is the record of what has been published, so
 keep it, and leave out `--new-client` from then on. To take over from the old writer, put its map
-there. A folder with an export but no map is refused, since its positions would be lost. Writing a map
-fixes its positions, so look first with `--dry-run`.
+there as it is. A folder with an export but no map is refused, since its positions would be lost.
+Writing a map fixes its positions, so look first with `--dry-run`.
+
+A new export keeps the permissions of the last one. A run that's stopped may leave the folder with no
+export.tsv, and with the old one as .export.tsv.set-aside. Leave that for the next run, which takes
+the permissions from it and clears it.
 
 | Exit code | Meaning |
 |-|-|
@@ -59,6 +63,10 @@ The types are `text` and `number`, which have a `width` in characters, `date` (2
   ones too, in the column of the same position and name, and still reserves that column wherever the
   field ever applied. A run starts afresh only if it found neither a map nor an export. If a saved
   map loads, it loads as it was saved.
+- **The old writer's maps.** If one loads, the same goes for its fields. A null list is read as empty,
+  a field with no width as being as wide as its column, and a date or a flag as having no width. A
+  saved map has its `fields`, each `applies` and each list of statuses, none of them null, and a width
+  just where the type has one.
 - **Older maps.** So over any number of runs that take turns, two maps never use one column of one
   record for different fields, unless map.json was edited, replaced or removed in between.
 - **Changes.** A plan is refused only if a published column has lost its name or position, or if a
@@ -92,10 +100,13 @@ reader skips the cells that no field uses for a record, so this doesn't cover th
 - That a cell which no field uses is written as `\N`. A client with an older map relies on that.
 - That a field is called impossible only when it is (against trying every assignment), that a new
   field gets its best free column, and that the searches stop when their steps run out.
-- That the old writer's map gives the same export byte for byte.
+- That the maps which the old writer makes do load, and give the same export byte for byte, and that
+  a map with no `fields` or `applies` is refused.
 - Writing the files, that the export replaces neither the map nor an input, and two runs at once.
   After a kill, a power cut or a disk error at each step, the Go reader reads any export that's left,
   using the map beside it.
+- That the export keeps its mode, and no file with records in it is open to more people, through
+  several stopped runs in a row, and that a complete run clears what they left.
 
 The records and the export are held in memory. 200,000 records with 1,000 fields and 100 columns (320
 MB of CSV) took about 40 seconds and 620 MB, not counting the Go reader's process.
