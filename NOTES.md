@@ -4,14 +4,44 @@
 None.
 
 ## Rules that must always hold
-1. Two fields that can apply to the same record never share a column.
-2. A field that was published to a client keeps its position, as does each in a map that's taken over.
+1. On any record a field has at most one column, which it shares with no other field there.
+2. Once that column is published, or is in a map that's taken over, the field keeps it for good on
+   that kind and status.
 3. Every exported value reads back exactly, and a blank is never confused with "not applicable".
 4. Nothing is written unless the old reader has read it back.
-5. No field is left out without an explanation, and none is called impossible if it could fit.
+5. No field is left out without an explanation, and none is called impossible if it could fit
+   whole. With `--split`, none is left out if each of its pairs has a free column.
 6. A client who still has an older map never reads one field's value as another's.
 7. However a run stops, an export that's in the folder can be read with the map beside it.
 8. Stopping a run and running it again never lets more people read the client's records.
+9. Adding `--split` to a run that would write its files never moves or leaves out a field that it
+   would have placed.
+
+## Placing and splitting
+A pair is a kind and status. A column is free for a field on a pair if it can carry the field, and no
+other field uses or reserves it there. Each step takes the fields in the fields file's order.
+1. A published field keeps its column on every pair where it ever had one, and has to fit each column
+   that it uses. On a new pair it takes the first of its own columns, in the layout's order, that's
+   free. Its own columns include those that it only reserves.
+2. Published fields that still have unplaced pairs are split. Without `--split`, or if such a pair has
+   no free column, the whole run is refused, naming the field.
+3. New fields are placed whole.
+4. With `--split`, each field that step 3 left out is split, if each of its pairs has a free column.
+   Otherwise it takes nothing.
+
+- To split a field, take the column that's free on the most of its unplaced pairs, give it those, and
+  repeat. Ties go to a column that isn't text, then the narrowest, then the first. Nothing moves to
+  make room.
+- The map has an entry for each of a field's columns, with its own `applies` and `reserved`. It's
+  refused if two entries of one name have the same column, or use or reserve the same pair.
+- A split field stays split without `--split`. Narrowing or removing it reserves each of its places.
+- The map and the report list published entries first, and then new ones in the fields file's order.
+- In a column's line, a field with several entries shows the pairs where it applies there, in the
+  layout's order, and then `(new)` if it wasn't in that column before. If it applies to none there,
+  it's `(reserved)`, or `(removed)` once it has left the fields file. It counts once, as placed, and
+  where it's in another's way, only its pairs in that column are named.
+- A left-out field's reason says why it didn't fit whole. With `--split`, a last line gives every pair
+  on which the final map has no free column for it, unless no column can carry it.
 
 ## Other rules
 - The vendor's format is the one that the Go module defines: tab-separated lines, with `\N` for "not
@@ -19,17 +49,17 @@ None.
 - A field that won't fit doesn't stop the rest. They're written, the field is explained, and the exit
   code says that something was left out.
 - Writing a map publishes every field in it. A run publishes even if the search gave up on a field,
-  which is then out for good, though it might have fit.
+  which then can't be placed whole, though it might have fit.
 - Fields share by the statuses that the layout has today. So one that applies by status alone may
   share with one of a kind that has no such status. Should the vendor add it, every run is refused
-  until one of the two is limited or renamed.
+  until one of the two is limited, renamed or split.
 - A removed or narrowed field's place stays reserved, because a client that still has an older map
   would read a new field's values as the old field's.
-- A published field may change its type, width, kinds or statuses if it still fits where it is. If it
-  doesn't, the whole run is refused. Give it a new name to have it placed afresh.
+- A published field may change its type, width, kinds or statuses. One that has outgrown a column that
+  it uses refuses the whole run, even with `--split`. Give it a new name to have it placed afresh.
 - A removed field stays in the map and applies to nothing, so its column needn't fit it any longer.
-  If it returns, it gets that column back, and has to fit there. Once no client has an older map,
-  deleting its entry from map.json frees its place. So does deleting a narrowed field's `reserved`.
+  If it returns, it's a published field like any other. Once no client has an older map, deleting its
+  entries from map.json frees its places. So does deleting a narrowed field's `reserved`.
 - The layout may gain columns at its end, but a published map's columns can't be renamed, reordered
   or removed. The old reader needs the new map once the header has changed, or a column holds values
   that it couldn't before.
@@ -61,7 +91,6 @@ None.
   again mends either, and a complete run clears whatever files the stopped ones left.
 - A new export has the permissions of the one that it replaces, or else of the one that a stopped run
   set aside. With neither, or in a folder with no map, it gets the default ones.
-- export.tsv may be a link to a file in the folder or below it. If that file is missing or set aside,
-  and the link is absolute, it has to have no `..` and begin with the folder's real path, or with the
-  absolute path on the command line. Otherwise the run may exit with 3, having changed nothing.
+- export.tsv may be a link to a file in the folder or below it, even one that's missing or set aside.
+  An absolute link may spell that file's path in any way.
 - Runs on the same folder take turns.
