@@ -623,6 +623,7 @@ table Home      | file: Path            | prefix: Str {
   in_place      | "out/export.tsv"      | ""
   behind_link   | "out/linked.tsv"      | ""
   in_own_folder | "out/safe/export.tsv" | "safe/"
+  by_detour     | "out/safe/export.tsv" | "safe/"
 }
 
 fn move_export(home: Home, mode: Mode) {
@@ -634,7 +635,11 @@ fn move_export(home: Home, mode: Mode) {
     file_details.make_folder("out/safe", 0o700)
     io.rename("out/export.tsv", home.file)
     file_details.make_symlink(
-      if home is :behind_link { "linked.tsv" } else { "safe/export.tsv" },
+      match home {
+        :behind_link => "linked.tsv"
+        :by_detour => system.any_path("{io.real_path("out")}/safe/../safe/export.tsv")
+        else => "safe/export.tsv"
+      },
       "out/export.tsv",
     )
 
@@ -733,6 +738,23 @@ test "a run that's killed and one that then loses power lose no permissions" wit
   first = Stop { fault: :kill, after: each(8..=18), adds_column: true, seed: 0 }
   second = Stop { fault: :power_cut, after: each(0..=12), adds_column: false, seed: each(1, 2, 3) }
   with_tool(() => expect_stops_change_nothing(:in_own_folder, 0o640, [first, second]))
+}
+
+test "an absolute link to a missing file in the folder is written through" with scenarios {
+  (folder, spelling) = (each("out", "alias"), each("out", "alias", "out/../out"))
+  with_tool(() => {
+    publish_first()
+    main_host().run_function(() => {
+      io.remove("out/export.tsv")
+      file_details.make_symlink("out", "alias")
+      target = system.any_path("{io.real_path(".")}/{spelling}/linked.tsv")
+      file_details.make_symlink(target, "out/export.tsv")
+    })
+
+    ran = run_command(second_release(each(LayoutChange.all)).replace(" out", " {folder}"))
+    expect ran.stderr == "" and ran.exit_code == 0
+    expect read_by_client("out/linked.tsv") == "3 po=B"
+  })
 }
 
 test "a new client doesn't get the permissions that a stopped run left" with scenarios {

@@ -47,7 +47,7 @@ fn find_aside(folder: Path) -> Place? {
 }
 
 fn locate(folder: Path) -> Place {
-  name = follow(folder, "export.tsv")
+  name = export_name(folder)
   parent = folder.inside(parent_of(name)) else folder
   Place {
     parent,
@@ -56,13 +56,23 @@ fn locate(folder: Path) -> Place {
   }
 }
 
-// Returns the name below the folder that `name` leads to, even by a link whose file is set aside.
+// Returns the name below the folder that export.tsv leads to, even if that file is missing. An
+// absolute link may spell the folder in any way, and only resolve_link gives its real path. That's
+// an opt-out, so just its text is used, and the files are still named from the folder.
+fn export_name(folder: Path) -> Text {
+  export: Path = "{folder}/export.tsv"
+  if file_details.metadata(export, follow: false)?.kind != :link { return "export.tsv" }
+  target = file_details.resolve_link(export)
+  if not target.encoded().starts_with("/") { return follow(folder, "export.tsv") }
+  folder.relative_path_of(target.encoded()) catch _ { fail io.error(export, :denied) }
+}
+
+// Does the same for `name`, by way of relative links.
 fn follow(folder: Path, name: Str) -> Text {
   file_details.resolve_inside_text(folder, name, :follow) catch io.Error { reason: :missing, .. } {
     link = file_details.resolve_inside(folder, name, :keep_link)
     target = system.decode_file_name(file_details.link_target(link))
-    if not target.starts_with("/") { return follow(folder, "./{parent_of(name)}/{target}") }
-    follow(folder, folder.relative_path_of(target) catch _ { fail io.error(link, :link) })
+    follow(folder, "./{parent_of(name)}/{target}")
   }
 }
 
