@@ -3,8 +3,10 @@ import ./fields { Field }
 import ./layout { Column, Situation }
 import ./refusal { Refusal }
 
-// `held` is where the column is this field's alone: wherever it applies now, and wherever it did in
-// any earlier map, which a client may still have. A field that was removed applies to nothing.
+// A field's entry for one column. A split field has several, and in each, `field.applies` is just
+// the part that's in that column. `held` is where the column is this field's alone: wherever it's
+// used now, and wherever it was in any earlier map, which a client may still have. A field that was
+// removed applies to nothing.
 pub data Placement { field: Field, column: Size, held: Set<Situation> }
   where held.has_all(field.applies)
 
@@ -16,17 +18,24 @@ pub type ColumnMap {
   pub readonly columns: List<Column>,
   pub readonly placements: List<Placement> = [],
 }
-  // Each field is in a column that can hold all of its values. One that was removed has none.
-  claim every placement in @placements {
-    placement.column < @columns.size
-      and (placement.field.applies.is_empty()
-        or @columns[placement.column].shape.can_carry(placement.field.shape))
+  // Each column that a field uses can hold all of its values.
+  claim every placement in @placements { placement.fits(@columns) }
+  // Fields that share a column hold it for different records, and a field's own columns are
+  // different ones, for different records.
+  claim every i in 0..@placements.size, j in 0..i { @placements[i].is_apart_from(@placements[j]) }
+
+pub spec fn Placement.fits(self, columns: [Column]) -> Bool {
+  @column < columns.size
+    and (@field.applies.is_empty() or columns[@column].shape.can_carry(@field.shape))
+}
+
+pub spec fn Placement.is_apart_from(self, other: Placement) -> Bool {
+  if @field.name == other.field.name {
+    @column != other.column and not @held.has_any(other.held)
+  } else {
+    @column != other.column or not @held.has_any(other.held)
   }
-  // No field is there twice, and fields that share a column hold it for different records.
-  claim every i in 0..@placements.size, j in 0..i {
-    @placements[i].field.name != @placements[j].field.name
-      and not @placements[i].clashes_with(@placements[j])
-  }
+}
 
 fn Placement.clashes_with(self, other: Placement) -> Bool {
   @column == other.column and @held.has_any(other.held)
@@ -34,11 +43,23 @@ fn Placement.clashes_with(self, other: Placement) -> Bool {
 
 pub fn ColumnMap.new(columns: [Column]) -> ColumnMap { ColumnMap { columns: copy columns } }
 
+// Fails at the first entry that can't go beside the earlier ones.
+pub fn ColumnMap.of(columns: [Column], placements: [Placement]) -> ColumnMap {
+  var map = ColumnMap(columns)
+  for placement in placements { map.place(placement) }
+  map
+}
+
+// Returns the field's first entry.
 pub fn ColumnMap.find(self, name: Str) -> read Placement? {
   @placements.first_where(placement => placement.field.name == name)
 }
 
-// Adds a field, or says why it can't go in that column.
+pub fn ColumnMap.is_split(self, name: Str) -> Bool {
+  @placements.count(placement => placement.field.name == name) > 1
+}
+
+// Adds an entry, or says why it can't go in that column.
 pub fn ColumnMap.place(edit self, placement: Placement) {
   claim @columns == old @columns
   claim if succeeds { identical(@placements, old @placements + [placement]) }
@@ -56,7 +77,16 @@ pub fn ColumnMap.place(edit self, placement: Placement) {
 
   for other in @placements {
     if other.field.name == field.name {
-      fail Refusal { message: "field {field.name}: it's in the map twice" }
+      if other.column == placement.column {
+        fail Refusal { message: "field {field.name}: it's in the map twice" }
+      }
+
+      if other.held.has_any(placement.held) {
+        fail Refusal {
+          message: "field {field.name}: it's in both {@columns[other.column].name} and "
+            + "{column.name} on {layout.describe(other.held.intersection(placement.held))}",
+        }
+      }
     }
 
     if placement.clashes_with(other) {
@@ -70,10 +100,11 @@ pub fn ColumnMap.place(edit self, placement: Placement) {
   @placements.push(placement)
 }
 
-// Two fields that can apply to the same record never share a column.
-pub proof fn fields_that_meet_never_share(map: ColumnMap, i: Size, j: Size, record: Situation) {
+// On any record a field has at most one column, which it shares with no other field there.
+pub proof fn one_field_one_column(map: ColumnMap, i: Size, j: Size, record: Situation) {
   require i < map.placements.size and j < map.placements.size and i != j
   require map.placements[i].field.applies.has(record)
   require map.placements[j].field.applies.has(record)
   claim map.placements[i].column != map.placements[j].column
+  claim map.placements[i].field.name != map.placements[j].field.name
 }

@@ -1,4 +1,4 @@
-import ./samples { columns, field }
+import ./samples { columns, field, scope }
 
 fn with_po() -> ColumnMap {
   var map = ColumnMap(columns([:text(10), :date]))
@@ -24,7 +24,7 @@ test "fields that meet need different columns" {
   expect map.find("paid_on")?.column == 1
 }
 
-test "a field needs a column that exists and can carry it, and has only one" {
+test "a field needs a column that exists and can carry it, and is in it only once" {
   var map = with_po()
   expect map.place(Placement(field("memo", "ticket", :text(11)), 0)) fails Refusal {
     message: "field memo is text(11), which doesn't fit its column C0, text(10)",
@@ -36,5 +36,17 @@ test "a field needs a column that exists and can carry it, and has only one" {
 
   expect map.place(Placement(field("po", "ticket"), 0)) fails Refusal {
     message: "field po: it's in the map twice",
+  }
+}
+
+test "a field may have another column, on records for which it has none yet" {
+  var map = ColumnMap(columns([:text(10); 3]))
+  map.place(Placement { field: field("po", "invoice"), column: 0, held: scope("invoice quote") })
+  map.place(Placement(field("po", "order"), 1))
+
+  taken = each("invoice", "quote")
+  second = Placement { field: field("po", each(taken, "")), column: 2, held: scope(taken) }
+  expect map.place(second) fails Refusal {
+    message: "field po: it's in both C0 and C2 on {taken}/open",
   }
 }

@@ -21,6 +21,19 @@ test "what a narrowed or removed field holds is saved" {
   expect parse(encode(map)).placements == map.placements
 }
 
+test "each of a split field's entries is saved with what it uses and reserves" {
+  map = ColumnMap.of(columns([:text(10), :text(10)]), [
+    Placement { field: field("po", "order"), column: 1, held: scope("order quote") },
+    Placement { field: field("po", ""), column: 0, held: scope("ticket") },
+  ])
+
+  expect parse(encode(map)).placements == map.placements
+  expect parse(encode(map).replace("ticket", each("order", "quote"))) fails Refusal { .. }
+  expect parse(encode(map).replace(`"column": "C0"`, `"column": "C1"`)) fails Refusal {
+    message: "field po: it's in the map twice",
+  }
+}
+
 // The proof says what a map loads as, but not that it loads.
 test "a saved map loads, whatever its names" (
   column: Name,

@@ -52,11 +52,11 @@ pub fn plan(
       and every placement in result.map.placements { published.is_current(placement, wanted) }
   }
 
-  // Two fields that the fields file lets meet are never in one column.
+  // Two fields that the fields file lets meet on a record are never in one column there.
   claim if succeeds {
     every a in wanted, b in wanted, of_a in result.map.placements, of_b in result.map.placements {
       if of_a.field.name == a.name and of_b.field.name == b.name and of_a.column == of_b.column {
-        a.name == b.name or not a.applies.has_any(b.applies)
+        a.name == b.name or not of_a.field.applies.has_any(of_b.field.applies)
       }
     }
   }

@@ -3,6 +3,7 @@ import ./column_map { ColumnMap, Placement }
 import ./fields { Field }
 import ./layout { Column, Situation }
 import ./refusal { Refusal }
+import ./splitting
 
 // Every published field is in the column of the same position and name, and still holds it
 // wherever it did.
@@ -20,11 +21,17 @@ spec fn stays(was: Placement, now: Placement) -> Bool {
   now.field.name == was.field.name and now.column == was.column and now.held.has_all(was.held)
 }
 
-// The map's copy of a field is the one in the fields file. If that has none, it applies to nothing.
+// An entry is for a field as the fields file has it, on the pairs that the entry holds. If the file
+// has no such field, it applies to nothing.
 pub spec fn is_current(placement: Placement, wanted: [Field]) -> Bool {
   (placement.field.applies.is_empty() or any field in wanted { field.name == placement.field.name })
     and every field in wanted {
-      if field.name == placement.field.name { identical(field, placement.field) }
+      if field.name == placement.field.name {
+        placement.field.shape == field.shape and every record: Situation {
+          placement.field.applies.has(record)
+            == (field.applies.has(record) and placement.held.has(record))
+        }
+      }
     }
 }
 
@@ -69,17 +76,63 @@ pub fn carry_over(published: ColumnMap, columns: [Column], wanted: [Field]) -> C
     }
   }
 
-  var next = ColumnMap(columns)
-  for at, was in published.placements {
-    invariant next.columns == columns and next.placements.size == at
-    invariant every done, now in next.placements {
-      is_update_of(now, published.placements[done], wanted)
-    }
+  entries = with_new_pairs(published, columns, wanted)
+  for field in wanted {
+    if published.find(field.name) is none { continue }
+    rest = unplaced_part(field, entries)
+    if rest.applies.is_empty() { continue }
 
-    next.place(updated(was, wanted))
+    // Trying the whole fields where they are says what's in the way of one.
+    _ = current_map(kept_whole(published, wanted), columns, wanted)
+    fail Refusal {
+      message: "field {rest.name}: none of its columns is free on {layout.describe(rest.applies)}",
+    }
   }
 
-  next
+  current_map(entries, columns, wanted)
+}
+
+// On each pair that's new to it, a field takes the first of its own columns that's free.
+fn with_new_pairs(published: ColumnMap, columns: [Column], wanted: [Field]) -> List<Placement> {
+  var entries = copy published.placements
+  for field in wanted {
+    var own = List<Size>()
+    for at, entry in entries {
+      if entry.field.name == field.name { own.push(at) }
+    }
+
+    for at in own.sorted_by(each => entries[each].column) {
+      rest = unplaced_part(field, entries)
+      if rest.applies.is_empty() { break }
+      free = splitting.free_pairs(rest, entries[at].column, columns, entries)
+      entries[at].held.add_all(free)
+    }
+  }
+
+  entries
+}
+
+// The field on just those of its pairs that none of its entries holds.
+fn unplaced_part(field: Field, entries: [Placement]) -> Field {
+  var applies = copy field.applies
+  for entry in entries {
+    if entry.field.name == field.name { applies = applies.difference(entry.held) }
+  }
+
+  Field { ..field, applies }
+}
+
+// Gives each field that has one entry its new pairs there, whether or not they're free.
+fn kept_whole(published: ColumnMap, wanted: [Field]) -> List<Placement> {
+  published.placements.map(was => {
+    field = wanted.first_where(each => each.name == was.field.name) else return was
+    if published.is_split(field.name) { return was }
+    Placement { ..was, held: was.held.union(field.applies) }
+  })
+}
+
+fn current_map(entries: [Placement], columns: [Column], wanted: [Field]) -> ColumnMap {
+  ColumnMap.of(columns, entries.map(entry => updated(entry, wanted)))
 }
 
 // Whether the old reader, given the `next` map, takes any export that was written with the
@@ -89,21 +142,11 @@ pub fn reads_old_export(published: ColumnMap, next: ColumnMap) -> Bool {
     and every at, column in published.columns { next.columns[at].shape.can_carry(column.shape) }
 }
 
-// It's the same field in the same place, and holds no more than it did or needs to.
-spec fn is_update_of(now: Placement, was: Placement, wanted: [Field]) -> Bool {
-  stays(was, now)
-    and is_current(now, wanted)
-    and every record in now.held { was.held.has(record) or now.field.applies.has(record) }
-}
+fn updated(entry: Placement, wanted: [Field]) -> Placement {
+  field = wanted.first_where(each => each.name == entry.field.name)
+    else return Placement { ..entry, field: Field { ..entry.field, applies: Set() } }
 
-fn updated(was: Placement, wanted: [Field]) -> Placement {
-  proved require fields.has_distinct_names(wanted)
-  claim is_update_of(result, was, wanted)
-
-  field = wanted.first_where(each => each.name == was.field.name)
-    else return Placement { ..was, field: Field { ..was.field, applies: Set() } }
-
-  Placement { field, column: was.column, held: was.held.union(field.applies) }
+  Placement { ..entry, field: Field { ..field, applies: field.applies.intersection(entry.held) } }
 }
 
 // What's kept from each release to the next is kept over any number of them.

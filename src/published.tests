@@ -51,6 +51,60 @@ test "a field can't grow into what another has, or once had" {
   }
 }
 
+// po has C1 for invoices and then C0 for orders. queue has C0 for tickets.
+fn split_po() -> ColumnMap {
+  ColumnMap.of(columns([:text(10), :text(20), :text(20)]), [
+    Placement(field("po", "invoice"), 1),
+    Placement(field("po", "order"), 0),
+    Placement(field("queue", "ticket"), 0),
+  ]) catch e {
+    panic("{e.message}")
+  }
+}
+
+fn split_changed_to(wanted: [Field]) -> List<Placement> {
+  carry_over(split_po(), split_po().columns, wanted).placements
+}
+
+test "a split field stays split, and reserves each place that it gives up" {
+  expect split_changed_to([field("po", "order invoice"), field("queue", "ticket")])
+    == split_po().placements
+
+  left = each("order", "")
+  expect split_changed_to(if left == "" { [] } else { [field("po", left)] })[..2] == [
+    Placement(field("po", ""), 1).holding("invoice"),
+    Placement(field("po", left), 0).holding("order"),
+  ]
+}
+
+fn Placement.holding(self, situations: Str) -> Placement {
+  Placement { ..self, held: scope(situations) }
+}
+
+test "on a new pair, a split field takes the first of its columns in the layout that's free" {
+  expect split_changed_to([field("po", "invoice order quote ticket")])[..2]
+    == [Placement(field("po", "invoice ticket"), 1), Placement(field("po", "order quote"), 0)]
+}
+
+test "of two fields that want a new pair in one column, the earlier in the file gets it" {
+  (po, queue) = (field("po", "invoice order quote"), field("queue", "ticket quote"))
+  expect split_changed_to([queue, po])[0] == Placement(field("po", "invoice quote"), 1)
+  expect split_changed_to([po, queue]) fails Refusal {
+    message: "field queue: none of its columns is free on quote/open",
+  }
+}
+
+test "a split field has to fit just the columns that it uses" {
+  expect split_changed_to([field("po", "invoice quote", :text(15))])[..2] == [
+    Placement(field("po", "invoice quote", :text(15)), 1),
+    Placement(field("po", "", :text(15)), 0).holding("order"),
+  ]
+
+  expect split_changed_to([field("po", "invoice order", :text(15))]) fails Refusal {
+    message: "field po is text(15), which doesn't fit its column C0, text(10)",
+  }
+}
+
 test "the layout may gain columns at its end, but not lose or reorder any" {
   before = shared_column()
   expect carry_over(before, columns([:text(10), :text(20), :flag]), []).columns.size == 3

@@ -29,3 +29,12 @@ test "a value can't end its cell or its line" {
 }
 
 test "with no records there's just the header" { expect export_of("") == header }
+
+test "a split field's value is in the column that it has for that record" {
+  vendor = Layout { situations: scope("order ticket"), columns: columns([:text(10), :text(10)]) }
+  entries = [Placement(field("po", "order"), 1), Placement(field("po", "ticket"), 0)]
+  text = "id,kind,status,po\n1,order,open,A7\n2,ticket,open,\n"
+  source = Records { text, vendor, wanted: [field("po", "order ticket")] }
+  expect write(ColumnMap.of(vendor.columns, entries), source)
+    == header + "1\torder\topen\t\\N\tA7\n2\tticket\topen\t\t\\N\n"
+}
