@@ -5,7 +5,7 @@ import ./fields { Field }
 import ./layout
 import ./planner { Misfit, Plan, Shortage }
 
-// `previous` is the map that the run found, which says which of the fields are new.
+// `previous` is the map that the run found, which says which of the entries are new.
 pub fn describe(plan: Plan, previous: ColumnMap, is_dry_run: Bool) -> Text {
   var lines = column_lines(plan.map, previous)
   for misfit in plan.misfits {
@@ -20,7 +20,7 @@ pub fn describe(plan: Plan, previous: ColumnMap, is_dry_run: Bool) -> Text {
 fn column_lines(map: ColumnMap, previous: ColumnMap) -> List<Text> {
   List.filled_by(map.columns.size, at => {
     labels = map.placements.filter_map(placement => {
-      if placement.column == at { label(placement.field, previous) } else { none }
+      if placement.column == at { label(placement, map, previous) } else { none }
     })
 
     occupants = if labels.is_empty() { "unused" } else { labels.join(", ") }
@@ -28,9 +28,17 @@ fn column_lines(map: ColumnMap, previous: ColumnMap) -> List<Text> {
   })
 }
 
-fn label(field: Field, previous: ColumnMap) -> Text {
-  if field.applies.is_empty() { return "{field.name} (removed)" }
-  if previous.find(field.name) is none { "{field.name} (new)" } else { field.name }
+fn label(entry: Placement, map: ColumnMap, previous: ColumnMap) -> Text {
+  (name, applies) = (entry.field.name, entry.field.applies)
+  if applies.is_empty() {
+    is_in_use =
+      map.placements.any(other => other.field.name == name and not other.field.applies.is_empty())
+    return if is_in_use { "{name} (reserved)" } else { "{name} (removed)" }
+  }
+
+  shown = if map.is_split(name) { "{name} [{layout.describe(applies)}]" } else { name }
+  was_there = previous.placements.any(was => was.column == entry.column and was.field.name == name)
+  if was_there { shown } else { "{shown} (new)" }
 }
 
 // Gives the reason, and then what is in the way in each column that could carry the field.

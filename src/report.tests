@@ -13,6 +13,27 @@ test "each column lists its fields, and marks those that are new or removed" {
     == "C0 text(10): po, gone (removed), queue (new)\nC1 flag: unused\n"
 }
 
+// The report for `wanted`, once po has been published in C0 for orders and in C1 for tickets.
+fn report_after_split(wanted: [Field]) -> Text {
+  spare = columns([:text(10), :text(10)])
+  entries = [Placement(field("po", "order/paid order"), 0), Placement(field("po", "ticket"), 1)]
+  previous = ColumnMap.of(spare, entries)
+  describe(planner.plan(previous, spare, wanted), previous, is_dry_run: false)
+}
+
+test "a split field shows its pairs in each column, or why it has none there" {
+  expect report_after_split([field("po", "order order/paid ticket")])
+    == "C0 text(10): po [order/open, order/paid]\nC1 text(10): po [ticket/open]\n"
+  expect report_after_split([field("po", "ticket")])
+    == "C0 text(10): po (reserved)\nC1 text(10): po [ticket/open]\n"
+  expect report_after_split([]) == "C0 text(10): po (removed)\nC1 text(10): po (removed)\n"
+}
+
+test "a split field is in another's way only on its pairs in that column" {
+  expect report_after_split([field("po", "order ticket"), field("memo", "order ticket")])
+    .ends_with("  C0: meets po on order/open\n  C1: meets po on ticket/open\n")
+}
+
 test "a field that's too wide is told how wide it could be" {
   expect report_of([:text(8), :number(9), :date], [field("cost", "order", :number(12))])
     .ends_with("""
