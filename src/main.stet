@@ -26,6 +26,7 @@ data Options {
   records_file: cli.File,  // the records, as CSV
   folder: cli.File,  // the client's folder, whose map.json is what has been published
   new_client: Bool,  // allow the folder to have no map and no export yet
+  split: Bool,  // allow a field to be in different columns on different kinds and statuses
   dry_run: Bool,  // plan and check, but write nothing
   effort: planner.Effort = planner.default_effort,  // search up to N steps for each field
 }
@@ -80,10 +81,12 @@ fn run(options: Options) -> u8 {
   }
 
   claim before save(folder, _, _, _) { folder == options.folder.path() }
-  claim before planner.plan(_, _, _, effort) { effort == options.effort }
+  claim before planner.plan(_, _, _, effort, may_split) {
+    effort == options.effort and may_split == options.split
+  }
 
   // The plan and the check are of the files that the command line names.
-  claim before planner.plan(_, columns, wanted, _) {
+  claim before planner.plan(_, columns, wanted, _, _) {
     last Layout.parse returned vendor
       and columns == vendor.columns
       and was_read(options, vendor, wanted)
@@ -108,7 +111,7 @@ fn run(options: Options) -> u8 {
   }
 
   claim if succeeds {
-    any planner.plan(_, _, _, _) returned plan {
+    any planner.plan(_, _, _, _, _) returned plan {
       result == if plan.misfits.is_empty() { 0 } else { 1 }
     }
   }
@@ -126,7 +129,7 @@ fn run(options: Options) -> u8 {
   check_is_not_export(map_path(folder), folder)
   _lock = lock_folder(options)
   previous = load_published(folder, options.new_client)
-  plan = planner.plan(previous, vendor.columns, wanted, options.effort) catch e {
+  plan = planner.plan(previous, vendor.columns, wanted, options.effort, options.split) catch e {
     fail Refusal { message: "a published field can't keep its position: {e.message}" }
   }
 

@@ -334,8 +334,8 @@ fn write_old_client(old_fields: Str, wanted: [Text], rows: Str, columns: Str = o
   write_file("out/map.json", "\{\"columns\": {columns}, \"fields\": {old_fields}}")
 }
 
-fn expect_placed(description: Str, placed: Str, exit_code: Int = 0) {
-  expect run_command("layout fields records out") == CommandResult {
+fn expect_placed(description: Str, placed: Str, exit_code: Int = 0, options: Str = "") {
+  expect run_command("layout fields records out {options}") == CommandResult {
     exit_code,
     stdout: "{description}\n\nPlaced {placed}, and the old reader read every value back. "
       + "Wrote map.json and export.tsv.\n",
@@ -455,6 +455,127 @@ test "an old map's width on a date is ignored" with scenarios {
     expect_placed(
       "T1 text(10): unused\nT2 text(20): unused\nN1 number(8): unused\nD1 date: due",
       "1 of 1 field",
+    )
+  })
+}
+
+// Clients whose fields have to be split. Their columns are T1, T2 and so on, of these widths.
+fn write_client(widths: [Int], wanted: [Text], rows: Str, published_fields: [Text] = []) {
+  kinds = `{"invoice": ["open", "paid"], "order": ["open"], "ticket": ["open"]}`
+  spare = List.filled_by(widths.size, at => text_entry("T{at + 1}", widths[at])).join(", ")
+  write_file("layout", "\{\"kinds\": {kinds}, \"columns\": [{spare}]}")
+  write_file("fields", "[{wanted.join(", ")}]")
+  write_file("records", "id,kind,status,{rows}")
+  if published_fields.is_empty() { return }
+  entries = published_fields.join(", ")
+  write_file("out/map.json", "\{\"columns\": [{spare}], \"fields\": [{entries}]}")
+}
+
+fn text_entry(name: Str, width: Int, more: Str = "") -> Text {
+  "\{\"name\": \"{name}\", \"type\": \"text\", \"width\": {width}{more}}"
+}
+
+fn text_field(name: Str, width: Int, kinds: List<Text>) -> Text {
+  text_entry(name, width, ", \"kinds\": {json.encode(kinds)}")
+}
+
+fn published_text(name: Str, width: Int, column: Str, applies: Str) -> Text {
+  text_entry(name, width, ", \"column\": \"{column}\", \"applies\": {applies}")
+}
+
+test "a published field that gains a kind is split, but only with --split" with scenarios {
+  with_tool(() => {
+    write_client(
+      [10, 20],
+      [
+        text_field("topic", 15, ["ticket"]),
+        text_field("po_number", 10, ["invoice", "order", "ticket"]),
+        text_field("queue", 10, ["ticket"]),
+      ],
+      "topic,po_number,queue\n1,invoice,open,,PO-7,\n2,order,open,,PO-8,\n"
+        + "3,ticket,open,late,PO-9,sales\n",
+      [
+        published_text("po_number", 10, "T1", `{"invoice": ["open", "paid"]}`),
+        published_text("queue", 10, "T1", `{"ticket": ["open"]}`),
+      ],
+    )
+
+    expect_refused(
+      "layout fields records out",
+      "a published field can't keep its position: fields po_number and queue are both in column "
+        + "T1, and would meet on ticket/open",
+    )
+
+    expect_placed(
+      """
+        T1 text(10): po_number [invoice/open, invoice/paid, order/open], queue
+        T2 text(20): po_number [ticket/open] (new)
+
+        Left out: topic, text(15)
+          Published fields, which can't move, are in every column that can carry it.
+          T2: meets po_number on ticket/open
+        """,
+      "2 of 3 fields",
+      exit_code: 1,
+      options: "--split",
+    )
+
+    expect read_file("out/export.tsv")
+      == "id\tkind\tstatus\tT1\tT2\n1\tinvoice\topen\tPO-7\t\\N\n2\torder\topen\tPO-8\t\\N\n"
+        + "3\tticket\topen\tsales\tPO-9\n"
+  })
+}
+
+test "if the vendor adds a status that two fields of a column want, the later is split"
+    with scenarios {
+  with_tool(() => {
+    kinds = `{"invoice": ["open", "paid"], "order": ["open"], "ticket": ["open", "paid"]}`
+    spare = `"columns": [{"name": "T1", "type": "text", "width": 10},`
+      + `{"name": "N1", "type": "number", "width": 8}, {"name": "N2", "type": "number", "width": 12}]`
+    (fee, hours) = (
+      `{"name": "fee", "type": "number", "width": 6, `,
+      `{"name": "hours", "type": "number", "width": 4, `,
+    )
+
+    entries = fee
+      + `"column": "N1", "applies": {"invoice": ["paid"]}}, `
+      + hours
+      + `"column": "N1", "applies": {"ticket": ["open"]}}`
+    write_file("layout", "\{\"kinds\": {kinds}, {spare}}")
+    write_file("fields", "[" + hours + `"kinds": ["ticket"]}, ` + fee + `"statuses": ["paid"]}]`)
+    write_file("out/map.json", "\{{spare}, \"fields\": [{entries}]}")
+    write_file(
+      "records",
+      "id,kind,status,hours,fee\n1,invoice,paid,,12.50\n2,ticket,open,1.5,\n3,ticket,paid,2,\n",
+    )
+
+    expect_placed(
+      """
+        T1 text(10): unused
+        N1 number(8): fee [invoice/paid], hours
+        N2 number(12): fee [ticket/paid] (new)
+        """,
+      "2 of 2 fields",
+      options: "--split",
+    )
+  })
+}
+
+test "a map that gives a field two columns on one pair is refused" with scenarios {
+  with_tool(() => {
+    write_client(
+      [10, 20],
+      [text_field("po", 10, ["invoice", "order"])],
+      "po\n1,invoice,open,PO-7\n",
+      [
+        published_text("po", 10, "T1", `{"invoice": ["open", "paid"]}`),
+        published_text("po", 10, "T2", `{"order": ["open"]}, "reserved": {"invoice": ["paid"]}`),
+      ],
+    )
+
+    expect_refused(
+      "layout fields records out" + each("", " --split"),
+      "map.json: field po: it's in both T1 and T2 on invoice/paid",
     )
   })
 }

@@ -34,13 +34,14 @@ pub const default_effort: Effort = 20_000
 
 type Outcome = seated(Size) | left_out(Reason)
 
-// Published fields stay where they are. The others are taken in order, and one is left out if it
-// doesn't fit beside those that were taken before it, however they're arranged.
+// Published fields stay where they are, and are placed on their new pairs before any other field
+// is.
 pub fn plan(
   previous: ColumnMap,
   columns: [Column],
   wanted: [Field],
   effort: Effort = default_effort,
+  may_split: Bool = false,
 ) -> Plan {
   proved require fields.has_distinct_names(wanted)
   claim if published.can_stay(previous, columns, wanted) { succeeds }
@@ -77,10 +78,16 @@ pub fn plan(
     }
   }
 
-  var map = published.carry_over(previous, columns, wanted), misfits = List<Misfit>()
-  unplaced = wanted.filter(field => previous.find(field.name) is none)
-  prove fields.has_distinct_names(unplaced)
-  prove every placement in map.placements, field in unplaced { placement.field.name != field.name }
+  kept = published.carry_over(previous, columns, wanted, may_split)
+  whole = place_whole(kept, wanted.filter(field => previous.find(field.name) is none), effort)
+  if not may_split { return whole }
+  Plan { ..whole, map: in_order(whole.map, previous.placements.size, wanted) }
+}
+
+// The fields are taken in order, and one is left out if it doesn't fit beside those that were taken
+// before it, however they're arranged.
+fn place_whole(kept: ColumnMap, unplaced: [Field], effort: Effort) -> Plan {
+  var map = copy kept, misfits = List<Misfit>()
   outcomes = arrange(map, unplaced, effort)
   for at, field in unplaced {
     invariant every done in unplaced[..at] { is_accounted_for(done.name, map, misfits) }
@@ -95,6 +102,15 @@ pub fn plan(
   }
 
   Plan { map, misfits }
+}
+
+// Puts the new entries, which follow the published ones, in the order of their fields.
+fn in_order(map: ColumnMap, published_count: Size, wanted: [Field]) -> ColumnMap {
+  added = map.placements[published_count..]
+  sorted = wanted.flat_map(field => added.filter(entry => entry.field.name == field.name))
+  ColumnMap.of(map.columns, map.placements[..published_count] + sorted) catch e {
+    panic("a map's rules don't depend on its order: {e.message}")
+  }
 }
 
 spec fn is_accounted_for(name: Str, map: ColumnMap, misfits: [Misfit]) -> Bool {

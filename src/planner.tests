@@ -38,6 +38,21 @@ test "a removed field's column is reused only for records that it never applied 
   expect after.map.find("b")?.column == 0
 }
 
+test "a published field is split before a new one is placed, though its entry comes after" {
+  before = first_plan([:text(10)], [field("po", "order"), field("queue", "ticket")]).map
+  wanted = [
+    field("memo", "quote"),
+    field("topic", "ticket"),
+    field("po", "order ticket"),
+    field("queue", "ticket"),
+  ]
+
+  after = plan(before, columns([:text(10), :text(10)]), wanted, may_split: true)
+  expect after.map.placements
+    == before.placements + [Placement(wanted[0], 0), Placement(field("po", "ticket"), 1)]
+  expect after.misfits == [Misfit { field: wanted[1], reason: :held }]
+}
+
 // a meets b, which meets c, which meets d. Taking the first free column puts a with d.
 fn chain() -> List<Field> {
   [field("a", "p"), field("d", "r"), field("b", "p q"), field("c", "q r")]

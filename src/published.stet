@@ -56,9 +56,14 @@ spec fn is_clear_of(field: Field, other: Placement, wanted: [Field]) -> Bool {
   }
 }
 
-// Returns a map of just the published fields, as they're defined now. It fails if one has changed
-// so that it can't stay where it is.
-pub fn carry_over(published: ColumnMap, columns: [Column], wanted: [Field]) -> ColumnMap {
+// Returns a map of just the published fields, as they're defined now. It fails if one has outgrown
+// a column that it uses, or has a new pair that can't be placed.
+pub fn carry_over(
+  published: ColumnMap,
+  columns: [Column],
+  wanted: [Field],
+  may_split: Bool = false,
+) -> ColumnMap {
   proved require fields.has_distinct_names(wanted)
   claim if can_stay(published, columns, wanted) { succeeds }
   claim if succeeds { is_kept(published, result) }
@@ -77,19 +82,28 @@ pub fn carry_over(published: ColumnMap, columns: [Column], wanted: [Field]) -> C
   }
 
   entries = with_new_pairs(published, columns, wanted)
-  for field in wanted {
-    if published.find(field.name) is none { continue }
-    rest = unplaced_part(field, entries)
-    if rest.applies.is_empty() { continue }
-
+  rests = unplaced_parts(published, wanted, entries)
+  if not may_split and rests.first() is some(rest) {
     // Trying the whole fields where they are says what's in the way of one.
     _ = current_map(kept_whole(published, wanted), columns, wanted)
     fail Refusal {
-      message: "field {rest.name}: none of its columns is free on {layout.describe(rest.applies)}",
+      message: "field {rest.name}: none of its columns is free on {layout.describe(rest.applies)}"
+        + ", and it takes --split to give it another",
     }
   }
 
-  current_map(entries, columns, wanted)
+  with_splits(current_map(entries, columns, wanted), rests)
+}
+
+fn with_splits(take map: ColumnMap, rests: [Field]) -> ColumnMap {
+  for rest in rests {
+    if not splitting.split(edit map, rest) {
+      blocked = layout.describe(splitting.blocked_pairs(rest, map))
+      fail Refusal { message: "field {rest.name}: no column is free on {blocked}" }
+    }
+  }
+
+  map
 }
 
 // On each pair that's new to it, a field takes the first of its own columns that's free.
@@ -110,6 +124,14 @@ fn with_new_pairs(published: ColumnMap, columns: [Column], wanted: [Field]) -> L
   }
 
   entries
+}
+
+fn unplaced_parts(published: ColumnMap, wanted: [Field], entries: [Placement]) -> List<Field> {
+  wanted.filter_map(field => {
+    if published.find(field.name) is none { return none }
+    rest = unplaced_part(field, entries)
+    if rest.applies.is_empty() { none } else { rest }
+  })
 }
 
 // The field on just those of its pairs that none of its entries holds.

@@ -90,7 +90,8 @@ test "of two fields that want a new pair in one column, the earlier in the file 
   (po, queue) = (field("po", "invoice order quote"), field("queue", "ticket quote"))
   expect split_changed_to([queue, po])[0] == Placement(field("po", "invoice quote"), 1)
   expect split_changed_to([po, queue]) fails Refusal {
-    message: "field queue: none of its columns is free on quote/open",
+    message: "field queue: none of its columns is free on quote/open, and it takes --split to give "
+      + "it another",
   }
 }
 
@@ -102,6 +103,29 @@ test "a split field has to fit just the columns that it uses" {
 
   expect split_changed_to([field("po", "invoice order", :text(15))]) fails Refusal {
     message: "field po is text(15), which doesn't fit its column C0, text(10)",
+  }
+}
+
+fn split_to(wanted: [Field]) -> List<Placement> {
+  carry_over(shared_column(), shared_column().columns, wanted, may_split: true).placements
+}
+
+test "splitting doesn't move a field out of a column that it has outgrown" {
+  expect split_to([field("po", "invoice ticket", :text(11))]) fails Refusal {
+    message: "field po is text(11), which doesn't fit its column C0, text(10)",
+  }
+
+  // Here it no longer uses that column.
+  po = field("po", "quote", :text(11))
+  expect split_to([po])[2] == Placement(po, 1)
+  expect changed_to([po]) fails Refusal {
+    message: "field po is text(11), which doesn't fit its column C0, text(10)",
+  }
+}
+
+test "a published field that has a pair with no free column is refused, even if it may split" {
+  expect split_to([field("po", "quote ticket", :text(21))]) fails Refusal {
+    message: "field po: no column is free on quote/open, ticket/open",
   }
 }
 

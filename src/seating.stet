@@ -42,7 +42,7 @@ fn options_of(field: Field, taken: ColumnMap) -> List<Size> {
   options.sorted_by(at => scarcity(taken.columns[at].shape))
 }
 
-fn scarcity(column: Shape) -> (Bool, Int) { (column is :text(_), column.width()) }
+pub fn scarcity(column: Shape) -> (Bool, Int) { (column is :text(_), column.width()) }
 
 fn rivals_of(field: Size, unplaced: [Field], groups: Map<Situation, List<Size>>) -> List<Size> {
   var is_met = List.filled(unplaced.size, false), rivals = List<Size>()
