@@ -144,9 +144,8 @@ fn run(options: Options) -> u8 {
   placed = "{wanted.size - left_out.size} of {wanted.size.with_noun("field", "fields")}"
   outcome = if options.dry_run { "Nothing was written" } else { "Wrote map.json and export.tsv" }
   summary = "Placed {placed}, and the old reader read every value back. {outcome}.\n"
-  io.write_stdout("{report.describe(plan, previous, options.dry_run)}\n{summary}") catch cause {
-    fail WriteFailed { cause }
-  }
+  description = report.describe(plan, previous, options.dry_run, options.split)
+  io.write_stdout("{description}\n{summary}") catch cause { fail WriteFailed { cause } }
 
   if left_out.is_empty() { 0 } else { exit_left_out }
 }

@@ -7,6 +7,7 @@ import ./published
 import ./repair
 import ./search
 import ./seating { Puzzle, Seating }
+import ./splitting
 
 pub data Plan { map: ColumnMap, misfits: List<Misfit> }
 pub data Misfit { field: Field, reason: Reason }
@@ -17,6 +18,7 @@ pub fn Plan.left_out(self) -> Set<Text> {
   names
 }
 
+// Why a field doesn't fit whole.
 pub type Reason =
   | no_column            // None of the columns can carry its type and width.
   | held                 // Published fields that it would meet are in all those that can.
@@ -81,7 +83,8 @@ pub fn plan(
   kept = published.carry_over(previous, columns, wanted, may_split)
   whole = place_whole(kept, wanted.filter(field => previous.find(field.name) is none), effort)
   if not may_split { return whole }
-  Plan { ..whole, map: in_order(whole.map, previous.placements.size, wanted) }
+  split = split_misfits(whole)
+  Plan { ..split, map: in_order(split.map, previous.placements.size, wanted) }
 }
 
 // The fields are taken in order, and one is left out if it doesn't fit beside those that were taken
@@ -99,6 +102,16 @@ fn place_whole(kept: ColumnMap, unplaced: [Field], effort: Effort) -> Plan {
       }
       :left_out(reason) => misfits.push(Misfit { field, reason })
     }
+  }
+
+  Plan { map, misfits }
+}
+
+// This comes last, so it only uses the room that the whole fields have left.
+fn split_misfits(whole: Plan) -> Plan {
+  var map = copy whole.map, misfits = List<Misfit>()
+  for misfit in whole.misfits {
+    if not splitting.split(edit map, misfit.field) { misfits.push(misfit) }
   }
 
   Plan { map, misfits }

@@ -4,13 +4,23 @@ import ./column_map { ColumnMap, Placement }
 import ./fields { Field }
 import ./layout
 import ./planner { Misfit, Plan, Shortage }
+import ./splitting
 
 // `previous` is the map that the run found, which says which of the entries are new.
-pub fn describe(plan: Plan, previous: ColumnMap, is_dry_run: Bool) -> Text {
+pub fn describe(
+  plan: Plan,
+  previous: ColumnMap,
+  is_dry_run: Bool,
+  may_split: Bool = false,
+) -> Text {
   var lines = column_lines(plan.map, previous)
   for misfit in plan.misfits {
     lines.push("")
     lines.append(explanation(misfit, plan.map, is_dry_run))
+    if may_split and misfit.reason is not :no_column {
+      blocked = splitting.blocked_pairs(misfit.field, plan.map)
+      lines.push("  Not split: no column is free on {layout.describe(blocked)}.")
+    }
   }
 
   // The names come from the input files, so they mustn't be able to control a terminal.

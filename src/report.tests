@@ -82,3 +82,16 @@ test "fields that are tangled across several kinds of record are named" {
 
     """)
 }
+
+test "a field that isn't split is told of pairs that later splits took, too" {
+  shapes: List<Shape> = [:text(10), :text(10)]
+  earlier: List<Field> = [field("po", "a b"), field("queue", "a c")]
+  previous = planner.plan(ColumnMap([]), columns(shapes), earlier).map
+  wanted = earlier + [field("memo", "a b"), field("owner", "b c")]
+  made = planner.plan(previous, columns(shapes), wanted, may_split: true)
+  expect describe(made, previous, is_dry_run: false, may_split: true).ends_with("""
+      C1: meets queue on a/open; meets owner on b/open
+      Not split: no column is free on a/open, b/open.
+
+    """)
+}
