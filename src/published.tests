@@ -163,9 +163,13 @@ fn labeled_records(vendor: Layout, wanted: [Field]) -> Text {
   text
 }
 
-test "over many releases no field moves, and no map reads one field as another" (seed: u64) {
+test "over many releases no field moves, and no map reads one field as another" (
+  seed: u64,
+  may_split: Bool,
+) {
   var rng = random.new(seed), maps = List<Text>(), exports = List<Text>()
-  var wanted = Map<Text, Field>(), first_columns = Map<Text, Size>(), previous = ColumnMap([])
+  var wanted = Map<Text, Field>(), previous = ColumnMap([])
+  var first_columns = Map<(Text, Situation?), Size>()
   vendor = Layout { situations: scope(random_situations), columns: columns([:text(10); 3]) }
   for _ in 0..10 {
     // Remove one field, and add or redefine another.
@@ -175,9 +179,16 @@ test "over many releases no field moves, and no map reads one field as another" 
     changed[name] = Field { ..random_field(edit rng, name), shape: :text(10) }
 
     current = changed.values()
-    made = planner.plan(previous, vendor.columns, current) catch _ { continue }
+    made = planner.plan(previous, vendor.columns, current, may_split: may_split) catch _ {
+      continue
+    }
+
     for placement in made.map.placements {
-      expect first_columns.get_or_insert(placement.field.name, placement.column) == placement.column
+      // Unless it may be split, a field has the same column on every pair.
+      for pair in placement.held {
+        key = (placement.field.name, if may_split { some(pair) } else { none })
+        expect first_columns.get_or_insert(key, placement.column) == placement.column
+      }
     }
 
     text = labeled_records(vendor, current)
