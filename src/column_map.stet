@@ -22,11 +22,15 @@ pub type ColumnMap {
   claim every placement in @placements { placement.fits(@columns) }
   // Fields that share a column hold it for different records, and a field's own columns are
   // different ones, for different records.
-  claim every i in 0..@placements.size, j in 0..i { @placements[i].is_apart_from(@placements[j]) }
+  claim are_apart(@placements)
 
 pub spec fn Placement.fits(self, columns: [Column]) -> Bool {
   @column < columns.size
     and (@field.applies.is_empty() or columns[@column].shape.can_carry(@field.shape))
+}
+
+pub spec fn are_apart(entries: [Placement]) -> Bool {
+  every i in 0..entries.size, j in 0..i { entries[i].is_apart_from(entries[j]) }
 }
 
 pub spec fn Placement.is_apart_from(self, other: Placement) -> Bool {
@@ -37,6 +41,18 @@ pub spec fn Placement.is_apart_from(self, other: Placement) -> Bool {
   }
 }
 
+// One of the field's entries uses or reserves its column on that record.
+pub spec fn is_held(entries: [Placement], name: Str, record: Situation) -> Bool {
+  any entry in entries { entry.field.name == name and entry.held.has(record) }
+}
+
+// `now` has all of `was` as it is, and then any more entries.
+pub spec fn extends(was: ColumnMap, now: ColumnMap) -> Bool {
+  now.columns == was.columns
+    and was.placements.size <= now.placements.size
+    and every at, entry in was.placements { identical(now.placements[at], entry) }
+}
+
 fn Placement.clashes_with(self, other: Placement) -> Bool {
   @column == other.column and @held.has_any(other.held)
 }
@@ -45,14 +61,28 @@ pub fn ColumnMap.new(columns: [Column]) -> ColumnMap { ColumnMap { columns: copy
 
 // Fails at the first entry that can't go beside the earlier ones.
 pub fn ColumnMap.of(columns: [Column], placements: [Placement]) -> ColumnMap {
+  claim if are_apart(placements) and every entry in placements { entry.fits(columns) } { succeeds }
+  claim if succeeds {
+    result.columns == columns and identical(result.placements, placements)
+  }
+
   var map = ColumnMap(columns)
-  for placement in placements { map.place(placement) }
+  for at, placement in placements {
+    invariant map.columns == columns and identical(map.placements, placements[..at])
+
+    map.place(placement)
+  }
+
   map
 }
 
 // Returns the field's first entry.
 pub fn ColumnMap.find(self, name: Str) -> read Placement? {
   @placements.first_where(placement => placement.field.name == name)
+}
+
+pub fn ColumnMap.has(self, name: Str) -> Bool {
+  @placements.any(placement => placement.field.name == name)
 }
 
 pub fn ColumnMap.is_split(self, name: Str) -> Bool {
@@ -63,6 +93,10 @@ pub fn ColumnMap.is_split(self, name: Str) -> Bool {
 pub fn ColumnMap.place(edit self, placement: Placement) {
   claim @columns == old @columns
   claim if succeeds { identical(@placements, old @placements + [placement]) }
+  claim if placement.fits(@columns)
+      and every other in old @placements { placement.is_apart_from(other) } {
+    succeeds
+  }
 
   field = placement.field
   column = @columns.get(placement.column)

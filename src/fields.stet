@@ -21,6 +21,10 @@ pub spec fn has_distinct_names(fields: [Field]) -> Bool {
   every i in 0..fields.size, j in 0..i { fields[i].name != fields[j].name }
 }
 
+pub spec fn each_applies(fields: [Field]) -> Bool {
+  every field in fields { not field.applies.is_empty() }
+}
+
 // The field has the entry's name and type, and applies to just the records that it chooses.
 spec fn FieldEntry.defines(self, field: Field, vendor: Layout) -> Bool {
   field.name == @name
@@ -37,7 +41,7 @@ spec fn FieldEntry.chooses(self, record: Situation, vendor: Layout) -> Bool {
 
 // Returns the fields in the file's order, which is their priority.
 pub fn parse(source: [u8], vendor: Layout) -> List<Field> {
-  claim if succeeds { has_distinct_names(result) }
+  claim if succeeds { has_distinct_names(result) and each_applies(result) }
   claim if succeeds {
     json.decode_strict<List<FieldEntry>>(source) returns entries
       and result.size == entries.size
@@ -50,7 +54,7 @@ pub fn parse(source: [u8], vendor: Layout) -> List<Field> {
 }
 
 fn FieldEntry.field(self, vendor: Layout) -> Field {
-  claim if succeeds { @defines(result, vendor) }
+  claim if succeeds { @defines(result, vendor) and not result.applies.is_empty() }
 
   Field {
     name: @name,
@@ -62,6 +66,7 @@ fn FieldEntry.field(self, vendor: Layout) -> Field {
 // Only the pairs that the layout has count. So a field for paid records never meets a field for
 // tickets, unless tickets can be paid.
 fn FieldEntry.applies(self, vendor: Layout) -> Set<Situation> {
+  claim if succeeds { not result.is_empty() }
   claim if succeeds {
     every record: Situation { result.has(record) == @chooses(record, vendor) }
   }

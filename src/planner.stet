@@ -1,5 +1,5 @@
 // Decides which column each field goes in, and which fields won't fit.
-import ./column_map { ColumnMap, Placement }
+import ./column_map { ColumnMap, Placement, extends }
 import ./crowding
 import ./fields { Field }
 import ./layout { Column, Situation }
@@ -45,7 +45,7 @@ pub fn plan(
   effort: Effort = default_effort,
   may_split: Bool = false,
 ) -> Plan {
-  proved require fields.has_distinct_names(wanted)
+  proved require fields.has_distinct_names(wanted) and fields.each_applies(wanted)
   claim if published.can_stay(previous, columns, wanted) { succeeds }
   claim if succeeds { published.is_kept(previous, result.map) }
 
@@ -53,6 +53,24 @@ pub fn plan(
   claim if succeeds {
     result.map.columns == columns
       and every placement in result.map.placements { published.is_current(placement, wanted) }
+  }
+
+  // A field that's placed has a column on each of its pairs.
+  claim if succeeds {
+    every field in wanted { published.is_complete(field, result.map.placements) }
+  }
+
+  // Unless it may split, the only new entries are of whole new fields.
+  claim if succeeds and not may_split {
+    every at in previous.placements.size..result.map.placements.size {
+      entry = result.map.placements[at]
+      not previous.has(entry.field.name) and any field in wanted { identical(entry.field, field) }
+    }
+  }
+
+  // If it may, a field is left out only if it has a pair on which no column is free.
+  claim if succeeds and may_split {
+    every misfit in result.misfits { has_no_room(misfit.field, result.map) }
   }
 
   // Two fields that the fields file lets meet on a record are never in one column there.
@@ -68,33 +86,74 @@ pub fn plan(
   claim before search.make_room(_, _, steps) { steps == effort }
   claim before repair.make_room(_, _, steps) { steps == effort }
 
-  // No field goes missing in silence.
-  claim if succeeds {
-    every field in wanted { is_accounted_for(field.name, result.map, result.misfits) }
-  }
-
-  // No field that's in the map is reported as left out, which would excuse it from being read back.
-  claim if succeeds {
-    every misfit in result.misfits, placement in result.map.placements {
-      misfit.field.name != placement.field.name
-    }
-  }
+  // No field goes missing in silence. No field that's in the map is reported as left out, which
+  // would excuse it from being read back.
+  claim if succeeds { result.accounts_for(wanted) }
 
   kept = published.carry_over(previous, columns, wanted, may_split)
-  whole = place_whole(kept, wanted.filter(field => previous.find(field.name) is none), effort)
+  whole = place_whole(kept, wanted, effort)
   if not may_split { return whole }
   split = split_misfits(whole)
-  Plan { ..split, map: in_order(split.map, previous.placements.size, wanted) }
+  map = in_order(split.map, previous.placements.size, wanted)
+
+  // Sorting loses no entry, so it frees no column.
+  prove every was in split.map.placements {
+    any entry in map.placements { identical(was, entry) }
+  }
+
+  Plan { ..split, map }
 }
 
-// The fields are taken in order, and one is left out if it doesn't fit beside those that were taken
-// before it, however they're arranged.
-fn place_whole(kept: ColumnMap, unplaced: [Field], effort: Effort) -> Plan {
+spec fn Plan.accounts_for(self, wanted: [Field]) -> Bool {
+  (every field in wanted { is_accounted_for(field.name, @map, @misfits) })
+    and every misfit in @misfits, placement in @map.placements {
+      misfit.field.name != placement.field.name
+    }
+}
+
+spec fn is_accounted_for(name: Str, map: ColumnMap, misfits: [Misfit]) -> Bool {
+  map.placements.any(placement => placement.field.name == name)
+    or misfits.any(misfit => misfit.field.name == name)
+}
+
+spec fn has_no_room(field: Field, map: ColumnMap) -> Bool {
+  any pair in field.applies { splitting.is_blocked(field, pair, map) }
+}
+
+spec fn are_distinct(misfits: [Misfit]) -> Bool {
+  every i in 0..misfits.size, j in 0..i { misfits[i].field.name != misfits[j].field.name }
+}
+
+// Places the fields that the map doesn't have yet. They're taken in order, and one is left out if
+// it doesn't fit beside those that were taken before it, however they're arranged.
+fn place_whole(kept: ColumnMap, wanted: [Field], effort: Effort) -> Plan {
+  proved require fields.has_distinct_names(wanted)
+  claim extends(kept, result.map) and result.accounts_for(wanted) and are_distinct(result.misfits)
+  claim every misfit in result.misfits {
+    any field in wanted { identical(misfit.field, field) }
+  }
+
+  claim every at in kept.placements.size..result.map.placements.size {
+    entry = result.map.placements[at]
+    not kept.has(entry.field.name) and any field in wanted { is_whole(entry, field) }
+  }
+
   var map = copy kept, misfits = List<Misfit>()
+  unplaced = wanted.filter(field => not kept.has(field.name))
+  prove fields.has_distinct_names(unplaced)
+  prove every placement in map.placements, field in unplaced { placement.field.name != field.name }
   outcomes = arrange(map, unplaced, effort)
   for at, field in unplaced {
     invariant every done in unplaced[..at] { is_accounted_for(done.name, map, misfits) }
     invariant every next in unplaced[at..] { not is_accounted_for(next.name, map, misfits) }
+    invariant extends(kept, map) and are_distinct(misfits)
+    invariant every misfit in misfits {
+      any done in unplaced { identical(misfit.field, done) }
+    }
+
+    invariant every added in kept.placements.size..map.placements.size {
+      any done in unplaced { is_whole(map.placements[added], done) }
+    }
 
     match outcomes[at] {
       :seated(column) => map.place(Placement(field, column)) catch e {
@@ -107,28 +166,68 @@ fn place_whole(kept: ColumnMap, unplaced: [Field], effort: Effort) -> Plan {
   Plan { map, misfits }
 }
 
+spec fn is_whole(entry: Placement, field: Field) -> Bool {
+  identical(entry.field, field) and identical(entry.held, field.applies)
+}
+
 // This comes last, so it only uses the room that the whole fields have left.
 fn split_misfits(whole: Plan) -> Plan {
+  claim extends(whole.map, result.map)
+  claim every misfit in result.misfits { has_no_room(misfit.field, result.map) }
+  claim if are_distinct(whole.misfits) {
+    are_sorted_out(whole, whole.misfits, result.map, result.misfits)
+  }
+
   var map = copy whole.map, misfits = List<Misfit>()
-  for misfit in whole.misfits {
+  for at, misfit in whole.misfits {
+    invariant extends(whole.map, map)
+    invariant every left in misfits { has_no_room(left.field, map) }
+    invariant if are_distinct(whole.misfits) {
+      are_sorted_out(whole, whole.misfits[..at], map, misfits)
+    }
+
     if not splitting.split(edit map, misfit.field) { misfits.push(misfit) }
   }
 
   Plan { map, misfits }
 }
 
+// Each field that was `tried` either has a column on all of its pairs, or is still `left` out and
+// has gained no entry.
+spec fn are_sorted_out(whole: Plan, tried: [Misfit], map: ColumnMap, left: [Misfit]) -> Bool {
+  (every misfit in left {
+    any each in tried { each.field.name == misfit.field.name }
+  })
+    and (every each in tried, pair in each.field.applies {
+      column_map.is_held(map.placements, each.field.name, pair)
+        or any misfit in left { misfit.field.name == each.field.name }
+    })
+    and every at in whole.map.placements.size..map.placements.size {
+      (any each in tried { splitting.is_part(map.placements[at], each.field) })
+        and every misfit in left { misfit.field.name != map.placements[at].field.name }
+    }
+}
+
 // Puts the new entries, which follow the published ones, in the order of their fields.
 fn in_order(map: ColumnMap, published_count: Size, wanted: [Field]) -> ColumnMap {
+  require published_count <= map.placements.size
+  claim result.columns == map.columns and published_count <= result.placements.size
+  claim every at in 0..published_count { identical(result.placements[at], map.placements[at]) }
+  claim every entry in result.placements {
+    any was in map.placements { identical(was, entry) }
+  }
+
+  claim every was in map.placements, field in wanted {
+    if was.field.name == field.name {
+      any entry in result.placements { identical(was, entry) }
+    }
+  }
+
   added = map.placements[published_count..]
   sorted = wanted.flat_map(field => added.filter(entry => entry.field.name == field.name))
   ColumnMap.of(map.columns, map.placements[..published_count] + sorted) catch e {
     panic("a map's rules don't depend on its order: {e.message}")
   }
-}
-
-spec fn is_accounted_for(name: Str, map: ColumnMap, misfits: [Misfit]) -> Bool {
-  map.placements.any(placement => placement.field.name == name)
-    or misfits.any(misfit => misfit.field.name == name)
 }
 
 // Proposes a column for each field. The map checks each one, so nothing here can make fields clash.
@@ -170,4 +269,23 @@ fn admit(edit board: Seating, field: Size, unplaced: [Field], effort: Effort) ->
     :impossible(others) => :tangled(others.map(other => unplaced[other].name))
     :out_of_steps => if repair.make_room(edit board, field, effort) { none } else { :undecided }
   }
+}
+
+// Allowing splits never moves or leaves out a field that would have been placed without them.
+pub proof fn splitting_spoils_nothing(
+  previous: ColumnMap,
+  columns: [Column],
+  wanted: [Field],
+  effort: Effort,
+) {
+  require fields.has_distinct_names(wanted) and fields.each_applies(wanted)
+  claim if plan(previous, columns, wanted, effort, may_split: false) returns whole {
+    if plan(previous, columns, wanted, effort, may_split: true) returns split {
+      every entry in whole.map.placements {
+        any same in split.map.placements { identical(same, entry) }
+      }
+    }
+  }
+
+  published.splits_only_if_needed(previous, columns, wanted)
 }

@@ -1,5 +1,5 @@
 // What a new map owes to the one that a client already has.
-import ./column_map { ColumnMap, Placement }
+import ./column_map { ColumnMap, Placement, are_apart, extends, is_held }
 import ./fields { Field }
 import ./layout { Column, Situation }
 import ./refusal { Refusal }
@@ -35,25 +35,44 @@ pub spec fn is_current(placement: Placement, wanted: [Field]) -> Bool {
     }
 }
 
-// The published columns are still there, and no field in the fields file has outgrown its place.
+// If the map has the field at all, it has a column for it on each of its pairs.
+pub spec fn is_complete(field: Field, entries: [Placement]) -> Bool {
+  every entry in entries, pair in field.applies {
+    if entry.field.name == field.name { is_held(entries, field.name, pair) }
+  }
+}
+
+// The published columns are still there, no field in the fields file has outgrown a column that it
+// uses, and on each of its new pairs, it has a column of its own that no other field could want.
 pub spec fn can_stay(published: ColumnMap, columns: [Column], wanted: [Field]) -> Bool {
   has_same_start(published.columns, columns)
-    and every was in published.placements, field in wanted {
+    and every was in published.placements, field in wanted, pair in field.applies {
       if field.name == was.field.name {
-        columns[was.column].shape.can_carry(field.shape) and every other in published.placements {
-          if other.column == was.column and other.field.name != field.name {
-            is_clear_of(field, other, wanted)
-          }
-        }
+        (if was.held.has(pair) { columns[was.column].shape.can_carry(field.shape) })
+          and (is_held(published.placements, field.name, pair) or any own in published.placements {
+            own.field.name == field.name
+              and is_clear(field, own.column, pair, published, columns, wanted)
+          })
       }
     }
 }
 
-// The field applies nowhere that the other one ever did, or does now.
-spec fn is_clear_of(field: Field, other: Placement, wanted: [Field]) -> Bool {
-  not field.applies.has_any(other.held) and every now in wanted {
-    if now.name == other.field.name { not field.applies.has_any(now.applies) }
-  }
+// The column can carry the field, and none of its other fields ever had it on that pair, or applies
+// to that pair now.
+spec fn is_clear(
+  field: Field,
+  column: Size,
+  pair: Situation,
+  published: ColumnMap,
+  columns: [Column],
+  wanted: [Field],
+) -> Bool {
+  splitting.is_free(field, column, pair, columns, published.placements)
+    and every other in published.placements, now in wanted {
+      if other.column == column and now.name == other.field.name and now.name != field.name {
+        not now.applies.has(pair)
+      }
+    }
 }
 
 // Returns a map of just the published fields, as they're defined now. It fails if one has outgrown
@@ -66,23 +85,22 @@ pub fn carry_over(
 ) -> ColumnMap {
   proved require fields.has_distinct_names(wanted)
   claim if can_stay(published, columns, wanted) { succeeds }
-  claim if succeeds { is_kept(published, result) }
+  claim if succeeds { is_kept(published, result) and result.columns == columns }
+  claim if succeeds and not may_split { result.placements.size == published.placements.size }
   claim if succeeds {
-    result.columns == columns and result.placements.size == published.placements.size
-  }
-
-  claim if succeeds {
-    every placement in result.placements { is_current(placement, wanted) }
-  }
-
-  for at, column in published.columns {
-    if columns.get(at)?.name != column.name {
-      fail Refusal { message: "the layout's spare column {at + 1} is no longer {column.name}" }
+    every entry in result.placements {
+      is_current(entry, wanted) and published.has(entry.field.name)
     }
   }
 
+  claim if succeeds {
+    every field in wanted { is_complete(field, result.placements) }
+  }
+
+  check_columns(published.columns, columns)
   entries = with_new_pairs(published, columns, wanted)
   rests = unplaced_parts(published, wanted, entries)
+  prove if can_stay(published, columns, wanted) { holds_every_pair(published, wanted, entries) }
   if not may_split and rests.first() is some(rest) {
     // Trying the whole fields where they are says what's in the way of one.
     _ = current_map(kept_whole(published, wanted), columns, wanted)
@@ -92,43 +110,141 @@ pub fn carry_over(
     }
   }
 
-  with_splits(current_map(entries, columns, wanted), rests)
+  kept = current_map(entries, columns, wanted)
+  next = with_splits(kept, rests)
+  prove every at, entry in entries { stays(entry, next.placements[at]) }
+  prove every field in wanted, pair in field.applies {
+    if is_held(entries, field.name, pair) { is_held(next.placements, field.name, pair) }
+  }
+
+  prove every field in wanted, pair in field.applies {
+    if published.has(field.name) { is_held(next.placements, field.name, pair) }
+  }
+
+  next
 }
 
-fn with_splits(take map: ColumnMap, rests: [Field]) -> ColumnMap {
-  for rest in rests {
-    if not splitting.split(edit map, rest) {
-      blocked = layout.describe(splitting.blocked_pairs(rest, map))
-      fail Refusal { message: "field {rest.name}: no column is free on {blocked}" }
+fn check_columns(published: [Column], columns: [Column]) {
+  claim succeeds == has_same_start(published, columns)
+
+  for at, column in published {
+    if columns.get(at)?.name != column.name {
+      fail Refusal { message: "the layout's spare column {at + 1} is no longer {column.name}" }
+    }
+  }
+}
+
+// They're the same entries, and each holds more only where its field now applies and fits.
+spec fn has_grown(was: [Placement], now: [Placement], columns: [Column], wanted: [Field]) -> Bool {
+  now.size == was.size and every at, entry in was {
+    stays(entry, now[at]) and every pair in now[at].held {
+      entry.held.has(pair) or any field in wanted { can_take(entry, field, pair, columns) }
+    }
+  }
+}
+
+spec fn can_take(entry: Placement, field: Field, pair: Situation, columns: [Column]) -> Bool {
+  field.name == entry.field.name
+    and field.applies.has(pair)
+    and entry.column < columns.size
+    and columns[entry.column].shape.can_carry(field.shape)
+}
+
+fn with_new_pairs(published: ColumnMap, columns: [Column], wanted: [Field]) -> List<Placement> {
+  claim has_grown(published.placements, result, columns, wanted) and are_apart(result)
+  claim every field in wanted, own in published.placements, pair in field.applies {
+    if own.field.name == field.name
+        and is_clear(field, own.column, pair, published, columns, wanted) {
+      is_held(result, field.name, pair)
     }
   }
 
-  map
-}
-
-// On each pair that's new to it, a field takes the first of its own columns that's free.
-fn with_new_pairs(published: ColumnMap, columns: [Column], wanted: [Field]) -> List<Placement> {
   var entries = copy published.placements
-  for field in wanted {
-    var own = List<Size>()
-    for at, entry in entries {
-      if entry.field.name == field.name { own.push(at) }
+  for at, field in wanted {
+    invariant has_grown(published.placements, entries, columns, wanted) and are_apart(entries)
+    invariant every done in wanted[..at], own in published.placements, pair in done.applies {
+      if own.field.name == done.name
+          and is_clear(done, own.column, pair, published, columns, wanted) {
+        is_held(entries, done.name, pair)
+      }
     }
 
-    for at in own.sorted_by(each => entries[each].column) {
-      rest = unplaced_part(field, entries)
-      if rest.applies.is_empty() { break }
-      free = splitting.free_pairs(rest, entries[at].column, columns, entries)
-      entries[at].held.add_all(free)
-    }
+    take_new_pairs(edit entries, field, columns)
   }
 
   entries
 }
 
+// On each pair that's new to it, a field takes the first of its own columns that's free.
+fn take_new_pairs(edit entries: List<Placement>, field: Field, columns: [Column]) {
+  claim has_grown(old entries, entries, columns, [field])
+  claim if are_apart(old entries) { are_apart(entries) }
+  claim every own in old entries, pair in field.applies {
+    if own.field.name == field.name
+        and splitting.is_free(field, own.column, pair, columns, old entries) {
+      is_held(entries, field.name, pair)
+    }
+  }
+
+  own = positions_of(field.name, entries)
+  for turn, at in own {
+    invariant has_grown(old entries, entries, columns, [field])
+    invariant if are_apart(old entries) { are_apart(entries) }
+    invariant every done in own[..turn], pair in field.applies {
+      if splitting.is_free(field, (old entries)[done].column, pair, columns, old entries) {
+        is_held(entries, field.name, pair)
+      }
+    }
+
+    free = splitting.free_pairs(unplaced_part(field, entries), entries[at].column, columns, entries)
+    entries[at].held.add_all(free)
+  }
+}
+
+// Returns where the field's entries are, in the order of their columns.
+fn positions_of(name: Str, entries: [Placement]) -> List<Size> {
+  claim every at in result { at < entries.size and entries[at].field.name == name }
+  claim every at, entry in entries {
+    if entry.field.name == name { result.has(at) }
+  }
+
+  var positions = List<Size>()
+  for at, entry in entries {
+    if entry.field.name == name { positions.push(at) }
+  }
+
+  positions.sorted_by(at => entries[at].column)
+}
+
+spec fn is_rest_of(rest: Field, field: Field, entries: [Placement]) -> Bool {
+  rest.name == field.name and rest.shape == field.shape and every pair: Situation {
+    rest.applies.has(pair) == (field.applies.has(pair) and not is_held(entries, field.name, pair))
+  }
+}
+
+spec fn holds_every_pair(published: ColumnMap, wanted: [Field], entries: [Placement]) -> Bool {
+  every field in wanted, was in published.placements, pair in field.applies {
+    if was.field.name == field.name { is_held(entries, field.name, pair) }
+  }
+}
+
+// The published fields that still have pairs with no column, each on just those pairs.
 fn unplaced_parts(published: ColumnMap, wanted: [Field], entries: [Placement]) -> List<Field> {
+  claim if holds_every_pair(published, wanted, entries) { result.is_empty() }
+  claim every rest in result {
+    not rest.applies.is_empty()
+      and published.has(rest.name)
+      and any field in wanted { is_rest_of(rest, field, entries) }
+  }
+
+  claim every field in wanted, pair in field.applies {
+    if published.has(field.name) and not is_held(entries, field.name, pair) {
+      any rest in result { rest.name == field.name and rest.applies.has(pair) }
+    }
+  }
+
   wanted.filter_map(field => {
-    if published.find(field.name) is none { return none }
+    if not published.has(field.name) { return none }
     rest = unplaced_part(field, entries)
     if rest.applies.is_empty() { none } else { rest }
   })
@@ -136,8 +252,15 @@ fn unplaced_parts(published: ColumnMap, wanted: [Field], entries: [Placement]) -
 
 // The field on just those of its pairs that none of its entries holds.
 fn unplaced_part(field: Field, entries: [Placement]) -> Field {
+  claim is_rest_of(result, field, entries)
+
   var applies = copy field.applies
-  for entry in entries {
+  for at, entry in entries {
+    invariant every pair: Situation {
+      applies.has(pair)
+        == (field.applies.has(pair) and not is_held(entries[..at], field.name, pair))
+    }
+
     if entry.field.name == field.name { applies = applies.difference(entry.held) }
   }
 
@@ -154,7 +277,56 @@ fn kept_whole(published: ColumnMap, wanted: [Field]) -> List<Placement> {
 }
 
 fn current_map(entries: [Placement], columns: [Column], wanted: [Field]) -> ColumnMap {
+  proved require fields.has_distinct_names(wanted)
+  claim if are_apart(entries) and every entry in entries { still_fits(entry, columns, wanted) } {
+    succeeds
+  }
+
+  claim if succeeds {
+    result.columns == columns
+      and result.placements.size == entries.size
+      and every at, entry in entries { is_update_of(result.placements[at], entry, wanted) }
+  }
+
   ColumnMap.of(columns, entries.map(entry => updated(entry, wanted)))
+}
+
+spec fn still_fits(entry: Placement, columns: [Column], wanted: [Field]) -> Bool {
+  entry.column < columns.size and every field in wanted, pair in field.applies {
+    if field.name == entry.field.name and entry.held.has(pair) {
+      columns[entry.column].shape.can_carry(field.shape)
+    }
+  }
+}
+
+fn with_splits(kept: ColumnMap, rests: [Field]) -> ColumnMap {
+  claim if rests.is_empty() { succeeds and identical(result, kept) }
+  claim if succeeds {
+    extends(kept, result)
+      and (every at in kept.placements.size..result.placements.size {
+        any rest in rests { splitting.is_part(result.placements[at], rest) }
+      })
+      and every rest in rests, pair in rest.applies { is_held(result.placements, rest.name, pair) }
+  }
+
+  var map = copy kept
+  for turn, rest in rests {
+    invariant extends(kept, map) and if turn == 0 { identical(map, kept) }
+    invariant every at in kept.placements.size..map.placements.size {
+      any done in rests[..turn] { splitting.is_part(map.placements[at], done) }
+    }
+
+    invariant every done in rests[..turn], pair in done.applies {
+      is_held(map.placements, done.name, pair)
+    }
+
+    if not splitting.split(edit map, rest) {
+      blocked = layout.describe(splitting.blocked_pairs(rest, map))
+      fail Refusal { message: "field {rest.name}: no column is free on {blocked}" }
+    }
+  }
+
+  map
 }
 
 // Whether the old reader, given the `next` map, takes any export that was written with the
@@ -164,7 +336,15 @@ pub fn reads_old_export(published: ColumnMap, next: ColumnMap) -> Bool {
     and every at, column in published.columns { next.columns[at].shape.can_carry(column.shape) }
 }
 
+// It's the same field in the same place, and holds just what it did.
+spec fn is_update_of(now: Placement, was: Placement, wanted: [Field]) -> Bool {
+  stays(was, now) and was.held.has_all(now.held) and is_current(now, wanted)
+}
+
 fn updated(entry: Placement, wanted: [Field]) -> Placement {
+  proved require fields.has_distinct_names(wanted)
+  claim is_update_of(result, entry, wanted)
+
   field = wanted.first_where(each => each.name == entry.field.name)
     else return Placement { ..entry, field: Field { ..entry.field, applies: Set() } }
 
@@ -187,5 +367,23 @@ pub proof fn is_never_misread(older: ColumnMap, newer: ColumnMap, record: Situat
         and now.field.applies.has(record) {
       was.field.name == now.field.name
     }
+  }
+}
+
+// Wherever a field had a column in one release, a later one has it in no other.
+pub proof fn is_never_moved(older: ColumnMap, newer: ColumnMap, record: Situation) {
+  require is_kept(older, newer)
+  claim every was in older.placements, now in newer.placements {
+    if was.field.name == now.field.name and was.held.has(record) and now.held.has(record) {
+      was.column == now.column
+    }
+  }
+}
+
+// If no published field needs splitting, it makes no difference whether one may be.
+pub proof fn splits_only_if_needed(published: ColumnMap, columns: [Column], wanted: [Field]) {
+  require fields.has_distinct_names(wanted)
+  claim if carry_over(published, columns, wanted, may_split: false) returns whole {
+    identical(carry_over(published, columns, wanted, may_split: true), whole)
   }
 }

@@ -4,17 +4,52 @@ import ./fields { Field }
 import ./layout { Column, Situation }
 import ./seating
 
-// Returns those of the field's pairs on which the column is free: it can carry the field, and no
-// entry uses or reserves it there.
+// The column can carry the field, and no entry uses or reserves it on that pair.
+pub spec fn is_free(
+  field: Field,
+  column: Int,
+  pair: Situation,
+  columns: [Column],
+  entries: [Placement],
+) -> Bool {
+  0 <= column < columns.size
+    and columns[column].shape.can_carry(field.shape)
+    and every entry in entries { entry.column != column or not entry.held.has(pair) }
+}
+
+pub spec fn is_blocked(field: Field, pair: Situation, map: ColumnMap) -> Bool {
+  every column in 0..map.columns.size {
+    not is_free(field, column, pair, map.columns, map.placements)
+  }
+}
+
+// The entry is for some of the field's pairs, and reserves nothing.
+pub spec fn is_part(entry: Placement, field: Field) -> Bool {
+  entry.field.name == field.name
+    and entry.field.shape == field.shape
+    and field.applies.has_all(entry.held)
+    and entry.field.applies.has_all(entry.held)
+}
+
+// Returns those of the field's pairs on which the column is free.
 pub fn free_pairs(
   field: Field,
   column: Size,
   columns: [Column],
   entries: [Placement],
 ) -> Set<Situation> {
+  claim every pair: Situation {
+    result.has(pair) == (field.applies.has(pair) and is_free(field, column, pair, columns, entries))
+  }
+
   if not columns[column].shape.can_carry(field.shape) { return Set() }
   var free = copy field.applies
-  for entry in entries {
+  for at, entry in entries {
+    invariant every pair: Situation {
+      free.has(pair)
+        == (field.applies.has(pair) and is_free(field, column, pair, columns, entries[..at]))
+    }
+
     if entry.column == column { free = free.difference(entry.held) }
   }
 
@@ -23,8 +58,19 @@ pub fn free_pairs(
 
 // Returns those of the field's pairs on which no column is free.
 pub fn blocked_pairs(field: Field, map: ColumnMap) -> Set<Situation> {
+  claim every pair: Situation {
+    result.has(pair) == (field.applies.has(pair) and is_blocked(field, pair, map))
+  }
+
   var blocked = copy field.applies
   for column in 0..map.columns.size {
+    invariant every pair: Situation {
+      blocked.has(pair)
+        == (field.applies.has(pair) and every done in 0..column {
+          not is_free(field, done, pair, map.columns, map.placements)
+        })
+    }
+
     blocked = blocked.difference(free_pairs(field, column, map.columns, map.placements))
   }
 
@@ -34,10 +80,29 @@ pub fn blocked_pairs(field: Field, map: ColumnMap) -> Set<Situation> {
 // Gives the field a column on each of its pairs, moving nothing. If one of them has no free column,
 // it takes none at all, and this returns false.
 pub fn split(edit map: ColumnMap, field: Field) -> Bool {
+  claim result == every pair in field.applies { not is_blocked(field, pair, old map) }
+  claim column_map.extends(old map, map)
+  claim every at in (old map).placements.size..map.placements.size {
+    result and is_part(map.placements[at], field)
+  }
+
+  claim if result {
+    every pair in field.applies { column_map.is_held(map.placements, field.name, pair) }
+  }
+
   if not blocked_pairs(field, map).is_empty() { return false }
   free = List.filled_by(map.columns.size, at => free_pairs(field, at, map.columns, map.placements))
   var rest = copy field.applies
   while not rest.is_empty() {
+    invariant column_map.extends(old map, map) and field.applies.has_all(rest)
+    invariant every at in (old map).placements.size..map.placements.size {
+      is_part(map.placements[at], field)
+    }
+
+    invariant every pair in field.applies {
+      rest.has(pair) or column_map.is_held(map.placements, field.name, pair)
+    }
+
     column = best_column(rest, free, map.columns)
     part = Field { ..field, applies: rest.intersection(free[column]) }
     map.place(Placement(part, column)) catch e { panic("a split broke a rule: {e.message}") }
