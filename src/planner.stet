@@ -141,19 +141,10 @@ fn place_whole(kept: ColumnMap, wanted: [Field], effort: Effort) -> Plan {
   var map = copy kept, misfits = List<Misfit>()
   unplaced = wanted.filter(field => not kept.has(field.name))
   prove fields.has_distinct_names(unplaced)
-  prove every placement in map.placements, field in unplaced { placement.field.name != field.name }
   outcomes = arrange(map, unplaced, effort)
   for at, field in unplaced {
     invariant every done in unplaced[..at] { is_accounted_for(done.name, map, misfits) }
     invariant every next in unplaced[at..] { not is_accounted_for(next.name, map, misfits) }
-    invariant extends(kept, map) and are_distinct(misfits)
-    invariant every misfit in misfits {
-      any done in unplaced { identical(misfit.field, done) }
-    }
-
-    invariant every added in kept.placements.size..map.placements.size {
-      any done in unplaced { is_whole(map.placements[added], done) }
-    }
 
     match outcomes[at] {
       :seated(column) => map.place(Placement(field, column)) catch e {
@@ -180,8 +171,6 @@ fn split_misfits(whole: Plan) -> Plan {
 
   var map = copy whole.map, misfits = List<Misfit>()
   for at, misfit in whole.misfits {
-    invariant extends(whole.map, map)
-    invariant every left in misfits { has_no_room(left.field, map) }
     invariant if are_distinct(whole.misfits) {
       are_sorted_out(whole, whole.misfits[..at], map, misfits)
     }

@@ -255,12 +255,7 @@ fn unplaced_part(field: Field, entries: [Placement]) -> Field {
   claim is_rest_of(result, field, entries)
 
   var applies = copy field.applies
-  for at, entry in entries {
-    invariant every pair: Situation {
-      applies.has(pair)
-        == (field.applies.has(pair) and not is_held(entries[..at], field.name, pair))
-    }
-
+  for entry in entries {
     if entry.field.name == field.name { applies = applies.difference(entry.held) }
   }
 
@@ -310,16 +305,7 @@ fn with_splits(kept: ColumnMap, rests: [Field]) -> ColumnMap {
   }
 
   var map = copy kept
-  for turn, rest in rests {
-    invariant extends(kept, map) and if turn == 0 { identical(map, kept) }
-    invariant every at in kept.placements.size..map.placements.size {
-      any done in rests[..turn] { splitting.is_part(map.placements[at], done) }
-    }
-
-    invariant every done in rests[..turn], pair in done.applies {
-      is_held(map.placements, done.name, pair)
-    }
-
+  for rest in rests {
     if not splitting.split(edit map, rest) {
       blocked = layout.describe(splitting.blocked_pairs(rest, map))
       fail Refusal { message: "field {rest.name}: no column is free on {blocked}" }

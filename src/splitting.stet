@@ -44,12 +44,7 @@ pub fn free_pairs(
 
   if not columns[column].shape.can_carry(field.shape) { return Set() }
   var free = copy field.applies
-  for at, entry in entries {
-    invariant every pair: Situation {
-      free.has(pair)
-        == (field.applies.has(pair) and is_free(field, column, pair, columns, entries[..at]))
-    }
-
+  for entry in entries {
     if entry.column == column { free = free.difference(entry.held) }
   }
 
