@@ -1,5 +1,8 @@
 #!/usr/bin/env python3
-"""Exports 20,000 records of a client with 600 fields and 50 columns, and checks every cell."""
+"""Exports 20,000 records of a client with 600 fields and 50 columns, and checks every cell.
+
+It does that with whole fields, and then again with --split.
+"""
 import csv
 import functools
 import json
@@ -50,23 +53,39 @@ with open("records.csv", "w", newline="") as file:
     for record in records:
         out.writerow([*record, *map(values(*record).get, names)])
 
-command = [os.environ["PROGRAM"], "layout.json", "fields.json", "records.csv", "out", "--new-client"]
-run = subprocess.run(command, capture_output=True, text=True)
-assert run.returncode == 1, run
 
-with open("out/map.json") as file:
-    positions = {field["name"]: int(field["column"][1:]) for field in json.load(file)["fields"]}
-assert len(positions) > 400, len(positions)
-for field in fields:
-    assert (field["name"] in positions) != (f"Left out: {field['name']}," in run.stdout), field
+def export(*options):
+    """Runs the program, and returns each field's column on each kind and status."""
+    command = [os.environ["PROGRAM"], "layout.json", "fields.json", "records.csv", "out", *options]
+    run = subprocess.run(command, capture_output=True, text=True)
+    assert run.returncode == 1, run
 
-with open("out/export.tsv") as file:
-    lines = file.read().splitlines()[1:]
-assert len(lines) == len(records)
-for record, line in zip(records, lines):
-    expected = ["\\N"] * len(columns)
-    for name, cell in values(*record).items():
-        if name in positions:
-            assert expected[positions[name]] == "\\N", (record, name)
-            expected[positions[name]] = cell
-    assert line.split("\t") == [str(part) for part in record] + expected, record
+    positions = {}
+    with open("out/map.json") as file:
+        for entry in json.load(file)["fields"]:
+            for kind, listed in entry["applies"].items():
+                for status in listed:
+                    assert (entry["name"], kind, status) not in positions, entry
+                    positions[entry["name"], kind, status] = int(entry["column"][1:])
+    placed = {name for name, _, _ in positions}
+    assert len(placed) > 400, len(placed)
+    for field in fields:
+        assert (field["name"] in placed) != (f"Left out: {field['name']}," in run.stdout), field
+
+    with open("out/export.tsv") as file:
+        lines = file.read().splitlines()[1:]
+    assert len(lines) == len(records)
+    for record, line in zip(records, lines):
+        expected = ["\\N"] * len(columns)
+        for name, cell in values(*record).items():
+            if name in placed:
+                position = positions[name, record[1], record[2]]
+                assert expected[position] == "\\N", (record, name)
+                expected[position] = cell
+        assert line.split("\t") == [str(part) for part in record] + expected, record
+    return positions
+
+
+whole = export("--new-client")
+assert len({(name, at) for (name, _, _), at in whole.items()}) == len({key[0] for key in whole})
+assert export("--split").items() > whole.items()
