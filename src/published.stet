@@ -196,7 +196,11 @@ fn take_new_pairs(edit entries: List<Placement>, field: Field, columns: [Column]
       }
     }
 
-    free = splitting.free_pairs(unplaced_part(field, entries), entries[at].column, columns, entries)
+    rest = unplaced_part(field, entries)
+    if rest.applies.is_empty() { continue }
+    free = splitting.free_pairs(rest, entries[at].column, columns, entries)
+
+    // allow(slow-guard): it goes through one entry's pairs, as finding the free ones just did.
     entries[at].held.add_all(free)
   }
 }
