@@ -73,6 +73,12 @@ pub fn plan(
     every misfit in result.misfits { has_no_room(misfit.field, result.map) }
   }
 
+  claim if succeeds {
+    every misfit in result.misfits {
+      any field in wanted { identical(misfit.field, field) }
+    }
+  }
+
   // Two fields that the fields file lets meet on a record are never in one column there.
   claim if succeeds {
     every a in wanted, b in wanted, of_a in result.map.placements, of_b in result.map.placements {
@@ -185,7 +191,7 @@ fn split_misfits(whole: Plan) -> Plan {
 // has gained no entry.
 spec fn are_sorted_out(whole: Plan, tried: [Misfit], map: ColumnMap, left: [Misfit]) -> Bool {
   (every misfit in left {
-    any each in tried { each.field.name == misfit.field.name }
+    any each in tried { identical(each.field, misfit.field) }
   })
     and (every each in tried, pair in each.field.applies {
       column_map.is_held(map.placements, each.field.name, pair)
