@@ -34,18 +34,34 @@ the permissions from it and clears it.
 |-|-|
 | 0 | Every field was placed. |
 | 1 | Some were left out and explained. The rest were exported. |
-| 2 | The input was refused, or a published field can't stay where it is. No file was written. |
+| 2 | The input was refused, or a published field has outgrown a column or can't be placed on a new kind or status. No file was written. |
 | 3 | The old reader disagreed, so no file was written, or a file or the report couldn't be written. |
 | 101, 102 | The program or the old reader crashed, or memory ran out. |
+
+## Splitting a field
+With `--split`, a field may be in different columns on different pairs of a kind and a status. That
+lets a published field gain a kind or a status on which its column is taken, and places a new field
+that no one column has room for. The report shows each part:
+
+```text
+T1 text(10): po, owner [ticket/open] (new)
+T2 text(20): carrier, owner [invoice/open, invoice/paid] (new)
+```
+
+**Warning: a client's own tools must then find a field's column by kind and status.** map.json has an
+entry for each of the field's columns, all with the same name, and the right one is the one whose
+`applies` has the record's kind and status. The old reader does that already. A tool that looks a
+column up by the field's name alone will read other fields' values. A split is for good, even in later
+runs without `--split`, so look first with `--dry-run`. NOTES.md says how the columns are chosen.
 
 ## The files
 demo/ has an example of each input.
 - **The layout** lists each kind of record with its statuses, and the vendor's spare columns.
 - **The fields** are listed most important first. A field applies to each of its `kinds` in each of
-  its `statuses`, and leaving either out means all of them. It's left out if it can't fit beside the
-  published fields and the earlier ones that fit, however the unpublished ones are arranged. On a
-  tight map the search may give up, which it says. `--effort` lets it try for longer, but only until
-  the map is written, so choose one with `--dry-run`.
+  its `statuses`, and leaving either out means all of them. Unless it can be split, it's left out
+  if it can't fit beside the published fields and the earlier ones that fit, however the unpublished
+  ones are arranged. On a tight map the search may give up, which it says. `--effort` lets it try for
+  longer, but only until the map is written, so choose one with `--dry-run`.
 - **The records** are CSV, with `id`, `kind`, `status` and a column for each field. An empty cell is
   blank where its field applies, and otherwise not applicable.
 - **The export** has tabs between its cells. An empty cell is blank, and `\N` is not applicable.
@@ -55,14 +71,19 @@ The types are `text` and `number`, which have a `width` in characters, `date` (2
 
 ## How sure it is
 **Proved:**
-- **Sharing.** Two fields that the fields file lets apply to the same kind and status never share a
-  column in the saved map. That map has each placed field with the type, kinds and statuses that the
-  file gives it now, in a column that allows every value that the field does. The search isn't
-  proved: each position that it proposes is checked as it enters the map.
-- **Positions.** The saved map.json keeps each field of the map.json that was in the folder, removed
-  ones too, in the column of the same position and name, and still reserves that column wherever the
-  field ever applied. A run starts afresh only if it found neither a map nor an export. If a saved
-  map loads, it loads as it was saved.
+- **Sharing.** On each kind and status that the fields file gives it, a placed field has exactly one
+  column in the saved map, which no other field uses or reserves there. It has none on any other.
+  It has the type that the file gives it now, and each column that it uses allows every value that it
+  does. The searches and the choice of a split aren't proved: each position that they propose is
+  checked as it enters the map.
+- **Positions.** The saved map.json keeps each entry of the map.json that was in the folder, removed
+  fields' too, in the column of the same position and name, and still reserves that column wherever
+  the entry ever applied. So on those records the field is never in another column. A run starts
+  afresh only if it found neither a map nor an export. If a saved map loads, it loads as it was saved.
+- **Splitting.** Without `--split`, no published field gains a column, and a new one is placed whole.
+  Adding it never moves or leaves out a field that the plan would have placed, nor refuses a published
+  field that would have stayed. With it, a field that's left out has a kind and status on which no
+  column is free.
 - **The old writer's maps.** If one loads, the same goes for its fields. A null list is read as empty,
   a field with no width as being as wide as its column, and a date or a flag as having no width. A
   saved map has its `fields`, each `applies` and each list of statuses, none of them null, and a width
@@ -70,8 +91,9 @@ The types are `text` and `number`, which have a `width` in characters, `date` (2
 - **Older maps.** So over any number of runs that take turns, two maps never use one column of one
   record for different fields, unless map.json was edited, replaced or removed in between.
 - **Changes.** A plan is refused only if a published column has lost its name or position, or if a
-  field that's still in the fields file no longer fits its column, or now applies where another field
-  of that column does or once did.
+  field that's still in the fields file no longer fits a column that it uses, or has a new kind and
+  status on which each of its columns either can't carry it, or has another field that applies there
+  or once did.
 - **Left-out fields.** Each field is in the plan's map or on its list of those left out, never both.
 - **Cells.** A CSV row's cells become its record's values unchanged, or else the row is refused. When
   the record's spare cells are chosen, no field's value overwrites another's, and a column that no
@@ -95,6 +117,9 @@ reader skips the cells that no field uses for a record, so this doesn't cover th
 **Only tested:**
 - That good input is accepted, and that a saved map loads. The whole command is compared with a model
   over many releases of a client's fields.
+- Which column a published field takes on a new kind and status, when `--split` lets it through, how a
+  field is split, and the order of new entries. These and the report's lines for split fields are
+  compared with a model that goes one pair at a time, over many releases.
 - Reading the layout, which values a type allows, the Go module, and the report, with its explanation
   of each field that was left out.
 - That a cell which no field uses is written as `\N`. A client with an older map relies on that.
@@ -102,9 +127,9 @@ reader skips the cells that no field uses for a record, so this doesn't cover th
   field gets its best free column, and that the searches stop when their steps run out.
 - That the maps which the old writer makes do load, and give the same export byte for byte, and that
   a map with no `fields` or `applies` is refused.
-- Writing the files, that the export replaces neither the map nor an input, and two runs at once.
-  After a kill, a power cut or a disk error at each step, the Go reader reads any export that's left,
-  using the map beside it.
+- Writing the files, also through links, that the export replaces neither the map nor an input, and
+  two runs at once. After a kill, a power cut or a disk error at each step, the Go reader reads any
+  export that's left, using the map beside it.
 - That the export keeps its mode, and no file with records in it is open to more people, through
   several stopped runs in a row, and that a complete run clears what they left.
 
