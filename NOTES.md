@@ -1,21 +1,44 @@
 # Notes
 
 ## Open questions
-None.
+- May a renamed field's old name go to another field? The ticket doesn't say. It's refused here, even
+  after `was` is taken out, because an older map would give the renamed field's values under what is
+  now another field's name (rule 6). So map.json remembers old names.
+- Should a `was` that names another field in the fields file always be refused? If the map has no such
+  field it's ignored, as the ticket says. But that run may publish both fields, and the next is then
+  refused until `was` is taken out.
 
 ## Rules that must always hold
 1. On any record a field has at most one column, which it shares with no other field there.
 2. Once that column is published, or is in a map that's taken over, the field keeps it for good on
-   that kind and status.
+   that kind and status, whatever it's renamed to.
 3. Every exported value reads back exactly, and a blank is never confused with "not applicable".
 4. Nothing is written unless the old reader has read it back.
 5. No field is left out without an explanation, and none is called impossible if it could fit
    whole. With `--split`, none is left out if each of its pairs has a free column.
-6. A client who still has an older map never reads one field's value as another's.
+6. A client who still has an older map never reads one field's value as another's. It reads a renamed
+   field under its old name, so that name never goes to another field.
 7. However a run stops, an export that's in the folder can be read with the map beside it.
 8. Stopping a run and running it again never lets more people read the client's records.
 9. Adding `--split` to a run that would write its files never moves or leaves out a field that it
    would have placed.
+10. Renaming a field, with no other change, leaves the export the same, byte for byte.
+11. Running a rename a second time changes neither file.
+12. Renaming makes no difference to the answers and files of a client who has never used it.
+
+## Renaming
+- `was` is one name: text that isn't empty, id, kind, status or the field's own. Anything else, null
+  included, is refused, whatever the map has.
+- If the map that the run found has a field of that name, even a removed one, all of its entries take
+  the new name, before anything is placed. It's then a published field like any other. If the map has
+  none, `was` is ignored, even if it's a name that some field once had.
+- A rename is refused if the map already has the new name, even for a removed field, if the fields file
+  still has the old one, or if two fields give the same `was`. So fields can't merge or swap names.
+- Each renamed entry in map.json lists its old names in `formerly`. A run is refused if any other field
+  in the fields file has one of them, but the field itself may be renamed back. Once no client has an
+  older map, deleting them from map.json frees them.
+- In the run that renames it, a field shows `(was OLD)` in each column that it uses and was in before,
+  even if it only reserved it then.
 
 ## Placing and splitting
 A pair is a kind and status. A column is free for a field on a pair if it can carry the field, and no
@@ -52,11 +75,12 @@ other field uses or reserves it there. Each step takes the fields in the fields 
   which then can't be placed whole, though it might have fit.
 - Fields share by the statuses that the layout has today. So one that applies by status alone may
   share with one of a kind that has no such status. Should the vendor add it, every run is refused
-  until one of the two is limited, renamed or split.
+  until one of the two is limited, split or given a new name without `was`.
 - A removed or narrowed field's place stays reserved, because a client that still has an older map
   would read a new field's values as the old field's.
 - A published field may change its type, width, kinds or statuses. One that has outgrown a column that
-  it uses refuses the whole run, even with `--split`. Give it a new name to have it placed afresh.
+  it uses refuses the whole run, even with `--split`. Give it a new name, without `was`, to have it
+  placed afresh.
 - A removed field stays in the map and applies to nothing, so its column needn't fit it any longer.
   If it returns, it's a published field like any other. Once no client has an older map, deleting its
   entries from map.json frees its places. So does deleting a narrowed field's `reserved`.
