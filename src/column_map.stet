@@ -1,18 +1,25 @@
 // Which column carries each field. A map that breaks the rules for sharing can't be made.
 import ./fields { Field }
-import ./layout { Column, Situation }
+import ./layout { Column, Name, Situation }
 import ./refusal { Refusal }
 
 // A field's entry for one column. A split field has several, and in each, `field.applies` is just
 // the part that's in that column. `held` is where the column is this field's alone: wherever it's
 // used now, and wherever it was in any earlier map, which a client may still have. A field that was
-// removed applies to nothing.
-pub data Placement { field: Field, column: Size, held: Set<Situation> }
-  where held.has_all(field.applies)
+// removed applies to nothing. `former_names` are what earlier maps called this entry.
+pub data Placement {
+  field: Field,
+  column: Size,
+  held: Set<Situation>,
+  former_names: List<Name> = [],
+} where held.has_all(field.applies)
 
 pub fn Placement.new(field: Field, column: Size) -> Placement {
   Placement { field, column, held: field.applies }
 }
+
+// Whether this map or an earlier one calls the entry by that name.
+pub fn Placement.has_had(self, name: Str) -> Bool { @field.name == name or @former_names.has(name) }
 
 pub type ColumnMap {
   pub readonly columns: List<Column>,
@@ -21,7 +28,7 @@ pub type ColumnMap {
   // Each column that a field uses can hold all of its values.
   claim every placement in @placements { placement.fits(@columns) }
   // Fields that share a column hold it for different records, and a field's own columns are
-  // different ones, for different records.
+  // different ones, for different records. No two fields have ever had the same name.
   claim are_apart(@placements)
 
 pub spec fn Placement.fits(self, columns: [Column]) -> Bool {
@@ -37,7 +44,8 @@ pub spec fn Placement.is_apart_from(self, other: Placement) -> Bool {
   if @field.name == other.field.name {
     @column != other.column and not @held.has_any(other.held)
   } else {
-    @column != other.column or not @held.has_any(other.held)
+    (@column != other.column or not @held.has_any(other.held))
+      and every name: Text { not (@has_had(name) and other.has_had(name)) }
   }
 }
 
@@ -55,6 +63,12 @@ pub spec fn extends(was: ColumnMap, now: ColumnMap) -> Bool {
 
 fn Placement.clashes_with(self, other: Placement) -> Bool {
   @column == other.column and @held.has_any(other.held)
+}
+
+// Returns a name that both entries have had, given that they now have different ones.
+fn Placement.name_shared_with(self, other: Placement) -> read Name? {
+  if other.former_names.has(@field.name) { return @field.name }
+  @former_names.first_where(name => other.has_had(name))
 }
 
 pub fn ColumnMap.new(columns: [Column]) -> ColumnMap { ColumnMap { columns: copy columns } }
@@ -120,6 +134,10 @@ pub fn ColumnMap.place(edit self, placement: Placement) {
           message: "field {field.name}: it's in both {@columns[other.column].name} and "
             + "{column.name} on {layout.describe(other.held.intersection(placement.held))}",
         }
+      }
+    } else if placement.name_shared_with(other) is some(name) {
+      fail Refusal {
+        message: "fields {other.field.name} and {field.name} have both had the name {name}",
       }
     }
 

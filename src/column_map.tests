@@ -50,3 +50,17 @@ test "a field may have another column, on records for which it has none yet" {
     message: "field po: it's in both C0 and C2 on {taken}/open",
   }
 }
+
+test "a name that one field has had is no other's, though they never meet" {
+  order = Placement { ..Placement(field("order", "order"), 0), former_names: ["ref", "po"] }
+  other = each(Placement(field("po", "ticket"), 0), Placement {
+    ..Placement(field("queue", ""), 1),
+    former_names: ["po"],
+  })
+
+  entries = each([order, other], [other, order])
+  (first, second) = (entries[0].field.name, entries[1].field.name)
+  expect ColumnMap.of(with_po().columns, entries) fails Refusal {
+    message: "fields {first} and {second} have both had the name po",
+  }
+}

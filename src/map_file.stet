@@ -17,7 +17,8 @@ ColumnEntry is Json { type_name as "type" }
 type StatusesByKind = Map<Text, List<Text>?>
 
 // `applies` and `reserved` list statuses by kind. The Go module skips `reserved`, which is where
-// the field applied in an earlier map but doesn't now. With no width, it's as wide as its column.
+// the field applied in an earlier map but doesn't now, and `formerly`, which is what earlier maps
+// called it. With no width, it's as wide as its column.
 data FieldEntry {
   name: Name,
   type_name: TypeName,
@@ -25,6 +26,7 @@ data FieldEntry {
   column: Text,
   applies: StatusesByKind?,
   reserved: StatusesByKind?,
+  formerly: List<Name>?,
 }
 
 FieldEntry is Json { type_name as "type" }
@@ -54,6 +56,7 @@ spec fn ColumnEntry.defines(self, column: Column) -> Bool {
 
 spec fn FieldEntry.defines(self, placement: Placement, columns: [Column]) -> Bool {
   placement.field.name == @name
+    and placement.former_names == (@formerly else [])
     and columns.get(placement.column) is some(column)
     and column.name == @column
     and is_shape(placement.field.shape, @type_name, @width else column.shape.width())
@@ -125,6 +128,7 @@ fn FieldEntry.of(placement: Placement, columns: [Column]) -> FieldEntry {
     column: columns[placement.column].name,
     applies: statuses_by_kind(field.applies),
     reserved: if reserved.is_empty() { none } else { statuses_by_kind(reserved) },
+    formerly: if placement.former_names.is_empty() { none } else { placement.former_names },
   }
 }
 
@@ -247,7 +251,8 @@ fn FieldEntry.placement(self, columns: [Column]) -> Placement {
   shape = layout.shape_of("field {@name}", @type_name, width)
   applies = situations_of(@applies)
   held = applies.union(situations_of(@reserved))
-  Placement { field: Field { name: @name, shape, applies }, column, held }
+  field = Field { name: @name, shape, applies }
+  Placement { field, column, held, former_names: @formerly else [] }
 }
 
 // Drops a date's or a flag's width.

@@ -34,6 +34,12 @@ test "each of a split field's entries is saved with what it uses and reserves" {
   }
 }
 
+test "an entry's former names are saved" {
+  renamed = old_map.replace(`["open"]}`, `["open"]},"formerly":["ref","po_number"]`)
+  expect parse(renamed).placements.map(entry => entry.former_names) == [["ref", "po_number"], []]
+  expect encode(parse(renamed)) == json.pretty(renamed) + "\n"
+}
+
 // The proof says what a map loads as, but not that it loads.
 test "a saved map loads, whatever its names" (
   column: Name,
@@ -41,6 +47,7 @@ test "a saved map loads, whatever its names" (
   shape: Shape,
   applies: Set<Situation>,
   reserved: Set<Situation>,
+  former_names: List<Name>,
 ) {
   if layout.fixed_columns.has(column) { return }  // A layout can't have such a column.
   var map = ColumnMap([Column { name: column, shape }])
@@ -48,6 +55,7 @@ test "a saved map loads, whatever its names" (
     field: Field { name, shape, applies },
     column: 0,
     held: applies.union(reserved),
+    former_names,
   })
 
   loaded = parse(encode(map))
