@@ -6,6 +6,9 @@ import ./shapes { Shape, TypeName, Width }
 
 pub data Field { name: Name, shape: Shape, applies: Set<Situation> }
 
+// The field that's now called `name` gives `was` as its previous name.
+pub data Rename { name: Name, was: Name }
+
 // Leaving out `kinds` or `statuses` means all of them.
 data FieldEntry {
   name: Name,
