@@ -9,9 +9,14 @@ pub data Field { name: Name, shape: Shape, applies: Set<Situation> }
 // The field that's now called `name` gives `was` as its previous name.
 pub data Rename { name: Name, was: Name }
 
-// Leaving out `kinds` or `statuses` means all of them.
+// The fields are in the file's order, which is their priority.
+pub data FieldsFile { fields: List<Field>, renames: List<Rename> }
+
+// Leaving out `kinds` or `statuses` means all of them. `was` is read later, so that a bad one's
+// refusal can name its field.
 data FieldEntry {
   name: Name,
+  was: json.RawJson?,
   type_name: TypeName,
   width: Width?,
   kinds: List<Text>?,
@@ -42,18 +47,36 @@ spec fn FieldEntry.chooses(self, record: Situation, vendor: Layout) -> Bool {
     and (if @statuses is some(statuses) { statuses.has(record.status) })
 }
 
-// Returns the fields in the file's order, which is their priority.
-pub fn parse(source: [u8], vendor: Layout) -> List<Field> {
-  claim if succeeds { has_distinct_names(result) and each_applies(result) }
+pub fn parse(source: [u8], vendor: Layout) -> FieldsFile {
+  claim if succeeds {
+    has_distinct_names(result.fields) and each_applies(result.fields)
+  }
+
   claim if succeeds {
     json.decode_strict<List<FieldEntry>>(source) returns entries
-      and result.size == entries.size
-      and every at, entry in entries { entry.defines(result[at], vendor) }
+      and result.fields.size == entries.size
+      and every at, entry in entries { entry.defines(result.fields[at], vendor) }
   }
 
   entries = json.decode_strict<List<FieldEntry>>(source) catch e { fail Refusal { message: "{e}" } }
   layout.check_names("field", entries.map(entry => entry.name))
-  entries.map(entry => entry.field(vendor))
+  FieldsFile {
+    fields: entries.map(entry => entry.field(vendor)),
+    renames: entries.filter_map(entry => entry.rename()),
+  }
+}
+
+fn FieldEntry.rename(self) -> Rename? {
+  given = try @was
+  was = given.decode<Name>() catch _ {
+    fail Refusal { message: "field {@name}: \"was\" must be one name" }
+  }
+
+  if was == @name or layout.fixed_columns.has(was) {
+    fail Refusal { message: "field {@name}: \"was\" can't be {was}" }
+  }
+
+  Rename { name: @name, was }
 }
 
 fn FieldEntry.field(self, vendor: Layout) -> Field {

@@ -5,9 +5,11 @@ fn vendor() -> Layout {
 }
 
 // Parses a flag named f that has these other members.
-fn flag_with(members: Str) -> List<Field> {
+fn file_with(members: Str) -> FieldsFile {
   parse(`[{"name": "f", "type": "flag"` + members + "}]", vendor())
 }
+
+fn flag_with(members: Str) -> List<Field> { file_with(members).fields }
 
 test "a field applies to each of its kinds in each of its statuses that the kind has" {
   expect flag_with("") == [field("f", "invoice/open invoice/paid ticket/open ticket/closed", :flag)]
@@ -45,5 +47,24 @@ test "a field can't have a fixed column's name" {
   name = each("id", "kind", "status")
   expect parse(`[{"name": "` + name + `", "type": "flag"}]`, vendor()) fails Refusal {
     message: "field {name}: that name is already taken",
+  }
+}
+
+test "a field may give its previous name, whatever that is" (was: Name) {
+  expect file_with("").renames.is_empty()
+  if was == "f" or layout.fixed_columns.has(was) { return }
+  file = file_with(", \"was\": {json.quote(was)}")
+  expect file.renames == [Rename { name: "f", was }] and file.fields == flag_with("")
+}
+
+test "a was that isn't one name is refused, and names its field" {
+  was = each(`""`, `["e"]`, `["d", "e"]`, "7", "true", "null", `{"name": "e"}`)
+  expect file_with(", \"was\": {was}") fails Refusal { message: `field f: "was" must be one name` }
+}
+
+test "a was can't be the field's own name, or a fixed column's" {
+  was = each("f", "id", "kind", "status")
+  expect file_with(", \"was\": \"{was}\"") fails Refusal {
+    message: "field f: \"was\" can't be {was}",
   }
 }

@@ -7,7 +7,7 @@ import file_changes
 import io
 import system
 import ./column_map { ColumnMap }
-import ./fields { Field }
+import ./fields { Field, FieldsFile }
 import ./layout { Layout }
 import ./map_file
 import ./old_export
@@ -16,6 +16,7 @@ import ./published
 import ./read_back { Mismatch }
 import ./records { Records }
 import ./refusal { Refusal }
+import ./renaming
 import ./report
 import ./writer
 
@@ -70,7 +71,7 @@ spec fn was_read(options: Options, vendor: Layout, wanted: [Field]) -> Bool {
     and io.read(options.layout_file.path(), _) returned layout_json
     and last fields.parse(fields_json, given) returned parsed_fields
     and identical(given, vendor)
-    and identical(parsed_fields, wanted)
+    and identical(parsed_fields.fields, wanted)
     and io.read(options.fields_file.path(), _) returned fields_json
 }
 
@@ -117,7 +118,8 @@ fn run(options: Options) -> u8 {
   }
 
   vendor = parse_file(options.layout_file, source => Layout.parse(source))
-  wanted = parse_file(options.fields_file, source => fields.parse(source, vendor))
+  FieldsFile { fields: wanted, renames } =
+    parse_file(options.fields_file, source => fields.parse(source, vendor))
   text = io.read_text(options.records_file.path())
   source = Records { text, vendor, wanted }
 
@@ -129,7 +131,8 @@ fn run(options: Options) -> u8 {
   check_is_not_export(map_path(folder), folder)
   _lock = lock_folder(options)
   previous = load_published(folder, options.new_client)
-  plan = planner.plan(previous, vendor.columns, wanted, options.effort, options.split) catch e {
+  renamed = renaming.apply(previous, wanted, renames)
+  plan = planner.plan(renamed, vendor.columns, wanted, options.effort, options.split) catch e {
     fail Refusal { message: "a published field can't keep its position: {e.message}" }
   }
 

@@ -683,6 +683,173 @@ test "a map that gives a field two columns on one pair is refused" with scenario
   })
 }
 
+// A client who has published po_number, queue and approver, and now gives po_number this
+// definition.
+fn write_renaming_client(definition: Str) {
+  write_client(
+    [10, 20],
+    [text_field("queue", 10, ["ticket"]), text_field("approver", 10, ["invoice"]), definition],
+    "queue,approver,purchase_order\n1,invoice,open,,Ada,PO-7\n2,order,open,,,\n"
+      + "3,ticket,open,sales,,\n",
+    [
+      published_text("po_number", 10, "T1", `{"invoice": ["open", "paid"], "order": ["open"]}`),
+      published_text("queue", 10, "T1", `{"ticket": ["open"]}`),
+      published_text("approver", 10, "T2", `{"invoice": ["open", "paid"]}`),
+    ],
+  )
+}
+
+const purchase_order = `{"name": "purchase_order", "was": "po_number", "type": "text", `
+  + `"width": 10, "kinds": ["invoice", "order"]}`
+
+fn edit_file(path: Str, from: Str, to: Str) {
+  write_file(path, (read_file(path) else panic("it was written")).replace(from, to))
+}
+
+test "a renamed field keeps its column, and is read under its new name" with scenarios {
+  with_tool(() => {
+    write_renaming_client(purchase_order)
+    before = client_files()
+    description = "T1 text(10): purchase_order (was po_number), queue\nT2 text(20): approver"
+    expect run_command("layout fields records out --dry-run") == CommandResult {
+      stdout: "{description}\n\nPlaced 3 of 3 fields, and the old reader read every value back. "
+        + "Nothing was written.\n",
+    }
+
+    expect client_files() == before
+    write_file("old", "id,kind,status,queue,approver,po_number\n1,invoice,open,,Ada,PO-7\n")
+    expect_refused("layout fields old out", "old: the column po_number isn't one of the fields")
+
+    expect_placed(description, "3 of 3 fields")
+    expect read_by_client() == "1 approver=Ada purchase_order=PO-7 2 purchase_order= 3 queue=sales"
+
+    // Afterwards, `was` makes no difference.
+    after = client_files()
+    edit_file("fields", `"was": "po_number", `, each(`"was": "po_number", `, ""))
+    expect_placed("T1 text(10): purchase_order, queue\nT2 text(20): approver", "3 of 3 fields")
+    expect client_files() == after
+  })
+}
+
+test "a split field that's renamed keeps its columns and what it reserves" with scenarios {
+  with_tool(() => {
+    write_client(
+      [10, 20],
+      [
+        text_field("po", 10, ["invoice", "order"]),
+        text_field("carrier", 10, ["order", "ticket"]),
+        text_entry("buyer", 10, `, "was": "owner", "kinds": ["invoice"]`),
+        text_field("queue", 10, ["ticket"]),
+      ],
+      "po,carrier,buyer,queue\n1,invoice,paid,PO-7,,Ada,\n2,ticket,open,,UPS,,sales\n",
+      [
+        published_text("po", 10, "T1", `{"invoice": ["open", "paid"], "order": ["open"]}`),
+        published_text("carrier", 10, "T2", `{"order": ["open"], "ticket": ["open"]}`),
+        published_text("owner", 10, "T1", `{"ticket": ["open"]}`),
+        published_text("owner", 10, "T2", `{"invoice": ["open", "paid"]}`),
+      ],
+    )
+
+    expect_placed(
+      """
+        T1 text(10): po, buyer (reserved)
+        T2 text(20): carrier, buyer [invoice/open, invoice/paid] (was owner)
+
+        Left out: queue, text(10)
+          Published fields, which can't move, are in every column that can carry it.
+          T1: older maps have buyer there on ticket/open
+          T2: meets carrier on ticket/open
+        """,
+      "3 of 4 fields",
+      exit_code: 1,
+    )
+  })
+}
+
+test "a renamed field is just new in a column that it gains" with scenarios {
+  with_tool(() => {
+    write_renaming_client(purchase_order.replace(`"order"]`, `"order", "ticket"]`))
+    write_file(
+      "records",
+      "id,kind,status,queue,approver,purchase_order\n1,invoice,open,,Ada,PO-7\n"
+        + "3,ticket,open,sales,,PO-9\n",
+    )
+
+    expect_placed(
+      """
+        T1 text(10): purchase_order [invoice/open, invoice/paid, order/open] (was po_number), queue
+        T2 text(20): approver, purchase_order [ticket/open] (new)
+        """,
+      "3 of 3 fields",
+      options: "--split",
+    )
+  })
+}
+
+test "a rename that's bad, or can't be made, is refused under the new name" with scenarios {
+  (from, to, message) = each(
+    (
+      "10",
+      "15",
+      "a published field can't keep its position: field purchase_order is text(15), which doesn't "
+        + "fit its column T1, text(10)",
+    ),
+    (`"po_number"`, `["po_number"]`, `fields: field purchase_order: "was" must be one name`),
+    (
+      "po_number",
+      "queue",
+      "field queue: that name is taken, since older maps use it for purchase_order",
+    ),
+  )
+
+  with_tool(() => {
+    write_renaming_client(purchase_order.replace(from, to))
+    expect_refused("layout fields records out" + each("", " --dry-run"), message)
+  })
+}
+
+test "the file that renames a field serves a new client too" with scenarios {
+  with_tool(() => {
+    write_client(
+      [10, 20],
+      [purchase_order, text_field("approver", 20, ["invoice"])],
+      "purchase_order,approver\n1,invoice,open,PO-7,Ada\n",
+    )
+
+    expect_placed(
+      "T1 text(10): purchase_order (new)\nT2 text(20): approver (new)",
+      "2 of 2 fields",
+      options: "--new-client",
+    )
+
+    expect read_file("out/map.json") is some(saved) and not saved.contains("po_number")
+  })
+}
+
+test "an old name is refused to a new field, until it's deleted from the map" with scenarios {
+  with_tool(() => {
+    write_renaming_client(purchase_order)
+    expect run_command("layout fields records out").exit_code == 0
+    write_client(
+      [10, 20],
+      [text_field("purchase_order", 10, ["invoice"]), text_field("po_number", 10, ["order"])],
+      "purchase_order,po_number\n",
+    )
+
+    expect_refused(
+      "layout fields records out",
+      "field po_number: that name is taken, since older maps use it for purchase_order",
+    )
+
+    edit_file("out/map.json", `"po_number"`, "")
+    expect_placed(
+      "T1 text(10): purchase_order, queue (removed)\n"
+        + "T2 text(20): approver (removed), po_number (new)",
+      "2 of 2 fields",
+    )
+  })
+}
+
 table Run | arguments: Str {
   first   | "layout fields records out --new-client"
   second  | "layout fields2 records2 out --new-client"

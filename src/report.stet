@@ -6,7 +6,8 @@ import ./layout
 import ./planner { Misfit, Plan, Shortage }
 import ./splitting
 
-// `previous` is the map that the run found, which says which of the entries are new.
+// `previous` is the map that the run found, which says which of the entries are new or renamed.
+// The plan's map starts with the same entries, in the same order.
 pub fn describe(
   plan: Plan,
   previous: ColumnMap,
@@ -29,16 +30,20 @@ pub fn describe(
 
 fn column_lines(map: ColumnMap, previous: ColumnMap) -> List<Text> {
   List.filled_by(map.columns.size, at => {
-    labels = map.placements.filter_map(placement => {
-      if placement.column == at { label(placement, map, previous) } else { none }
-    })
+    var labels = List<Text>()
+    for position, entry in map.placements {
+      if entry.column == at {
+        labels.push(label(entry, map, previous.placements.get(position)))
+      }
+    }
 
     occupants = if labels.is_empty() { "unused" } else { labels.join(", ") }
     "{map.columns[at].name} {map.columns[at].shape.describe()}: {occupants}"
   })
 }
 
-fn label(entry: Placement, map: ColumnMap, previous: ColumnMap) -> Text {
+// `before` is the entry as the run found it, unless it's new.
+fn label(entry: Placement, map: ColumnMap, before: read Placement?) -> Text {
   (name, applies) = (entry.field.name, entry.field.applies)
   if applies.is_empty() {
     is_in_use =
@@ -47,8 +52,8 @@ fn label(entry: Placement, map: ColumnMap, previous: ColumnMap) -> Text {
   }
 
   shown = if map.is_split(name) { "{name} [{layout.describe(applies)}]" } else { name }
-  was_there = previous.placements.any(was => was.column == entry.column and was.field.name == name)
-  if was_there { shown } else { "{shown} (new)" }
+  was = before else return "{shown} (new)"
+  if was.field.name == name { shown } else { "{shown} (was {was.field.name})" }
 }
 
 // Gives the reason, and then what is in the way in each column that could carry the field.
