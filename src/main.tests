@@ -1357,6 +1357,56 @@ test "over many releases, the command agrees with a model of what's published" (
   )
 }
 
+// Changes the field's name in the inputs that `write_release` wrote, and nothing else.
+fn rename_in_release(was: Str, name: Str) {
+  edit_file("fields", "\"name\": \"{was}\"", "\"name\": \"{name}\", \"was\": \"{was}\"")
+  (header, rows) = (read_file("records") else panic("it was written")).cut('\n')
+  write_file("records", "{header.replace(was, name)}\n{rows else ""}")
+}
+
+test "renaming fields leaves the export the same, and doing it again changes neither file" (
+  seed: u64,
+  may_split: Bool,
+) with scenarios {
+  var rng = random.new(seed), wanted = List<ModelField>()
+  command = "layout fields records out --new-client" + if may_split { " --split" } else { "" }
+  with_tool(() => {
+    // These releases leave fields that are removed, narrowed, split or left out.
+    var exit_code = 0
+    for _ in 0..6 {
+      next = revised(edit rng, wanted)
+      write_release(["T0", "T1"], next)
+      ran = run_command(command)
+      if ran.exit_code != 2 { (wanted, exit_code) = (next, ran.exit_code) }
+    }
+
+    write_release(["T0", "T1"], wanted)
+    for at, field in wanted {
+      if at == 0 or rng.below(2) == 0 { rename_in_release(field.name, "new{at}") }
+    }
+
+    export = read_file("out/export.tsv")
+    expect run_command(command).exit_code == exit_code and read_file("out/export.tsv") == export
+    after = client_files()
+    again = run_command(command)
+    expect again.exit_code == exit_code and not again.stdout.contains("(was ")
+    expect client_files() == after
+  })
+}
+
+test "whatever stops a rename, the export has one name or the other, and a rerun ends it"
+    with scenarios {
+  with_tool(() => {
+    publish_first()
+    rename_in_release("po", "ref")
+    ran = simulate(() => run_command("layout fields records out"))
+    expect read_by_client() == "1 ref=A7 2 queue="
+      or (ran.exit_code != 0 and read_by_client() == "1 po=A7 2 queue=")
+    expect run_command("layout fields records out").exit_code == 0
+    expect read_by_client() == "1 ref=A7 2 queue=" and read_file("out/export.tsv") == first_export
+  })
+}
+
 test "if the report suggests a larger --effort, it's not too late for one" (seed: u64)
     with scenarios {
   var rng = random.new(seed), wanted = List<ModelField>()

@@ -1,21 +1,52 @@
-// Compares many releases of a client's map with a slow model of how fields are placed and split.
-// The model goes one pair at a time, and asks the planner only where whole new fields go.
+// Compares many releases of a client's map with a slow model of how fields are renamed, placed
+// and split. The model goes one pair at a time, and asks the planner only where whole new fields
+// go.
 import random { Rng }
 import ./column_map { ColumnMap, Placement }
-import ./fields { Field }
+import ./fields { Field, Rename }
 import ./layout { Column, Situation }
 import ./map_file
 import ./planner { Plan }
+import ./renaming
 import ./report
 import ./samples { columns, random_shape, random_situations, scope }
 
 data Entry { name: Text, column: Size }
 
-// `owners` says whose each column is on each pair, in use or reserved.
+// `owners` says whose each column is on each pair, in use or reserved. `heirs` has each name
+// that a field has given up, with what that field is called now.
 data Model {
   columns: List<Column>,
   entries: List<Entry> = [],
   owners: Map<(Size, Situation), Text> = Map(),
+  heirs: Map<Text, Text> = Map(),
+}
+
+fn Model.knows(self, name: Str) -> Bool { @entries.any(entry => entry.name == name) }
+
+// Returns the same release under its new names, or none if they're refused.
+fn Model.renamed(self, wanted: [Field], renames: [Rename]) -> Model? {
+  var model = copy self
+  for rename in renames {
+    if not @knows(rename.was) { continue }
+    if @knows(rename.name) or not model.knows(rename.was) { return none }
+    for edit entry in model.entries {
+      if entry.name == rename.was { entry.name = rename.name }
+    }
+
+    for place, owner in @owners {
+      if owner == rename.was { model.owners[place] = rename.name }
+    }
+
+    for name, heir in @heirs {
+      if heir == rename.was { model.heirs[name] = rename.name }
+    }
+
+    model.heirs[rename.was] = rename.name
+  }
+
+  is_reused = wanted.any(field => model.heirs.get(field.name) is some(heir) and heir != field.name)
+  if is_reused { none } else { model }
 }
 
 fn Model.column_of(self, name: Str, pair: Situation) -> Size? {
@@ -37,8 +68,6 @@ fn Model.unplaced(self, field: Field) -> List<Situation> {
 fn Model.blocked(self, field: Field) -> List<Situation> {
   @unplaced(field).filter(pair => not any at in 0..@columns.size { @is_free(field, at, pair) })
 }
-
-fn Model.has(self, field: Field) -> Bool { @entries.any(entry => entry.name == field.name) }
 
 fn Model.give(edit self, field: Field, column: Size, pairs: [Situation]) {
   @entries.push_unique(Entry { name: field.name, column })
@@ -80,14 +109,14 @@ fn Model.next(self, wanted: [Field], may_split: Bool) -> Model? {
   }
 
   for field in wanted {
-    if not @has(field) or model.unplaced(field).is_empty() { continue }
+    if not @knows(field.name) or model.unplaced(field).is_empty() { continue }
     if not may_split or not model.blocked(field).is_empty() { return none }
     model.split(field)
   }
 
   whole = planner.plan(model.as_map(wanted), @columns, wanted).map
   for field in wanted {
-    if not @has(field) and whole.find(field.name) is some(placement) {
+    if not @knows(field.name) and whole.find(field.name) is some(placement) {
       model.give(field, placement.column, field.applies.keys())
     }
   }
@@ -115,28 +144,43 @@ fn Model.as_map(self, wanted: [Field]) -> ColumnMap {
 
 fn listed(pairs: [Situation]) -> Text { pairs.map(pair => "{pair.kind}/{pair.status}").join(", ") }
 
-fn Model.label(self, entry: Entry, wanted: [Field], before: Model) -> Text {
+fn Model.label(self, entry: Entry, wanted: [Field], renames: [Rename], before: Model) -> Text {
   field = wanted.first_where(each => each.name == entry.name) else return "{entry.name} (removed)"
   pairs = field.applies.keys().filter(pair => @column_of(entry.name, pair) == entry.column)
   if pairs.is_empty() { return "{entry.name} (reserved)" }
   has_several = @entries.count(other => other.name == entry.name) > 1
+  rename = renames.first_where(each => each.name == entry.name and before.knows(each.was))
+  was = rename?.was else entry.name
   "{entry.name}"
     + (if has_several { " [{listed(pairs)}]" } else { "" })
-    + (if before.entries.has(entry) { "" } else { " (new)" })
+    + if not before.entries.has(Entry { ..entry, name: was }) {
+      " (new)"
+    } else if rename is none {
+      ""
+    } else {
+      " (was {was})"
+    }
 }
 
 // The report's lines, apart from why a field doesn't fit whole.
-fn Model.lines(self, wanted: [Field], before: Model, may_split: Bool) -> List<Text> {
+fn Model.lines(
+  self,
+  wanted: [Field],
+  renames: [Rename],
+  before: Model,
+  may_split: Bool,
+) -> List<Text> {
   var lines = List<Text>()
   for at, column in @columns {
-    labels =
-      @entries.filter(entry => entry.column == at).map(entry => @label(entry, wanted, before))
+    labels = @entries
+      .filter(entry => entry.column == at)
+      .map(entry => @label(entry, wanted, renames, before))
     occupants = if labels.is_empty() { "unused" } else { labels.join(", ") }
     lines.push("{column.name} {column.shape.describe()}: {occupants}")
   }
 
   for field in wanted {
-    if @has(field) { continue }
+    if @knows(field.name) { continue }
     lines.push("Left out: {field.name}, {field.shape.describe()}")
     if may_split and @columns.any(column => column.shape.can_carry(field.shape)) {
       lines.push("  Not split: no column is free on {listed(@blocked(field))}.")
@@ -167,8 +211,37 @@ fn revised(edit rng: Rng, take wanted: List<Field>) -> List<Field> {
   wanted
 }
 
-fn try_plan(previous: ColumnMap, spare: [Column], wanted: [Field], may_split: Bool) -> Plan? {
-  planner.plan(previous, spare, wanted, may_split: may_split) catch _ { none }
+// Renames some of the fields, and now and then has one give any name at all as its previous one.
+fn rename_some(edit rng: Rng, edit wanted: List<Field>) -> List<Rename> {
+  var renames = List<Rename>()
+  for at in 0..wanted.size {
+    (name, other) = (copy wanted[at].name, "f{rng.below(30)}")
+    if rng.below(5) == 0 and not wanted.any(field => field.name == other) {
+      wanted[at].name = other
+      renames.push(Rename { name: other, was: name })
+    } else if rng.below(12) == 0 and other != name {
+      renames.push(Rename { name, was: other })
+    }
+  }
+
+  renames
+}
+
+fn try_plan(
+  previous: ColumnMap,
+  spare: [Column],
+  wanted: [Field],
+  renames: [Rename],
+  may_split: Bool,
+) -> Plan? {
+  planner.plan(
+    renaming.apply(previous, wanted, renames),
+    spare,
+    wanted,
+    may_split: may_split,
+  ) catch _ {
+    none
+  }
 }
 
 fn places(map: ColumnMap) -> Set<(Text, Size, Situation, Bool)> {
@@ -178,13 +251,23 @@ fn places(map: ColumnMap) -> Set<(Text, Size, Situation, Bool)> {
 }
 
 test "over many releases, fields are placed, split and reported as the model says" (seed: u64) {
+  expect_releases_match(seed, has_renames: false)
+}
+
+test "over many releases, fields are renamed as the model says" (seed: u64) {
+  expect_releases_match(seed, has_renames: true)
+}
+
+fn expect_releases_match(seed: u64, has_renames: Bool) {
   var rng = random.new(seed), last_wanted = List<Field>(), previous = ColumnMap([])
   spare = columns(List.filled_by(3 + rng.below(3), _ => random_shape(edit rng, 10 + rng.below(2))))
   var before = Model { columns: spare }
   for _ in 0..16 {
-    (wanted, may_split) = (revised(edit rng, last_wanted), rng.below(3) > 0)
-    outcome = try_plan(previous, spare, wanted, may_split)
-    model = before.next(wanted, may_split) else {
+    var wanted = revised(edit rng, last_wanted)
+    may_split = rng.below(3) > 0
+    renames = if has_renames { rename_some(edit rng, edit wanted) } else { [] }
+    outcome = try_plan(previous, spare, wanted, renames, may_split)
+    model = before.renamed(wanted, renames)?.next(wanted, may_split) else {
       expect outcome is none
       continue
     }
@@ -194,13 +277,20 @@ test "over many releases, fields are placed, split and reported as the model say
     lines = report.describe(made, previous, false, may_split).lines().map(line => "{line}")
     expect lines.filter(
       line => line.starts_with("C") or line.starts_with("Left") or line.starts_with("  Not")
-    ) == model.lines(wanted, before, may_split)
+    ) == model.lines(wanted, renames, before, may_split)
 
     // Allowing splits never moves or leaves out a field.
-    if try_plan(previous, spare, wanted, may_split: false) is some(whole) {
+    if try_plan(previous, spare, wanted, renames, may_split: false) is some(whole) {
       expect whole.map.placements.all(entry => made.map.placements.has(entry))
     }
 
-    (last_wanted, before, previous) = (wanted, model, map_file.parse(map_file.encode(made.map)))
+    saved = map_file.encode(made.map)
+    (last_wanted, before, previous) = (wanted, model, map_file.parse(saved))
+
+    // A second run saves the same map. It's refused only if the first published a field under the
+    // name in a `was` that it ignored.
+    again = try_plan(previous, spare, wanted, renames, may_split)
+    expect (again is none) == renames.any(rename => model.knows(rename.was))
+    if again is some(same) { expect map_file.encode(same.map) == saved }
   }
 }

@@ -1,4 +1,11 @@
-import ./samples { columns, field, scope }
+import random
+import ./layout { Layout }
+import ./map_file
+import ./old_reader { Reader }
+import ./planner
+import ./records { Records }
+import ./samples { columns, field, random_field, random_situations, scope }
+import ./writer
 
 // po is split, and only reserves its second column. gone was removed.
 fn published_map() -> ColumnMap {
@@ -88,5 +95,64 @@ test "an old name goes to no other field, in that run or a later one" {
 
   expect apply_to(found, file) fails Refusal {
     message: "field po: that name is taken, since older maps use it for ref",
+  }
+}
+
+// One record for each situation, in which each field that applies has its tag as its value.
+fn tagged_export(map: ColumnMap, wanted: [Field], tags: Map<Text, Text>) -> Text {
+  vendor = Layout { situations: scope(random_situations), columns: map.columns }
+  var text = (layout.fixed_columns + wanted.map(each => each.name)).join(",") + "\n"
+  for pair in vendor.situations {
+    cells =
+      wanted.map(each => if each.applies.has(pair) { tags.get(each.name) else "" } else { "" })
+    text.add("1,{pair.kind},{pair.status},{cells.join(",")}\n")
+  }
+
+  writer.write(map, Records { text, vendor, wanted })
+}
+
+// A field gets a tag when it's first published, and takes it along when it's renamed.
+test "whatever is renamed, every map reads a name in every export as the same field" (
+  seed: u64,
+  may_split: Bool,
+) {
+  var rng = random.new(seed), previous = ColumnMap(columns([:text(10); 3]))
+  var last_tags = Map<Text, Text>(), maps = List<Text>(), exports = List<Text>()
+  for release in 0..16 {
+    var wanted = List<Field>(), renames = List<Rename>(), tags = copy last_tags
+    for name in Set.of(List.filled_by(3, _ => "f{rng.below(12)}")) {
+      wanted.push(Field { ..random_field(edit rng, name), shape: :text(10) })
+      was = "f{rng.below(12)}"
+      if was == name or rng.below(2) == 0 { continue }
+      renames.push(Rename { name, was })
+      if last_tags.get(was) is some(tag) {
+        _ = tags.swap_remove(was)
+        tags[name] = tag
+      }
+    }
+
+    renamed_map = apply(previous, wanted, renames) catch _ { continue }
+    made = planner.plan(renamed_map, previous.columns, wanted, may_split: may_split) catch _ {
+      continue
+    }
+
+    for entry in made.map.placements {
+      _ = tags.get_or_insert(entry.field.name, "{entry.field.name}.{release}")
+    }
+
+    map_json = map_file.encode(made.map)
+    maps.push(map_json)
+    exports.push(tagged_export(made.map, wanted, tags))
+    (previous, last_tags) = (map_file.parse(map_json), tags)
+  }
+
+  var meanings = Map<Text, Text>()
+  for map_json in maps {
+    for contents in exports {
+      var reader = Reader.open(map_json, contents)
+      while reader.next() is some(reading) {
+        for name, tag in reading.values { expect meanings.get_or_insert(name, tag) == tag }
+      }
+    }
   }
 }
