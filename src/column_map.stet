@@ -19,7 +19,9 @@ pub fn Placement.new(field: Field, column: Size) -> Placement {
 }
 
 // Whether this map or an earlier one calls the entry by that name.
-pub fn Placement.has_had(self, name: Str) -> Bool { @field.name == name or @former_names.has(name) }
+pub fn Placement.has_had(self, name: Str) -> Bool {
+  @field.name == name or @former_names.any(former => former == name)
+}
 
 pub type ColumnMap {
   pub readonly columns: List<Column>,

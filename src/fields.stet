@@ -33,6 +33,20 @@ pub spec fn each_applies(fields: [Field]) -> Bool {
   every field in fields { not field.applies.is_empty() }
 }
 
+// No field gives two previous names.
+pub spec fn has_one_each(renames: [Rename]) -> Bool {
+  every a in renames, b in renames {
+    if a.name == b.name { a.was == b.was }
+  }
+}
+
+spec fn FieldEntry.gives(self, rename: Rename) -> Bool {
+  rename.name == @name
+    and @was is some(given)
+    and given.decode<Name>() returns was
+    and was == rename.was
+}
+
 // The field has the entry's name and type, and applies to just the records that it chooses.
 spec fn FieldEntry.defines(self, field: Field, vendor: Layout) -> Bool {
   field.name == @name
@@ -58,6 +72,18 @@ pub fn parse(source: [u8], vendor: Layout) -> FieldsFile {
       and every at, entry in entries { entry.defines(result.fields[at], vendor) }
   }
 
+  // The renames are just those that the file gives.
+  claim if succeeds { has_one_each(result.renames) }
+  claim if succeeds {
+    json.decode_strict<List<FieldEntry>>(source) returns entries
+      and (every rename in result.renames {
+        any entry in entries { entry.gives(rename) }
+      })
+      and every entry in entries {
+        entry.was is none or any rename in result.renames { entry.gives(rename) }
+      }
+  }
+
   entries = json.decode_strict<List<FieldEntry>>(source) catch e { fail Refusal { message: "{e}" } }
   layout.check_names("field", entries.map(entry => entry.name))
   FieldsFile {
@@ -67,6 +93,10 @@ pub fn parse(source: [u8], vendor: Layout) -> FieldsFile {
 }
 
 fn FieldEntry.rename(self) -> Rename? {
+  claim if succeeds {
+    if result is some(rename) { @gives(rename) } else { @was is none }
+  }
+
   given = try @was
   was = given.decode<Name>() catch _ {
     fail Refusal { message: "field {@name}: \"was\" must be one name" }

@@ -47,14 +47,18 @@ claim before save(_, map_json, contents, _) {
   read_back.verify(map_json, contents, _, _) returned _
 }
 
-// The map that's saved keeps every position in the one that was in that folder. It starts afresh
-// only if the folder had neither a map nor an export.
+// The map that's saved keeps every position in the one that was in that folder, and every name but
+// those that the fields file changes. It starts afresh only if the folder had neither a map nor an
+// export.
 claim before save(folder, map_json, _, _) {
   last planner.plan returned plan
     and map_file.is_file_of(map_json, plan.map)
+    and last fields.parse returned file
     and if last io.read(path, _) returned found {
-      path == map_path(folder) and any was: ColumnMap {
-        map_file.is_file_of(found, was) and published.is_kept(was, plan.map)
+      path == map_path(folder) and any was: ColumnMap, renamed: ColumnMap {
+        map_file.is_file_of(found, was)
+          and renaming.is_renamed(was, file.renames, renamed)
+          and published.is_kept(renamed, plan.map)
       }
     } else {
       io.read(map_path(folder), _) failed io.Error { reason: :missing, .. }
@@ -91,6 +95,15 @@ fn run(options: Options) -> u8 {
     last Layout.parse returned vendor
       and columns == vendor.columns
       and was_read(options, vendor, wanted)
+  }
+
+  // The plan starts from the map as that same fields file renames it.
+  claim before planner.plan(start, _, wanted, _, _) {
+    last fields.parse returned file
+      and last renaming.apply(_, given, renames) returned renamed
+      and identical(given, wanted)
+      and identical(renames, file.renames)
+      and identical(renamed, start)
   }
 
   claim before read_back.verify(_, _, source, _) {

@@ -13,6 +13,11 @@ pub data Plan { map: ColumnMap, misfits: List<Misfit> }
 pub data Misfit { field: Field, reason: Reason }
 
 pub fn Plan.left_out(self) -> Set<Text> {
+  claim result.is_empty() == @misfits.is_empty()
+  claim every name in result {
+    any misfit in @misfits { misfit.field.name == name }
+  }
+
   var names = Set<Text>()
   for misfit in @misfits { names.add(misfit.field.name) }
   names

@@ -18,7 +18,10 @@ spec fn has_same_start(published: [Column], next: [Column]) -> Bool {
 }
 
 spec fn stays(was: Placement, now: Placement) -> Bool {
-  now.field.name == was.field.name and now.column == was.column and now.held.has_all(was.held)
+  now.field.name == was.field.name
+    and now.former_names == was.former_names
+    and now.column == was.column
+    and now.held.has_all(was.held)
 }
 
 // An entry is for a field as the fields file has it, on the pairs that the entry holds. If the file
@@ -341,30 +344,49 @@ fn updated(entry: Placement, wanted: [Field]) -> Placement {
   Placement { ..entry, field: Field { ..field, applies: field.applies.intersection(entry.held) } }
 }
 
-// What's kept from each release to the next is kept over any number of them.
-pub proof fn is_kept_for_good(first: ColumnMap, second: ColumnMap, third: ColumnMap) {
-  require is_kept(first, second) and is_kept(second, third)
-  claim is_kept(first, third)
+// What holds from one release to the next, in which fields may be renamed as well as kept.
+pub spec fn is_continued(older: ColumnMap, newer: ColumnMap) -> Bool {
+  has_same_start(older.columns, newer.columns)
+    and older.placements.size <= newer.placements.size
+    and every at, was in older.placements { continues(was, newer.placements[at]) }
 }
 
-// Where two releases of a map use one column for one record, it's for the same field. So neither
-// map reads a value in the other's export as another field's.
+spec fn continues(was: Placement, now: Placement) -> Bool {
+  now.column == was.column
+    and now.held.has_all(was.held)
+    and now.has_had(was.field.name)
+    and every name in was.former_names { now.has_had(name) }
+}
+
+// What's kept from each release to the next is kept over any number of them.
+pub proof fn is_kept_for_good(first: ColumnMap, second: ColumnMap, third: ColumnMap) {
+  claim if is_kept(first, second) and is_kept(second, third) { is_kept(first, third) }
+  claim if is_kept(first, second) { is_continued(first, second) }
+  claim if is_continued(first, second) and is_continued(second, third) {
+    is_continued(first, third)
+  }
+}
+
+// Where two releases of a map use one column for one record, it's for the same field, under a name
+// that no other field has had. So neither map reads a value in the other's export as another's.
 pub proof fn is_never_misread(older: ColumnMap, newer: ColumnMap, record: Situation) {
-  require is_kept(older, newer)
+  require is_continued(older, newer)
   claim every was in older.placements, now in newer.placements {
     if was.column == now.column
         and was.field.applies.has(record)
         and now.field.applies.has(record) {
-      was.field.name == now.field.name
+      now.has_had(was.field.name) and every other in newer.placements {
+        if other.has_had(was.field.name) { other.field.name == now.field.name }
+      }
     }
   }
 }
 
-// Wherever a field had a column in one release, a later one has it in no other.
+// Wherever a field had a column in one release, a later one has it in no other, under any name.
 pub proof fn is_never_moved(older: ColumnMap, newer: ColumnMap, record: Situation) {
-  require is_kept(older, newer)
+  require is_continued(older, newer)
   claim every was in older.placements, now in newer.placements {
-    if was.field.name == now.field.name and was.held.has(record) and now.held.has(record) {
+    if now.has_had(was.field.name) and was.held.has(record) and now.held.has(record) {
       was.column == now.column
     }
   }

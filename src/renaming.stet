@@ -1,25 +1,85 @@
 // Gives published fields their new names, before anything is placed.
 import ./column_map { ColumnMap, Placement }
 import ./fields { Field, Rename }
+import ./published
 import ./refusal { Refusal }
+
+// It's the same map, but for the names that the renames change.
+pub spec fn is_renamed(found: ColumnMap, renames: [Rename], next: ColumnMap) -> Bool {
+  next.columns == found.columns
+    and next.placements.size == found.placements.size
+    and every at, was in found.placements { carries_on(was, renames, next.placements[at]) }
+}
+
+spec fn carries_on(was: Placement, renames: [Rename], now: Placement) -> Bool {
+  has_only_new_name(was, now)
+    and (identical(now, was) or any rename in renames { rename.was == was.field.name })
+    and every rename in renames {
+      if rename.was == was.field.name { now.field.name == rename.name }
+    }
+}
+
+// At most its name has changed, and it remembers the ones that it had.
+spec fn has_only_new_name(was: Placement, now: Placement) -> Bool {
+  now.column == was.column
+    and identical(now.held, was.held)
+    and now.field.shape == was.field.shape
+    and identical(now.field.applies, was.field.applies)
+    and every name: Text {
+      now.has_had(name) == (was.has_had(name) or name == now.field.name)
+    }
+}
 
 // Returns the map that was `found`, under the names that the fields file now uses. A rename of a
 // field that the map doesn't have is ignored.
 pub fn apply(found: ColumnMap, wanted: [Field], renames: [Rename]) -> ColumnMap {
+  proved require fields.has_one_each(renames)
+  claim if succeeds { is_renamed(found, renames, result) }
+
+  // No two fields become one, and no field comes apart.
+  claim if succeeds {
+    every i, a in found.placements, j, b in found.placements {
+      (a.field.name == b.field.name)
+        == (result.placements[i].field.name == result.placements[j].field.name)
+    }
+  }
+
+  // No field in the fields file has a name that the map has ever had for another.
+  claim if succeeds {
+    every field in wanted, entry in result.placements {
+      if entry.has_had(field.name) { entry.field.name == field.name }
+    }
+  }
+
+  // This step does nothing to a client who has never renamed a field.
+  claim if every entry in found.placements {
+    entry.former_names.is_empty() and every rename in renames { rename.was != entry.field.name }
+  } {
+    succeeds and identical(result, found)
+  }
+
   due = renames.filter(rename => found.has(rename.was))
-  for rename in due { check_is_one_to_one(rename, due, found) }
+  check_are_one_to_one(due, found)
   entries = found.placements.map(entry => renamed(entry, due))
-  for entry in entries { check_former_names(entry, wanted) }
+  check_former_names(entries, wanted)
   if due.is_empty() { return found }
   ColumnMap.of(found.columns, entries)
 }
 
 // Two fields can't become one, nor one two, or a map would read one's values as the other's.
-fn check_is_one_to_one(rename: Rename, due: [Rename], found: ColumnMap) {
-  if found.has(rename.name) { fail refusal(rename, "the map already has both") }
-  for other in due {
-    if other.was == rename.was and other.name != rename.name {
-      fail refusal(rename, "{other.name} also was {rename.was}")
+fn check_are_one_to_one(due: [Rename], found: ColumnMap) {
+  claim succeeds == every rename in due {
+    not found.has(rename.name) and every other in due {
+      if other.was == rename.was { other.name == rename.name }
+    }
+  }
+
+  for rename in due {
+    if found.has(rename.name) { fail refusal(rename, "the map already has both") }
+    for other in due {
+      if other.was == rename.was and other.name != rename.name {
+        fail refusal(rename, "{other.name} also was {rename.was}")
+      }
     }
   }
 }
@@ -29,6 +89,15 @@ fn refusal(rename: Rename, reason: Str) -> Refusal {
 }
 
 fn renamed(entry: Placement, due: [Rename]) -> Placement {
+  claim has_only_new_name(entry, result)
+  claim if any rename in due { rename.was == entry.field.name } {
+    any rename in due {
+      rename.was == entry.field.name and rename.name == result.field.name
+    }
+  } else {
+    identical(result, entry)
+  }
+
   rename = due.first_where(each => each.was == entry.field.name) else return entry
   Placement {
     ..entry,
@@ -38,12 +107,30 @@ fn renamed(entry: Placement, due: [Rename]) -> Placement {
 }
 
 // An older map gives the entry's values under a former name, so no other field can have that name.
-fn check_former_names(entry: Placement, wanted: [Field]) {
-  for name in entry.former_names {
-    if name != entry.field.name and wanted.any(field => field.name == name) {
-      fail Refusal {
-        message: "field {name}: that name is taken, since older maps use it for {entry.field.name}",
+fn check_former_names(entries: [Placement], wanted: [Field]) {
+  claim succeeds == every entry in entries, name in entry.former_names, field in wanted {
+    if field.name == name { name == entry.field.name }
+  }
+
+  for entry in entries {
+    for name in entry.former_names {
+      if name != entry.field.name and wanted.any(field => field.name == name) {
+        fail Refusal {
+          message: "field {name}: that name is taken, since older maps use it for "
+            + entry.field.name,
+        }
       }
     }
   }
+}
+
+// A run renames fields and then keeps them, so its map continues the one that it found.
+pub proof fn run_continues(
+  found: ColumnMap,
+  renames: [Rename],
+  between: ColumnMap,
+  saved: ColumnMap,
+) {
+  require is_renamed(found, renames, between) and published.is_kept(between, saved)
+  claim published.is_continued(found, saved)
 }
