@@ -1,7 +1,7 @@
 #!/usr/bin/env python3
 """Exports 20,000 records of a client with 600 fields and 50 columns, and checks every cell.
 
-It does that with whole fields, and then again with --split.
+It does that with whole fields, then with --split, and then with every field renamed.
 """
 import csv
 import functools
@@ -42,16 +42,17 @@ def values(record_id, kind, status):
     return {fields[n]["name"]: value(record_id, n) for n in applicable(kind, status)}
 
 
-with open("layout.json", "w") as file:
-    json.dump({"kinds": kinds, "columns": columns}, file)
-with open("fields.json", "w") as file:
-    json.dump(fields, file)
-with open("records.csv", "w", newline="") as file:
-    out = csv.writer(file)
-    names = [field["name"] for field in fields]
-    out.writerow(["id", "kind", "status"] + names)
-    for record in records:
-        out.writerow([*record, *map(values(*record).get, names)])
+def write_inputs():
+    with open("layout.json", "w") as file:
+        json.dump({"kinds": kinds, "columns": columns}, file)
+    with open("fields.json", "w") as file:
+        json.dump(fields, file)
+    with open("records.csv", "w", newline="") as file:
+        out = csv.writer(file)
+        names = [field["name"] for field in fields]
+        out.writerow(["id", "kind", "status"] + names)
+        for record in records:
+            out.writerow([*record, *map(values(*record).get, names)])
 
 
 def export(*options):
@@ -86,6 +87,13 @@ def export(*options):
     return positions
 
 
+write_inputs()
 whole = export("--new-client")
 assert len({(name, at) for (name, _, _), at in whole.items()}) == len({key[0] for key in whole})
-assert export("--split").items() > whole.items()
+split = export("--split")
+assert split.items() > whole.items()
+
+for field in fields:
+    field.update(name=f"new_{field['name']}", was=field["name"])
+write_inputs()
+assert export("--split") == {(f"new_{name}", *pair): at for (name, *pair), at in split.items()}
