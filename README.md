@@ -54,6 +54,26 @@ entry for each of the field's columns, all with the same name, and the right one
 column up by the field's name alone will read other fields' values. A split is for good, even in later
 runs without `--split`, so look first with `--dry-run`. NOTES.md says how the columns are chosen.
 
+## Renaming a field
+Give the field its previous name as `was`, and use the new one in the records' header:
+
+```json
+{"name": "purchase_order", "was": "po_number", "type": "text", "width": 12, "kinds": ["invoice", "order"]}
+```
+
+```text
+TEXT1 text(20): purchase_order (was po_number), escalated
+```
+
+It keeps its columns and what it reserves, so the export is the same, and the new map gives its values
+under the new name. It may change in other ways in the same run, as any published field may. Afterwards
+`was` can stay or go, since one that names no field in the map is ignored. Without `was`, a new name
+removes one field and adds another.
+
+A client with an older map still reads the field under its old name. So map.json keeps that name in
+`formerly`, and **a run that gives it to another field is refused.** So is a rename to a name that the
+map already has, even for a removed field. NOTES.md has the details.
+
 ## The files
 demo/ has an example of each input.
 - **The layout** lists each kind of record with its statuses, and the vendor's spare columns.
@@ -80,6 +100,9 @@ The types are `text` and `number`, which have a `width` in characters, `date` (2
   fields' too, in the column of the same position and name, and still reserves that column wherever
   the entry ever applied. So on those records the field is never in another column. A run starts
   afresh only if it found neither a map nor an export. If a saved map loads, it loads as it was saved.
+- **Renaming.** Each entry of the map that a `was` names takes that field's name, and no other entry's
+  name changes. The rename itself changes nothing else, and neither merges fields nor parts one. An
+  entry remembers each name that it has had, and no two fields of a map have had the same one.
 - **Splitting.** Without `--split`, no published field gains a column, and a new one is placed whole.
   Adding it never moves or leaves out a field that the plan would have placed, nor refuses a published
   field that would have stayed. With it, a field that's left out has a kind and status on which no
@@ -89,11 +112,12 @@ The types are `text` and `number`, which have a `width` in characters, `date` (2
   saved map has its `fields`, each `applies` and each list of statuses, none of them null, and a width
   just where the type has one.
 - **Older maps.** So over any number of runs that take turns, two maps never use one column of one
-  record for different fields, unless map.json was edited, replaced or removed in between.
-- **Changes.** A plan is refused only if a published column has lost its name or position, or if a
-  field that's still in the fields file no longer fits a column that it uses, or has a new kind and
-  status on which each of its columns either can't carry it, or has another field that applies there
-  or once did.
+  record for different fields, nor one name for different fields, unless map.json was edited, replaced
+  or removed in between. A renamed field counts as the same field.
+- **Changes.** Once any renames are made, a plan is refused only if a published column has lost its
+  name or position, or if a field that's still in the fields file no longer fits a column that it
+  uses, or has a new kind and status on which each of its columns either can't carry it, or has
+  another field that applies there or once did.
 - **Left-out fields.** Each field is in the plan's map or on its list of those left out, never both.
 - **Cells.** A CSV row's cells become its record's values unchanged, or else the row is refused. When
   the record's spare cells are chosen, no field's value overwrites another's, and a column that no
@@ -120,6 +144,8 @@ reader skips the cells that no field uses for a record, so this doesn't cover th
 - Which column a published field takes on a new kind and status, when `--split` lets it through, how a
   field is split, and the order of new entries. These and the report's lines for split fields are
   compared with a model that goes one pair at a time, over many releases.
+- That renaming alone leaves the export the same, and that a second run changes neither file. Which
+  renames are let through, and `(was …)` in the report, are compared with the model too.
 - Reading the layout, which values a type allows, the Go module, and the report, with its explanation
   of each field that was left out.
 - That a cell which no field uses is written as `\N`. A client with an older map relies on that.
