@@ -92,47 +92,50 @@ The types are `text` and `number`, which have a `width` in characters, `date` (2
 ## How sure it is
 **Proved:**
 - **Sharing.** On each kind and status that the fields file gives it, a placed field has exactly one
-  column in the saved map, which no other field uses or reserves there. It has none on any other.
-  It has the type that the file gives it now, and each column that it uses allows every value that it
-  does. The searches and the choice of a split aren't proved: each position that they propose is
-  checked as it enters the map.
-- **Positions.** The saved map.json keeps each entry of the map.json that was in the folder, removed
-  fields' too, in the column of the same position and name, and still reserves that column wherever
-  the entry ever applied. So on those records the field is never in another column. A run starts
-  afresh only if it found neither a map nor an export. If a saved map loads, it loads as it was saved.
-- **Renaming.** Each entry of the map that a `was` names takes that field's name, and no other entry's
-  name changes. The rename itself changes nothing else, and neither merges fields nor parts one. An
-  entry remembers each name that it has had, and no two fields of a map have had the same one.
+  column in the saved map, which no other field uses or reserves there. It uses none on any other.
+  It has the type that the file gives it now, and its columns allow every value of that type. How a
+  column is chosen isn't proved: each choice is checked as it enters the map.
+- **Positions.** The saved map.json keeps each entry of the one that was in the folder, removed
+  fields' too, in the column of the same position and name. It still reserves that column wherever the
+  entry ever applied, so on those records the field is never in another. A run starts afresh only if
+  it found neither map.json nor export.tsv. A set-aside export doesn't stop it. If a saved map loads,
+  it loads as it was saved.
+- **Renaming.** If the map has the field that a `was` names, that field takes the new name, and no
+  other field's name changes. The rename itself changes nothing else, and never joins two fields or
+  makes two of one. The map remembers old names, and no two of its fields have ever had the same one.
+- **Older maps.** Over any number of runs that take turns, two maps never use one column of one record
+  for different fields, nor one name for different fields, unless map.json was edited, replaced or
+  removed in between. Fields are known only by name: a renamed field counts as the same field, and so
+  does any new one that's given a removed field's name.
 - **Splitting.** Without `--split`, no published field gains a column, and a new one is placed whole.
-  Adding it never moves or leaves out a field that the plan would have placed, nor refuses a published
-  field that would have stayed. With it, a field that's left out has a kind and status on which no
-  column is free.
-- **The old writer's maps.** If one loads, the same goes for its fields. A null list is read as empty,
-  a field with no width as being as wide as its column, and a date or a flag as having no width. A
-  saved map has its `fields`, each `applies` and each list of statuses, none of them null, and a width
+  Adding `--split` never moves, leaves out or refuses a field that would have been placed without it.
+  With it, a field is left out only if it has a kind and status on which no column is free.
+- **The old writer's maps.** If one loads, these rules hold for its fields too. A null list is read as
+  empty, a field with no width as being as wide as its column, and a date or a flag as having no width.
+  A saved map has its `fields`, each `applies` and each list of statuses, none of them null, and a width
   just where the type has one.
-- **Older maps.** So over any number of runs that take turns, two maps never use one column of one
-  record for different fields, nor one name for different fields, unless map.json was edited, replaced
-  or removed in between. A renamed field counts as the same field.
-- **Changes.** Once any renames are made, a plan is refused only if a published column has lost its
-  name or position, or if a field that's still in the fields file no longer fits a column that it
-  uses, or has a new kind and status on which each of its columns either can't carry it, or has
-  another field that applies there or once did.
-- **Left-out fields.** Each field is in the plan's map or on its list of those left out, never both.
+- **Changes.** Once the files are read and any renames are made, placing the fields refuses the run
+  only if:
+  - a published column has lost its name or position,
+  - a published field that's still in the fields file no longer fits a column that it uses, or
+  - such a field has a new kind and status, and each of its columns either can't carry it, or has
+    another field that applies there or once did.
+- **Left-out fields.** Each field is either placed or counted as left out, never both.
 - **Cells.** A CSV row's cells become its record's values unchanged, or else the row is refused. When
   the record's spare cells are chosen, no field's value overwrites another's, and a column that no
   field uses for that record is not applicable.
 - **Saving.** No map or export is saved unless that same text has passed the check below. The check
-  is of the files on the command line, compares a record for every row of the CSV, and lets off
-  only the fields that the plan left out. A dry run saves neither file.
+  is of the files on the command line, compares a record for every row of the CSV, and skips only the
+  fields that were left out. A dry run saves neither file.
 - **Exit codes.** A run exits with 0 or 1 only if its report was written and, unless it's a dry run,
   both saves succeeded. It's 0 just when no field was left out. A failed save or report, or an old
   reader that disagrees, exits with 3, and a run that exits with 2 hasn't begun to save.
-- **Effort.** Both searches are given just the steps that `--effort` asks for.
+- **Effort.** Each search for room is given just the steps that `--effort` asks for.
 
 The proofs go from the bytes that the JSON library reads, and the rows that the CSV library gives, to
-the text that's handed over to be saved. Apart from the plan, they don't say that good input is
-accepted.
+the text that's handed over to be saved. Apart from Changes and Splitting, they don't say that good
+input is accepted. Those two rely on the program's own rule for which columns can carry a field, and
+it's only tested that this rule isn't too strict.
 
 **Checked on every run:** the Go reader gives back each record and each exported value exactly, with
 blank and not applicable told apart. That is what covers the values' text and their escapes. The
