@@ -850,6 +850,63 @@ test "an old name is refused to a new field, until it's deleted from the map" wi
   })
 }
 
+// Writes the inputs of a client whose only field is for invoices.
+fn write_only_field(name: Str, was: Str, published_fields: [Text] = []) {
+  write_client(
+    [10, 20],
+    [text_entry(name, 10, ", \"was\": \"{was}\", \"kinds\": [\"invoice\"]")],
+    "{name}\n1,invoice,open,PO-7\n2,invoice,paid,\n3,order,open,\n",
+    published_fields,
+  )
+}
+
+test "a was that's left over from an earlier rename is refused, and can be corrected"
+    with scenarios {
+  with_tool(() => {
+    applies = `{"invoice": ["open", "paid"]}, "formerly": ["po_number"]`
+    write_only_field("order_ref", "po_number", [
+      published_text("purchase_order", 10, "T1", applies),
+    ])
+    expect_refused(
+      "layout fields records out" + each("", " --dry-run"),
+      "field order_ref: it can't be renamed from po_number, since that's a former name of "
+        + "purchase_order",
+    )
+
+    write_only_field("order_ref", "purchase_order")
+    expect_placed(
+      "T1 text(10): order_ref (was purchase_order)\nT2 text(20): unused",
+      "1 of 1 field",
+    )
+
+    // Now it's one of the field's own former names.
+    after = client_files()
+    write_only_field("order_ref", "po_number")
+    expect_placed("T1 text(10): order_ref\nT2 text(20): unused", "1 of 1 field")
+    expect client_files() == after
+  })
+}
+
+test "a was that names another field in the file is refused, even for a new client" with scenarios {
+  with_tool(() => {
+    write_client(
+      [10, 20],
+      [
+        text_field("po_number", 10, ["invoice"]),
+        text_entry("approver", 10, `, "was": "po_number", "kinds": ["invoice"]`),
+      ],
+      "po_number,approver\n1,invoice,open,PO-7,Ada\n2,order,open,,\n",
+    )
+
+    expect_refused(
+      "layout fields records out --new-client" + each("", " --dry-run"),
+      `fields: field approver: "was" can't be po_number, which is another field in this file`,
+    )
+
+    expect not as_root(() => io.exists("out"))
+  })
+}
+
 table Run | arguments: Str {
   first   | "layout fields records out --new-client"
   second  | "layout fields2 records2 out --new-client"
