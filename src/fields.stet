@@ -40,6 +40,14 @@ pub spec fn has_one_each(renames: [Rename]) -> Bool {
   }
 }
 
+// Each rename is of one of the fields, from a name that none of them has.
+pub spec fn are_renames_of(renames: [Rename], fields: [Field]) -> Bool {
+  every rename in renames {
+    (any field in fields { field.name == rename.name })
+      and every field in fields { field.name != rename.was }
+  }
+}
+
 spec fn FieldEntry.gives(self, rename: Rename) -> Bool {
   rename.name == @name
     and @was is some(given)
@@ -73,7 +81,10 @@ pub fn parse(source: [u8], vendor: Layout) -> FieldsFile {
   }
 
   // The renames are just those that the file gives.
-  claim if succeeds { has_one_each(result.renames) }
+  claim if succeeds {
+    has_one_each(result.renames) and are_renames_of(result.renames, result.fields)
+  }
+
   claim if succeeds {
     json.decode_strict<List<FieldEntry>>(source) returns entries
       and (every rename in result.renames {

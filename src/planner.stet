@@ -53,6 +53,7 @@ pub fn plan(
   proved require fields.has_distinct_names(wanted) and fields.each_applies(wanted)
   claim if published.can_stay(previous, columns, wanted) { succeeds }
   claim if succeeds { published.is_kept(previous, result.map) }
+  claim if succeeds { published.adds_only(wanted, previous, result.map) }
 
   // The map has the columns and the fields as they're defined now.
   claim if succeeds {
@@ -169,7 +170,9 @@ fn place_whole(kept: ColumnMap, wanted: [Field], effort: Effort) -> Plan {
 }
 
 spec fn is_whole(entry: Placement, field: Field) -> Bool {
-  identical(entry.field, field) and identical(entry.held, field.applies)
+  identical(entry.field, field)
+    and identical(entry.held, field.applies)
+    and entry.former_names.is_empty()
 }
 
 // This comes last, so it only uses the room that the whole fields have left.

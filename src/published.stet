@@ -24,6 +24,14 @@ spec fn stays(was: Placement, now: Placement) -> Bool {
     and now.held.has_all(was.held)
 }
 
+// Each entry that has been added is for one of these fields, and has had no other name.
+pub spec fn adds_only(wanted: [Field], published: ColumnMap, next: ColumnMap) -> Bool {
+  every at in published.placements.size..next.placements.size {
+    entry = next.placements[at]
+    entry.former_names.is_empty() and any field in wanted { field.name == entry.field.name }
+  }
+}
+
 // An entry is for a field as the fields file has it, on the pairs that the entry holds. If the file
 // has no such field, it applies to nothing.
 pub spec fn is_current(placement: Placement, wanted: [Field]) -> Bool {
@@ -89,6 +97,7 @@ pub fn carry_over(
   proved require fields.has_distinct_names(wanted)
   claim if can_stay(published, columns, wanted) { succeeds }
   claim if succeeds { is_kept(published, result) and result.columns == columns }
+  claim if succeeds { adds_only(wanted, published, result) }
   claim if succeeds and not may_split { result.placements.size == published.placements.size }
   claim if succeeds {
     every entry in result.placements {

@@ -28,7 +28,12 @@ fn Model.knows(self, name: Str) -> Bool { @entries.any(entry => entry.name == na
 fn Model.renamed(self, wanted: [Field], renames: [Rename]) -> Model? {
   var model = copy self
   for rename in renames {
-    if not @knows(rename.was) { continue }
+    if wanted.any(field => field.name == rename.was) { return none }
+    if not @knows(rename.was) {
+      if @heirs.get(rename.was) is some(heir) and heir != rename.name { return none }
+      continue
+    }
+
     if @knows(rename.name) or not model.knows(rename.was) { return none }
     for edit entry in model.entries {
       if entry.name == rename.was { entry.name = rename.name }
@@ -287,10 +292,8 @@ fn expect_releases_match(seed: u64, has_renames: Bool) {
     saved = map_file.encode(made.map)
     (last_wanted, before, previous) = (wanted, model, map_file.parse(saved))
 
-    // A second run saves the same map. It's refused only if the first published a field under the
-    // name in a `was` that it ignored.
+    // A second run is accepted, and saves the same map.
     again = try_plan(previous, spare, wanted, renames, may_split)
-    expect (again is none) == renames.any(rename => model.knows(rename.was))
-    if again is some(same) { expect map_file.encode(same.map) == saved }
+    expect again is some(same) and map_file.encode(same.map) == saved
   }
 }

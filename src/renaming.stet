@@ -1,6 +1,8 @@
 // Gives published fields their new names, before anything is placed.
 import ./column_map { ColumnMap, Placement }
 import ./fields { Field, Rename }
+import ./layout { Column }
+import ./planner
 import ./published
 import ./refusal { Refusal }
 
@@ -30,10 +32,20 @@ spec fn has_only_new_name(was: Placement, now: Placement) -> Bool {
     }
 }
 
+// Whatever the map has had under a field's name or its `was` is now that field.
+spec fn is_settled(map: ColumnMap, wanted: [Field], renames: [Rename]) -> Bool {
+  (every field in wanted, entry in map.placements {
+    if entry.has_had(field.name) { entry.field.name == field.name }
+  })
+    and every rename in renames, entry in map.placements {
+      if entry.has_had(rename.was) { entry.field.name == rename.name }
+    }
+}
+
 // Returns the map that was `found`, under the names that the fields file now uses. A rename of a
 // field that the map doesn't have is ignored.
 pub fn apply(found: ColumnMap, wanted: [Field], renames: [Rename]) -> ColumnMap {
-  proved require fields.has_one_each(renames)
+  proved require fields.has_one_each(renames) and fields.are_renames_of(renames, wanted)
   claim if succeeds { is_renamed(found, renames, result) }
 
   // No two fields become one, and no field comes apart.
@@ -44,12 +56,9 @@ pub fn apply(found: ColumnMap, wanted: [Field], renames: [Rename]) -> ColumnMap 
     }
   }
 
-  // No field in the fields file has a name that the map has ever had for another.
-  claim if succeeds {
-    every field in wanted, entry in result.placements {
-      if entry.has_had(field.name) { entry.field.name == field.name }
-    }
-  }
+  // No field has or gives a name that the map has ever had for another.
+  claim if succeeds { is_settled(result, wanted, renames) }
+  claim if is_settled(found, wanted, renames) { succeeds and identical(result, found) }
 
   // This step does nothing to a client who has never renamed a field.
   claim if every entry in found.placements {
@@ -133,4 +142,22 @@ pub proof fn run_continues(
 ) {
   require is_renamed(found, renames, between) and published.is_kept(between, saved)
   claim published.is_continued(found, saved)
+}
+
+// If a run accepts a fields file's renames, they're accepted on the map that it makes, and leave
+// that as it is.
+pub proof fn is_accepted_again(
+  found: ColumnMap,
+  wanted: [Field],
+  renames: [Rename],
+  columns: [Column],
+  effort: planner.Effort,
+  may_split: Bool,
+) {
+  require fields.has_distinct_names(wanted) and fields.each_applies(wanted)
+  require fields.has_one_each(renames) and fields.are_renames_of(renames, wanted)
+  claim if apply(found, wanted, renames) returns between
+      and planner.plan(between, columns, wanted, effort, may_split) returns made {
+    apply(made.map, wanted, renames) returns again and identical(again, made.map)
+  }
 }

@@ -23,9 +23,11 @@ pub spec fn is_blocked(field: Field, pair: Situation, map: ColumnMap) -> Bool {
   }
 }
 
-// The entry is for some of the field's pairs, and reserves nothing.
+// The entry is for some of the field's pairs, and has no past: it reserves nothing, and has had no
+// other name.
 pub spec fn is_part(entry: Placement, field: Field) -> Bool {
   entry.field.name == field.name
+    and entry.former_names.is_empty()
     and entry.field.shape == field.shape
     and field.applies.has_all(entry.held)
     and entry.field.applies.has_all(entry.held)
