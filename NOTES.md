@@ -1,12 +1,7 @@
 # Notes
 
 ## Open questions
-- May a renamed field's old name go to another field? The ticket doesn't say. It's refused here, even
-  after `was` is taken out, because an older map would give the renamed field's values under what is
-  now another field's name (rule 6). So map.json remembers old names.
-- Should a `was` that names another field in the fields file always be refused? If the map has no such
-  field it's ignored, as the ticket says. But that run may publish both fields, and the next is then
-  refused until `was` is taken out.
+None.
 
 ## Rules that must always hold
 1. On any record a field has at most one column, which it shares with no other field there.
@@ -23,17 +18,19 @@
 9. Adding `--split` to a run that would write its files never moves or leaves out a field that it
    would have placed.
 10. Renaming a field, with no other change, leaves the export the same, byte for byte.
-11. Running a rename a second time changes neither file.
+11. A `was` that's accepted once is accepted when the run is repeated, which changes neither file.
 12. Renaming makes no difference to the answers and files of a client who has never used it.
 
 ## Renaming
 - `was` is one name: text that isn't empty, id, kind, status or the field's own. Anything else, null
   included, is refused, whatever the map has.
 - If the map that the run found has a field of that name, even a removed one, all of its entries take
-  the new name, before anything is placed. It's then a published field like any other. If the map has
-  none, `was` is ignored, even if it's a name that some field once had.
-- A rename is refused if the map already has the new name, even for a removed field, if the fields file
-  still has the old one, or if two fields give the same `was`. So fields can't merge or swap names.
+  the new name, before anything is placed. It's then a published field like any other. A `was` that's
+  one of the field's own former names, or that the map has never had, is ignored.
+- A `was` is refused, naming both fields, if it's a former name of another field in the map, even a
+  removed one, or if it's the name of another field in the fields file, whatever the map has.
+- A rename is refused if the map already has the new name, even for a removed field, or if two fields
+  give the same `was`. So fields can't merge or swap names.
 - Each renamed entry in map.json lists its old names in `formerly`. A run is refused if any other field
   in the fields file has one of them, but the field itself may be renamed back. Once no client has an
   older map, deleting them from map.json frees them.

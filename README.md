@@ -67,8 +67,9 @@ TEXT1 text(20): purchase_order (was po_number), escalated
 
 It keeps its columns and what it reserves, so the export is the same, and the new map gives its values
 under the new name. It may change in other ways in the same run, as any published field may. Afterwards
-`was` can stay or go, since one that names no field in the map is ignored. Without `was`, a new name
-removes one field and adds another.
+`was` can stay or go, since one of the field's own former names is ignored, as is a name that the map
+has never had. One that's another field's former name, or another field in the fields file, is refused.
+Without `was`, a new name removes one field and adds another.
 
 A client with an older map still reads the field under its old name. So map.json keeps that name in
 `formerly`, and **a run that gives it to another field is refused.** So is a rename to a name that the
@@ -103,6 +104,8 @@ The types are `text` and `number`, which have a `width` in characters, `date` (2
 - **Renaming.** If the map has the field that a `was` names, that field takes the new name, and no
   other field's name changes. The rename itself changes nothing else, and never joins two fields or
   makes two of one. The map remembers old names, and no two of its fields have ever had the same one.
+  A `was` is never accepted if it's another field's former name, or another field in the fields file.
+  Renames that a run accepts are accepted again on the map that it makes, and rename nothing there.
 - **Older maps.** Over any number of runs that take turns, two maps never use one column of one record
   for different fields, nor one name for different fields, unless map.json was edited, replaced or
   removed in between. Fields are known only by name: a renamed field counts as the same field, and so

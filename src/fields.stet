@@ -97,9 +97,23 @@ pub fn parse(source: [u8], vendor: Layout) -> FieldsFile {
 
   entries = json.decode_strict<List<FieldEntry>>(source) catch e { fail Refusal { message: "{e}" } }
   layout.check_names("field", entries.map(entry => entry.name))
-  FieldsFile {
-    fields: entries.map(entry => entry.field(vendor)),
-    renames: entries.filter_map(entry => entry.rename()),
+  fields = entries.map(entry => entry.field(vendor))
+  renames = entries.filter_map(entry => entry.rename())
+  check_renames(renames, fields)
+  FieldsFile { fields, renames }
+}
+
+// This goes by the file alone, since a field that the map lacks today is in it once it's published.
+pub fn check_renames(renames: [Rename], fields: [Field]) {
+  claim succeeds == every rename in renames, field in fields { field.name != rename.was }
+
+  for rename in renames {
+    if fields.any(field => field.name == rename.was) {
+      fail Refusal {
+        message: "field {rename.name}: \"was\" can't be {rename.was}, which is another field in "
+          + "this file",
+      }
+    }
   }
 }
 

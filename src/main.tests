@@ -798,7 +798,7 @@ test "a rename that's bad, or can't be made, is refused under the new name" with
     (
       "po_number",
       "queue",
-      "field queue: that name is taken, since older maps use it for purchase_order",
+      `fields: field purchase_order: "was" can't be queue, which is another field in this file`,
     ),
   )
 

@@ -239,6 +239,7 @@ fn try_plan(
   renames: [Rename],
   may_split: Bool,
 ) -> Plan? {
+  fields.check_renames(renames, wanted) catch _ { return none }
   planner.plan(
     renaming.apply(previous, wanted, renames),
     spare,

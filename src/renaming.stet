@@ -42,8 +42,8 @@ spec fn is_settled(map: ColumnMap, wanted: [Field], renames: [Rename]) -> Bool {
     }
 }
 
-// Returns the map that was `found`, under the names that the fields file now uses. A rename of a
-// field that the map doesn't have is ignored.
+// Returns the map that was `found`, under the names that the fields file now uses. A `was` that
+// the map has never had is ignored, and so is one of the field's own former names.
 pub fn apply(found: ColumnMap, wanted: [Field], renames: [Rename]) -> ColumnMap {
   proved require fields.has_one_each(renames) and fields.are_renames_of(renames, wanted)
   claim if succeeds { is_renamed(found, renames, result) }
@@ -69,6 +69,7 @@ pub fn apply(found: ColumnMap, wanted: [Field], renames: [Rename]) -> ColumnMap 
 
   due = renames.filter(rename => found.has(rename.was))
   check_are_one_to_one(due, found)
+  check_are_own_names(renames.filter(rename => not found.has(rename.was)), found)
   entries = found.placements.map(entry => renamed(entry, due))
   check_former_names(entries, wanted)
   if due.is_empty() { return found }
@@ -88,6 +89,21 @@ fn check_are_one_to_one(due: [Rename], found: ColumnMap) {
     for other in due {
       if other.was == rename.was and other.name != rename.name {
         fail refusal(rename, "{other.name} also was {rename.was}")
+      }
+    }
+  }
+}
+
+// Ignoring another field's former name would remove that field, and publish this one as new.
+fn check_are_own_names(ignored: [Rename], found: ColumnMap) {
+  claim succeeds == every rename in ignored, entry in found.placements {
+    if entry.former_names.has(rename.was) { entry.field.name == rename.name }
+  }
+
+  for rename in ignored {
+    for entry in found.placements {
+      if entry.former_names.has(rename.was) and entry.field.name != rename.name {
+        fail refusal(rename, "that's a former name of {entry.field.name}")
       }
     }
   }

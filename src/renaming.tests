@@ -26,7 +26,9 @@ fn apply_to(found: ColumnMap, file: Str) -> ColumnMap {
     Rename { name, was: try was }
   })
 
-  apply(found, file.words().map(word => field(word.cut('<').0, "order")), renames)
+  wanted = file.words().map(word => field(word.cut('<').0, "order"))
+  fields.check_renames(renames, wanted)
+  apply(found, wanted, renames)
 }
 
 fn names_in(map: ColumnMap) -> Text {
@@ -48,14 +50,34 @@ test "several fields can be renamed at once, and so can one that was removed" {
     == "po team<queue po back<gone"
 }
 
-test "a was that names no field in the map is ignored" {
-  found = apply_to(published_map(), "ref<po")
-  file = each("ref<po", "queue<po", "memo<po", "memo<old note<old", "memo<note note")
+test "a was that's unknown, or is one of the field's own former names, is ignored" {
+  found = apply_to(apply_to(published_map(), "code<po"), "ref<code")
+  file = each("ref<po", "ref<code", "ref<old", "memo<old note<old")
   expect apply_to(found, file).placements == found.placements
 }
 
-test "a was is looked up in the map as it was found" {
-  expect names_in(apply_to(published_map(), "ref<po memo<ref")) == "ref<po queue ref<po gone"
+test "a was can't be another field's former name, even if that field was removed" {
+  found = apply_to(published_map(), "ref<po left<gone")
+  (was, owner) = each(("po", "ref"), ("gone", "left"))
+  (name, others) = (each("queue", "memo"), each("", " ref", " code<ref"))
+  expect apply_to(found, "{name}<{was}{others}") fails Refusal {
+    message: "field {name}: it can't be renamed from {was}, since that's a former name of {owner}",
+  }
+}
+
+test "a was can't be another field in the file, whatever the map has" {
+  (file, name, was) = each(
+    ("memo<note note", "memo", "note"),
+    ("ref<po memo<ref", "memo", "ref"),
+    ("ref<po po", "ref", "po"),
+    ("queue<po po<queue", "queue", "po"),
+    ("team<queue queue<po", "team", "queue"),
+  )
+
+  found = each(ColumnMap([]), published_map(), apply_to(published_map(), "ref<po"))
+  expect apply_to(found, file) fails Refusal {
+    message: "field {name}: \"was\" can't be {was}, which is another field in this file",
+  }
 }
 
 test "a field can be renamed again, or back" {
@@ -64,15 +86,9 @@ test "a field can be renamed again, or back" {
   expect names_in(apply_to(twice, "queue<desk")) == "po queue<team<desk po gone"
 }
 
-test "fields can't merge, swap names or follow each other" {
-  (file, name) = each(
-    ("queue<po", "queue"),
-    ("gone<po", "gone"),
-    ("queue<po po<queue", "queue"),
-    ("team<queue queue<po", "queue"),
-  )
-
-  expect apply_to(published_map(), file) fails Refusal {
+test "fields can't merge" {
+  name = each("queue", "gone")
+  expect apply_to(published_map(), "{name}<po") fails Refusal {
     message: "field {name}: it can't be renamed from po, since the map already has both",
   }
 }
@@ -83,19 +99,11 @@ test "a field can't become two" {
   }
 }
 
-test "an old name goes to no other field, in that run or a later one" {
-  later = apply_to(published_map(), "ref<po")
-  (found, file) = each(
-    (published_map(), "ref<po po"),
-    (later, "ref<po po"),
-    (later, "ref po"),
-    (later, "po"),
-    (later, "ref po<queue"),
-  )
-
-  expect apply_to(found, file) fails Refusal {
-    message: "field po: that name is taken, since older maps use it for ref",
-  }
+test "an old name goes to no other field in a later run" {
+  expect apply_to(
+    apply_to(published_map(), "ref<po"),
+    each("ref po", "po", "ref po<queue"),
+  ) fails Refusal { message: "field po: that name is taken, since older maps use it for ref" }
 }
 
 // One record for each situation, in which each field that applies has its tag as its value.
@@ -131,6 +139,7 @@ test "whatever is renamed, every map reads a name in every export as the same fi
       }
     }
 
+    fields.check_renames(renames, wanted) catch _ { continue }
     renamed_map = apply(previous, wanted, renames) catch _ { continue }
     made = planner.plan(renamed_map, previous.columns, wanted, may_split: may_split) catch _ {
       continue
