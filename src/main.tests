@@ -907,6 +907,28 @@ test "a was that names another field in the file is refused, even for a new clie
   })
 }
 
+test "an old writer's field named status is renamed, and keeps its column" with scenarios {
+  with_tool(() => {
+    write_client(
+      [10, 20],
+      [
+        text_entry("approval", 10, `, "was": "status", "kinds": ["invoice"]`),
+        text_entry("queue", 10, `, "was": "kind", "kinds": ["ticket"]`),
+      ],
+      "approval,queue\n1,invoice,open,held,\n2,invoice,paid,,\n3,ticket,open,,sales\n",
+      [published_text("status", 10, "T2", `{"invoice": ["open", "paid"]}`)],
+    )
+
+    // The second of these runs loads the map that the first saved.
+    for (new, was) in [(" (new)", " (was status)"), ("", "")] {
+      expect_placed("T1 text(10): queue{new}\nT2 text(20): approval{was}", "2 of 2 fields")
+      expect read_file("out/export.tsv")
+        == "id\tkind\tstatus\tT1\tT2\n1\tinvoice\topen\t\\N\theld\n2\tinvoice\tpaid\t\\N\t\n"
+          + "3\tticket\topen\tsales\t\\N\n"
+    }
+  })
+}
+
 table Run | arguments: Str {
   first   | "layout fields records out --new-client"
   second  | "layout fields2 records2 out --new-client"
