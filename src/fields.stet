@@ -122,6 +122,9 @@ fn FieldEntry.rename(self) -> Rename? {
     if result is some(rename) { @gives(rename) } else { @was is none }
   }
 
+  // The old writer's maps may have any name, so a field may give any but its own.
+  claim if @was is some(given) and given.decode<Name>() returns was { succeeds == (was != @name) }
+
   given = try @was
   was = given.decode<Name>() catch _ {
     fail Refusal { message: "field {@name}: \"was\" must be one name" }

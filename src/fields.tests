@@ -50,9 +50,10 @@ test "a field can't have a fixed column's name" {
   }
 }
 
-test "a field may give its previous name, whatever that is" (was: Name) {
+test "a field may give its previous name, whatever that is" (drawn: Name) {
   expect file_with("").renames.is_empty()
-  if was == "f" or layout.fixed_columns.has(was) { return }
+  was = each([drawn] + layout.fixed_columns)
+  if was == "f" { return }
   file = file_with(", \"was\": {json.quote(was)}")
   expect file.renames == [Rename { name: "f", was }] and file.fields == flag_with("")
 }
