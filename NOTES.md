@@ -22,8 +22,9 @@ None.
 12. Renaming makes no difference to the answers and files of a client who has never used it.
 
 ## Renaming
-- `was` is one name: text that isn't empty, id, kind, status or the field's own. Anything else, null
-  included, is refused, whatever the map has.
+- `was` is one name: text that isn't empty or the field's own. Anything else, null included, is
+  refused, whatever the map has. It may be id, kind or status, which then means a custom field of that
+  name in an old writer's map, and never the record's own. Such a field can't be renamed back.
 - If the map that the run found has a field of that name, even a removed one, all of its entries take
   the new name, before anything is placed. It's then a published field like any other. A `was` that's
   one of the field's own former names, or that the map has never had, is ignored.

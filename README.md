@@ -69,7 +69,8 @@ It keeps its columns and what it reserves, so the export is the same, and the ne
 under the new name. It may change in other ways in the same run, as any published field may. Afterwards
 `was` can stay or go, since one of the field's own former names is ignored, as is a name that the map
 has never had. One that's another field's former name, or another field in the fields file, is refused.
-Without `was`, a new name removes one field and adds another.
+Without `was`, a new name removes one field and adds another. An old writer's field that's called id,
+kind or status needs a new name, and keeps its column by giving that one as `was`.
 
 A client with an older map still reads the field under its old name. So map.json keeps that name in
 `formerly`, and **a run that gives it to another field is refused.** So is a rename to a name that the

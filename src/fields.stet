@@ -130,7 +130,7 @@ fn FieldEntry.rename(self) -> Rename? {
     fail Refusal { message: "field {@name}: \"was\" must be one name" }
   }
 
-  if was == @name or layout.fixed_columns.has(was) {
+  if was == @name {
     fail Refusal { message: "field {@name}: \"was\" can't be {was}" }
   }
 

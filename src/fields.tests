@@ -63,9 +63,6 @@ test "a was that isn't one name is refused, and names its field" {
   expect file_with(", \"was\": {was}") fails Refusal { message: `field f: "was" must be one name` }
 }
 
-test "a was can't be the field's own name, or a fixed column's" {
-  was = each("f", "id", "kind", "status")
-  expect file_with(", \"was\": \"{was}\"") fails Refusal {
-    message: "field f: \"was\" can't be {was}",
-  }
+test "a was can't be the field's own name" {
+  expect file_with(`, "was": "f"`) fails Refusal { message: `field f: "was" can't be f` }
 }
