@@ -1227,6 +1227,20 @@ test "an absolute link to a missing file in the folder is written through" with 
   })
 }
 
+test "a column can be added through a link that goes up and back" with scenarios {
+  with_tool(() => {
+    publish_first()
+    main_host().run_function(() => {
+      io.rename("out/export.tsv", "out/real.tsv")
+      file_details.make_symlink("../out/real.tsv", "out/export.tsv")
+    })
+
+    ran = run_command(second_release(:added_column))
+    expect ran.stderr == "" and ran.exit_code == 0
+    expect read_by_client("out/real.tsv") == "3 po=B"
+  })
+}
+
 test "a new client doesn't get the permissions that a stopped run left" with scenarios {
   after = each(0..=20)
   with_tool(() => {
