@@ -1241,6 +1241,88 @@ test "a column can be added through a link that goes up and back" with scenarios
   })
 }
 
+// The steps that a relative link can take from each folder. Some of them are links too.
+table Step   | from: Str  | spelling: Str | to: Str    | link_target: Str {
+  up         | "out"      | ".."          | "."        | ""
+  down       | "out"      | "safe"        | "out/safe" | ""
+  round      | "out"      | "round"       | "out/safe" | "../out/safe"
+  away       | "out"      | "away"        | "out2"     | "../out2"
+  from_below | "out/safe" | ".."          | "out"      | ""
+  enter      | "."        | "out"         | "out"      | ""
+  alias      | "."        | "alias"       | "out"      | "out"
+  next_door  | "."        | "out2"        | "out2"     | ""
+  from_there | "out2"     | ".."          | "."        | ""
+  back       | "out2"     | "back"        | "out"      | "../out"
+}
+
+// Walks from the client's folder, and returns the way as a link spells it, and where it ends.
+fn walk(turns: [u8]) -> (Text, Text) {
+  var way = "", here = "out"
+  for turn in turns {
+    steps = Step.all.filter(step => step.from == here)
+    step = steps[Int(turn) % steps.size]
+    (way, here) = ("{way}{step.spelling}/", step.to)
+  }
+
+  (way, here)
+}
+
+// Which of the client's files is a link, and what that file is called where the link ends, if it
+// isn't missing.
+table Linked     | link: Str    | kept_as: Str? {
+  export         | "export.tsv" | "real"
+  set_aside      | "export.tsv" | ".export.tsv.set-aside"
+  missing_export | "export.tsv" | none
+  map            | "map.json"   | "real"
+}
+
+type Turns = List<u8> where it.size <= 6
+
+test "however a relative link is spelled, it works just if it ends in the folder" (
+  turns: Turns,
+  linked: Linked,
+  is_by_second_link: Bool,
+  change: LayoutChange,
+) with scenarios {
+  (way, end) = walk(turns)
+  with_tool(() => {
+    publish_first()
+    set_mode("out/{linked.link}", 0o600)
+    main_host().run_function(() => {
+      io.make_folders("out/safe")
+      io.make_folders("out2")
+      for step in Step.all.filter(step => step.link_target != "") {
+        at = system.any_path("{step.from}/{step.spelling}")
+        file_details.make_symlink(system.any_path(step.link_target), at)
+      }
+
+      link: Path = "out/{linked.link}"
+      if linked.kept_as is some(name) { io.rename(link, system.any_path("{end}/{name}")) }
+      io.remove(link)
+      if is_by_second_link { file_details.make_symlink("second", link) }
+      at: Path = if is_by_second_link { "out/second" } else { link }
+      file_details.make_symlink(system.any_path("{way}real"), system.any_path(at.display()))
+    })
+
+    (before, real) = (survey(), read_file("{end}/real"))
+    ran = run_command(second_release(change))
+    if end is "." | "out2" {
+      expect ran.exit_code == 2 and survey() == before and read_file("{end}/real") == real
+      return
+    }
+
+    expect ran.stderr == "" and ran.exit_code == 0
+    expect read_file("{end}/real") != real and read_file("{end}/.export.tsv.set-aside") is none
+    expect survey().any(found => found.name == linked.link and found.is_link)
+    main_host().run_function(() => {
+      expect Reader.open(io.read_text("out/map.json"), io.read_text("out/export.tsv")).next()?.id
+        == "3"
+      mode = file_details.metadata(system.any_path("{end}/real"), false)?.mode
+      expect (mode == 0o600) == (linked.kept_as is not none)
+    })
+  })
+}
+
 test "a new client doesn't get the permissions that a stopped run left" with scenarios {
   after = each(0..=20)
   with_tool(() => {

@@ -1,5 +1,5 @@
 #!/bin/sh
-# However an absolute link spells its file, a run writes that file, whether it's there, set aside or
+# However a link spells its file, a run writes that file, whether it's there, set aside or
 # missing. This is on a real disk, since it depends on the paths that the system gives back.
 set -eu
 cp "$(dirname "$0")"/../demo/* .
@@ -15,7 +15,8 @@ run() {
 }
 
 for folder in acme alias "$PWD/other/../acme"; do
-  for spelling in acme/safe acme/safe/../safe other/../acme/safe alias/safe; do
+  for spelling in "$PWD"/acme/safe "$PWD"/acme/safe/../safe "$PWD"/other/../acme/safe \
+    "$PWD"/alias/safe ./safe/ ../acme/safe ../other/../alias/safe "../../${PWD##*/}/acme/safe"; do
     for state in there set_aside missing; do
       echo "$folder, $spelling, $state"
       rm -rf acme
@@ -28,7 +29,7 @@ for folder in acme alias "$PWD/other/../acme"; do
         missing) rm acme/export.tsv ;;
       esac
 
-      ln -s "$PWD/$spelling/real.tsv" acme/export.tsv
+      ln -s "$spelling/real.tsv" acme/export.tsv
       run wider.json "$folder"
       test -L acme/export.tsv
       test "$(ls -A acme/safe)" = real.tsv
@@ -44,3 +45,10 @@ for folder in acme alias "$PWD/other/../acme"; do
   run wider.json "$folder"
   ls -l acme/export.tsv | grep -q '^-rw-------'
 done
+
+echo "from below the folder"
+mv acme/export.tsv acme/safe/.export.tsv.set-aside
+ln -s ../acme/safe/real.tsv acme/export.tsv
+cp ./*.json records.csv acme/safe
+(cd acme/safe && run wider.json ..)
+ls -l acme/safe/real.tsv | grep -q '^-rw-------'
