@@ -114,5 +114,6 @@ other field uses or reserves it there. Each step takes the fields in the fields 
 - A new export has the permissions of the one that it replaces, or else of the one that a stopped run
   set aside. With neither, or in a folder with no map, it gets the default ones.
 - export.tsv may be a link to a file in the folder or below it, even one that's missing or set aside.
-  An absolute link may spell that file's path in any way.
+  The link may spell that file's path in any way, even by leaving the folder and coming back. One that
+  ends outside is refused.
 - Runs on the same folder take turns.

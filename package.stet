@@ -4,7 +4,7 @@ stet 55 sha384:26ddffcae810c9e652173bd82c143449b901fbec22662ef3d37be99e9c436ea6b
 limits src/main.stet
   may read $1, $2, $3
   may edit $4
-  only src/old_export may use file_details.resolve_link
+  only src/links may use file_details.resolve_link, system.any_path
 
 foreign src/old_reader sandboxed
 foreign src/old_writer sandboxed

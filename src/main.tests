@@ -1241,6 +1241,19 @@ test "a column can be added through a link that goes up and back" with scenarios
   })
 }
 
+test "nothing is written through a link that ends in a slash" with scenarios {
+  with_tool(() => {
+    publish_first()
+    main_host().run_function(() => {
+      io.rename("out/export.tsv", "out/.export.tsv.set-aside")
+      file_details.make_symlink("real.tsv/", "out/export.tsv")
+    })
+
+    before = survey()
+    expect run_command(second_release(:added_column)).exit_code == 3 and survey() == before
+  })
+}
+
 // The steps that a relative link can take from each folder. Some of them are links too.
 table Step   | from: Str  | spelling: Str | to: Str    | link_target: Str {
   up         | "out"      | ".."          | "."        | ""

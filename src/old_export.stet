@@ -3,7 +3,7 @@
 import file_changes
 import file_details
 import io
-import system
+import ./links
 
 const aside_name = ".export.tsv.set-aside"
 
@@ -47,32 +47,12 @@ fn find_aside(folder: Path) -> Place? {
 }
 
 fn locate(folder: Path) -> Place {
-  name = export_name(folder)
+  name = links.follow(folder, "export.tsv")
   parent = folder.inside(parent_of(name)) else folder
   Place {
     parent,
     file: file_details.resolve_inside(folder, name, :keep_link),
     aside: "{parent}/{aside_name}",
-  }
-}
-
-// Returns the name below the folder that export.tsv leads to, even if that file is missing. An
-// absolute link may spell the folder in any way, and only resolve_link gives its real path. That's
-// an opt-out, so just its text is used, and the files are still named from the folder.
-fn export_name(folder: Path) -> Text {
-  export: Path = "{folder}/export.tsv"
-  if file_details.metadata(export, follow: false)?.kind != :link { return "export.tsv" }
-  target = file_details.resolve_link(export)
-  if not target.encoded().starts_with("/") { return follow(folder, "export.tsv") }
-  folder.relative_path_of(target.encoded()) catch _ { fail io.error(export, :denied) }
-}
-
-// Does the same for `name`, by way of relative links.
-fn follow(folder: Path, name: Str) -> Text {
-  file_details.resolve_inside_text(folder, name, :follow) catch io.Error { reason: :missing, .. } {
-    link = file_details.resolve_inside(folder, name, :keep_link)
-    target = system.decode_file_name(file_details.link_target(link))
-    follow(folder, "./{parent_of(name)}/{target}")
   }
 }
 

@@ -1,0 +1,21 @@
+// Finds the file that a name in the client's folder stands for.
+import file_details
+import io
+import system
+
+// Returns the name below the folder that `name` leads to, even if that file is missing. It has no
+// link in it, and is `name` itself unless that's a link.
+//
+// A link may spell its way in any manner, even by leaving the folder and coming back. Only
+// resolve_link follows them all, and only from an absolute path does it give one that can be
+// compared with the folder's. Both are opt-outs, so just the answer's text is used.
+pub fn follow(folder: Path, name: Str) -> Text {
+  path: Path = "{folder}/{name}"
+  if file_details.metadata(path, follow: false)?.kind != :link { return name }
+  link = system.any_path("{io.real_path(folder)}/{name}")
+  target = file_details.resolve_link(link) catch e { fail io.error(path, e.reason) }
+
+  // No file can be read through such a link, though the next line would drop its slash.
+  if target.encoded().ends_with("/") { fail io.error(path, :not_folder) }
+  folder.relative_path_of(target.encoded()) catch _ { fail io.error(path, :denied) }
+}
