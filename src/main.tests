@@ -178,6 +178,41 @@ test "a folder that has lost its map isn't taken for a new client's" with scenar
   })
 }
 
+fn lost_map_of_aside(name: Str) -> Text {
+  "the folder has a set-aside export, out/{name}, but no map.json. Put back the map that it was "
+    + "written with, or its published fields could move"
+}
+
+test "a folder whose export is set aside isn't taken for a new client's" with scenarios {
+  with_tool(() => {
+    // Placed afresh, these two would change columns.
+    wanted = [text_field("po_number", 10, ["invoice"]), text_field("approver", 10, ["invoice"])]
+    rows = "po_number,approver\n1,invoice,open,PO-7,Ada\n2,order,open,,\n"
+    last_export = "id\tkind\tstatus\tT1\tT2\n1\tinvoice\topen\tAda\tPO-7\n"
+    write_client([10, 20], wanted, rows)
+    write_file("out/.export.tsv.set-aside", last_export)
+    expect_refused(
+      "layout fields records out" + each(" --new-client", "") + each("", " --dry-run"),
+      lost_map_of_aside(".export.tsv.set-aside"),
+    )
+
+    expect read_file("out/.export.tsv.set-aside") == last_export
+    applies = `{"invoice": ["open", "paid"]}`
+    write_client([10, 20], wanted, rows, [
+      published_text("approver", 10, "T1", applies),
+      published_text("po_number", 10, "T2", applies),
+    ])
+
+    expect_placed(
+      "T1 text(10): approver\nT2 text(20): po_number",
+      "2 of 2 fields",
+      options: "--new-client",
+    )
+
+    expect survey().map(found => found.name) == ["export.tsv", "map.json"]
+  })
+}
+
 test "a link to a map that's missing isn't taken for a new client's folder" with scenarios {
   with_tool(() => {
     main_host().run_function(() => {
