@@ -49,7 +49,7 @@ claim before save(_, map_json, contents, _) {
 
 // The map that's saved keeps every position in the one that was in that folder, and every name but
 // those that the fields file changes. It starts afresh only if the folder had neither a map nor an
-// export.
+// export, even one that's set aside.
 claim before save(folder, map_json, _, _) {
   last planner.plan returned plan
     and map_file.is_file_of(map_json, plan.map)
@@ -63,6 +63,7 @@ claim before save(folder, map_json, _, _) {
     } else {
       io.read(map_path(folder), _) failed io.Error { reason: :missing, .. }
         and io.exists(export_path(folder)) returned false
+        and io.exists(aside_path(folder)) returned false
     }
 }
 
@@ -177,6 +178,7 @@ fn about(file: cli.File, problem: Refusal) -> Refusal {
 
 fn map_path(folder: Path) -> Path { "{folder}/map.json" }
 fn export_path(folder: Path) -> Path { "{folder}/export.tsv" }
+fn aside_path(folder: Path) -> Path { "{folder}/.export.tsv.set-aside" }
 
 fn check_is_not_export(path: Path, folder: Path) {
   if io.is_same_file(path, export_path(folder)) {

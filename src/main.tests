@@ -1371,6 +1371,26 @@ test "however a relative link is spelled, it works just if it ends in the folder
   })
 }
 
+test "whatever a stopped run leaves, a folder that then loses its map isn't started afresh" (
+  home: Home,
+  stop: Stop,
+) with scenarios {
+  with_tool(() => {
+    publish_first()
+    move_export(home, 0o640)
+    command = second_release(if stop.adds_column { :added_column } else { :unchanged })
+    _ = run_until(stop)
+    scenarios.remove_file("out/map.json")
+    (before, aside) = (survey(), "{home.prefix}.export.tsv.set-aside")
+    for options in ["", " --dry-run", " --new-client", " --new-client --dry-run"] {
+      ran = run_command(command + options)
+      expect ran.exit_code == 2 and ran.stderr.contains("Put back the map") and survey() == before
+      expect ran.stderr.contains(lost_map_of_aside(aside))
+        == before.any(found => found.name == aside)
+    }
+  })
+}
+
 test "a new client doesn't get the permissions that a stopped run left" with scenarios {
   after = each(0..=20)
   with_tool(() => {
