@@ -20,6 +20,7 @@ None.
 10. Renaming a field, with no other change, leaves the export the same, byte for byte.
 11. A `was` that's accepted once is accepted when the run is repeated, which changes neither file.
 12. Renaming makes no difference to the answers and files of a client who has never used it.
+13. A folder that has an export, even one that's set aside, is never started afresh.
 
 ## Renaming
 - `was` is one name: text that isn't empty or the field's own. Anything else, null included, is
@@ -101,8 +102,9 @@ other field uses or reserves it there. Each step takes the fields in the fields 
   - A date's or a flag's width is ignored, whatever whole number it is.
 - A map is saved with no nulls, and with a width on just the text and number fields and columns.
 - `--new-client` never discards a map that's already there. A folder that has an export but no map is
-  refused, even with `--new-client`, until the map is put back or the export is taken away. So is one
-  whose map.json is a link to a file that's missing.
+  refused, even with `--new-client` or `--dry-run`, until the map is put back or the export is taken
+  away. So is one whose map.json is a link to a file that's missing. A set-aside export counts, and is
+  named. One in a subfolder is this client's only while export.tsv links there.
 - A run is refused if export.tsv is the same file as the map or one of the inputs.
 - No export is better than an unreadable one, since the two files can't be replaced in one step.
 - The map is replaced before the export, and neither is until both new files are on the disk. A run
@@ -112,7 +114,7 @@ other field uses or reserves it there. Each step takes the fields in the fields 
   .export.tsv.set-aside, beside where it was, and may leave the folder with no export.tsv. Running it
   again mends either, and a complete run clears whatever files the stopped ones left.
 - A new export has the permissions of the one that it replaces, or else of the one that a stopped run
-  set aside. With neither, or in a folder with no map, it gets the default ones.
+  set aside. With neither, it gets the default ones.
 - export.tsv may be a link to a file in the folder or below it, even one that's missing or set aside.
   The link may spell that file's path in any way, even by leaving the folder and coming back. One that
   ends outside is refused.

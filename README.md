@@ -23,8 +23,8 @@ Placed 8 of 9 fields, and the old reader read every value back. Wrote map.json a
 
 The last operand is the client's folder. Its map.json is the record of what has been published, so
 keep it, and leave out `--new-client` from then on. To take over from the old writer, put its map
-there as it is. A folder with an export but no map is refused, since its positions would be lost.
-Writing a map fixes its positions, so look first with `--dry-run`.
+there as it is. A folder with an export but no map is refused, since its positions would be lost,
+even if that export is set aside. Writing a map fixes its positions, so look first with `--dry-run`.
 
 A new export keeps the permissions of the last one. A run that's stopped may leave the folder with no
 export.tsv, and with the old one as .export.tsv.set-aside. Leave that for the next run, which takes
@@ -100,8 +100,8 @@ The types are `text` and `number`, which have a `width` in characters, `date` (2
 - **Positions.** The saved map.json keeps each entry of the one that was in the folder, removed
   fields' too, in the column of the same position and name. It still reserves that column wherever the
   entry ever applied, so on those records the field is never in another. A run starts afresh only if
-  it found neither map.json nor export.tsv. A set-aside export doesn't stop it. If a saved map loads,
-  it loads as it was saved.
+  it found none of map.json, export.tsv and .export.tsv.set-aside. If a saved map loads, it loads as
+  it was saved.
 - **Renaming.** If the map has the field that a `was` names, that field takes the new name, and no
   other field's name changes. The rename itself changes nothing else, and never joins two fields or
   makes two of one. The map remembers old names, and no two of its fields have ever had the same one.

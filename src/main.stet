@@ -63,7 +63,7 @@ claim before save(folder, map_json, _, _) {
     } else {
       io.read(map_path(folder), _) failed io.Error { reason: :missing, .. }
         and io.exists(export_path(folder)) returned false
-        and io.exists(aside_path(folder)) returned false
+        and io.exists(old_export.aside_path(folder)) returned false
     }
 }
 
@@ -178,7 +178,6 @@ fn about(file: cli.File, problem: Refusal) -> Refusal {
 
 fn map_path(folder: Path) -> Path { "{folder}/map.json" }
 fn export_path(folder: Path) -> Path { "{folder}/export.tsv" }
-fn aside_path(folder: Path) -> Path { "{folder}/.export.tsv.set-aside" }
 
 fn check_is_not_export(path: Path, folder: Path) {
   if io.is_same_file(path, export_path(folder)) {
@@ -202,10 +201,10 @@ fn lock_folder(options: Options) -> io.Lock? {
 // export shows that positions were published, so then it can't even be asked for.
 fn load_published(folder: Path, is_new_client: Bool) -> ColumnMap {
   // These come first, since another run may save a map and then an export during a dry run.
-  has_export = io.exists(export_path(folder))
+  has_export = io.exists(export_path(folder)) or io.exists(old_export.aside_path(folder))
   has_map_or_link = io.exists(map_path(folder))
   source = io.read(map_path(folder)) catch io.Error { reason: :missing, .. } {
-    if has_export { fail lost_map() }
+    if has_export { fail lost_map(folder) }
     if has_map_or_link {
       fail Refusal { message: "map.json is a link to a file that's missing" }
     }
@@ -221,10 +220,15 @@ fn no_map() -> Refusal {
   Refusal { message: "there's no map.json in the folder. For a new client, add --new-client" }
 }
 
-fn lost_map() -> Refusal {
+fn lost_map(folder: Path) -> Refusal {
+  export = match old_export.find_aside(folder) {
+    some(place) => "a set-aside export, {place.aside},"
+    none => "an export.tsv"
+  }
+
   Refusal {
-    message: "the folder has an export.tsv but no map.json. Put back the map that it was written "
-      + "with, or its published fields could move",
+    message: "the folder has {export} but no map.json. Put back the map that it was written with, "
+      + "or its published fields could move",
   }
 }
 
@@ -248,7 +252,7 @@ fn save(folder: Path, map_json: Str, contents: Str, keeps_old_export: Bool) {
 
   // What was set aside comes back only with the new text in it.
   claim before old_export.put_back(_) {
-    last old_export.recover(folder, _) returned some(aside)
+    last old_export.recover(folder) returned some(aside)
       and save_after(aside, contents, _) returned _
   }
 
@@ -263,7 +267,7 @@ fn save(folder: Path, map_json: Str, contents: Str, keeps_old_export: Bool) {
   ]
 
   {
-    if old_export.recover(folder, is_new_client: not io.exists(map_path(folder))) is some(aside) {
+    if old_export.recover(folder) is some(aside) {
       save_after(aside, contents, () => save_after(map_path(folder), map_json, () => {}))
       old_export.put_back(folder)
     } else {

@@ -1399,8 +1399,11 @@ test "a new client doesn't get the permissions that a stopped run left" with sce
     set_mode("out/export.tsv", 0o666)
     command = second_release(:added_column)
     _ = run_until(Stop { fault: :kill, after, adds_column: true, seed: 0 })
-    main_host()
-      .run_function(() => for name in ["map.json", "export.tsv"] { io.remove("out/{name}") })
+    main_host().run_function(
+      () => for name in ["map.json", "export.tsv", ".export.tsv.set-aside"] {
+        io.remove("out/{name}")
+      }
+    )
     expect run_command("{command} --new-client").exit_code == 0 and export_mode() == default_mode
     expect survey().map(found => found.name) == ["export.tsv", "map.json"]
   })

@@ -5,11 +5,11 @@ import file_details
 import io
 import ./links
 
-const aside_name = ".export.tsv.set-aside"
+pub fn aside_path(parent: Path) -> Path { "{parent}/.export.tsv.set-aside" }
 
 // If export.tsv is a link, that stays, and `file` is where it leads. `aside` is in the same folder
 // as `file`, since that folder may be what keeps the records private.
-data Place { parent: Path, file: Path, aside: Path }
+pub data Place { parent: Path, file: Path, aside: Path }
 
 pub fn set_aside(folder: Path) {
   if io.stat("{folder}/export.tsv") is none { return }
@@ -27,7 +27,7 @@ pub fn discard(folder: Path) {
 }
 
 // Clears up after any runs that were stopped. If the export is still set aside, returns where.
-pub fn recover(folder: Path, is_new_client: Bool) -> Path? {
+pub fn recover(folder: Path) -> Path? {
   place = try find_aside(folder)
 
   // The last run may have been killed before its rename was on the disk.
@@ -35,12 +35,12 @@ pub fn recover(folder: Path, is_new_client: Bool) -> Path? {
 
   // A save only clears what an earlier one left for the same name, and here there are two names.
   _ = file_changes.remove_temps(place.parent)
-  if not is_new_client and not io.exists(place.file) { return place.aside }
+  if not io.exists(place.file) { return place.aside }
   io.remove(place.aside)
   none
 }
 
-fn find_aside(folder: Path) -> Place? {
+pub fn find_aside(folder: Path) -> Place? {
   // Nothing can have been set aside through a link that `locate` may not follow.
   place = locate(folder) catch io.Error { reason: :denied, .. } { return none }
   if io.exists(place.aside) { place } else { none }
@@ -52,7 +52,7 @@ fn locate(folder: Path) -> Place {
   Place {
     parent,
     file: file_details.resolve_inside(folder, name, :keep_link),
-    aside: "{parent}/{aside_name}",
+    aside: aside_path(parent),
   }
 }
 
