@@ -1,8 +1,11 @@
 // These tests run the real main, and the real Go reader, on a simulated machine.
 import file_details
+import file_trees
 import json
 import random { Rng }
+import sim
 import system { FakeDisk }
+import tasks
 import server/scenarios {
   CommandResult, check_concurrent, main_host, read_file, start_command, run_command, write_file,
 }
@@ -973,6 +976,78 @@ table Run | arguments: Str {
 test "two runs at once act as if one ran after the other" with scenarios {
   (one, other) = (each(Run.all), each(Run.all))
   with_tool(() => check_concurrent(one.arguments, other.arguments))
+}
+
+// What someone does during a run on the folder `current`. That's out, or a link to it, and beta is
+// another client's.
+table Meddling   | message: Str {
+  relink         | "current is no longer the folder that the run began with"
+  replace_folder | "current is no longer the folder that the run began with"
+  move_folder    | "current is no longer the folder that the run began with"
+  put_back_map   | "map.json has changed since it was read"
+  edit_map       | "map.json has changed since it was read"
+  remove_map     | "map.json has gone since it was read"
+}
+
+// Publishes two clients whose maps are identical, and keeps a backup that's a different map.
+fn publish_two_clients(meddling: Meddling) {
+  publish_first()
+  expect run_command("layout fields records beta --new-client").exit_code == 0
+  write_file(
+    "backup",
+    (read_file("out/map.json") else panic("it was written")).replace("po", "ref"),
+  )
+  as_root(() => if meddling is :relink {
+    file_details.make_symlink("out", "current")
+  } else {
+    io.rename("out", "current")
+  })
+}
+
+fn meddle(meddling: Meddling) {
+  if meddling is :edit_map { return edit_file("current/map.json", "po", "op") }
+  as_root(() => match meddling {
+    :relink => {
+      io.remove("current")
+      file_details.make_symlink("beta", "current")
+    }
+    :replace_folder => {
+      io.rename("current", "out")
+      io.rename("beta", "current")
+    }
+    :move_folder => io.rename("current", "out")
+    :put_back_map => io.rename("backup", "current/map.json")
+    :remove_map => io.remove("current/map.json")
+    :edit_map => {}
+  })
+}
+
+// Every file on the machine, with what's in it.
+fn all_files() -> Map<Text, List<u8>> { main_host().edit_disk(disk => copy disk.files) }
+
+test "if the folder or its map changes during a run, the run says so and writes nothing"
+    with scenarios {
+  meddling = each(Meddling.all)
+  with_tool(() => {
+    publish_two_clients(meddling)
+    (command, checks) = (second_release(:added_column), OldReader.open.calls.size)
+    tool = start_command(command.replace(" out", " current"))
+    while OldReader.open.calls.size == checks { _ = tasks.sleep(10us) }
+    (exit_code, before) = sim.pause_at_file_operation(
+      1,
+      1m,
+      () => tool.wait_for_exit(1m),
+      _ => {
+        meddle(meddling)
+        all_files()
+          .filter((name, _) => not file_trees.is_unfinished(name.cut_last('/').1 else name))
+      },
+    )
+
+    expect exit_code == 3
+    expect tool.stderr() == "spare-columns: nothing was written, since {meddling.message}\n"
+    expect all_files() == before
+  })
 }
 
 test "nothing is written if the old reader can't read it" with scenarios {
