@@ -21,6 +21,8 @@ None.
 11. A `was` that's accepted once is accepted when the run is repeated, which changes neither file.
 12. Renaming makes no difference to the answers and files of a client who has never used it.
 13. A folder that has an export, even one that's set aside, is never started afresh.
+14. A run never replaces a map that it didn't read, nor saves records in another client's folder.
+    README.md gives the moments at which a change still goes unnoticed.
 
 ## Renaming
 - `was` is one name: text that isn't empty or the field's own. Anything else, null included, is
@@ -119,3 +121,5 @@ other field uses or reserves it there. Each step takes the fields in the fields 
   The link may spell that file's path in any way, even by leaving the folder and coming back. One that
   ends outside is refused.
 - Runs on the same folder take turns.
+- A map.json that's replaced during a run by one with the same bytes hasn't changed. A dry run doesn't
+  look for changes, since it saves nothing.

@@ -35,8 +35,27 @@ the permissions from it and clears it.
 | 0 | Every field was placed. |
 | 1 | Some were left out and explained. The rest were exported. |
 | 2 | The input was refused, or a published field has outgrown a column or can't be placed on a new kind or status. No file was written. |
-| 3 | The old reader disagreed, so no file was written, or a file or the report couldn't be written. |
+| 3 | The old reader disagreed, or the folder or its map changed during the run, so no file was written. Or a file or the report couldn't be written. |
 | 101, 102 | The program or the old reader crashed, or memory ran out. |
+
+## Changing the folder during a run
+A run opens the client's folder as it starts, and saves only there. Just before it replaces the map, it
+looks again. If the folder's name has come to mean another folder or none, or if map.json has changed,
+appeared or gone since it was read, it exits with 3, says which, and writes nothing. So does a new
+client's run if an export has appeared.
+
+These still go unnoticed:
+- **A change to map.json between that last look and replacing it is lost.** That's the time of a sync of
+  a file that's already on the disk, and a rename. So is what a program that already had map.json open
+  writes to it later, and an export that's put in a new client's folder after that look.
+- A map.json that's put back once the run has replaced it stays, beside the run's new export, just as if
+  the run had ended. Run it again, so that the two agree.
+- If the folder is moved, or a link to it is switched, after that last look, the run finishes in the
+  folder whose map it read.
+- If there's no folder as the run starts, it takes whichever has that name once it has read its inputs.
+- A change that's undone before the run looks isn't seen. That does no harm, unless a link leads into
+  a subfolder that can't be listed. That has to be opened by its path, so a name that's switched away
+  and back in just that instant would give another client's.
 
 ## Splitting a field
 With `--split`, a field may be in different columns on different pairs of a kind and a status. That
@@ -130,10 +149,13 @@ The types are `text` and `number`, which have a `width` in characters, `date` (2
   field uses for that record is not applicable.
 - **Saving.** No map or export is saved unless that same text has passed the check below. The check
   is of the files on the command line, compares a record for every row of the CSV, and skips only the
-  fields that were left out. A dry run saves neither file.
+  fields that were left out. A dry run saves neither file. Neither file is replaced until the run has
+  looked at map.json again, and found the bytes that it read, or for a new client, no map and no export.
+  That this look comes last, and is in the same folder, is only tested.
 - **Exit codes.** A run exits with 0 or 1 only if its report was written and, unless it's a dry run,
-  both saves succeeded. It's 0 just when no field was left out. A failed save or report, or an old
-  reader that disagrees, exits with 3, and a run that exits with 2 hasn't begun to save.
+  both saves succeeded. It's 0 just when no field was left out. A failed save or report, an old
+  reader that disagrees, or a change that's found in the folder, exits with 3, and a run that exits with
+  2 hasn't begun to save.
 - **Effort.** Each search for room is given just the steps that `--effort` asks for.
 
 The proofs go from the bytes that the JSON library reads, and the rows that the CSV library gives, to
@@ -160,6 +182,8 @@ reader skips the cells that no field uses for a record, so this doesn't cover th
   field gets its best free column, and that the searches stop when their steps run out.
 - That the maps which the old writer makes do load, and give the same export byte for byte, and that
   a map with no `fields` or `applies` is refused.
+- That a run saves in the folder whose map it read, or stops. The folder is switched, replaced or moved,
+  and the map is put back, edited or removed, at each of a run's steps.
 - Writing the files, also through links, that the export replaces neither the map nor an input, and
   two runs at once. After a kill, a power cut or a disk error at each step, the Go reader reads any
   export that's left, using the map beside it.

@@ -5,12 +5,14 @@
 import cli
 import file_changes
 import io
-import system
+import system { OpenFile }
+import ./client_folder { Changed, ClientFolder, Place }
 import ./column_map { ColumnMap }
 import ./fields { Field, FieldsFile }
 import ./layout { Layout }
+import ./links
 import ./map_file
-import ./old_export
+import ./old_export { aside_name }
 import ./planner
 import ./published
 import ./read_back { Mismatch }
@@ -43,31 +45,39 @@ const exit_failed: u8 = 3
 data WriteFailed { cause: io.Error }
 
 // The only files that are saved are a map and an export that the old reader has read back.
-claim before save(_, map_json, contents, _) {
+claim before save(_, _, map_json, contents, _) {
   read_back.verify(map_json, contents, _, _) returned _
 }
 
 // The map that's saved keeps every position in the one that was in that folder, and every name but
 // those that the fields file changes. It starts afresh only if the folder had neither a map nor an
 // export, even one that's set aside.
-claim before save(folder, map_json, _, _) {
+claim before save(folder, found, map_json, _, _) {
   last planner.plan returned plan
     and map_file.is_file_of(map_json, plan.map)
     and last fields.parse returned file
-    and if last io.read(path, _) returned found {
-      path == map_path(folder) and any was: ColumnMap, renamed: ColumnMap {
-        map_file.is_file_of(found, was)
+    and if last io.read(path, _) returned source {
+      path == map_path(folder.path) and found == source and any was: ColumnMap, renamed: ColumnMap {
+        map_file.is_file_of(source, was)
           and renaming.is_renamed(was, file.renames, renamed)
           and published.is_kept(renamed, plan.map)
       }
     } else {
-      io.read(map_path(folder), _) failed io.Error { reason: :missing, .. }
-        and io.exists(export_path(folder)) returned false
-        and io.exists(old_export.aside_path(folder)) returned false
+      found is none
+        and io.read(map_path(folder.path), _) failed io.Error { reason: :missing, .. }
+        and io.exists(export_path(folder.path)) returned false
+        and io.exists(aside_path(folder.path)) returned false
     }
 }
 
-claim never uses files except [files.read, io.make_folders, io.lock, save]
+claim never uses files except [
+  files.read,
+  io.make_folders,
+  io.sync_parent,
+  io.Folder.open_to_edit,
+  io.Folder.lock,
+  save,
+]
 
 // The layout and the fields are what was parsed from their files.
 spec fn was_read(options: Options, vendor: Layout, wanted: [Field]) -> Bool {
@@ -82,11 +92,9 @@ spec fn was_read(options: Options, vendor: Layout, wanted: [Field]) -> Bool {
 
 fn run(options: Options) -> u8 {
   claim if options.dry_run { save never called }
-  claim before load_published(_, is_new_client) {
-    is_new_client == options.new_client and (options.dry_run or io.lock returned _)
-  }
-
-  claim before save(folder, _, _, _) { folder == options.folder.path() }
+  claim before read_folder(_) { options.dry_run or io.Folder.lock returned _ }
+  claim before load_published(_, _, is_new_client) { is_new_client == options.new_client }
+  claim before save(folder, _, _, _, _) { folder.path == options.folder.path() }
   claim before planner.plan(_, _, _, effort, may_split) {
     effort == options.effort and may_split == options.split
   }
@@ -131,6 +139,8 @@ fn run(options: Options) -> u8 {
     }
   }
 
+  // This comes first, since the folder's name may change hands while the inputs are being read.
+  at_start = open_folder(options)
   vendor = parse_file(options.layout_file, source => Layout.parse(source))
   FieldsFile { fields: wanted, renames } =
     parse_file(options.fields_file, source => fields.parse(source, vendor))
@@ -143,8 +153,15 @@ fn run(options: Options) -> u8 {
   }
 
   check_is_not_export(map_path(folder), folder)
-  _lock = lock_folder(options)
-  previous = load_published(folder, options.new_client)
+
+  // A dry run publishes nothing, so it needs no lock.
+  held = if options.dry_run { none } else { some(lock_folder(options, at_start)) }
+  found = match held {
+    some(client) => client.by_path(path => read_folder(path))
+    none => read_folder(folder)
+  }
+
+  previous = load_published(found, folder, options.new_client)
   renamed = renaming.apply(previous, wanted, renames)
   plan = planner.plan(renamed, vendor.columns, wanted, options.effort, options.split) catch e {
     fail Refusal { message: "a published field can't keep its position: {e.message}" }
@@ -154,8 +171,8 @@ fn run(options: Options) -> u8 {
   contents = writer.write(plan.map, source) catch e { fail about(options.records_file, e) }
   left_out = plan.left_out()
   read_back.verify(map_json, contents, source, left_out)
-  if not options.dry_run {
-    save(folder, map_json, contents, published.reads_old_export(previous, plan.map))
+  if held is some(client) {
+    save(client, found.map, map_json, contents, published.reads_old_export(previous, plan.map))
   }
 
   placed = "{wanted.size - left_out.size} of {wanted.size.with_noun("field", "fields")}"
@@ -178,6 +195,7 @@ fn about(file: cli.File, problem: Refusal) -> Refusal {
 
 fn map_path(folder: Path) -> Path { "{folder}/map.json" }
 fn export_path(folder: Path) -> Path { "{folder}/export.tsv" }
+fn aside_path(folder: Path) -> Path { "{folder}/{aside_name}" }
 
 fn check_is_not_export(path: Path, folder: Path) {
   if io.is_same_file(path, export_path(folder)) {
@@ -185,27 +203,46 @@ fn check_is_not_export(path: Path, folder: Path) {
   }
 }
 
-// Two runs that planned from the same map could each publish a different position for a field. A
-// dry run publishes nothing, so it needs no lock.
-fn lock_folder(options: Options) -> io.Lock? {
+// Returns none if it can't be opened yet. lock_folder then makes it, or says why.
+fn open_folder(options: Options) -> io.Folder? {
   if options.dry_run { return none }
-  folder = options.folder.path()
+  io.Folder.open_to_edit(options.folder.path()) catch _ { return none }
+}
+
+// Two runs that planned from the same map could each publish a different position for a field.
+// `at_start` is the folder that the run began with, if there was one.
+fn lock_folder(options: Options, take at_start: io.Folder?) -> ClientFolder {
+  path = options.folder.path()
   if options.new_client {
-    io.make_folders(folder) catch cause { fail WriteFailed { cause } }
+    // A run that made the folder may have been killed before its name was on the disk.
+    (if at_start is none { io.make_folders(path) } else { io.sync_parent(path) }) catch cause {
+      fail WriteFailed { cause }
+    }
   }
 
-  io.lock("{folder}/") catch io.Error { reason: :missing, .. } { fail no_map() }
+  opened = at_start
+    else (io.Folder.open_to_edit(path) catch io.Error { reason: :missing, .. } { fail no_map() })
+  lock = opened.lock()
+  ClientFolder { path, opened, lock }
+}
+
+// What a run finds in the folder. An export that's set aside counts as one.
+data Contents { map: List<u8>?, has_map_or_link: Bool, has_export: Bool }
+
+fn read_folder(folder: Path) -> Contents {
+  // These come first, since another run may save a map and then an export during a dry run.
+  has_export = io.exists(export_path(folder)) or io.exists(aside_path(folder))
+  has_map_or_link = io.exists(map_path(folder))
+  map = some(io.read(map_path(folder))) catch io.Error { reason: :missing, .. } { none }
+  Contents { map, has_map_or_link, has_export }
 }
 
 // Starting afresh has to be asked for, or a mistyped folder would move all of a client's fields. An
 // export shows that positions were published, so then it can't even be asked for.
-fn load_published(folder: Path, is_new_client: Bool) -> ColumnMap {
-  // These come first, since another run may save a map and then an export during a dry run.
-  has_export = io.exists(export_path(folder)) or io.exists(old_export.aside_path(folder))
-  has_map_or_link = io.exists(map_path(folder))
-  source = io.read(map_path(folder)) catch io.Error { reason: :missing, .. } {
-    if has_export { fail lost_map(folder) }
-    if has_map_or_link {
+fn load_published(found: Contents, folder: Path, is_new_client: Bool) -> ColumnMap {
+  source = found.map else {
+    if found.has_export { fail lost_map(folder) }
+    if found.has_map_or_link {
       fail Refusal { message: "map.json is a link to a file that's missing" }
     }
 
@@ -221,9 +258,12 @@ fn no_map() -> Refusal {
 }
 
 fn lost_map(folder: Path) -> Refusal {
-  export = match old_export.find_aside(folder) {
-    some(place) => "a set-aside export, {place.aside},"
-    none => "an export.tsv"
+  // Nothing can have been set aside through a link that can't be followed.
+  place = some(aside_path(links.follow(folder, "export.tsv").parent_in(folder))) catch _ { none }
+  export = if place is some(aside) and io.exists(aside) {
+    "a set-aside export, {aside},"
+  } else {
+    "an export.tsv"
   }
 
   Refusal {
@@ -232,33 +272,57 @@ fn lost_map(folder: Path) -> Refusal {
   }
 }
 
+// The run has found that place for the client's file of that name.
+spec fn is_place_of(file: Str, folder: ClientFolder, place: Place) -> Bool {
+  any ClientFolder.locate(within, name) returned located {
+    within.path == folder.path and name == file and identical(located, place)
+  }
+}
+
 // The two files can't be replaced in one step. The map goes first, so that no export ever has a
 // position that isn't on record, and an old export that it can't read is set aside before that. All
 // of this waits until both new files are on the disk, so that one that can't be written changes
-// nothing.
-fn save(folder: Path, map_json: Str, contents: Str, keeps_old_export: Bool) {
+// nothing. `found` is the map that the run read, which may have changed during any of the waits.
+fn save(
+  folder: ClientFolder,
+  found: List<u8>?,
+  map_json: Str,
+  contents: Str,
+  keeps_old_export: Bool,
+) {
   // Each file gets its own text, and no failure is swallowed.
-  claim before save_after(path, text, _) {
-    (path == map_path(folder) and text == map_json)
-      or (path == export_path(folder) and text == contents)
-      or (last old_export.recover returned some(aside) and path == aside and text == contents)
+  claim before save_after(place, name, text, _) {
+    (is_place_of("map.json", folder, place) and name == place.target.name and text == map_json)
+      or (is_place_of("export.tsv", folder, place)
+        and (name == place.target.name or (name == aside_name and old_export.recover returned true))
+        and text == contents)
   }
 
   claim if succeeds {
-    save_after(map_path(folder), _, _) returned _
-      and (save_after(export_path(folder), _, _) returned _
-        or old_export.put_back(folder) returned _)
+    (any save_after(place, _, _, _) returned _ { is_place_of("map.json", folder, place) })
+      and any save_after(place, name, _, _) returned _ {
+        is_place_of("export.tsv", folder, place)
+          and (name == place.target.name or old_export.put_back returned _)
+      }
   }
 
-  // What was set aside comes back only with the new text in it.
+  // Neither file is replaced unless the last look at the map found the one that the run read.
+  claim before file_changes.PendingFile.commit(_) {
+    last ClientFolder.check_is_unchanged(checked, _, was) returned _
+      and checked.path == folder.path
+      and was == found
+  }
+
+  // What was set aside comes back only with the new text in it, or if no file has been replaced.
   claim before old_export.put_back(_) {
-    last old_export.recover(folder) returned some(aside)
-      and save_after(aside, contents, _) returned _
+    save_after(_, aside_name, contents, _) returned _
+      or file_changes.PendingFile.commit never called
   }
 
   claim if keeps_old_export { old_export.set_aside never called }
   claim never uses files except [
     files.read,
+    ClientFolder.locate,
     save_after,
     old_export.recover,
     old_export.set_aside,
@@ -267,32 +331,47 @@ fn save(folder: Path, map_json: Str, contents: Str, keeps_old_export: Bool) {
   ]
 
   {
-    if old_export.recover(folder) is some(aside) {
-      save_after(aside, contents, () => save_after(map_path(folder), map_json, () => {}))
-      old_export.put_back(folder)
-    } else {
-      save_after(export_path(folder), contents, () => {
-        save_after(map_path(folder), map_json, () => if not keeps_old_export {
-          old_export.set_aside(folder)
-        })
+    (map, export) = (folder.locate("map.json"), folder.locate("export.tsv"))
+    folder.check_is_unchanged(map, found)
+    is_aside = old_export.recover(export)
+    save_after(export, if is_aside { aside_name } else { export.target.name }, contents, () => {
+      save_after(map, map.target.name, map_json, () => {
+        folder.check_is_unchanged(map, found)
+        if not keeps_old_export and old_export.set_aside(export) {
+          // That waited for the disk too. An export that has come since is left where it is.
+          folder.check_is_unchanged(map, found) catch Changed(change) {
+            if not export.exists() { old_export.put_back(export) }
+            fail change
+          }
+        }
       })
+    })
 
-      old_export.discard(folder)
-    }
-  } catch cause {
+    if is_aside { old_export.put_back(export) } else { old_export.discard(export) }
+  } catch io.Error(cause) {
     fail WriteFailed { cause }
   }
 }
 
 // Puts the text on the disk, calls `first`, and only then replaces the file.
-fn save_after(path: Path, text: Str, first: fn() fails io.Error) {
-  claim before file_changes.Writer.add(_, bytes) { bytes == text.bytes } except [first]
-  claim if succeeds { file_changes.Writer.add.calls.size == 1 } except [first]
+fn save_after(place: Place, name: Str, text: Str, first: fn() fails io.Error | Changed) {
+  claim before OpenFile.write_at(_, at, bytes) { at == 0 and bytes == text.bytes } except [first]
+  claim if succeeds {
+    OpenFile.write_at.calls.size == 1 and file_changes.PendingFile.commit returned _
+  } except [first]
 
-  file_changes.save_by_writer(path, (edit new_file) => {
-    new_file.add(text)
-    new_file.sync()
+  // A file that's new gets the default permissions, as from any save.
+  options = file_changes.SaveOptions { mode: 0o666 }
+  file_changes.with_uncommitted_file_in(place.parent(), name, options, draft => {
+    {
+      draft.file.write_at(0, text)
+      draft.file.sync()
+    } catch reason {
+      fail place.parent().error(name, reason)
+    }
+
     first()
+    draft.commit()
   })
 }
 
@@ -310,7 +389,10 @@ fn main() -> u8 {
   // The codes are spelled out as README.md gives them, so that a slip in a constant is caught too.
   claim every run(_) returned code { result == code }
   claim if run failed { result == 2 or result == 3 }
-  claim if read_back.verify failed Mismatch(_) or save failed or io.write_stdout failed {
+  claim if read_back.verify failed Mismatch(_)
+      or save failed
+      or io.write_stdout failed
+      or run failed Changed(_) {
     result == 3
   }
 
@@ -322,6 +404,7 @@ fn main() -> u8 {
       Refusal(problem) => report_error(exit_refused, problem.message)
       io.Error(cause) => report_error(exit_refused, "{cause.unquoted()}")
       WriteFailed(failure) => report_error(exit_failed, "{failure.cause.unquoted()}")
+      Changed(change) => report_error(exit_failed, "nothing was written, since {change.message}")
       Mismatch(mismatch) => report_error(
         exit_failed,
         "nothing was written, since the old reader disagrees: {mismatch.message}",

@@ -1174,12 +1174,14 @@ test "nothing is written if the old reader can't read it" with scenarios {
 
 test "a power cut or a disk error never leaves the export ahead of its map"
     with Fs, Disk, FileInfo, FileControl = FakeDisk.new() {
-  io.make_folders("out")
-  save("out", "old map", "old export", true)
+  opened = io.Folder.open_or_create("out")
+  lock = opened.lock()
+  folder = ClientFolder { path: "out", opened, lock }
+  save(folder, none, "old map", "old export", true)
   change = each(0..16)
   if each(true, false) { Disk.power_loss_after = change } else { Fs.failing_changes = [change] }
   is_saved = {
-    save("out", "new map", "new export", true)
+    save(folder, copy "old map".bytes, "new map", "new export", true)
     true
   } catch _ {
     false
@@ -1427,6 +1429,17 @@ test "a run that's killed and one that then loses power lose no permissions" wit
   first = Stop { fault: :kill, after: each(8..=18), adds_column: true, seed: 0 }
   second = Stop { fault: :power_cut, after: each(0..=12), adds_column: false, seed: each(1, 2, 3) }
   with_tool(() => expect_stops_change_nothing(:in_own_folder, 0o640, [first, second]))
+}
+
+test "an export is written through a link to a folder that can't be listed" with scenarios {
+  with_tool(() => {
+    publish_first()
+    move_export(:in_own_folder, 0o640)
+    set_mode("out/safe", 0o300)
+    ran = run_command(second_release(each(LayoutChange.all)))
+    expect ran.stderr == "" and ran.exit_code == 0
+    expect read_by_client("out/safe/export.tsv") == "3 po=B"
+  })
 }
 
 test "an absolute link to a missing file in the folder is written through" with scenarios {
