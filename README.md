@@ -53,9 +53,9 @@ These still go unnoticed:
 - If the folder is moved, or a link to it is switched, after that last look, the run finishes in the
   folder whose map it read.
 - If there's no folder as the run starts, it takes whichever has that name once it has read its inputs.
-- A change that's undone before the run looks isn't seen. That does no harm, unless a link leads into
-  a subfolder that can't be listed. That has to be opened by its path, so a name that's switched away
-  and back in just that instant would give another client's.
+- A change that's undone before the run looks isn't seen. Inputs in the folder, its links, and a
+  subfolder that can't be listed are found by path, so a name that's switched away and back just as one
+  is read would give another client's.
 
 ## Splitting a field
 With `--split`, a field may be in different columns on different pairs of a kind and a status. That
