@@ -1,18 +1,14 @@
 // Which column carries each field. A map that breaks the rules for sharing can't be made.
 import ./fields { Field }
-import ./layout { Column, Name, Situation }
+import ./layout { Column, Name, Pair }
 import ./refusal { Refusal }
 
 // A field's entry for one column. A split field has several, and in each, `field.applies` is just
 // the part that's in that column. `held` is where the column is this field's alone: wherever it's
 // used now, and wherever it was in any earlier map, which a client may still have. A field that was
 // removed applies to nothing. `former_names` are what earlier maps called this entry.
-pub data Placement {
-  field: Field,
-  column: Size,
-  held: Set<Situation>,
-  former_names: List<Name> = [],
-} where held.has_all(field.applies)
+pub data Placement { field: Field, column: Size, held: Set<Pair>, former_names: List<Name> = [] }
+  where held.has_all(field.applies)
 
 pub fn Placement.new(field: Field, column: Size) -> Placement {
   Placement { field, column, held: field.applies }
@@ -29,8 +25,8 @@ pub type ColumnMap {
 }
   // Each column that a field uses can hold all of its values.
   claim every placement in @placements { placement.fits(@columns) }
-  // Fields that share a column hold it for different records, and a field's own columns are
-  // different ones, for different records. No two fields have ever had the same name.
+  // Fields that share a column hold it on different pairs, and a field's own columns are
+  // different ones, on different pairs. No two fields have ever had the same name.
   claim are_apart(@placements)
 
 pub spec fn Placement.fits(self, columns: [Column]) -> Bool {
@@ -51,9 +47,9 @@ pub spec fn Placement.is_apart_from(self, other: Placement) -> Bool {
   }
 }
 
-// One of the field's entries uses or reserves its column on that record.
-pub spec fn is_held(entries: [Placement], name: Str, record: Situation) -> Bool {
-  any entry in entries { entry.field.name == name and entry.held.has(record) }
+// One of the field's entries uses or reserves its column on that pair.
+pub spec fn is_held(entries: [Placement], name: Str, pair: Pair) -> Bool {
+  any entry in entries { entry.field.name == name and entry.held.has(pair) }
 }
 
 // `now` has all of `was` as it is, and then any more entries.
@@ -154,11 +150,11 @@ pub fn ColumnMap.place(edit self, placement: Placement) {
   @placements.push(placement)
 }
 
-// On any record a field has at most one column, which it shares with no other field there.
-pub proof fn one_field_one_column(map: ColumnMap, i: Size, j: Size, record: Situation) {
+// On any pair a field has at most one column, which it shares with no other field there.
+pub proof fn one_field_one_column(map: ColumnMap, i: Size, j: Size, pair: Pair) {
   require i < map.placements.size and j < map.placements.size and i != j
-  require map.placements[i].field.applies.has(record)
-  require map.placements[j].field.applies.has(record)
+  require map.placements[i].field.applies.has(pair)
+  require map.placements[j].field.applies.has(pair)
   claim map.placements[i].column != map.placements[j].column
   claim map.placements[i].field.name != map.placements[j].field.name
 }

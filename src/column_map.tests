@@ -1,4 +1,4 @@
-import ./samples { columns, field, scope }
+import ./samples { columns, field, pairs_in }
 
 fn with_po() -> ColumnMap {
   var map = ColumnMap(columns([:text(10), :date]))
@@ -39,13 +39,13 @@ test "a field needs a column that exists and can carry it, and is in it only onc
   }
 }
 
-test "a field may have another column, on records for which it has none yet" {
+test "a field may have another column, on pairs for which it has none yet" {
   var map = ColumnMap(columns([:text(10); 3]))
-  map.place(Placement { field: field("po", "invoice"), column: 0, held: scope("invoice quote") })
+  map.place(Placement { field: field("po", "invoice"), column: 0, held: pairs_in("invoice quote") })
   map.place(Placement(field("po", "order"), 1))
 
   taken = each("invoice", "quote")
-  second = Placement { field: field("po", each(taken, "")), column: 2, held: scope(taken) }
+  second = Placement { field: field("po", each(taken, "")), column: 2, held: pairs_in(taken) }
   expect map.place(second) fails Refusal {
     message: "field po: it's in both C0 and C2 on {taken}/open",
   }

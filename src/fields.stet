@@ -1,10 +1,10 @@
-// A client's custom fields, and the records that each applies to.
+// A client's custom fields, and the pairs that each applies to.
 import json { Json }
-import ./layout { Layout, Name, Situation }
+import ./layout { Layout, Name, Pair }
 import ./refusal { Refusal }
 import ./shapes { Shape, TypeName, Width }
 
-pub data Field { name: Name, shape: Shape, applies: Set<Situation> }
+pub data Field { name: Name, shape: Shape, applies: Set<Pair> }
 
 // The field that's now called `name` gives `was` as its previous name.
 pub data Rename { name: Name, was: Name }
@@ -55,18 +55,18 @@ spec fn FieldEntry.gives(self, rename: Rename) -> Bool {
     and was == rename.was
 }
 
-// The field has the entry's name and type, and applies to just the records that it chooses.
+// The field has the entry's name and type, and applies to just the pairs that it chooses.
 spec fn FieldEntry.defines(self, field: Field, vendor: Layout) -> Bool {
   field.name == @name
     and field.shape.type_name() == @type_name
     and field.shape.declared_width() == @width
-    and every record: Situation { field.applies.has(record) == @chooses(record, vendor) }
+    and every pair: Pair { field.applies.has(pair) == @chooses(pair, vendor) }
 }
 
-spec fn FieldEntry.chooses(self, record: Situation, vendor: Layout) -> Bool {
-  vendor.situations.has(record)
-    and (if @kinds is some(kinds) { kinds.has(record.kind) })
-    and (if @statuses is some(statuses) { statuses.has(record.status) })
+spec fn FieldEntry.chooses(self, pair: Pair, vendor: Layout) -> Bool {
+  vendor.pairs.has(pair)
+    and (if @kinds is some(kinds) { kinds.has(pair.kind) })
+    and (if @statuses is some(statuses) { statuses.has(pair.status) })
 }
 
 pub fn parse(source: [u8], vendor: Layout) -> FieldsFile {
@@ -149,22 +149,22 @@ fn FieldEntry.field(self, vendor: Layout) -> Field {
 
 // Only the pairs that the layout has count. So a field for paid records never meets a field for
 // tickets, unless tickets can be paid.
-fn FieldEntry.applies(self, vendor: Layout) -> Set<Situation> {
+fn FieldEntry.applies(self, vendor: Layout) -> Set<Pair> {
   claim if succeeds { not result.is_empty() }
   claim if succeeds {
-    every record: Situation { result.has(record) == @chooses(record, vendor) }
+    every pair: Pair { result.has(pair) == @chooses(pair, vendor) }
   }
 
-  of_kinds = vendor.situations.filter(situation => is_chosen(@kinds, situation.kind))
+  of_kinds = vendor.pairs.filter(pair => is_chosen(@kinds, pair.kind))
   for kind in @kinds else [] {
-    if not of_kinds.any(situation => situation.kind == kind) {
+    if not of_kinds.any(pair => pair.kind == kind) {
       fail Refusal { message: "field {@name}: the layout has no kind {kind}" }
     }
   }
 
-  applies = of_kinds.filter(situation => is_chosen(@statuses, situation.status))
+  applies = of_kinds.filter(pair => is_chosen(@statuses, pair.status))
   for status in @statuses else [] {
-    if not applies.any(situation => situation.status == status) {
+    if not applies.any(pair => pair.status == status) {
       fail Refusal { message: "field {@name}: none of its kinds has the status {status}" }
     }
   }

@@ -1,7 +1,7 @@
-import ./samples { field, scope }
+import ./samples { field, pairs_in }
 
 fn vendor() -> Layout {
-  Layout { situations: scope("invoice/open invoice/paid ticket/open ticket/closed"), columns: [] }
+  Layout { pairs: pairs_in("invoice/open invoice/paid ticket/open ticket/closed"), columns: [] }
 }
 
 // Parses a flag named f that has these other members.

@@ -6,18 +6,16 @@ import ./shapes { Shape, TypeName, Width }
 pub type Name = Text where not it.is_empty(), "can't be empty"
 
 // A record's kind and status, which together decide the fields that apply to it.
-pub data Situation { kind: Text, status: Text }
+pub data Pair { kind: Text, status: Text }
 
-pub Situation is Shown {
+pub Pair is Shown {
   fn text(self) -> Text { "{@kind}/{@status}" }
 }
 
-pub fn describe(situations: Set<Situation>) -> Text {
-  situations.map(situation => situation.text()).join(", ")
-}
+pub fn describe(pairs: Set<Pair>) -> Text { pairs.map(pair => pair.text()).join(", ") }
 
 pub data Column { name: Name, shape: Shape }
-pub data Layout { situations: Set<Situation>, columns: List<Column> }
+pub data Layout { pairs: Set<Pair>, columns: List<Column> }
 
 // Every record and every line of an export has these, besides its custom fields.
 pub const fixed_columns: List<Text> = ["id", "kind", "status"]
@@ -29,34 +27,34 @@ data LayoutFile is Json { kinds: Map<Text, List<Text>>, columns: List<ColumnEntr
 
 pub fn Layout.parse(source: [u8]) -> Layout {
   file = json.decode_strict<LayoutFile>(source) catch e { fail Refusal { message: "{e}" } }
-  Layout { situations: situations_of(file.kinds), columns: columns_of(file.columns) }
+  Layout { pairs: pairs_of(file.kinds), columns: columns_of(file.columns) }
 }
 
-pub spec fn is_listed(record: Situation, statuses_by_kind: Map<Text, List<Text>>) -> Bool {
-  statuses_by_kind.get(record.kind) is some(statuses) and statuses.has(record.status)
+pub spec fn is_listed(pair: Pair, statuses_by_kind: Map<Text, List<Text>>) -> Bool {
+  statuses_by_kind.get(pair.kind) is some(statuses) and statuses.has(pair.status)
 }
 
-pub fn situations_of(statuses_by_kind: Map<Text, List<Text>>) -> Set<Situation> {
-  claim every record: Situation { result.has(record) == is_listed(record, statuses_by_kind) }
+pub fn pairs_of(statuses_by_kind: Map<Text, List<Text>>) -> Set<Pair> {
+  claim every pair: Pair { result.has(pair) == is_listed(pair, statuses_by_kind) }
 
-  var situations = Set<Situation>()
+  var pairs = Set<Pair>()
   for kind, statuses in statuses_by_kind {
-    invariant every record: Situation {
-      situations.has(record) == (is_listed(record, statuses_by_kind) and not _rest.has(record.kind))
+    invariant every pair: Pair {
+      pairs.has(pair) == (is_listed(pair, statuses_by_kind) and not _rest.has(pair.kind))
     }
 
-    spec before = situations
+    spec before = pairs
     for at, status in statuses {
-      invariant every record: Situation {
-        situations.has(record)
-          == (before.has(record) or (record.kind == kind and statuses[..at].has(record.status)))
+      invariant every pair: Pair {
+        pairs.has(pair)
+          == (before.has(pair) or (pair.kind == kind and statuses[..at].has(pair.status)))
       }
 
-      situations.add(Situation { kind, status })
+      pairs.add(Pair { kind, status })
     }
   }
 
-  situations
+  pairs
 }
 
 pub spec fn ColumnEntry.defines(self, column: Column) -> Bool {

@@ -1,11 +1,11 @@
-import ./samples { columns, scope }
+import ./samples { columns, pairs_in }
 
 test "a layout has its kinds' statuses, and its columns in order" {
   vendor = Layout.parse("""
     \{"kinds": \{"invoice": ["open", "paid"], "ticket": ["open"]},
      "columns": [\{"name": "C0", "type": "text", "width": 5}, \{"name": "C1", "type": "date"}]}
     """)
-  expect vendor.situations == scope("invoice/open invoice/paid ticket/open")
+  expect vendor.pairs == pairs_in("invoice/open invoice/paid ticket/open")
   expect vendor.columns == columns([:text(5), :date])
 }
 

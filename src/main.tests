@@ -1663,7 +1663,7 @@ test "a command line that's wrong exits with 2" with scenarios {
 
 // What follows is a model of a client's releases. It calls none of the program's code, and learns
 // each field's position from the export alone.
-const model_records: List<Text> = ["a,open", "a,paid", "b,open", "b,paid", "c,open", "c,paid"]
+const model_pairs: List<Text> = ["a,open", "a,paid", "b,open", "b,paid", "c,open", "c,paid"]
 
 data ModelField { name: Text, kinds: List<Text>, statuses: List<Text> }
 data ModelPlace { column: Int, held: Set<Text> }
@@ -1672,9 +1672,9 @@ fn ModelField.applies(self) -> Set<Text> {
   Set.of(@kinds.flat_map(kind => @statuses.map(status => "{kind},{status}")))
 }
 
-// Each record is there twice: once with every field's name as its value, and once all blank.
-fn ModelField.value(self, record: Str, id: Str) -> Text? {
-  if not @applies().has(record) { none } else if id == "named" { @name } else { "" }
+// Each pair has two records: one with every field's name as its value, and one that's all blank.
+fn ModelField.value(self, pair: Str, id: Str) -> Text? {
+  if not @applies().has(pair) { none } else if id == "named" { @name } else { "" }
 }
 
 fn some_of(edit rng: Rng, words: Str) -> List<Text> {
@@ -1702,12 +1702,12 @@ fn revised(edit rng: Rng, take wanted: List<ModelField>) -> List<ModelField> {
   wanted
 }
 
-// Has a line for each record, which ends with the cells that `cells_of` gives for it and its id.
+// Has a line for each record, which ends with the cells that `cells_of` gives for its pair and id.
 fn model_table(names: [Text], separator: Str, cells_of: fn(Str, Str) -> List<Text>) -> Text {
   var lines: List<Text> = ["id,kind,status" + names.map(name => ",{name}").join("")]
-  for record in model_records {
+  for pair in model_pairs {
     for id in ["named", "blank"] {
-      lines.push("{id},{record}" + cells_of(record, id).map(cell => ",{cell}").join(""))
+      lines.push("{id},{pair}" + cells_of(pair, id).map(cell => ",{cell}").join(""))
     }
   }
 
@@ -1726,8 +1726,8 @@ fn write_release(columns: [Text], wanted: [ModelField]) {
   })
 
   write_file("fields", "[{entries.join(",")}]")
-  write_file("records", model_table(wanted.map(field => field.name), ",", (record, id) => {
-    wanted.map(field => field.value(record, id) else "")
+  write_file("records", model_table(wanted.map(field => field.name), ",", (pair, id) => {
+    wanted.map(field => field.value(pair, id) else "")
   }))
 }
 
@@ -1746,9 +1746,9 @@ fn column_in(export: Str, name: Str) -> Int? {
 }
 
 fn model_export(columns: [Text], wanted: [ModelField], places: Map<Text, ModelPlace>) -> Text {
-  model_table(columns, "\t", (record, id) => List.filled_by(columns.size, at => {
+  model_table(columns, "\t", (pair, id) => List.filled_by(columns.size, at => {
     values = wanted.filter_map(field => {
-      if places.get(field.name)?.column == at { field.value(record, id) } else { none }
+      if places.get(field.name)?.column == at { field.value(pair, id) } else { none }
     })
 
     if values.is_empty() { `\N` } else { values.join(" and ") }

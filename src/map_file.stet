@@ -2,7 +2,7 @@
 import json { Json }
 import ./column_map { ColumnMap, Placement }
 import ./fields { Field }
-import ./layout { Column, Name, Situation }
+import ./layout { Column, Name, Pair }
 import ./refusal { Refusal }
 import ./shapes { Shape, TypeName, Width }
 
@@ -60,24 +60,24 @@ spec fn FieldEntry.defines(self, placement: Placement, columns: [Column]) -> Boo
     and columns.get(placement.column) is some(column)
     and column.name == @column
     and is_shape(placement.field.shape, @type_name, @width else column.shape.width())
-    and every record: Situation {
-      placement.field.applies.has(record) == is_listed(record, @applies)
-        and placement.held.has(record) == @holds(record)
+    and every pair: Pair {
+      placement.field.applies.has(pair) == is_listed(pair, @applies)
+        and placement.held.has(pair) == @holds(pair)
     }
 }
 
-spec fn FieldEntry.holds(self, record: Situation) -> Bool {
-  is_listed(record, @applies) or is_listed(record, @reserved)
+spec fn FieldEntry.holds(self, pair: Pair) -> Bool {
+  is_listed(pair, @applies) or is_listed(pair, @reserved)
 }
 
 spec fn is_shape(shape: Shape, type_name: TypeName, width: Int?) -> Bool {
   shape.type_name() == type_name and if shape.declared_width() is some(size) { width == size }
 }
 
-spec fn is_listed(record: Situation, listed: StatusesByKind?) -> Bool {
+spec fn is_listed(pair: Pair, listed: StatusesByKind?) -> Bool {
   listed is some(by_kind)
-    and by_kind.get(record.kind) is some(some(statuses))
-    and statuses.has(record.status)
+    and by_kind.get(pair.kind) is some(some(statuses))
+    and statuses.has(pair.status)
 }
 
 // It has no null, and a width just where the type has one.
@@ -132,37 +132,36 @@ fn FieldEntry.of(placement: Placement, columns: [Column]) -> FieldEntry {
   }
 }
 
-fn statuses_by_kind(situations: Set<Situation>) -> StatusesByKind {
-  claim every record: Situation { is_listed(record, result) == situations.has(record) }
+fn statuses_by_kind(pairs: Set<Pair>) -> StatusesByKind {
+  claim every pair: Pair { is_listed(pair, result) == pairs.has(pair) }
   claim has_no_null(result)
 
   var by_kind = StatusesByKind()
-  for situation in situations {
-    if edit by_kind.get(situation.kind) is some(some(statuses)) {
-      statuses.push(situation.status)
+  for pair in pairs {
+    if edit by_kind.get(pair.kind) is some(some(statuses)) {
+      statuses.push(pair.status)
     } else {
-      by_kind[situation.kind] = some([situation.status])
+      by_kind[pair.kind] = some([pair.status])
     }
   }
 
   by_kind
 }
 
-fn situations_of(listed: StatusesByKind?) -> Set<Situation> {
-  claim every record: Situation { result.has(record) == is_listed(record, listed) }
+fn pairs_of(listed: StatusesByKind?) -> Set<Pair> {
+  claim every pair: Pair { result.has(pair) == is_listed(pair, listed) }
 
   given = listed else return Set()
   var by_kind = Map<Text, List<Text>>()
   for kind, statuses in given {
-    invariant every record: Situation {
-      layout.is_listed(record, by_kind)
-        == (is_listed(record, listed) and not _rest.has(record.kind))
+    invariant every pair: Pair {
+      layout.is_listed(pair, by_kind) == (is_listed(pair, listed) and not _rest.has(pair.kind))
     }
 
     by_kind[kind] = statuses else []
   }
 
-  layout.situations_of(by_kind)
+  layout.pairs_of(by_kind)
 }
 
 pub fn parse(source: [u8]) -> ColumnMap {
@@ -249,8 +248,8 @@ fn FieldEntry.placement(self, columns: [Column]) -> Placement {
 
   width = width_of("field {@name}", @type_name, @width else columns[column].shape.width())
   shape = layout.shape_of("field {@name}", @type_name, width)
-  applies = situations_of(@applies)
-  held = applies.union(situations_of(@reserved))
+  applies = pairs_of(@applies)
+  held = applies.union(pairs_of(@reserved))
   field = Field { name: @name, shape, applies }
   Placement { field, column, held, former_names: @formerly else [] }
 }

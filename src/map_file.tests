@@ -1,4 +1,4 @@
-import ./samples { columns, field, scope }
+import ./samples { columns, field, pairs_in }
 import ./shapes { Shape }
 
 // As the Go module writes it.
@@ -16,15 +16,15 @@ test "the old writer's map is read, and written again with the same members" {
 
 test "what a narrowed or removed field holds is saved" {
   var map = ColumnMap(columns([:text(10)]))
-  map.place(Placement { field: field("po", "order"), column: 0, held: scope("order quote") })
-  map.place(Placement { field: field("gone", ""), column: 0, held: scope("ticket") })
+  map.place(Placement { field: field("po", "order"), column: 0, held: pairs_in("order quote") })
+  map.place(Placement { field: field("gone", ""), column: 0, held: pairs_in("ticket") })
   expect parse(encode(map)).placements == map.placements
 }
 
 test "each of a split field's entries is saved with what it uses and reserves" {
   map = ColumnMap.of(columns([:text(10), :text(10)]), [
-    Placement { field: field("po", "order"), column: 1, held: scope("order quote") },
-    Placement { field: field("po", ""), column: 0, held: scope("ticket") },
+    Placement { field: field("po", "order"), column: 1, held: pairs_in("order quote") },
+    Placement { field: field("po", ""), column: 0, held: pairs_in("ticket") },
   ])
 
   expect parse(encode(map)).placements == map.placements
@@ -45,8 +45,8 @@ test "a saved map loads, whatever its names" (
   column: Name,
   name: Name,
   shape: Shape,
-  applies: Set<Situation>,
-  reserved: Set<Situation>,
+  applies: Set<Pair>,
+  reserved: Set<Pair>,
   former_names: List<Name>,
 ) {
   if layout.fixed_columns.has(column) { return }  // A layout can't have such a column.

@@ -7,7 +7,7 @@ import ./layout { Layout }
 import ./map_file
 import ./planner
 import ./records { Records }
-import ./samples { columns, field, scope }
+import ./samples { columns, field, pairs_in }
 import ./shapes { TypeName }
 import ./writer
 
@@ -18,7 +18,7 @@ test "given the old writer's map, the export is the same byte for byte" (
   rows: List<(Text, Kind, Value)>,
 ) {
   vendor = Layout {
-    situations: scope("order ticket note"),
+    pairs: pairs_in("order ticket note"),
     columns: columns([:text(80), :flag, :text(40)]),
   }
 
@@ -36,8 +36,8 @@ test "given the old writer's map, the export is the same byte for byte" (
   var readings = List<Reading>()
   source.for_each(record => readings.push(Reading {
     id: record.id,
-    kind: record.situation.kind,
-    status: record.situation.status,
+    kind: record.pair.kind,
+    status: record.pair.status,
     values: record.values,
   }))
 
@@ -128,7 +128,7 @@ test "whatever map the old writer makes, it's read as the old writer meant it" (
   }
 
   // The old export is blank just where a field applies.
-  vendor = Layout { situations: scope("order ticket note"), columns: map.columns }
+  vendor = Layout { pairs: pairs_in("order ticket note"), columns: map.columns }
   wanted =
     map.placements.map(placement => placement.field).filter(each => not each.applies.is_empty())
   text = "id,kind,status"

@@ -2,7 +2,7 @@
 import ./column_map { ColumnMap, Placement, extends }
 import ./crowding
 import ./fields { Field }
-import ./layout { Column, Situation }
+import ./layout { Column, Pair }
 import ./published
 import ./repair
 import ./search
@@ -31,8 +31,8 @@ pub type Reason =
   | tangled(List<Text>)  // However these earlier fields are arranged, they leave it no room.
   | undecided            // The search ran out of steps, so there may be room.
 
-// The misfit and the `others` all apply in `situation`, and can use only `columns`, by position.
-pub data Shortage { situation: Situation, others: List<Text>, columns: List<Size> }
+// The misfit and the `others` all apply on `pair`, and can use only `columns`, by position.
+pub data Shortage { pair: Pair, others: List<Text>, columns: List<Size> }
 
 // The most steps that each of the two searches takes for one field. This is graph coloring, so with
 // no limit some inputs would never finish.
@@ -85,7 +85,7 @@ pub fn plan(
     }
   }
 
-  // Two fields that the fields file lets meet on a record are never in one column there.
+  // Two fields that the fields file lets meet on a pair are never in one column there.
   claim if succeeds {
     every a in wanted, b in wanted, of_a in result.map.placements, of_b in result.map.placements {
       if of_a.field.name == a.name and of_b.field.name == b.name and of_a.column == of_b.column {
@@ -264,7 +264,7 @@ fn admit(edit board: Seating, field: Size, unplaced: [Field], effort: Effort) ->
   if board.seat_if_free(field) { return none }
   if crowding.find(board, field, unplaced) is some(crowd) {
     others = crowd.others.map(other => unplaced[other].name)
-    return :crowded(Shortage { situation: crowd.situation, others, columns: crowd.columns })
+    return :crowded(Shortage { pair: crowd.pair, others, columns: crowd.columns })
   }
 
   match search.make_room(edit board, field, effort) {

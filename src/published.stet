@@ -1,7 +1,7 @@
 // What a new map owes to the one that a client already has.
 import ./column_map { ColumnMap, Placement, are_apart, extends, is_held }
 import ./fields { Field }
-import ./layout { Column, Situation }
+import ./layout { Column, Pair }
 import ./refusal { Refusal }
 import ./splitting
 
@@ -38,9 +38,9 @@ pub spec fn is_current(placement: Placement, wanted: [Field]) -> Bool {
   (placement.field.applies.is_empty() or any field in wanted { field.name == placement.field.name })
     and every field in wanted {
       if field.name == placement.field.name {
-        placement.field.shape == field.shape and every record: Situation {
-          placement.field.applies.has(record)
-            == (field.applies.has(record) and placement.held.has(record))
+        placement.field.shape == field.shape and every pair: Pair {
+          placement.field.applies.has(pair)
+            == (field.applies.has(pair) and placement.held.has(pair))
         }
       }
     }
@@ -73,7 +73,7 @@ pub spec fn can_stay(published: ColumnMap, columns: [Column], wanted: [Field]) -
 spec fn is_clear(
   field: Field,
   column: Size,
-  pair: Situation,
+  pair: Pair,
   published: ColumnMap,
   columns: [Column],
   wanted: [Field],
@@ -155,7 +155,7 @@ spec fn has_grown(was: [Placement], now: [Placement], columns: [Column], wanted:
   }
 }
 
-spec fn can_take(entry: Placement, field: Field, pair: Situation, columns: [Column]) -> Bool {
+spec fn can_take(entry: Placement, field: Field, pair: Pair, columns: [Column]) -> Bool {
   field.name == entry.field.name
     and field.applies.has(pair)
     and entry.column < columns.size
@@ -233,7 +233,7 @@ fn positions_of(name: Str, entries: [Placement]) -> List<Size> {
 }
 
 spec fn is_rest_of(rest: Field, field: Field, entries: [Placement]) -> Bool {
-  rest.name == field.name and rest.shape == field.shape and every pair: Situation {
+  rest.name == field.name and rest.shape == field.shape and every pair: Pair {
     rest.applies.has(pair) == (field.applies.has(pair) and not is_held(entries, field.name, pair))
   }
 }
@@ -376,14 +376,12 @@ pub proof fn is_kept_for_good(first: ColumnMap, second: ColumnMap, third: Column
   }
 }
 
-// Where two releases of a map use one column for one record, it's for the same field, under a name
+// Where two releases of a map use one column on one pair, it's for the same field, under a name
 // that no other field has had. So neither map reads a value in the other's export as another's.
-pub proof fn is_never_misread(older: ColumnMap, newer: ColumnMap, record: Situation) {
+pub proof fn is_never_misread(older: ColumnMap, newer: ColumnMap, pair: Pair) {
   require is_continued(older, newer)
   claim every was in older.placements, now in newer.placements {
-    if was.column == now.column
-        and was.field.applies.has(record)
-        and now.field.applies.has(record) {
+    if was.column == now.column and was.field.applies.has(pair) and now.field.applies.has(pair) {
       now.has_had(was.field.name) and every other in newer.placements {
         if other.has_had(was.field.name) { other.field.name == now.field.name }
       }
@@ -392,10 +390,10 @@ pub proof fn is_never_misread(older: ColumnMap, newer: ColumnMap, record: Situat
 }
 
 // Wherever a field had a column in one release, a later one has it in no other, under any name.
-pub proof fn is_never_moved(older: ColumnMap, newer: ColumnMap, record: Situation) {
+pub proof fn is_never_moved(older: ColumnMap, newer: ColumnMap, pair: Pair) {
   require is_continued(older, newer)
   claim every was in older.placements, now in newer.placements {
-    if now.has_had(was.field.name) and was.held.has(record) and now.held.has(record) {
+    if now.has_had(was.field.name) and was.held.has(pair) and now.held.has(pair) {
       was.column == now.column
     }
   }

@@ -5,7 +5,7 @@ import ./old_reader { Reader }
 import ./planner
 import ./read_back
 import ./records { Records }
-import ./samples { columns, field, random_field, random_situations, scope }
+import ./samples { columns, field, random_field, random_pairs, pairs_in }
 import ./writer
 
 fn shared_column() -> ColumnMap {
@@ -27,8 +27,8 @@ test "the order of the fields doesn't move them" {
 test "a field takes its new definition, and keeps holding what it gave up" {
   po = field("po", "invoice quote", :number(8))
   expect changed_to([po]).placements == [
-    Placement { field: po, column: 0, held: scope("invoice order quote") },
-    Placement { field: field("queue", ""), column: 0, held: scope("ticket") },
+    Placement { field: po, column: 0, held: pairs_in("invoice order quote") },
+    Placement { field: field("queue", ""), column: 0, held: pairs_in("ticket") },
   ]
 }
 
@@ -77,9 +77,7 @@ test "a split field stays split, and reserves each place that it gives up" {
   ]
 }
 
-fn Placement.holding(self, situations: Str) -> Placement {
-  Placement { ..self, held: scope(situations) }
-}
+fn Placement.holding(self, pairs: Str) -> Placement { Placement { ..self, held: pairs_in(pairs) } }
 
 test "on a new pair, a split field takes the first of its columns in the layout that's free" {
   expect split_changed_to([field("po", "invoice order quote ticket")])[..2]
@@ -152,12 +150,12 @@ test "a new map reads the old export only if it has the same columns, and none a
   expect not reads_old_export(before, ColumnMap(columns([:text(10), :date, :flag])))
 }
 
-// One record for each situation, in which every value says which field it belongs to.
+// One record for each pair, in which every value says which field it belongs to.
 fn labeled_records(vendor: Layout, wanted: [Field]) -> Text {
   var text = (layout.fixed_columns + wanted.map(each => each.name)).join(",") + "\n"
-  for situation in vendor.situations {
-    cells = wanted.map(each => if each.applies.has(situation) { each.name } else { "" })
-    text.add("1,{situation.kind},{situation.status},{cells.join(",")}\n")
+  for pair in vendor.pairs {
+    cells = wanted.map(each => if each.applies.has(pair) { each.name } else { "" })
+    text.add("1,{pair.kind},{pair.status},{cells.join(",")}\n")
   }
 
   text
@@ -169,8 +167,8 @@ test "over many releases no field moves, and no map reads one field as another" 
 ) {
   var rng = random.new(seed), maps = List<Text>(), exports = List<Text>()
   var wanted = Map<Text, Field>(), previous = ColumnMap([])
-  var first_columns = Map<(Text, Situation?), Size>()
-  vendor = Layout { situations: scope(random_situations), columns: columns([:text(10); 3]) }
+  var first_columns = Map<(Text, Pair?), Size>()
+  vendor = Layout { pairs: pairs_in(random_pairs), columns: columns([:text(10); 3]) }
   for _ in 0..10 {
     // Remove one field, and add or redefine another.
     var changed = copy wanted

@@ -69,8 +69,8 @@ fn compare(map_json: Str, contents: Str, source: Records, left_out: Set<Text>) {
 fn is_same(record: Record, reading: Reading, left_out: Set<Text>) -> Bool {
   claim if result {
     reading.id == record.id
-      and reading.kind == record.situation.kind
-      and reading.status == record.situation.status
+      and reading.kind == record.pair.kind
+      and reading.status == record.pair.status
   }
 
   // A blank is some("") and "not applicable" is none, so this tells them apart.
@@ -81,8 +81,8 @@ fn is_same(record: Record, reading: Reading, left_out: Set<Text>) -> Bool {
   }
 
   reading.id == record.id
-    and reading.kind == record.situation.kind
-    and reading.status == record.situation.status
+    and reading.kind == record.pair.kind
+    and reading.status == record.pair.status
     and record.values.all((name, value) => left_out.has(name) or reading.values.get(name) == value)
     and reading.values.all((name, _) => record.values.has(name) and not left_out.has(name))
 }

@@ -1,15 +1,15 @@
 import csv
 import ./column_map { ColumnMap, Placement }
 import ./fields { Field }
-import ./layout { Column, Layout, Situation }
+import ./layout { Column, Layout, Pair }
 import ./map_file
-import ./samples { columns, field, scope }
+import ./samples { columns, field, pairs_in }
 import ./shapes { Shape }
 import ./writer
 
 // Exports the rows with po and queue in one column, and verifies that after making a change to it.
 fn verify_export(rows: Str, shape: Shape = :text(10), from: Str = "id", to: Str = "id") {
-  vendor = Layout { situations: scope("order ticket note"), columns: columns([shape]) }
+  vendor = Layout { pairs: pairs_in("order ticket note"), columns: columns([shape]) }
   wanted = [field("po", "order", shape), field("queue", "ticket", shape)]
   var map = ColumnMap(vendor.columns)
   for each in wanted { map.place(Placement(each, 0)) }
@@ -44,9 +44,9 @@ test "text made of awkward characters reads back" (parts: List<Awkward>) {
 
 test "a column, a field, a kind and a status may have awkward names" (parts: List<Awkward>) {
   name = "x" + parts.map(part => part.text).join("")
-  situations = Set.of([Situation { kind: name, status: name }])
-  vendor = Layout { situations, columns: [Column { name, shape: :flag }] }
-  wanted = [Field { name, shape: :flag, applies: situations }]
+  pairs = Set.of([Pair { kind: name, status: name }])
+  vendor = Layout { pairs, columns: [Column { name, shape: :flag }] }
+  wanted = [Field { name, shape: :flag, applies: pairs }]
   var map = ColumnMap(vendor.columns), out = csv.Writer.for_programs(',')
   map.place(Placement(wanted[0], 0))
   out.write_row(["id", "kind", "status", name])
@@ -101,7 +101,7 @@ test "the old reader's own complaint is passed on" {
 }
 
 test "only the fields that were left out may be absent" {
-  vendor = Layout { situations: scope("order"), columns: [] }
+  vendor = Layout { pairs: pairs_in("order"), columns: [] }
   source = Records {
     text: "id,kind,status,po\n1,order,open,\n",
     vendor,

@@ -1,12 +1,12 @@
 // The records to export, which come as CSV with a column for each custom field.
 import csv
 import ./fields { Field }
-import ./layout { Layout, Situation }
+import ./layout { Layout, Pair }
 import ./refusal { Refusal }
 
 // `values` has an entry for each field that applies, which is empty if the field is blank. A field
 // that isn't applicable has no entry.
-pub data Record { id: Text, situation: Situation, values: Map<Text, Text> }
+pub data Record { id: Text, pair: Pair, values: Map<Text, Text> }
 
 // The text is parsed each time that it's used, since records take far more memory than their CSV.
 pub data Records { text: Str, vendor: read Layout, wanted: [Field] }
@@ -63,8 +63,8 @@ fn find_column(header: [Text], name: Str) -> Size {
 }
 
 // A field that applies has its cell as it is, and one that doesn't has no entry and lost nothing.
-spec fn has_cell(values: Map<Text, Text>, situation: Situation, field: Field, cell: Str) -> Bool {
-  if field.applies.has(situation) {
+spec fn has_cell(values: Map<Text, Text>, pair: Pair, field: Field, cell: Str) -> Bool {
+  if field.applies.has(pair) {
     values.get(field.name) == cell and field.shape.allows(cell)
   } else {
     not values.has(field.name) and cell.is_empty()
@@ -74,30 +74,30 @@ spec fn has_cell(values: Map<Text, Text>, situation: Situation, field: Field, ce
 fn Records.parse_row(self, row: [Text], positions: Positions) -> Record {
   claim if succeeds {
     result.id == row[positions.id]
-      and result.situation == Situation { kind: row[positions.kind], status: row[positions.status] }
+      and result.pair == Pair { kind: row[positions.kind], status: row[positions.status] }
   }
 
   claim if succeeds and fields.has_distinct_names(@wanted) {
     every at, field in @wanted {
-      has_cell(result.values, result.situation, field, row[positions.of_fields[at]])
+      has_cell(result.values, result.pair, field, row[positions.of_fields[at]])
     }
   }
 
-  situation = Situation { kind: row[positions.kind], status: row[positions.status] }
-  if not @vendor.situations.has(situation) {
-    fail Refusal { message: "the layout has no kind and status {situation.text()}" }
+  pair = Pair { kind: row[positions.kind], status: row[positions.status] }
+  if not @vendor.pairs.has(pair) {
+    fail Refusal { message: "the layout has no kind and status {pair.text()}" }
   }
 
   var values = Map<Text, Text>()
   for at, field in @wanted {
     invariant if fields.has_distinct_names(@wanted) {
       (every done in 0..at {
-        has_cell(values, situation, @wanted[done], row[positions.of_fields[done]])
+        has_cell(values, pair, @wanted[done], row[positions.of_fields[done]])
       }) and every next in at..@wanted.size { not values.has(@wanted[next].name) }
     }
 
     value = row[positions.of_fields[at]]
-    if field.applies.has(situation) {
+    if field.applies.has(pair) {
       if not field.shape.allows(value) {
         fail Refusal {
           message: "{field.name} is {field.shape.describe()}, so it can't be \"{value}\"",
@@ -106,9 +106,9 @@ fn Records.parse_row(self, row: [Text], positions: Positions) -> Record {
 
       values[field.name] = value
     } else if not value.is_empty() {
-      fail Refusal { message: "{field.name} has a value, but doesn't apply to {situation.text()}" }
+      fail Refusal { message: "{field.name} has a value, but doesn't apply to {pair.text()}" }
     }
   }
 
-  Record { id: row[positions.id], situation, values }
+  Record { id: row[positions.id], pair, values }
 }

@@ -1,7 +1,7 @@
-import ./samples { field, scope }
+import ./samples { field, pairs_in }
 
 fn read_all(text: Str) -> List<Record> {
-  vendor = Layout { situations: scope("order/open order/paid ticket/open"), columns: [] }
+  vendor = Layout { pairs: pairs_in("order/open order/paid ticket/open"), columns: [] }
   wanted = [field("po", "order/open order/paid"), field("paid", "order/paid", :number(5))]
   var found = List<Record>()
   Records { text, vendor, wanted }.for_each(record => found.push(record))
@@ -20,7 +20,7 @@ test "columns are found by name, and cells are kept as they are" {
   expect read_all("paid,po,status,kind,id\r\n,\" a\r\n\"\"b \",open,order,007\r\n") == [
     Record {
       id: "007",
-      situation: Situation { kind: "order", status: "open" },
+      pair: Pair { kind: "order", status: "open" },
       values: Map.of_pairs([("po", " a\r\n\"b ")]),
     },
   ]

@@ -4,12 +4,12 @@
 import random { Rng }
 import ./column_map { ColumnMap, Placement }
 import ./fields { Field, Rename }
-import ./layout { Column, Situation }
+import ./layout { Column, Pair }
 import ./map_file
 import ./planner { Plan }
 import ./renaming
 import ./report
-import ./samples { columns, random_shape, random_situations, scope }
+import ./samples { columns, random_shape, random_pairs, pairs_in }
 
 data Entry { name: Text, column: Size }
 
@@ -18,7 +18,7 @@ data Entry { name: Text, column: Size }
 data Model {
   columns: List<Column>,
   entries: List<Entry> = [],
-  owners: Map<(Size, Situation), Text> = Map(),
+  owners: Map<(Size, Pair), Text> = Map(),
   heirs: Map<Text, Text> = Map(),
 }
 
@@ -54,7 +54,7 @@ fn Model.renamed(self, wanted: [Field], renames: [Rename]) -> Model? {
   if is_reused { none } else { model }
 }
 
-fn Model.column_of(self, name: Str, pair: Situation) -> Size? {
+fn Model.column_of(self, name: Str, pair: Pair) -> Size? {
   for (column, held), owner in @owners {
     if owner == name and held == pair { return column }
   }
@@ -62,26 +62,26 @@ fn Model.column_of(self, name: Str, pair: Situation) -> Size? {
   none
 }
 
-fn Model.is_free(self, field: Field, column: Size, pair: Situation) -> Bool {
+fn Model.is_free(self, field: Field, column: Size, pair: Pair) -> Bool {
   @columns[column].shape.can_carry(field.shape) and not @owners.has((column, pair))
 }
 
-fn Model.unplaced(self, field: Field) -> List<Situation> {
+fn Model.unplaced(self, field: Field) -> List<Pair> {
   field.applies.keys().filter(pair => @column_of(field.name, pair) is none)
 }
 
-fn Model.blocked(self, field: Field) -> List<Situation> {
+fn Model.blocked(self, field: Field) -> List<Pair> {
   @unplaced(field).filter(pair => not any at in 0..@columns.size { @is_free(field, at, pair) })
 }
 
-fn Model.give(edit self, field: Field, column: Size, pairs: [Situation]) {
+fn Model.give(edit self, field: Field, column: Size, pairs: [Pair]) {
   @entries.push_unique(Entry { name: field.name, column })
   for pair in pairs { @owners[(column, pair)] = field.name }
 }
 
 fn Model.split(edit self, field: Field) {
   while not @unplaced(field).is_empty() {
-    var offers = List<(Size, List<Situation>)>()
+    var offers = List<(Size, List<Pair>)>()
     for at in 0..@columns.size {
       offers.push((at, @unplaced(field).filter(pair => @is_free(field, at, pair))))
     }
@@ -141,13 +141,13 @@ fn Model.as_map(self, wanted: [Field]) -> ColumnMap {
   ColumnMap.of(@columns, @entries.map(entry => {
     field = wanted.first_where(each => each.name == entry.name)
       else Field { name: entry.name, shape: :flag, applies: Set() }
-    held = scope(random_situations).filter(pair => @column_of(entry.name, pair) == entry.column)
+    held = pairs_in(random_pairs).filter(pair => @column_of(entry.name, pair) == entry.column)
     applies = field.applies.filter(pair => held.has(pair))
     Placement { field: Field { ..field, applies }, column: entry.column, held }
   }))
 }
 
-fn listed(pairs: [Situation]) -> Text { pairs.map(pair => "{pair.kind}/{pair.status}").join(", ") }
+fn listed(pairs: [Pair]) -> Text { pairs.map(pair => "{pair.kind}/{pair.status}").join(", ") }
 
 fn Model.label(self, entry: Entry, wanted: [Field], renames: [Rename], before: Model) -> Text {
   field = wanted.first_where(each => each.name == entry.name) else return "{entry.name} (removed)"
@@ -206,8 +206,8 @@ fn revised(edit rng: Rng, take wanted: List<Field>) -> List<Field> {
       shape = was.shape
     }
 
-    sure = scope(random_situations).keys()[rng.below(8)]
-    applies = scope(random_situations).filter(pair => pair == sure or rng.below(5) == 0)
+    sure = pairs_in(random_pairs).keys()[rng.below(8)]
+    applies = pairs_in(random_pairs).filter(pair => pair == sure or rng.below(5) == 0)
     wanted.retain(field => field.name != name)
     wanted.push(Field { name, shape, applies })
   }
@@ -250,7 +250,7 @@ fn try_plan(
   }
 }
 
-fn places(map: ColumnMap) -> Set<(Text, Size, Situation, Bool)> {
+fn places(map: ColumnMap) -> Set<(Text, Size, Pair, Bool)> {
   Set.of(map.placements.flat_map(entry => {
     entry.held.map(pair => (entry.field.name, entry.column, pair, entry.field.applies.has(pair)))
   }))

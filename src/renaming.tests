@@ -4,7 +4,7 @@ import ./map_file
 import ./old_reader { Reader }
 import ./planner
 import ./records { Records }
-import ./samples { columns, field, random_field, random_situations, scope }
+import ./samples { columns, field, random_field, random_pairs, pairs_in }
 import ./writer
 
 // po is split, and only reserves its second column. gone was removed.
@@ -12,8 +12,8 @@ fn published_map() -> ColumnMap {
   ColumnMap.of(columns([:text(10), :text(10)]), [
     Placement(field("po", "order"), 0),
     Placement(field("queue", "ticket"), 0),
-    Placement { field: field("po", ""), column: 1, held: scope("ticket") },
-    Placement { field: field("gone", ""), column: 1, held: scope("order") },
+    Placement { field: field("po", ""), column: 1, held: pairs_in("ticket") },
+    Placement { field: field("gone", ""), column: 1, held: pairs_in("order") },
   ]) catch e {
     panic("{e.message}")
   }
@@ -106,11 +106,11 @@ test "an old name goes to no other field in a later run" {
   ) fails Refusal { message: "field po: that name is taken, since older maps use it for ref" }
 }
 
-// One record for each situation, in which each field that applies has its tag as its value.
+// One record for each pair, in which each field that applies has its tag as its value.
 fn tagged_export(map: ColumnMap, wanted: [Field], tags: Map<Text, Text>) -> Text {
-  vendor = Layout { situations: scope(random_situations), columns: map.columns }
+  vendor = Layout { pairs: pairs_in(random_pairs), columns: map.columns }
   var text = (layout.fixed_columns + wanted.map(each => each.name)).join(",") + "\n"
-  for pair in vendor.situations {
+  for pair in vendor.pairs {
     cells =
       wanted.map(each => if each.applies.has(pair) { tags.get(each.name) else "" } else { "" })
     text.add("1,{pair.kind},{pair.status},{cells.join(",")}\n")

@@ -89,7 +89,7 @@ fn reason(misfit: Misfit, map: ColumnMap, is_dry_run: Bool) -> Text {
 
 fn describe_shortage(shortage: Shortage, map: ColumnMap) -> Text {
   columns = shortage.columns.map(at => map.columns[at].name)
-  "On {shortage.situation.text()} records, {shortage.others.size + 1} fields compete for "
+  "On {shortage.pair.text()} records, {shortage.others.size + 1} fields compete for "
     + "{columns.size.with_noun("column", "columns")} ({columns.join(", ")}): "
     + "this one and {shortage.others.join(", ")}."
 }

@@ -1,19 +1,19 @@
 // Short ways for tests to write their inputs.
 import random { Rng }
 import ./fields { Field }
-import ./layout { Column, Situation }
+import ./layout { Column, Pair }
 import ./shapes { Shape, Width }
 
 // Reads a list such as "invoice/open ticket/closed". A kind by itself is open.
-pub fn scope(words: Str) -> Set<Situation> {
+pub fn pairs_in(words: Str) -> Set<Pair> {
   Set.of(words.words().map(word => {
     (kind, status) = word.cut('/')
-    Situation { kind, status: status else "open" }
+    Pair { kind, status: status else "open" }
   }))
 }
 
-pub fn field(name: Str, situations: Str, shape: Shape = :text(10)) -> Field {
-  Field { name, shape, applies: scope(situations) }
+pub fn field(name: Str, pairs: Str, shape: Shape = :text(10)) -> Field {
+  Field { name, shape, applies: pairs_in(pairs) }
 }
 
 // Names the columns C0, C1 and so on.
@@ -32,11 +32,11 @@ pub fn random_shape(edit rng: Rng, width: Width) -> Shape {
   }
 }
 
-pub const random_situations = "a/open a/paid b/open b/paid c/open c/paid d/open d/paid"
+pub const random_pairs = "a/open a/paid b/open b/paid c/open c/paid d/open d/paid"
 
-// It applies to one, two or three of the `random_situations`.
+// It applies to one, two or three of the `random_pairs`.
 pub fn random_field(edit rng: Rng, name: Str) -> Field {
-  all = scope(random_situations).keys()
+  all = pairs_in(random_pairs).keys()
   applies = Set.of(List.filled_by(3, _ => all[rng.below(all.size)]))
   Field { name, shape: random_shape(edit rng, width: 10), applies }
 }

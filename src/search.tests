@@ -21,7 +21,7 @@ fn can_all_fit(spare: [Column], placed: [(Field, Int)], waiting: [Field]) -> Boo
   field = waiting.first() else return true
   for at, column in spare {
     is_clear = placed.all(((other, used)) => {
-      used != at or other.applies.all(situation => not field.applies.has(situation))
+      used != at or other.applies.all(pair => not field.applies.has(pair))
     })
 
     if holds(column, field) and is_clear {
@@ -60,7 +60,7 @@ test "a field is left out only if no assignment has room for it, and its reason 
       :crowded(shortage) => {
         crowd = accepted.filter(other => shortage.others.has(other.name)) + [field]
         expect crowd.size == shortage.columns.size + 1
-        expect crowd.all(each => each.applies.has(shortage.situation))
+        expect crowd.all(each => each.applies.has(shortage.pair))
         expect not can_all_fit(spare, pinned, crowd)
       }
       :tangled(names) => {

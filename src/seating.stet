@@ -2,7 +2,7 @@
 // columns are both numbered by position.
 import ./column_map { ColumnMap }
 import ./fields { Field }
-import ./layout { Situation }
+import ./layout { Pair }
 import ./shapes { Shape }
 
 pub data Puzzle {
@@ -15,9 +15,9 @@ pub data Puzzle {
 }
 
 pub fn Puzzle.new(taken: ColumnMap, unplaced: [Field]) -> Puzzle {
-  var groups = Map<Situation, List<Size>>()
+  var groups = Map<Pair, List<Size>>()
   for at, field in unplaced {
-    for situation in field.applies { groups.get_or_insert(situation, []).push(at) }
+    for pair in field.applies { groups.get_or_insert(pair, []).push(at) }
   }
 
   Puzzle {
@@ -44,10 +44,10 @@ fn options_of(field: Field, taken: ColumnMap) -> List<Size> {
 
 pub fn scarcity(column: Shape) -> (Bool, Int) { (column is :text(_), column.width()) }
 
-fn rivals_of(field: Size, unplaced: [Field], groups: Map<Situation, List<Size>>) -> List<Size> {
+fn rivals_of(field: Size, unplaced: [Field], groups: Map<Pair, List<Size>>) -> List<Size> {
   var is_met = List.filled(unplaced.size, false), rivals = List<Size>()
-  for situation in unplaced[field].applies {
-    group = groups.get(situation) else panic("every situation of a field has a group")
+  for pair in unplaced[field].applies {
+    group = groups.get(pair) else panic("every pair of a field has a group")
     for other in group { is_met[other] = true }
   }
 

@@ -1,14 +1,14 @@
-// Finds columns for a field one pair at a time. A pair is a kind and status.
+// Finds columns for a field one pair at a time.
 import ./column_map { ColumnMap, Placement }
 import ./fields { Field }
-import ./layout { Column, Situation }
+import ./layout { Column, Pair }
 import ./seating
 
 // The column can carry the field, and no entry uses or reserves it on that pair.
 pub spec fn is_free(
   field: Field,
   column: Int,
-  pair: Situation,
+  pair: Pair,
   columns: [Column],
   entries: [Placement],
 ) -> Bool {
@@ -17,7 +17,7 @@ pub spec fn is_free(
     and every entry in entries { entry.column != column or not entry.held.has(pair) }
 }
 
-pub spec fn is_blocked(field: Field, pair: Situation, map: ColumnMap) -> Bool {
+pub spec fn is_blocked(field: Field, pair: Pair, map: ColumnMap) -> Bool {
   every column in 0..map.columns.size {
     not is_free(field, column, pair, map.columns, map.placements)
   }
@@ -39,8 +39,8 @@ pub fn free_pairs(
   column: Size,
   columns: [Column],
   entries: [Placement],
-) -> Set<Situation> {
-  claim every pair: Situation {
+) -> Set<Pair> {
+  claim every pair: Pair {
     result.has(pair) == (field.applies.has(pair) and is_free(field, column, pair, columns, entries))
   }
 
@@ -54,14 +54,14 @@ pub fn free_pairs(
 }
 
 // Returns those of the field's pairs on which no column is free.
-pub fn blocked_pairs(field: Field, map: ColumnMap) -> Set<Situation> {
-  claim every pair: Situation {
+pub fn blocked_pairs(field: Field, map: ColumnMap) -> Set<Pair> {
+  claim every pair: Pair {
     result.has(pair) == (field.applies.has(pair) and is_blocked(field, pair, map))
   }
 
   var blocked = copy field.applies
   for column in 0..map.columns.size {
-    invariant every pair: Situation {
+    invariant every pair: Pair {
       blocked.has(pair)
         == (field.applies.has(pair) and every done in 0..column {
           not is_free(field, done, pair, map.columns, map.placements)
@@ -110,7 +110,7 @@ pub fn split(edit map: ColumnMap, field: Field) -> Bool {
 }
 
 // It's free on the most of the pairs. Ties go as they do for a whole field.
-fn best_column(pairs: Set<Situation>, free: [Set<Situation>], columns: [Column]) -> Size {
+fn best_column(pairs: Set<Pair>, free: [Set<Pair>], columns: [Column]) -> Size {
   ranks = List.filled_by(columns.size, at => {
     (-free[at].count(pair => pairs.has(pair)), seating.scarcity(columns[at].shape), at)
   })

@@ -1,4 +1,4 @@
-import ./samples { columns, field, scope }
+import ./samples { columns, field, pairs_in }
 import ./shapes { Shape }
 
 // Each column has a field of its own, on the pairs that `taken` gives for it.
@@ -29,6 +29,6 @@ test "ties go to a column that isn't text, then the narrowest, then the first" {
 test "a field takes nothing if one of its pairs has no free column" {
   var map = map_with([:date, :text(10), :text(9)], ["a c", "b c"])
   (before, due) = (copy map.placements, field("due", "a b c", :date))
-  expect blocked_pairs(due, map) == scope("c")
+  expect blocked_pairs(due, map) == pairs_in("c")
   expect not split(edit map, due) and map.placements == before
 }

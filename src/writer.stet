@@ -13,8 +13,8 @@ pub fn write(map: ColumnMap, source: Records) -> Text {
 }
 
 fn add_line(edit output: Text, map: ColumnMap, record: Record) {
-  situation = record.situation
-  output.add("{escaped(record.id)}\t{escaped(situation.kind)}\t{escaped(situation.status)}")
+  pair = record.pair
+  output.add("{escaped(record.id)}\t{escaped(pair.kind)}\t{escaped(pair.status)}")
   for cell in spare_cells(map, record) {
     output.push('\t')
     if cell is some(value) { output.add(escaped(value)) } else { output.add(not_applicable) }
@@ -29,7 +29,7 @@ fn spare_cells(map: ColumnMap, record: Record) -> List<Text?> {
 
   // Each field that applies has its own value in its column, so none overwrites another's.
   claim every placement in map.placements {
-    if placement.field.applies.has(record.situation) {
+    if placement.field.applies.has(record.pair) {
       result[placement.column] == record.values.get(placement.field.name)
     }
   }
@@ -37,13 +37,13 @@ fn spare_cells(map: ColumnMap, record: Record) -> List<Text?> {
   // A column that no field uses for this record is not applicable, and never blank.
   claim every column, cell in result {
     cell is none or any placement in map.placements {
-      placement.column == column and placement.field.applies.has(record.situation)
+      placement.column == column and placement.field.applies.has(record.pair)
     }
   }
 
   var cells = List<Text?>.filled(map.columns.size, none)
   for placement in map.placements {
-    if placement.field.applies.has(record.situation) {
+    if placement.field.applies.has(record.pair) {
       cells[placement.column] = record.values.get(placement.field.name)
     }
   }

@@ -1,10 +1,10 @@
 import ./column_map { Placement }
 import ./layout { Layout }
-import ./samples { columns, field, scope }
+import ./samples { columns, field, pairs_in }
 
 // Exports the rows with po and queue both in the first column.
 fn export_of(rows: Str) -> Text {
-  vendor = Layout { situations: scope("order ticket note"), columns: columns([:text(10), :flag]) }
+  vendor = Layout { pairs: pairs_in("order ticket note"), columns: columns([:text(10), :flag]) }
   wanted = [field("po", "order"), field("queue", "ticket")]
   var map = ColumnMap(vendor.columns)
   for each in wanted { map.place(Placement(each, 0)) }
@@ -31,7 +31,7 @@ test "a value can't end its cell or its line" {
 test "with no records there's just the header" { expect export_of("") == header }
 
 test "a split field's value is in the column that it has for that record" {
-  vendor = Layout { situations: scope("order ticket"), columns: columns([:text(10), :text(10)]) }
+  vendor = Layout { pairs: pairs_in("order ticket"), columns: columns([:text(10), :text(10)]) }
   entries = [Placement(field("po", "order"), 1), Placement(field("po", "ticket"), 0)]
   text = "id,kind,status,po\n1,order,open,A7\n2,ticket,open,\n"
   source = Records { text, vendor, wanted: [field("po", "order ticket")] }
