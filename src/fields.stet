@@ -14,7 +14,7 @@ pub data FieldsFile { fields: List<Field>, renames: List<Rename> }
 
 // Leaving out `kinds` or `statuses` means all of them. `was` is read later, so that a bad one's
 // refusal can name its field.
-data FieldEntry {
+data FieldDefinition {
   name: Name,
   was: json.RawJson?,
   type_name: TypeName,
@@ -23,7 +23,7 @@ data FieldEntry {
   statuses: List<Text>?,
 }
 
-FieldEntry is Json { type_name as "type" }
+FieldDefinition is Json { type_name as "type" }
 
 pub spec fn has_distinct_names(fields: [Field]) -> Bool {
   every i in 0..fields.size, j in 0..i { fields[i].name != fields[j].name }
@@ -48,22 +48,22 @@ pub spec fn are_renames_of(renames: [Rename], fields: [Field]) -> Bool {
   }
 }
 
-spec fn FieldEntry.gives(self, rename: Rename) -> Bool {
+spec fn FieldDefinition.gives(self, rename: Rename) -> Bool {
   rename.name == @name
     and @was is some(given)
     and given.decode<Name>() returns was
     and was == rename.was
 }
 
-// The field has the entry's name and type, and applies to just the pairs that it chooses.
-spec fn FieldEntry.defines(self, field: Field, vendor: Layout) -> Bool {
+// The field has the definition's name and type, and applies to just the pairs that it chooses.
+spec fn FieldDefinition.defines(self, field: Field, vendor: Layout) -> Bool {
   field.name == @name
     and field.shape.type_name() == @type_name
     and field.shape.declared_width() == @width
     and every pair: Pair { field.applies.has(pair) == @chooses(pair, vendor) }
 }
 
-spec fn FieldEntry.chooses(self, pair: Pair, vendor: Layout) -> Bool {
+spec fn FieldDefinition.chooses(self, pair: Pair, vendor: Layout) -> Bool {
   vendor.pairs.has(pair)
     and (if @kinds is some(kinds) { kinds.has(pair.kind) })
     and (if @statuses is some(statuses) { statuses.has(pair.status) })
@@ -75,9 +75,9 @@ pub fn parse(source: [u8], vendor: Layout) -> FieldsFile {
   }
 
   claim if succeeds {
-    json.decode_strict<List<FieldEntry>>(source) returns entries
-      and result.fields.size == entries.size
-      and every at, entry in entries { entry.defines(result.fields[at], vendor) }
+    json.decode_strict<List<FieldDefinition>>(source) returns definitions
+      and result.fields.size == definitions.size
+      and every at, definition in definitions { definition.defines(result.fields[at], vendor) }
   }
 
   // The renames are just those that the file gives.
@@ -86,19 +86,22 @@ pub fn parse(source: [u8], vendor: Layout) -> FieldsFile {
   }
 
   claim if succeeds {
-    json.decode_strict<List<FieldEntry>>(source) returns entries
+    json.decode_strict<List<FieldDefinition>>(source) returns definitions
       and (every rename in result.renames {
-        any entry in entries { entry.gives(rename) }
+        any definition in definitions { definition.gives(rename) }
       })
-      and every entry in entries {
-        entry.was is none or any rename in result.renames { entry.gives(rename) }
+      and every definition in definitions {
+        definition.was is none or any rename in result.renames { definition.gives(rename) }
       }
   }
 
-  entries = json.decode_strict<List<FieldEntry>>(source) catch e { fail Refusal { message: "{e}" } }
-  layout.check_names("field", entries.map(entry => entry.name))
-  fields = entries.map(entry => entry.field(vendor))
-  renames = entries.filter_map(entry => entry.rename())
+  definitions = json.decode_strict<List<FieldDefinition>>(source) catch e {
+    fail Refusal { message: "{e}" }
+  }
+
+  layout.check_names("field", definitions.map(definition => definition.name))
+  fields = definitions.map(definition => definition.field(vendor))
+  renames = definitions.filter_map(definition => definition.rename())
   check_renames(renames, fields)
   FieldsFile { fields, renames }
 }
@@ -117,7 +120,7 @@ pub fn check_renames(renames: [Rename], fields: [Field]) {
   }
 }
 
-fn FieldEntry.rename(self) -> Rename? {
+fn FieldDefinition.rename(self) -> Rename? {
   claim if succeeds {
     if result is some(rename) { @gives(rename) } else { @was is none }
   }
@@ -137,7 +140,7 @@ fn FieldEntry.rename(self) -> Rename? {
   Rename { name: @name, was }
 }
 
-fn FieldEntry.field(self, vendor: Layout) -> Field {
+fn FieldDefinition.field(self, vendor: Layout) -> Field {
   claim if succeeds { @defines(result, vendor) and not result.applies.is_empty() }
 
   Field {
@@ -149,7 +152,7 @@ fn FieldEntry.field(self, vendor: Layout) -> Field {
 
 // Only the pairs that the layout has count. So a field for paid records never meets a field for
 // tickets, unless tickets can be paid.
-fn FieldEntry.applies(self, vendor: Layout) -> Set<Pair> {
+fn FieldDefinition.applies(self, vendor: Layout) -> Set<Pair> {
   claim if succeeds { not result.is_empty() }
   claim if succeeds {
     every pair: Pair { result.has(pair) == @chooses(pair, vendor) }

@@ -20,10 +20,10 @@ pub data Layout { pairs: Set<Pair>, columns: List<Column> }
 // Every record and every line of an export has these, besides its custom fields.
 pub const fixed_columns: List<Text> = ["id", "kind", "status"]
 
-pub data ColumnEntry { name: Name, type_name: TypeName, width: Width? }
-pub ColumnEntry is Json { type_name as "type" }
+pub data ColumnDefinition { name: Name, type_name: TypeName, width: Width? }
+pub ColumnDefinition is Json { type_name as "type" }
 
-data LayoutFile is Json { kinds: Map<Text, List<Text>>, columns: List<ColumnEntry> }
+data LayoutFile is Json { kinds: Map<Text, List<Text>>, columns: List<ColumnDefinition> }
 
 pub fn Layout.parse(source: [u8]) -> Layout {
   file = json.decode_strict<LayoutFile>(source) catch e { fail Refusal { message: "{e}" } }
@@ -57,7 +57,7 @@ pub fn pairs_of(statuses_by_kind: Map<Text, List<Text>>) -> Set<Pair> {
   pairs
 }
 
-pub spec fn ColumnEntry.defines(self, column: Column) -> Bool {
+pub spec fn ColumnDefinition.defines(self, column: Column) -> Bool {
   column.name == @name
     and column.shape.type_name() == @type_name
     and column.shape.declared_width() == @width
@@ -67,16 +67,17 @@ pub spec fn has_distinct_names(columns: [Column]) -> Bool {
   every i in 0..columns.size, j in 0..i { columns[i].name != columns[j].name }
 }
 
-pub fn columns_of(entries: [ColumnEntry]) -> List<Column> {
+pub fn columns_of(definitions: [ColumnDefinition]) -> List<Column> {
   claim if succeeds { has_distinct_names(result) }
   claim if succeeds {
-    result.size == entries.size and every at, entry in entries { entry.defines(result[at]) }
+    result.size == definitions.size
+      and every at, definition in definitions { definition.defines(result[at]) }
   }
 
-  check_names("column", entries.map(entry => entry.name))
-  entries.map(entry => Column {
-    name: entry.name,
-    shape: shape_of("column {entry.name}", entry.type_name, entry.width),
+  check_names("column", definitions.map(definition => definition.name))
+  definitions.map(definition => Column {
+    name: definition.name,
+    shape: shape_of("column {definition.name}", definition.type_name, definition.width),
   })
 }
 

@@ -7,19 +7,19 @@ import ./refusal { Refusal }
 import ./shapes { Shape, TypeName, Width }
 
 // Go may write an empty list or map as null, which is none here.
-data MapFile { columns: List<ColumnEntry>, fields: List<FieldEntry>? }
+data MapFile { columns: List<SavedColumn>, fields: List<SavedEntry>? }
 MapFile is Json { is_saved = true }
 
 // Go lets a date or a flag have any width, which means nothing.
-data ColumnEntry { name: Name, type_name: TypeName, width: Int? }
-ColumnEntry is Json { type_name as "type" }
+data SavedColumn { name: Name, type_name: TypeName, width: Int? }
+SavedColumn is Json { type_name as "type" }
 
 type StatusesByKind = Map<Text, List<Text>?>
 
 // `applies` and `reserved` list statuses by kind. The Go module skips `reserved`, which is where
 // the field applied in an earlier map but doesn't now, and `formerly`, which is what earlier maps
 // called it. With no width, it's as wide as its column.
-data FieldEntry {
+data SavedEntry {
   name: Name,
   type_name: TypeName,
   width: Int?,
@@ -29,7 +29,7 @@ data FieldEntry {
   formerly: List<Name>?,
 }
 
-FieldEntry is Json { type_name as "type" }
+SavedEntry is Json { type_name as "type" }
 
 // The members that may be null, but not missing, which a MapFile can't tell apart.
 data NeededMembers is Json { fields: List<NeededFieldMembers>?? }
@@ -43,18 +43,18 @@ pub spec fn is_file_of(text: [u8], map: ColumnMap) -> Bool {
 }
 
 spec fn MapFile.lists(self, map: ColumnMap) -> Bool {
-  entries = @fields else []
+  saved_entries = @fields else []
   @columns.size == map.columns.size
-    and entries.size == map.placements.size
-    and (every at, entry in @columns { entry.defines(map.columns[at]) })
-    and every at, entry in entries { entry.defines(map.placements[at], map.columns) }
+    and saved_entries.size == map.placements.size
+    and (every at, saved in @columns { saved.defines(map.columns[at]) })
+    and every at, saved in saved_entries { saved.defines(map.placements[at], map.columns) }
 }
 
-spec fn ColumnEntry.defines(self, column: Column) -> Bool {
+spec fn SavedColumn.defines(self, column: Column) -> Bool {
   column.name == @name and is_shape(column.shape, @type_name, @width)
 }
 
-spec fn FieldEntry.defines(self, placement: Placement, columns: [Column]) -> Bool {
+spec fn SavedEntry.defines(self, placement: Placement, columns: [Column]) -> Bool {
   placement.field.name == @name
     and placement.former_names == (@formerly else [])
     and columns.get(placement.column) is some(column)
@@ -66,7 +66,7 @@ spec fn FieldEntry.defines(self, placement: Placement, columns: [Column]) -> Boo
     }
 }
 
-spec fn FieldEntry.holds(self, pair: Pair) -> Bool {
+spec fn SavedEntry.holds(self, pair: Pair) -> Bool {
   is_listed(pair, @applies) or is_listed(pair, @reserved)
 }
 
@@ -82,12 +82,12 @@ spec fn is_listed(pair: Pair, listed: StatusesByKind?) -> Bool {
 
 // It has no null, and a width just where the type has one.
 spec fn MapFile.is_in_todays_form(self) -> Bool {
-  (every entry in @columns { (entry.width is not none) == entry.type_name.has_width() })
-    and @fields is some(entries)
-    and every entry in entries { entry.is_in_todays_form() }
+  (every saved in @columns { (saved.width is not none) == saved.type_name.has_width() })
+    and @fields is some(saved_entries)
+    and every saved in saved_entries { saved.is_in_todays_form() }
 }
 
-spec fn FieldEntry.is_in_todays_form(self) -> Bool {
+spec fn SavedEntry.is_in_todays_form(self) -> Bool {
   (@width is not none) == @type_name.has_width()
     and @applies is some(applies)
     and has_no_null(applies)
@@ -105,23 +105,23 @@ pub fn encode(map: ColumnMap) -> Text {
   }
 
   file = MapFile {
-    columns: map.columns.map(column => ColumnEntry {
+    columns: map.columns.map(column => SavedColumn {
       name: column.name,
       type_name: column.shape.type_name(),
       width: column.shape.declared_width(),
     }),
-    fields: map.placements.map(placement => FieldEntry.of(placement, map.columns)),
+    fields: map.placements.map(placement => SavedEntry.of(placement, map.columns)),
   }
 
   json.pretty(json.encode(file)) + "\n"
 }
 
-fn FieldEntry.of(placement: Placement, columns: [Column]) -> FieldEntry {
+fn SavedEntry.of(placement: Placement, columns: [Column]) -> SavedEntry {
   claim result.defines(placement, columns) and result.is_in_todays_form()
 
   field = placement.field
   reserved = placement.held.difference(field.applies)
-  FieldEntry {
+  SavedEntry {
     name: field.name,
     type_name: field.shape.type_name(),
     width: field.shape.declared_width(),
@@ -166,32 +166,34 @@ fn pairs_of(listed: StatusesByKind?) -> Set<Pair> {
 
 pub fn parse(source: [u8]) -> ColumnMap {
   claim if succeeds { is_file_of(source, result) }
-  claim every saved: ColumnMap {
-    if succeeds and is_file_of(source, saved) { is_same(result, saved) }
+  claim every other: ColumnMap {
+    if succeeds and is_file_of(source, other) { is_same(result, other) }
   }
 
   file = json.decode_saved<MapFile>(source) catch e { fail Refusal { message: "{e}" } }
   check_needed_members(source)
-  entries = file.fields else []
+  saved_entries = file.fields else []
   columns = columns_of(file.columns)
   var map = ColumnMap(columns)
-  for at, entry in entries {
+  for at, saved in saved_entries {
     invariant map.placements.size == at and map.columns == columns
-    invariant every done, placement in map.placements { entries[done].defines(placement, columns) }
+    invariant every done, placement in map.placements {
+      saved_entries[done].defines(placement, columns)
+    }
 
-    map.place(entry.placement(columns))
+    map.place(saved.placement(columns))
   }
 
-  prove every saved: ColumnMap {
-    if is_file_of(source, saved) { file.lists(saved) }
+  prove every other: ColumnMap {
+    if is_file_of(source, other) { file.lists(other) }
   } by {
-    means_one_file(source, file, saved)
+    means_one_file(source, file, other)
   }
 
-  prove every saved: ColumnMap {
-    if file.lists(saved) { is_same(map, saved) }
+  prove every other: ColumnMap {
+    if file.lists(other) { is_same(map, other) }
   } by {
-    lists_one_map(file, map, saved)
+    lists_one_map(file, map, other)
   }
 
   map
@@ -203,8 +205,8 @@ fn check_needed_members(source: [u8]) {
 }
 
 // The next run loads the map that this one saved, and so knows all that was published.
-pub proof fn loads_as_saved(saved: ColumnMap) {
-  claim if parse(encode(saved)) returns loaded { is_same(loaded, saved) }
+pub proof fn loads_as_saved(map: ColumnMap) {
+  claim if parse(encode(map)) returns loaded { is_same(loaded, map) }
 }
 
 spec fn is_same(a: ColumnMap, b: ColumnMap) -> Bool {
@@ -227,20 +229,21 @@ proof fn lists_one_map(file: MapFile, a: ColumnMap, b: ColumnMap) {
   prove every at, placement in a.placements { placement.held == b.placements[at].held }
 }
 
-fn columns_of(entries: [ColumnEntry]) -> List<Column> {
+fn columns_of(saved_columns: [SavedColumn]) -> List<Column> {
   claim if succeeds { layout.has_distinct_names(result) }
   claim if succeeds {
-    result.size == entries.size and every at, entry in entries { entry.defines(result[at]) }
+    result.size == saved_columns.size
+      and every at, saved in saved_columns { saved.defines(result[at]) }
   }
 
-  layout.columns_of(entries.map(entry => layout.ColumnEntry {
-    name: entry.name,
-    type_name: entry.type_name,
-    width: width_of("column {entry.name}", entry.type_name, entry.width),
+  layout.columns_of(saved_columns.map(saved => layout.ColumnDefinition {
+    name: saved.name,
+    type_name: saved.type_name,
+    width: width_of("column {saved.name}", saved.type_name, saved.width),
   }))
 }
 
-fn FieldEntry.placement(self, columns: [Column]) -> Placement {
+fn SavedEntry.placement(self, columns: [Column]) -> Placement {
   claim if succeeds { @defines(result, columns) }
 
   column = columns.find_where(each => each.name == @column)

@@ -1,7 +1,7 @@
 // The Go module's reader, which is the one that clients use. old_reader.go answers the port.
 import glue
 
-// A field that isn't applicable has no entry in `values`.
+// A field that isn't applicable isn't in `values`.
 pub data Reading { id: Text, kind: Text, status: Text, values: Map<Text, Text> }
 
 pub foreign type Reader

@@ -116,14 +116,14 @@ test "whatever map the old writer makes, it's read as the old writer meant it" (
   (made, map) = (json.decode<GoMap>(legacy.map_json), map_file.parse(legacy.map_json))
 
   expect map.placements.size == types.size
-  for at, entry in made.fields {
+  for at, go_field in made.fields {
     placement = map.placements[at]
     column = made.columns[placement.column]
-    expect placement.field.name == entry.name and column.name == entry.column
-    expect placement.field.shape.type_name() == entry.type_name
-    if has_width(entry.type_name) {
+    expect placement.field.name == go_field.name and column.name == go_field.column
+    expect placement.field.shape.type_name() == go_field.type_name
+    if has_width(go_field.type_name) {
       expect placement.field.shape.width()
-        == if entry.width == 0 { column.width } else { entry.width }
+        == if go_field.width == 0 { column.width } else { go_field.width }
     }
   }
 
@@ -143,5 +143,5 @@ test "whatever map the old writer makes, it's read as the old writer meant it" (
   expect not saved.contains("null")
   resaved = json.decode<GoMap>(saved)
   expect resaved.columns.all(column => (column.width != 0) == has_width(column.type_name))
-  expect resaved.fields.all(entry => (entry.width != 0) == has_width(entry.type_name))
+  expect resaved.fields.all(each => (each.width != 0) == has_width(each.type_name))
 }

@@ -4,8 +4,8 @@ import ./fields { Field }
 import ./layout { Layout, Pair }
 import ./refusal { Refusal }
 
-// `values` has an entry for each field that applies, which is empty if the field is blank. A field
-// that isn't applicable has no entry.
+// `values` has the value of each field that applies, which is empty if the field is blank. A field
+// that isn't applicable isn't in it.
 pub data Record { id: Text, pair: Pair, values: Map<Text, Text> }
 
 // The text is parsed each time that it's used, since records take far more memory than their CSV.
@@ -62,7 +62,7 @@ fn find_column(header: [Text], name: Str) -> Size {
   header.find_where(each => each == name) else fail Refusal { message: "there's no column {name}" }
 }
 
-// A field that applies has its cell as it is, and one that doesn't has no entry and lost nothing.
+// A field that applies has its cell as it is, and one that doesn't has no value and lost nothing.
 spec fn has_cell(values: Map<Text, Text>, pair: Pair, field: Field, cell: Str) -> Bool {
   if field.applies.has(pair) {
     values.get(field.name) == cell and field.shape.allows(cell)

@@ -11,13 +11,13 @@ import ./renaming
 import ./report
 import ./samples { columns, random_shape, random_pairs, pairs_in }
 
-data Entry { name: Text, column: Size }
+data ModelEntry { name: Text, column: Size }
 
 // `owners` says whose each column is on each pair, in use or reserved. `heirs` has each name
 // that a field has given up, with what that field is called now.
 data Model {
   columns: List<Column>,
-  entries: List<Entry> = [],
+  entries: List<ModelEntry> = [],
   owners: Map<(Size, Pair), Text> = Map(),
   heirs: Map<Text, Text> = Map(),
 }
@@ -75,7 +75,7 @@ fn Model.blocked(self, field: Field) -> List<Pair> {
 }
 
 fn Model.give(edit self, field: Field, column: Size, pairs: [Pair]) {
-  @entries.push_unique(Entry { name: field.name, column })
+  @entries.push_unique(ModelEntry { name: field.name, column })
   for pair in pairs { @owners[(column, pair)] = field.name }
 }
 
@@ -105,7 +105,8 @@ fn Model.next(self, wanted: [Field], may_split: Bool) -> Model? {
       }
 
       for column in 0..@columns.size {
-        if @entries.has(Entry { name: field.name, column }) and model.is_free(field, column, pair) {
+        if @entries.has(ModelEntry { name: field.name, column })
+            and model.is_free(field, column, pair) {
           model.give(field, column, [pair])
           break
         }
@@ -149,7 +150,7 @@ fn Model.as_map(self, wanted: [Field]) -> ColumnMap {
 
 fn listed(pairs: [Pair]) -> Text { pairs.map(pair => "{pair.kind}/{pair.status}").join(", ") }
 
-fn Model.label(self, entry: Entry, wanted: [Field], renames: [Rename], before: Model) -> Text {
+fn Model.label(self, entry: ModelEntry, wanted: [Field], renames: [Rename], before: Model) -> Text {
   field = wanted.first_where(each => each.name == entry.name) else return "{entry.name} (removed)"
   pairs = field.applies.keys().filter(pair => @column_of(entry.name, pair) == entry.column)
   if pairs.is_empty() { return "{entry.name} (reserved)" }
@@ -158,7 +159,7 @@ fn Model.label(self, entry: Entry, wanted: [Field], renames: [Rename], before: M
   was = rename?.was else entry.name
   "{entry.name}"
     + (if has_several { " [{listed(pairs)}]" } else { "" })
-    + if not before.entries.has(Entry { ..entry, name: was }) {
+    + if not before.entries.has(ModelEntry { ..entry, name: was }) {
       " (new)"
     } else if rename is none {
       ""
