@@ -1,6 +1,6 @@
 // A column map as JSON, in the form that the Go module reads and writes.
 import json { Json }
-import ./column_map { ColumnMap, Placement }
+import ./column_map { ColumnMap, Entry }
 import ./fields { Field }
 import ./layout { Column, Name, Pair }
 import ./refusal { Refusal }
@@ -45,24 +45,24 @@ pub spec fn is_file_of(text: [u8], map: ColumnMap) -> Bool {
 spec fn MapFile.lists(self, map: ColumnMap) -> Bool {
   saved_entries = @fields else []
   @columns.size == map.columns.size
-    and saved_entries.size == map.placements.size
+    and saved_entries.size == map.entries.size
     and (every at, saved in @columns { saved.defines(map.columns[at]) })
-    and every at, saved in saved_entries { saved.defines(map.placements[at], map.columns) }
+    and every at, saved in saved_entries { saved.defines(map.entries[at], map.columns) }
 }
 
 spec fn SavedColumn.defines(self, column: Column) -> Bool {
   column.name == @name and is_shape(column.shape, @type_name, @width)
 }
 
-spec fn SavedEntry.defines(self, placement: Placement, columns: [Column]) -> Bool {
-  placement.field.name == @name
-    and placement.former_names == (@formerly else [])
-    and columns.get(placement.column) is some(column)
+spec fn SavedEntry.defines(self, entry: Entry, columns: [Column]) -> Bool {
+  entry.field.name == @name
+    and entry.former_names == (@formerly else [])
+    and columns.get(entry.column) is some(column)
     and column.name == @column
-    and is_shape(placement.field.shape, @type_name, @width else column.shape.width())
+    and is_shape(entry.field.shape, @type_name, @width else column.shape.width())
     and every pair: Pair {
-      placement.field.applies.has(pair) == is_listed(pair, @applies)
-        and placement.held.has(pair) == @holds(pair)
+      entry.field.applies.has(pair) == is_listed(pair, @applies)
+        and entry.held.has(pair) == @holds(pair)
     }
 }
 
@@ -110,25 +110,25 @@ pub fn encode(map: ColumnMap) -> Text {
       type_name: column.shape.type_name(),
       width: column.shape.declared_width(),
     }),
-    fields: map.placements.map(placement => SavedEntry.of(placement, map.columns)),
+    fields: map.entries.map(entry => SavedEntry.of(entry, map.columns)),
   }
 
   json.pretty(json.encode(file)) + "\n"
 }
 
-fn SavedEntry.of(placement: Placement, columns: [Column]) -> SavedEntry {
-  claim result.defines(placement, columns) and result.is_in_todays_form()
+fn SavedEntry.of(entry: Entry, columns: [Column]) -> SavedEntry {
+  claim result.defines(entry, columns) and result.is_in_todays_form()
 
-  field = placement.field
-  reserved = placement.held.difference(field.applies)
+  field = entry.field
+  reserved = entry.held.difference(field.applies)
   SavedEntry {
     name: field.name,
     type_name: field.shape.type_name(),
     width: field.shape.declared_width(),
-    column: columns[placement.column].name,
+    column: columns[entry.column].name,
     applies: statuses_by_kind(field.applies),
     reserved: if reserved.is_empty() { none } else { statuses_by_kind(reserved) },
-    formerly: if placement.former_names.is_empty() { none } else { placement.former_names },
+    formerly: if entry.former_names.is_empty() { none } else { entry.former_names },
   }
 }
 
@@ -176,12 +176,10 @@ pub fn parse(source: [u8]) -> ColumnMap {
   columns = columns_of(file.columns)
   var map = ColumnMap(columns)
   for at, saved in saved_entries {
-    invariant map.placements.size == at and map.columns == columns
-    invariant every done, placement in map.placements {
-      saved_entries[done].defines(placement, columns)
-    }
+    invariant map.entries.size == at and map.columns == columns
+    invariant every done, entry in map.entries { saved_entries[done].defines(entry, columns) }
 
-    map.place(saved.placement(columns))
+    map.place(saved.entry(columns))
   }
 
   prove every other: ColumnMap {
@@ -210,7 +208,7 @@ pub proof fn loads_as_saved(map: ColumnMap) {
 }
 
 spec fn is_same(a: ColumnMap, b: ColumnMap) -> Bool {
-  a.columns == b.columns and a.placements == b.placements
+  a.columns == b.columns and a.entries == b.entries
 }
 
 proof fn means_one_file(source: [u8], file: MapFile, map: ColumnMap) {
@@ -226,7 +224,7 @@ proof fn lists_one_map(file: MapFile, a: ColumnMap, b: ColumnMap) {
   require file.lists(a) and file.lists(b) and layout.has_distinct_names(a.columns)
   claim is_same(a, b)
 
-  prove every at, placement in a.placements { placement.held == b.placements[at].held }
+  prove every at, entry in a.entries { entry.held == b.entries[at].held }
 }
 
 fn columns_of(saved_columns: [SavedColumn]) -> List<Column> {
@@ -243,7 +241,7 @@ fn columns_of(saved_columns: [SavedColumn]) -> List<Column> {
   }))
 }
 
-fn SavedEntry.placement(self, columns: [Column]) -> Placement {
+fn SavedEntry.entry(self, columns: [Column]) -> Entry {
   claim if succeeds { @defines(result, columns) }
 
   column = columns.find_where(each => each.name == @column)
@@ -254,7 +252,7 @@ fn SavedEntry.placement(self, columns: [Column]) -> Placement {
   applies = pairs_of(@applies)
   held = applies.union(pairs_of(@reserved))
   field = Field { name: @name, shape, applies }
-  Placement { field, column, held, former_names: @formerly else [] }
+  Entry { field, column, held, former_names: @formerly else [] }
 }
 
 // Drops a date's or a flag's width.

@@ -9,25 +9,25 @@ const old_map = `{"columns":[{"name":"C0","type":"text","width":10},{"name":"C1"
 test "the old writer's map is read, and written again with the same members" {
   map = parse(old_map)
   expect map.columns == columns([:text(10), :date])
-  expect map.placements
-    == [Placement(field("po", "order"), 0), Placement(field("due", "order order/sent", :date), 1)]
+  expect map.entries
+    == [Entry(field("po", "order"), 0), Entry(field("due", "order order/sent", :date), 1)]
   expect encode(map) == json.pretty(old_map) + "\n"
 }
 
 test "what a narrowed or removed field holds is saved" {
   var map = ColumnMap(columns([:text(10)]))
-  map.place(Placement { field: field("po", "order"), column: 0, held: pairs_in("order quote") })
-  map.place(Placement { field: field("gone", ""), column: 0, held: pairs_in("ticket") })
-  expect parse(encode(map)).placements == map.placements
+  map.place(Entry { field: field("po", "order"), column: 0, held: pairs_in("order quote") })
+  map.place(Entry { field: field("gone", ""), column: 0, held: pairs_in("ticket") })
+  expect parse(encode(map)).entries == map.entries
 }
 
 test "each of a split field's entries is saved with what it uses and reserves" {
   map = ColumnMap.of(columns([:text(10), :text(10)]), [
-    Placement { field: field("po", "order"), column: 1, held: pairs_in("order quote") },
-    Placement { field: field("po", ""), column: 0, held: pairs_in("ticket") },
+    Entry { field: field("po", "order"), column: 1, held: pairs_in("order quote") },
+    Entry { field: field("po", ""), column: 0, held: pairs_in("ticket") },
   ])
 
-  expect parse(encode(map)).placements == map.placements
+  expect parse(encode(map)).entries == map.entries
   expect parse(encode(map).replace("ticket", each("order", "quote"))) fails Refusal { .. }
   expect parse(encode(map).replace(`"column": "C0"`, `"column": "C1"`)) fails Refusal {
     message: "field po: it's in the map twice",
@@ -36,7 +36,7 @@ test "each of a split field's entries is saved with what it uses and reserves" {
 
 test "an entry's former names are saved" {
   renamed = old_map.replace(`["open"]}`, `["open"]},"formerly":["ref","po_number"]`)
-  expect parse(renamed).placements.map(entry => entry.former_names) == [["ref", "po_number"], []]
+  expect parse(renamed).entries.map(entry => entry.former_names) == [["ref", "po_number"], []]
   expect encode(parse(renamed)) == json.pretty(renamed) + "\n"
 }
 
@@ -51,7 +51,7 @@ test "a saved map loads, whatever its names" (
 ) {
   if layout.fixed_columns.has(column) { return }  // A layout can't have such a column.
   var map = ColumnMap([Column { name: column, shape }])
-  map.place(Placement {
+  map.place(Entry {
     field: Field { name, shape, applies },
     column: 0,
     held: applies.union(reserved),
@@ -59,7 +59,7 @@ test "a saved map loads, whatever its names" (
   })
 
   loaded = parse(encode(map))
-  expect loaded.columns == map.columns and loaded.placements == map.placements
+  expect loaded.columns == map.columns and loaded.entries == map.entries
 }
 
 test "a map that was edited to break a rule is refused" {
@@ -75,8 +75,8 @@ test "a map that was edited to break a rule is refused" {
 test "deleting what a field has reserved frees that place" {
   narrowed = old_map.replace(`["open"]}`, `["open"]},"reserved":{"quote":["open"]}`)
   var held = parse(narrowed), freed = parse(old_map)
-  expect held.place(Placement(field("memo", "quote"), 0)) fails Refusal { .. }
-  expect freed.place(Placement(field("memo", "quote"), 0)) succeeds
+  expect held.place(Entry(field("memo", "quote"), 0)) fails Refusal { .. }
+  expect freed.place(Entry(field("memo", "quote"), 0)) succeeds
 }
 
 test "a member that a save would lose is refused" {
@@ -111,5 +111,5 @@ test "a damaged map is refused, or else reads back as it was understood" (at: u1
   var source = copy old_map.bytes
   source[Int(at) % source.size] = byte
   map = parse(source) catch _ { return }
-  expect parse(encode(map)).placements == map.placements
+  expect parse(encode(map)).entries == map.entries
 }

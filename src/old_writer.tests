@@ -44,7 +44,7 @@ test "given the old writer's map, the export is the same byte for byte" (
   // Left to itself, the planner puts both fields in the last column.
   afresh = planner.plan(ColumnMap([]), vendor.columns, wanted).map
   legacy = OldWriter.write(map_file.encode(afresh), readings)
-  expect map_file.parse(legacy.map_json).placements.map(placement => placement.column) == [0, 2]
+  expect map_file.parse(legacy.map_json).entries.map(entry => entry.column) == [0, 2]
 
   kept = planner.plan(map_file.parse(legacy.map_json), vendor.columns, wanted).map
   expect writer.write(kept, source) == legacy.contents
@@ -115,28 +115,27 @@ test "whatever map the old writer makes, it's read as the old writer meant it" (
   legacy = OldWriter.write(json.encode(random_go_map(edit rng, types, stray)), blanks)
   (made, map) = (json.decode<GoMap>(legacy.map_json), map_file.parse(legacy.map_json))
 
-  expect map.placements.size == types.size
+  expect map.entries.size == types.size
   for at, go_field in made.fields {
-    placement = map.placements[at]
-    column = made.columns[placement.column]
-    expect placement.field.name == go_field.name and column.name == go_field.column
-    expect placement.field.shape.type_name() == go_field.type_name
+    entry = map.entries[at]
+    column = made.columns[entry.column]
+    expect entry.field.name == go_field.name and column.name == go_field.column
+    expect entry.field.shape.type_name() == go_field.type_name
     if has_width(go_field.type_name) {
-      expect placement.field.shape.width()
+      expect entry.field.shape.width()
         == if go_field.width == 0 { column.width } else { go_field.width }
     }
   }
 
   // The old export is blank just where a field applies.
   vendor = Layout { pairs: pairs_in("order ticket note"), columns: map.columns }
-  wanted =
-    map.placements.map(placement => placement.field).filter(each => not each.applies.is_empty())
+  wanted = map.entries.map(entry => entry.field).filter(each => not each.applies.is_empty())
   text = "id,kind,status"
     + wanted.map(each => ",{each.name}").join("")
     + "\n"
     + Kind.all.map(kind => "1,{kind.name},open" + ",".repeat(wanted.size) + "\n").join("")
   kept = planner.plan(map, vendor.columns, wanted).map
-  expect kept.placements == map.placements
+  expect kept.entries == map.entries
   expect writer.write(kept, Records { text, vendor, wanted }) == legacy.contents
 
   saved = map_file.encode(kept)

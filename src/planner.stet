@@ -1,5 +1,5 @@
 // Decides which column each field goes in, and which fields won't fit.
-import ./column_map { ColumnMap, Placement, extends }
+import ./column_map { ColumnMap, Entry, extends }
 import ./crowding
 import ./fields { Field }
 import ./layout { Column, Pair }
@@ -58,18 +58,18 @@ pub fn plan(
   // The map has the columns and the fields as they're defined now.
   claim if succeeds {
     result.map.columns == columns
-      and every placement in result.map.placements { published.is_current(placement, wanted) }
+      and every entry in result.map.entries { published.is_current(entry, wanted) }
   }
 
   // A field that's placed has a column on each of its pairs.
   claim if succeeds {
-    every field in wanted { published.is_complete(field, result.map.placements) }
+    every field in wanted { published.is_complete(field, result.map.entries) }
   }
 
   // Unless it may split, the only new entries are of whole new fields.
   claim if succeeds and not may_split {
-    every at in previous.placements.size..result.map.placements.size {
-      entry = result.map.placements[at]
+    every at in previous.entries.size..result.map.entries.size {
+      entry = result.map.entries[at]
       not previous.has(entry.field.name) and any field in wanted { identical(entry.field, field) }
     }
   }
@@ -87,7 +87,7 @@ pub fn plan(
 
   // Two fields that the fields file lets meet on a pair are never in one column there.
   claim if succeeds {
-    every a in wanted, b in wanted, of_a in result.map.placements, of_b in result.map.placements {
+    every a in wanted, b in wanted, of_a in result.map.entries, of_b in result.map.entries {
       if of_a.field.name == a.name and of_b.field.name == b.name and of_a.column == of_b.column {
         a.name == b.name or not of_a.field.applies.has_any(of_b.field.applies)
       }
@@ -106,11 +106,11 @@ pub fn plan(
   whole = place_whole(kept, wanted, effort)
   if not may_split { return whole }
   split = split_misfits(whole)
-  map = in_order(split.map, previous.placements.size, wanted)
+  map = in_order(split.map, previous.entries.size, wanted)
 
   // Sorting loses no entry, so it frees no column.
-  prove every was in split.map.placements {
-    any entry in map.placements { identical(was, entry) }
+  prove every was in split.map.entries {
+    any entry in map.entries { identical(was, entry) }
   }
 
   Plan { ..split, map }
@@ -118,13 +118,11 @@ pub fn plan(
 
 spec fn Plan.accounts_for(self, wanted: [Field]) -> Bool {
   (every field in wanted { is_accounted_for(field.name, @map, @misfits) })
-    and every misfit in @misfits, placement in @map.placements {
-      misfit.field.name != placement.field.name
-    }
+    and every misfit in @misfits, entry in @map.entries { misfit.field.name != entry.field.name }
 }
 
 spec fn is_accounted_for(name: Str, map: ColumnMap, misfits: [Misfit]) -> Bool {
-  map.placements.any(placement => placement.field.name == name)
+  map.entries.any(entry => entry.field.name == name)
     or misfits.any(misfit => misfit.field.name == name)
 }
 
@@ -145,8 +143,8 @@ fn place_whole(kept: ColumnMap, wanted: [Field], effort: Effort) -> Plan {
     any field in wanted { identical(misfit.field, field) }
   }
 
-  claim every at in kept.placements.size..result.map.placements.size {
-    entry = result.map.placements[at]
+  claim every at in kept.entries.size..result.map.entries.size {
+    entry = result.map.entries[at]
     not kept.has(entry.field.name) and any field in wanted { is_whole(entry, field) }
   }
 
@@ -159,7 +157,7 @@ fn place_whole(kept: ColumnMap, wanted: [Field], effort: Effort) -> Plan {
     invariant every next in unplaced[at..] { not is_accounted_for(next.name, map, misfits) }
 
     match outcomes[at] {
-      :seated(column) => map.place(Placement(field, column)) catch e {
+      :seated(column) => map.place(Entry(field, column)) catch e {
         panic("the search broke a rule: {e.message}")
       }
       :left_out(reason) => misfits.push(Misfit { field, reason })
@@ -169,7 +167,7 @@ fn place_whole(kept: ColumnMap, wanted: [Field], effort: Effort) -> Plan {
   Plan { map, misfits }
 }
 
-spec fn is_whole(entry: Placement, field: Field) -> Bool {
+spec fn is_whole(entry: Entry, field: Field) -> Bool {
   identical(entry.field, field)
     and identical(entry.held, field.applies)
     and entry.former_names.is_empty()
@@ -202,33 +200,33 @@ spec fn are_sorted_out(whole: Plan, tried: [Misfit], map: ColumnMap, left: [Misf
     any each in tried { identical(each.field, misfit.field) }
   })
     and (every each in tried, pair in each.field.applies {
-      column_map.is_held(map.placements, each.field.name, pair)
+      column_map.is_held(map.entries, each.field.name, pair)
         or any misfit in left { misfit.field.name == each.field.name }
     })
-    and every at in whole.map.placements.size..map.placements.size {
-      (any each in tried { splitting.is_part(map.placements[at], each.field) })
-        and every misfit in left { misfit.field.name != map.placements[at].field.name }
+    and every at in whole.map.entries.size..map.entries.size {
+      (any each in tried { splitting.is_part(map.entries[at], each.field) })
+        and every misfit in left { misfit.field.name != map.entries[at].field.name }
     }
 }
 
 // Puts the new entries, which follow the published ones, in the order of their fields.
 fn in_order(map: ColumnMap, published_count: Size, wanted: [Field]) -> ColumnMap {
-  require published_count <= map.placements.size
-  claim result.columns == map.columns and published_count <= result.placements.size
-  claim every at in 0..published_count { identical(result.placements[at], map.placements[at]) }
-  claim every entry in result.placements {
-    any was in map.placements { identical(was, entry) }
+  require published_count <= map.entries.size
+  claim result.columns == map.columns and published_count <= result.entries.size
+  claim every at in 0..published_count { identical(result.entries[at], map.entries[at]) }
+  claim every entry in result.entries {
+    any was in map.entries { identical(was, entry) }
   }
 
-  claim every was in map.placements, field in wanted {
+  claim every was in map.entries, field in wanted {
     if was.field.name == field.name {
-      any entry in result.placements { identical(was, entry) }
+      any entry in result.entries { identical(was, entry) }
     }
   }
 
-  added = map.placements[published_count..]
+  added = map.entries[published_count..]
   sorted = wanted.flat_map(field => added.filter(entry => entry.field.name == field.name))
-  ColumnMap.of(map.columns, map.placements[..published_count] + sorted) catch e {
+  ColumnMap.of(map.columns, map.entries[..published_count] + sorted) catch e {
     panic("a map's rules don't depend on its order: {e.message}")
   }
 }
@@ -284,8 +282,8 @@ pub proof fn splitting_spoils_nothing(
   require fields.has_distinct_names(wanted) and fields.each_applies(wanted)
   claim if plan(previous, columns, wanted, effort, may_split: false) returns whole {
     if plan(previous, columns, wanted, effort, may_split: true) returns split {
-      every entry in whole.map.placements {
-        any same in split.map.placements { identical(same, entry) }
+      every entry in whole.map.entries {
+        any same in split.map.entries { identical(same, entry) }
       }
     }
   }

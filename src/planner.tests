@@ -5,7 +5,7 @@ fn first_plan(shapes: [Shape], wanted: [Field]) -> Plan {
   plan(ColumnMap([]), columns(shapes), wanted)
 }
 
-fn Plan.positions(self) -> List<Size> { @map.placements.map(placement => placement.column) }
+fn Plan.positions(self) -> List<Size> { @map.entries.map(entry => entry.column) }
 fn Plan.reasons(self) -> List<Reason> { @misfits.map(misfit => misfit.reason) }
 
 test "fields share a column if their kinds or their statuses differ" {
@@ -28,7 +28,7 @@ test "a published field isn't moved, even for an earlier field that would then f
   before = first_plan(shapes, [field("due", "order", :date)]).map
   after =
     plan(before, columns(shapes + [:date]), [field("po", "order"), field("due", "order", :date)])
-  expect after.map.placements == before.placements and after.reasons() == [:held]
+  expect after.map.entries == before.entries and after.reasons() == [:held]
 }
 
 test "a removed field's column is reused only for records that it never applied to" {
@@ -48,8 +48,8 @@ test "a published field is split before a new one is placed, though its entry co
   ]
 
   after = plan(before, columns([:text(10), :text(10)]), wanted, may_split: true)
-  expect after.map.placements
-    == before.placements + [Placement(wanted[0], 0), Placement(field("po", "ticket"), 1)]
+  expect after.map.entries
+    == before.entries + [Entry(wanted[0], 0), Entry(field("po", "ticket"), 1)]
   expect after.misfits == [Misfit { field: wanted[1], reason: :held }]
 }
 

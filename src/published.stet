@@ -1,5 +1,5 @@
 // What a new map owes to the one that a client already has.
-import ./column_map { ColumnMap, Placement, are_apart, extends, is_held }
+import ./column_map { ColumnMap, Entry, are_apart, extends, is_held }
 import ./fields { Field }
 import ./layout { Column, Pair }
 import ./refusal { Refusal }
@@ -9,15 +9,15 @@ import ./splitting
 // wherever it did.
 pub spec fn is_kept(published: ColumnMap, next: ColumnMap) -> Bool {
   has_same_start(published.columns, next.columns)
-    and published.placements.size <= next.placements.size
-    and every at, was in published.placements { stays(was, next.placements[at]) }
+    and published.entries.size <= next.entries.size
+    and every at, was in published.entries { stays(was, next.entries[at]) }
 }
 
 spec fn has_same_start(published: [Column], next: [Column]) -> Bool {
   published.size <= next.size and every at, column in published { next[at].name == column.name }
 }
 
-spec fn stays(was: Placement, now: Placement) -> Bool {
+spec fn stays(was: Entry, now: Entry) -> Bool {
   now.field.name == was.field.name
     and now.former_names == was.former_names
     and now.column == was.column
@@ -26,28 +26,27 @@ spec fn stays(was: Placement, now: Placement) -> Bool {
 
 // Each entry that has been added is for one of these fields, and has had no other name.
 pub spec fn adds_only(wanted: [Field], published: ColumnMap, next: ColumnMap) -> Bool {
-  every at in published.placements.size..next.placements.size {
-    entry = next.placements[at]
+  every at in published.entries.size..next.entries.size {
+    entry = next.entries[at]
     entry.former_names.is_empty() and any field in wanted { field.name == entry.field.name }
   }
 }
 
 // An entry is for a field as the fields file has it, on the pairs that the entry holds. If the file
 // has no such field, it applies to nothing.
-pub spec fn is_current(placement: Placement, wanted: [Field]) -> Bool {
-  (placement.field.applies.is_empty() or any field in wanted { field.name == placement.field.name })
+pub spec fn is_current(entry: Entry, wanted: [Field]) -> Bool {
+  (entry.field.applies.is_empty() or any field in wanted { field.name == entry.field.name })
     and every field in wanted {
-      if field.name == placement.field.name {
-        placement.field.shape == field.shape and every pair: Pair {
-          placement.field.applies.has(pair)
-            == (field.applies.has(pair) and placement.held.has(pair))
+      if field.name == entry.field.name {
+        entry.field.shape == field.shape and every pair: Pair {
+          entry.field.applies.has(pair) == (field.applies.has(pair) and entry.held.has(pair))
         }
       }
     }
 }
 
 // If the map has the field at all, it has a column for it on each of its pairs.
-pub spec fn is_complete(field: Field, entries: [Placement]) -> Bool {
+pub spec fn is_complete(field: Field, entries: [Entry]) -> Bool {
   every entry in entries, pair in field.applies {
     if entry.field.name == field.name { is_held(entries, field.name, pair) }
   }
@@ -57,10 +56,10 @@ pub spec fn is_complete(field: Field, entries: [Placement]) -> Bool {
 // uses, and on each of its new pairs, it has a column of its own that no other field could want.
 pub spec fn can_stay(published: ColumnMap, columns: [Column], wanted: [Field]) -> Bool {
   has_same_start(published.columns, columns)
-    and every was in published.placements, field in wanted, pair in field.applies {
+    and every was in published.entries, field in wanted, pair in field.applies {
       if field.name == was.field.name {
         (if was.held.has(pair) { columns[was.column].shape.can_carry(field.shape) })
-          and (is_held(published.placements, field.name, pair) or any own in published.placements {
+          and (is_held(published.entries, field.name, pair) or any own in published.entries {
             own.field.name == field.name
               and is_clear(field, own.column, pair, published, columns, wanted)
           })
@@ -78,8 +77,8 @@ spec fn is_clear(
   columns: [Column],
   wanted: [Field],
 ) -> Bool {
-  splitting.is_free(field, column, pair, columns, published.placements)
-    and every other in published.placements, now in wanted {
+  splitting.is_free(field, column, pair, columns, published.entries)
+    and every other in published.entries, now in wanted {
       if other.column == column and now.name == other.field.name and now.name != field.name {
         not now.applies.has(pair)
       }
@@ -98,15 +97,15 @@ pub fn carry_over(
   claim if can_stay(published, columns, wanted) { succeeds }
   claim if succeeds { is_kept(published, result) and result.columns == columns }
   claim if succeeds { adds_only(wanted, published, result) }
-  claim if succeeds and not may_split { result.placements.size == published.placements.size }
+  claim if succeeds and not may_split { result.entries.size == published.entries.size }
   claim if succeeds {
-    every entry in result.placements {
+    every entry in result.entries {
       is_current(entry, wanted) and published.has(entry.field.name)
     }
   }
 
   claim if succeeds {
-    every field in wanted { is_complete(field, result.placements) }
+    every field in wanted { is_complete(field, result.entries) }
   }
 
   check_columns(published.columns, columns)
@@ -124,13 +123,13 @@ pub fn carry_over(
 
   kept = current_map(entries, columns, wanted)
   next = with_splits(kept, rests)
-  prove every at, entry in entries { stays(entry, next.placements[at]) }
+  prove every at, entry in entries { stays(entry, next.entries[at]) }
   prove every field in wanted, pair in field.applies {
-    if is_held(entries, field.name, pair) { is_held(next.placements, field.name, pair) }
+    if is_held(entries, field.name, pair) { is_held(next.entries, field.name, pair) }
   }
 
   prove every field in wanted, pair in field.applies {
-    if published.has(field.name) { is_held(next.placements, field.name, pair) }
+    if published.has(field.name) { is_held(next.entries, field.name, pair) }
   }
 
   next
@@ -147,7 +146,7 @@ fn check_columns(published: [Column], columns: [Column]) {
 }
 
 // They're the same entries, and each holds more only where its field now applies and fits.
-spec fn has_grown(was: [Placement], now: [Placement], columns: [Column], wanted: [Field]) -> Bool {
+spec fn has_grown(was: [Entry], now: [Entry], columns: [Column], wanted: [Field]) -> Bool {
   now.size == was.size and every at, entry in was {
     stays(entry, now[at]) and every pair in now[at].held {
       entry.held.has(pair) or any field in wanted { can_take(entry, field, pair, columns) }
@@ -155,26 +154,26 @@ spec fn has_grown(was: [Placement], now: [Placement], columns: [Column], wanted:
   }
 }
 
-spec fn can_take(entry: Placement, field: Field, pair: Pair, columns: [Column]) -> Bool {
+spec fn can_take(entry: Entry, field: Field, pair: Pair, columns: [Column]) -> Bool {
   field.name == entry.field.name
     and field.applies.has(pair)
     and entry.column < columns.size
     and columns[entry.column].shape.can_carry(field.shape)
 }
 
-fn with_new_pairs(published: ColumnMap, columns: [Column], wanted: [Field]) -> List<Placement> {
-  claim has_grown(published.placements, result, columns, wanted) and are_apart(result)
-  claim every field in wanted, own in published.placements, pair in field.applies {
+fn with_new_pairs(published: ColumnMap, columns: [Column], wanted: [Field]) -> List<Entry> {
+  claim has_grown(published.entries, result, columns, wanted) and are_apart(result)
+  claim every field in wanted, own in published.entries, pair in field.applies {
     if own.field.name == field.name
         and is_clear(field, own.column, pair, published, columns, wanted) {
       is_held(result, field.name, pair)
     }
   }
 
-  var entries = copy published.placements
+  var entries = copy published.entries
   for at, field in wanted {
-    invariant has_grown(published.placements, entries, columns, wanted) and are_apart(entries)
-    invariant every done in wanted[..at], own in published.placements, pair in done.applies {
+    invariant has_grown(published.entries, entries, columns, wanted) and are_apart(entries)
+    invariant every done in wanted[..at], own in published.entries, pair in done.applies {
       if own.field.name == done.name
           and is_clear(done, own.column, pair, published, columns, wanted) {
         is_held(entries, done.name, pair)
@@ -188,7 +187,7 @@ fn with_new_pairs(published: ColumnMap, columns: [Column], wanted: [Field]) -> L
 }
 
 // On each pair that's new to it, a field takes the first of its own columns that's free.
-fn take_new_pairs(edit entries: List<Placement>, field: Field, columns: [Column]) {
+fn take_new_pairs(edit entries: List<Entry>, field: Field, columns: [Column]) {
   claim has_grown(old entries, entries, columns, [field])
   claim if are_apart(old entries) { are_apart(entries) }
   claim every own in old entries, pair in field.applies {
@@ -218,7 +217,7 @@ fn take_new_pairs(edit entries: List<Placement>, field: Field, columns: [Column]
 }
 
 // Returns where the field's entries are, in the order of their columns.
-fn positions_of(name: Str, entries: [Placement]) -> List<Size> {
+fn positions_of(name: Str, entries: [Entry]) -> List<Size> {
   claim every at in result { at < entries.size and entries[at].field.name == name }
   claim every at, entry in entries {
     if entry.field.name == name { result.has(at) }
@@ -232,20 +231,20 @@ fn positions_of(name: Str, entries: [Placement]) -> List<Size> {
   positions.sorted_by(at => entries[at].column)
 }
 
-spec fn is_rest_of(rest: Field, field: Field, entries: [Placement]) -> Bool {
+spec fn is_rest_of(rest: Field, field: Field, entries: [Entry]) -> Bool {
   rest.name == field.name and rest.shape == field.shape and every pair: Pair {
     rest.applies.has(pair) == (field.applies.has(pair) and not is_held(entries, field.name, pair))
   }
 }
 
-spec fn holds_every_pair(published: ColumnMap, wanted: [Field], entries: [Placement]) -> Bool {
-  every field in wanted, was in published.placements, pair in field.applies {
+spec fn holds_every_pair(published: ColumnMap, wanted: [Field], entries: [Entry]) -> Bool {
+  every field in wanted, was in published.entries, pair in field.applies {
     if was.field.name == field.name { is_held(entries, field.name, pair) }
   }
 }
 
 // The published fields that still have pairs with no column, each on just those pairs.
-fn unplaced_parts(published: ColumnMap, wanted: [Field], entries: [Placement]) -> List<Field> {
+fn unplaced_parts(published: ColumnMap, wanted: [Field], entries: [Entry]) -> List<Field> {
   claim if holds_every_pair(published, wanted, entries) { result.is_empty() }
   claim every rest in result {
     not rest.applies.is_empty()
@@ -267,7 +266,7 @@ fn unplaced_parts(published: ColumnMap, wanted: [Field], entries: [Placement]) -
 }
 
 // The field on just those of its pairs that none of its entries holds.
-fn unplaced_part(field: Field, entries: [Placement]) -> Field {
+fn unplaced_part(field: Field, entries: [Entry]) -> Field {
   claim is_rest_of(result, field, entries)
 
   var applies = copy field.applies
@@ -279,15 +278,15 @@ fn unplaced_part(field: Field, entries: [Placement]) -> Field {
 }
 
 // Gives each field that has one entry its new pairs there, whether or not they're free.
-fn kept_whole(published: ColumnMap, wanted: [Field]) -> List<Placement> {
-  published.placements.map(was => {
+fn kept_whole(published: ColumnMap, wanted: [Field]) -> List<Entry> {
+  published.entries.map(was => {
     field = wanted.first_where(each => each.name == was.field.name) else return was
     if published.is_split(field.name) { return was }
-    Placement { ..was, held: was.held.union(field.applies) }
+    Entry { ..was, held: was.held.union(field.applies) }
   })
 }
 
-fn current_map(entries: [Placement], columns: [Column], wanted: [Field]) -> ColumnMap {
+fn current_map(entries: [Entry], columns: [Column], wanted: [Field]) -> ColumnMap {
   proved require fields.has_distinct_names(wanted)
   claim if are_apart(entries) and every entry in entries { still_fits(entry, columns, wanted) } {
     succeeds
@@ -295,14 +294,14 @@ fn current_map(entries: [Placement], columns: [Column], wanted: [Field]) -> Colu
 
   claim if succeeds {
     result.columns == columns
-      and result.placements.size == entries.size
-      and every at, entry in entries { is_update_of(result.placements[at], entry, wanted) }
+      and result.entries.size == entries.size
+      and every at, entry in entries { is_update_of(result.entries[at], entry, wanted) }
   }
 
   ColumnMap.of(columns, entries.map(entry => updated(entry, wanted)))
 }
 
-spec fn still_fits(entry: Placement, columns: [Column], wanted: [Field]) -> Bool {
+spec fn still_fits(entry: Entry, columns: [Column], wanted: [Field]) -> Bool {
   entry.column < columns.size and every field in wanted, pair in field.applies {
     if field.name == entry.field.name and entry.held.has(pair) {
       columns[entry.column].shape.can_carry(field.shape)
@@ -314,10 +313,10 @@ fn with_splits(kept: ColumnMap, rests: [Field]) -> ColumnMap {
   claim if rests.is_empty() { succeeds and identical(result, kept) }
   claim if succeeds {
     extends(kept, result)
-      and (every at in kept.placements.size..result.placements.size {
-        any rest in rests { splitting.is_part(result.placements[at], rest) }
+      and (every at in kept.entries.size..result.entries.size {
+        any rest in rests { splitting.is_part(result.entries[at], rest) }
       })
-      and every rest in rests, pair in rest.applies { is_held(result.placements, rest.name, pair) }
+      and every rest in rests, pair in rest.applies { is_held(result.entries, rest.name, pair) }
   }
 
   var map = copy kept
@@ -339,28 +338,28 @@ pub fn reads_old_export(published: ColumnMap, next: ColumnMap) -> Bool {
 }
 
 // It's the same field in the same place, and holds just what it did.
-spec fn is_update_of(now: Placement, was: Placement, wanted: [Field]) -> Bool {
+spec fn is_update_of(now: Entry, was: Entry, wanted: [Field]) -> Bool {
   stays(was, now) and was.held.has_all(now.held) and is_current(now, wanted)
 }
 
-fn updated(entry: Placement, wanted: [Field]) -> Placement {
+fn updated(entry: Entry, wanted: [Field]) -> Entry {
   proved require fields.has_distinct_names(wanted)
   claim is_update_of(result, entry, wanted)
 
   field = wanted.first_where(each => each.name == entry.field.name)
-    else return Placement { ..entry, field: Field { ..entry.field, applies: Set() } }
+    else return Entry { ..entry, field: Field { ..entry.field, applies: Set() } }
 
-  Placement { ..entry, field: Field { ..field, applies: field.applies.intersection(entry.held) } }
+  Entry { ..entry, field: Field { ..field, applies: field.applies.intersection(entry.held) } }
 }
 
 // What holds from one release to the next, in which fields may be renamed as well as kept.
 pub spec fn is_continued(older: ColumnMap, newer: ColumnMap) -> Bool {
   has_same_start(older.columns, newer.columns)
-    and older.placements.size <= newer.placements.size
-    and every at, was in older.placements { continues(was, newer.placements[at]) }
+    and older.entries.size <= newer.entries.size
+    and every at, was in older.entries { continues(was, newer.entries[at]) }
 }
 
-spec fn continues(was: Placement, now: Placement) -> Bool {
+spec fn continues(was: Entry, now: Entry) -> Bool {
   now.column == was.column
     and now.held.has_all(was.held)
     and now.has_had(was.field.name)
@@ -380,9 +379,9 @@ pub proof fn is_kept_for_good(first: ColumnMap, second: ColumnMap, third: Column
 // that no other field has had. So neither map reads a value in the other's export as another's.
 pub proof fn is_never_misread(older: ColumnMap, newer: ColumnMap, pair: Pair) {
   require is_continued(older, newer)
-  claim every was in older.placements, now in newer.placements {
+  claim every was in older.entries, now in newer.entries {
     if was.column == now.column and was.field.applies.has(pair) and now.field.applies.has(pair) {
-      now.has_had(was.field.name) and every other in newer.placements {
+      now.has_had(was.field.name) and every other in newer.entries {
         if other.has_had(was.field.name) { other.field.name == now.field.name }
       }
     }
@@ -392,7 +391,7 @@ pub proof fn is_never_misread(older: ColumnMap, newer: ColumnMap, pair: Pair) {
 // Wherever a field had a column in one release, a later one has it in no other, under any name.
 pub proof fn is_never_moved(older: ColumnMap, newer: ColumnMap, pair: Pair) {
   require is_continued(older, newer)
-  claim every was in older.placements, now in newer.placements {
+  claim every was in older.entries, now in newer.entries {
     if now.has_had(was.field.name) and was.held.has(pair) and now.held.has(pair) {
       was.column == now.column
     }

@@ -10,8 +10,8 @@ import ./writer
 
 fn shared_column() -> ColumnMap {
   var map = ColumnMap(columns([:text(10), :text(20)]))
-  map.place(Placement(field("po", "invoice order"), 0))
-  map.place(Placement(field("queue", "ticket"), 0))
+  map.place(Entry(field("po", "invoice order"), 0))
+  map.place(Entry(field("queue", "ticket"), 0))
   map
 }
 
@@ -20,22 +20,22 @@ fn changed_to(wanted: [Field]) -> ColumnMap {
 }
 
 test "the order of the fields doesn't move them" {
-  expect changed_to([field("queue", "ticket"), field("po", "invoice order")]).placements
-    == shared_column().placements
+  expect changed_to([field("queue", "ticket"), field("po", "invoice order")]).entries
+    == shared_column().entries
 }
 
 test "a field takes its new definition, and keeps holding what it gave up" {
   po = field("po", "invoice quote", :number(8))
-  expect changed_to([po]).placements == [
-    Placement { field: po, column: 0, held: pairs_in("invoice order quote") },
-    Placement { field: field("queue", ""), column: 0, held: pairs_in("ticket") },
+  expect changed_to([po]).entries == [
+    Entry { field: po, column: 0, held: pairs_in("invoice order quote") },
+    Entry { field: field("queue", ""), column: 0, held: pairs_in("ticket") },
   ]
 }
 
 test "a removed field that comes back gets its old column" {
   without = changed_to([])
   again = carry_over(without, without.columns, [field("queue", "ticket")])
-  expect again.find("queue") == Placement(field("queue", "ticket"), 0)
+  expect again.find("queue") == Entry(field("queue", "ticket"), 0)
 }
 
 test "a field isn't moved when it outgrows its column, though another is free" {
@@ -54,39 +54,37 @@ test "a field can't grow into what another has, or once had" {
 // po has C1 for invoices and then C0 for orders. queue has C0 for tickets.
 fn split_po() -> ColumnMap {
   ColumnMap.of(columns([:text(10), :text(20), :text(20)]), [
-    Placement(field("po", "invoice"), 1),
-    Placement(field("po", "order"), 0),
-    Placement(field("queue", "ticket"), 0),
+    Entry(field("po", "invoice"), 1),
+    Entry(field("po", "order"), 0),
+    Entry(field("queue", "ticket"), 0),
   ]) catch e {
     panic("{e.message}")
   }
 }
 
-fn split_changed_to(wanted: [Field]) -> List<Placement> {
-  carry_over(split_po(), split_po().columns, wanted).placements
+fn split_changed_to(wanted: [Field]) -> List<Entry> {
+  carry_over(split_po(), split_po().columns, wanted).entries
 }
 
 test "a split field stays split, and reserves each place that it gives up" {
   expect split_changed_to([field("po", "order invoice"), field("queue", "ticket")])
-    == split_po().placements
+    == split_po().entries
 
   left = each("order", "")
-  expect split_changed_to(if left == "" { [] } else { [field("po", left)] })[..2] == [
-    Placement(field("po", ""), 1).holding("invoice"),
-    Placement(field("po", left), 0).holding("order"),
-  ]
+  expect split_changed_to(if left == "" { [] } else { [field("po", left)] })[..2]
+    == [Entry(field("po", ""), 1).holding("invoice"), Entry(field("po", left), 0).holding("order")]
 }
 
-fn Placement.holding(self, pairs: Str) -> Placement { Placement { ..self, held: pairs_in(pairs) } }
+fn Entry.holding(self, pairs: Str) -> Entry { Entry { ..self, held: pairs_in(pairs) } }
 
 test "on a new pair, a split field takes the first of its columns in the layout that's free" {
   expect split_changed_to([field("po", "invoice order quote ticket")])[..2]
-    == [Placement(field("po", "invoice ticket"), 1), Placement(field("po", "order quote"), 0)]
+    == [Entry(field("po", "invoice ticket"), 1), Entry(field("po", "order quote"), 0)]
 }
 
 test "of two fields that want a new pair in one column, the earlier in the file gets it" {
   (po, queue) = (field("po", "invoice order quote"), field("queue", "ticket quote"))
-  expect split_changed_to([queue, po])[0] == Placement(field("po", "invoice quote"), 1)
+  expect split_changed_to([queue, po])[0] == Entry(field("po", "invoice quote"), 1)
   expect split_changed_to([po, queue]) fails Refusal {
     message: "field queue: none of its columns is free on quote/open, and it takes --split to give "
       + "it another",
@@ -95,8 +93,8 @@ test "of two fields that want a new pair in one column, the earlier in the file 
 
 test "a split field has to fit just the columns that it uses" {
   expect split_changed_to([field("po", "invoice quote", :text(15))])[..2] == [
-    Placement(field("po", "invoice quote", :text(15)), 1),
-    Placement(field("po", "", :text(15)), 0).holding("order"),
+    Entry(field("po", "invoice quote", :text(15)), 1),
+    Entry(field("po", "", :text(15)), 0).holding("order"),
   ]
 
   expect split_changed_to([field("po", "invoice order", :text(15))]) fails Refusal {
@@ -104,8 +102,8 @@ test "a split field has to fit just the columns that it uses" {
   }
 }
 
-fn split_to(wanted: [Field]) -> List<Placement> {
-  carry_over(shared_column(), shared_column().columns, wanted, may_split: true).placements
+fn split_to(wanted: [Field]) -> List<Entry> {
+  carry_over(shared_column(), shared_column().columns, wanted, may_split: true).entries
 }
 
 test "splitting doesn't move a field out of a column that it has outgrown" {
@@ -115,7 +113,7 @@ test "splitting doesn't move a field out of a column that it has outgrown" {
 
   // Here it no longer uses that column.
   po = field("po", "quote", :text(11))
-  expect split_to([po])[2] == Placement(po, 1)
+  expect split_to([po])[2] == Entry(po, 1)
   expect changed_to([po]) fails Refusal {
     message: "field po is text(11), which doesn't fit its column C0, text(10)",
   }
@@ -181,11 +179,11 @@ test "over many releases no field moves, and no map reads one field as another" 
       continue
     }
 
-    for placement in made.map.placements {
+    for entry in made.map.entries {
       // Unless it may be split, a field has the same column on every pair.
-      for pair in placement.held {
-        key = (placement.field.name, if may_split { some(pair) } else { none })
-        expect first_columns.get_or_insert(key, placement.column) == placement.column
+      for pair in entry.held {
+        key = (entry.field.name, if may_split { some(pair) } else { none })
+        expect first_columns.get_or_insert(key, entry.column) == entry.column
       }
     }
 

@@ -1,5 +1,5 @@
 import csv
-import ./column_map { ColumnMap, Placement }
+import ./column_map { ColumnMap, Entry }
 import ./fields { Field }
 import ./layout { Column, Layout, Pair }
 import ./map_file
@@ -12,7 +12,7 @@ fn verify_export(rows: Str, shape: Shape = :text(10), from: Str = "id", to: Str 
   vendor = Layout { pairs: pairs_in("order ticket note"), columns: columns([shape]) }
   wanted = [field("po", "order", shape), field("queue", "ticket", shape)]
   var map = ColumnMap(vendor.columns)
-  for each in wanted { map.place(Placement(each, 0)) }
+  for each in wanted { map.place(Entry(each, 0)) }
   source = Records { text: "id,kind,status,po,queue\n{rows}", vendor, wanted }
   verify(map_file.encode(map), writer.write(map, source).replace(from, to), source, Set())
 }
@@ -48,7 +48,7 @@ test "a column, a field, a kind and a status may have awkward names" (parts: Lis
   vendor = Layout { pairs, columns: [Column { name, shape: :flag }] }
   wanted = [Field { name, shape: :flag, applies: pairs }]
   var map = ColumnMap(vendor.columns), out = csv.Writer.for_programs(',')
-  map.place(Placement(wanted[0], 0))
+  map.place(Entry(wanted[0], 0))
   out.write_row(["id", "kind", "status", name])
   out.write_row(["", name, name, "Y"])
 

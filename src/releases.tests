@@ -2,7 +2,7 @@
 // and split. The model goes one pair at a time, and asks the planner only where whole new fields
 // go.
 import random { Rng }
-import ./column_map { ColumnMap, Placement }
+import ./column_map { ColumnMap, Entry }
 import ./fields { Field, Rename }
 import ./layout { Column, Pair }
 import ./map_file
@@ -122,8 +122,8 @@ fn Model.next(self, wanted: [Field], may_split: Bool) -> Model? {
 
   whole = planner.plan(model.as_map(wanted), @columns, wanted).map
   for field in wanted {
-    if not @knows(field.name) and whole.find(field.name) is some(placement) {
-      model.give(field, placement.column, field.applies.keys())
+    if not @knows(field.name) and whole.find(field.name) is some(entry) {
+      model.give(field, entry.column, field.applies.keys())
     }
   }
 
@@ -144,7 +144,7 @@ fn Model.as_map(self, wanted: [Field]) -> ColumnMap {
       else Field { name: entry.name, shape: :flag, applies: Set() }
     held = pairs_in(random_pairs).filter(pair => @column_of(entry.name, pair) == entry.column)
     applies = field.applies.filter(pair => held.has(pair))
-    Placement { field: Field { ..field, applies }, column: entry.column, held }
+    Entry { field: Field { ..field, applies }, column: entry.column, held }
   }))
 }
 
@@ -252,7 +252,7 @@ fn try_plan(
 }
 
 fn places(map: ColumnMap) -> Set<(Text, Size, Pair, Bool)> {
-  Set.of(map.placements.flat_map(entry => {
+  Set.of(map.entries.flat_map(entry => {
     entry.held.map(pair => (entry.field.name, entry.column, pair, entry.field.applies.has(pair)))
   }))
 }
@@ -288,7 +288,7 @@ fn expect_releases_match(seed: u64, has_renames: Bool) {
 
     // Allowing splits never moves or leaves out a field.
     if try_plan(previous, spare, wanted, renames, may_split: false) is some(whole) {
-      expect whole.map.placements.all(entry => made.map.placements.has(entry))
+      expect whole.map.entries.all(entry => made.map.entries.has(entry))
     }
 
     saved = map_file.encode(made.map)

@@ -1,5 +1,5 @@
 // Gives published fields their new names, before anything is placed.
-import ./column_map { ColumnMap, Placement }
+import ./column_map { ColumnMap, Entry }
 import ./fields { Field, Rename }
 import ./layout { Column }
 import ./planner
@@ -9,11 +9,11 @@ import ./refusal { Refusal }
 // It's the same map, but for the names that the renames change.
 pub spec fn is_renamed(found: ColumnMap, renames: [Rename], next: ColumnMap) -> Bool {
   next.columns == found.columns
-    and next.placements.size == found.placements.size
-    and every at, was in found.placements { carries_on(was, renames, next.placements[at]) }
+    and next.entries.size == found.entries.size
+    and every at, was in found.entries { carries_on(was, renames, next.entries[at]) }
 }
 
-spec fn carries_on(was: Placement, renames: [Rename], now: Placement) -> Bool {
+spec fn carries_on(was: Entry, renames: [Rename], now: Entry) -> Bool {
   has_only_new_name(was, now)
     and (identical(now, was) or any rename in renames { rename.was == was.field.name })
     and every rename in renames {
@@ -22,7 +22,7 @@ spec fn carries_on(was: Placement, renames: [Rename], now: Placement) -> Bool {
 }
 
 // At most its name has changed, and it remembers the ones that it had.
-spec fn has_only_new_name(was: Placement, now: Placement) -> Bool {
+spec fn has_only_new_name(was: Entry, now: Entry) -> Bool {
   now.column == was.column
     and identical(now.held, was.held)
     and now.field.shape == was.field.shape
@@ -34,10 +34,10 @@ spec fn has_only_new_name(was: Placement, now: Placement) -> Bool {
 
 // Whatever the map has had under a field's name or its `was` is now that field.
 spec fn is_settled(map: ColumnMap, wanted: [Field], renames: [Rename]) -> Bool {
-  (every field in wanted, entry in map.placements {
+  (every field in wanted, entry in map.entries {
     if entry.has_had(field.name) { entry.field.name == field.name }
   })
-    and every rename in renames, entry in map.placements {
+    and every rename in renames, entry in map.entries {
       if entry.has_had(rename.was) { entry.field.name == rename.name }
     }
 }
@@ -50,9 +50,9 @@ pub fn apply(found: ColumnMap, wanted: [Field], renames: [Rename]) -> ColumnMap 
 
   // No two fields become one, and no field comes apart.
   claim if succeeds {
-    every i, a in found.placements, j, b in found.placements {
+    every i, a in found.entries, j, b in found.entries {
       (a.field.name == b.field.name)
-        == (result.placements[i].field.name == result.placements[j].field.name)
+        == (result.entries[i].field.name == result.entries[j].field.name)
     }
   }
 
@@ -61,7 +61,7 @@ pub fn apply(found: ColumnMap, wanted: [Field], renames: [Rename]) -> ColumnMap 
   claim if is_settled(found, wanted, renames) { succeeds and identical(result, found) }
 
   // This step does nothing to a client who has never renamed a field.
-  claim if every entry in found.placements {
+  claim if every entry in found.entries {
     entry.former_names.is_empty() and every rename in renames { rename.was != entry.field.name }
   } {
     succeeds and identical(result, found)
@@ -70,7 +70,7 @@ pub fn apply(found: ColumnMap, wanted: [Field], renames: [Rename]) -> ColumnMap 
   due = renames.filter(rename => found.has(rename.was))
   check_are_one_to_one(due, found)
   check_are_own_names(renames.filter(rename => not found.has(rename.was)), found)
-  entries = found.placements.map(entry => renamed(entry, due))
+  entries = found.entries.map(entry => renamed(entry, due))
   check_former_names(entries, wanted)
   if due.is_empty() { return found }
   ColumnMap.of(found.columns, entries)
@@ -96,12 +96,12 @@ fn check_are_one_to_one(due: [Rename], found: ColumnMap) {
 
 // Ignoring another field's former name would remove that field, and publish this one as new.
 fn check_are_own_names(ignored: [Rename], found: ColumnMap) {
-  claim succeeds == every rename in ignored, entry in found.placements {
+  claim succeeds == every rename in ignored, entry in found.entries {
     if entry.former_names.has(rename.was) { entry.field.name == rename.name }
   }
 
   for rename in ignored {
-    for entry in found.placements {
+    for entry in found.entries {
       if entry.former_names.has(rename.was) and entry.field.name != rename.name {
         fail refusal(rename, "that's a former name of {entry.field.name}")
       }
@@ -113,7 +113,7 @@ fn refusal(rename: Rename, reason: Str) -> Refusal {
   Refusal { message: "field {rename.name}: it can't be renamed from {rename.was}, since {reason}" }
 }
 
-fn renamed(entry: Placement, due: [Rename]) -> Placement {
+fn renamed(entry: Entry, due: [Rename]) -> Entry {
   claim has_only_new_name(entry, result)
   claim if any rename in due { rename.was == entry.field.name } {
     any rename in due {
@@ -124,7 +124,7 @@ fn renamed(entry: Placement, due: [Rename]) -> Placement {
   }
 
   rename = due.first_where(each => each.was == entry.field.name) else return entry
-  Placement {
+  Entry {
     ..entry,
     field: Field { ..entry.field, name: rename.name },
     former_names: entry.former_names.filter(name => name != rename.name) + [rename.was],
@@ -132,7 +132,7 @@ fn renamed(entry: Placement, due: [Rename]) -> Placement {
 }
 
 // An older map gives the entry's values under a former name, so no other field can have that name.
-fn check_former_names(entries: [Placement], wanted: [Field]) {
+fn check_former_names(entries: [Entry], wanted: [Field]) {
   claim succeeds == every entry in entries, name in entry.former_names, field in wanted {
     if field.name == name { name == entry.field.name }
   }

@@ -10,10 +10,10 @@ import ./writer
 // po is split, and only reserves its second column. gone was removed.
 fn published_map() -> ColumnMap {
   ColumnMap.of(columns([:text(10), :text(10)]), [
-    Placement(field("po", "order"), 0),
-    Placement(field("queue", "ticket"), 0),
-    Placement { field: field("po", ""), column: 1, held: pairs_in("ticket") },
-    Placement { field: field("gone", ""), column: 1, held: pairs_in("order") },
+    Entry(field("po", "order"), 0),
+    Entry(field("queue", "ticket"), 0),
+    Entry { field: field("po", ""), column: 1, held: pairs_in("ticket") },
+    Entry { field: field("gone", ""), column: 1, held: pairs_in("order") },
   ]) catch e {
     panic("{e.message}")
   }
@@ -32,15 +32,15 @@ fn apply_to(found: ColumnMap, file: Str) -> ColumnMap {
 }
 
 fn names_in(map: ColumnMap) -> Text {
-  map.placements.map(entry => ([entry.field.name] + entry.former_names).join("<")).join(" ")
+  map.entries.map(entry => ([entry.field.name] + entry.former_names).join("<")).join(" ")
 }
 
 test "each of a field's entries takes the new name, and keeps its place" {
-  entries = published_map().placements
-  expect apply_to(published_map(), "queue ref<po").placements == [
-    Placement { ..entries[0], field: field("ref", "order"), former_names: ["po"] },
+  entries = published_map().entries
+  expect apply_to(published_map(), "queue ref<po").entries == [
+    Entry { ..entries[0], field: field("ref", "order"), former_names: ["po"] },
     entries[1],
-    Placement { ..entries[2], field: field("ref", ""), former_names: ["po"] },
+    Entry { ..entries[2], field: field("ref", ""), former_names: ["po"] },
     entries[3],
   ]
 }
@@ -53,7 +53,7 @@ test "several fields can be renamed at once, and so can one that was removed" {
 test "a was that's unknown, or is one of the field's own former names, is ignored" {
   found = apply_to(apply_to(published_map(), "code<po"), "ref<code")
   file = each("ref<po", "ref<code", "ref<old", "memo<old note<old")
-  expect apply_to(found, file).placements == found.placements
+  expect apply_to(found, file).entries == found.entries
 }
 
 test "a was can't be another field's former name, even if that field was removed" {
@@ -145,7 +145,7 @@ test "whatever is renamed, every map reads a name in every export as the same fi
       continue
     }
 
-    for entry in made.map.placements {
+    for entry in made.map.entries {
       _ = tags.get_or_insert(entry.field.name, "{entry.field.name}.{release}")
     }
 

@@ -89,7 +89,7 @@ fn preference(spare: [Column], at: Size) -> (Bool, Int, Int) {
 
 fn has_room(map: ColumnMap, at: Size, newcomer: Field) -> Bool {
   map.columns[at].shape.can_carry(newcomer.shape)
-    and map.placements.all(other => other.column != at or not other.held.has_any(newcomer.applies))
+    and map.entries.all(other => other.column != at or not other.held.has_any(newcomer.applies))
 }
 
 test "whichever search made room, no field passes over a better column that's free" (seed: u64) {
@@ -99,9 +99,9 @@ test "whichever search made room, no field passes over a better column that's fr
   made = planner.plan(ColumnMap([]), spare, wanted, each(2, 8, planner.default_effort))
   for at in 0..spare.size {
     expect not made.misfits.any(misfit => has_room(made.map, at, misfit.field))
-    for placement in made.map.placements {
-      if has_room(made.map, at, placement.field) {
-        expect preference(spare, placement.column) < preference(spare, at)
+    for entry in made.map.entries {
+      if has_room(made.map, at, entry.field) {
+        expect preference(spare, entry.column) < preference(spare, at)
       }
     }
   }

@@ -1,6 +1,6 @@
 // Describes a plan for the person who runs the command.
 import printf
-import ./column_map { ColumnMap, Placement }
+import ./column_map { ColumnMap, Entry }
 import ./fields { Field }
 import ./layout
 import ./planner { Misfit, Plan, Shortage }
@@ -31,9 +31,9 @@ pub fn describe(
 fn column_lines(map: ColumnMap, previous: ColumnMap) -> List<Text> {
   List.filled_by(map.columns.size, at => {
     var labels = List<Text>()
-    for position, entry in map.placements {
+    for position, entry in map.entries {
       if entry.column == at {
-        labels.push(label(entry, map, previous.placements.get(position)))
+        labels.push(label(entry, map, previous.entries.get(position)))
       }
     }
 
@@ -43,11 +43,11 @@ fn column_lines(map: ColumnMap, previous: ColumnMap) -> List<Text> {
 }
 
 // `before` is the entry as the run found it, unless it's new.
-fn label(entry: Placement, map: ColumnMap, before: read Placement?) -> Text {
+fn label(entry: Entry, map: ColumnMap, before: read Entry?) -> Text {
   (name, applies) = (entry.field.name, entry.field.applies)
   if applies.is_empty() {
     is_in_use =
-      map.placements.any(other => other.field.name == name and not other.field.applies.is_empty())
+      map.entries.any(other => other.field.name == name and not other.field.applies.is_empty())
     return if is_in_use { "{name} (reserved)" } else { "{name} (removed)" }
   }
 
@@ -65,7 +65,7 @@ fn explanation(misfit: Misfit, map: ColumnMap, is_dry_run: Bool) -> List<Text> {
   ]
   for at, column in map.columns {
     if not column.shape.can_carry(field.shape) { continue }
-    obstacles = map.placements.filter_map(other => {
+    obstacles = map.entries.filter_map(other => {
       if other.column == at { obstacle(other, field) } else { none }
     })
 
@@ -101,7 +101,7 @@ fn widest_hint(field: Field, map: ColumnMap) -> Text {
   "The widest that takes its type is {widest.name}, {widest.shape.describe()}."
 }
 
-fn obstacle(other: Placement, field: Field) -> Text? {
+fn obstacle(other: Entry, field: Field) -> Text? {
   meeting = other.field.applies.intersection(field.applies)
   if not meeting.is_empty() {
     return "meets {other.field.name} on {layout.describe(meeting)}"

@@ -16,7 +16,7 @@ test "each column lists its fields, and marks those that are new or removed" {
 // The report for `wanted`, once po has been published in C0 for orders and in C1 for tickets.
 fn report_after_split(wanted: [Field]) -> Text {
   spare = columns([:text(10), :text(10)])
-  entries = [Placement(field("po", "order/paid order"), 0), Placement(field("po", "ticket"), 1)]
+  entries = [Entry(field("po", "order/paid order"), 0), Entry(field("po", "ticket"), 1)]
   previous = ColumnMap.of(spare, entries)
   describe(planner.plan(previous, spare, wanted), previous, is_dry_run: false)
 }

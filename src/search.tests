@@ -40,7 +40,7 @@ test "a field is left out only if no assignment has room for it, and its reason 
   wanted = List.filled_by(12, at => random_field(edit rng, "f{at}"))
   published_count = rng.below(4)
   previous = planner.plan(ColumnMap([]), spare, wanted[..published_count]).map
-  pinned = previous.placements.map(placement => (placement.field, Int(placement.column)))
+  pinned = previous.entries.map(entry => (entry.field, Int(entry.column)))
 
   made = planner.plan(previous, spare, wanted)
   var accepted = List<Field>()

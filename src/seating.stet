@@ -30,7 +30,7 @@ pub fn Puzzle.new(taken: ColumnMap, unplaced: [Field]) -> Puzzle {
 // A position is for good once it's published, so a field prefers the column that other fields are
 // least likely to need: one that isn't text, and then the narrowest.
 fn options_of(field: Field, taken: ColumnMap) -> List<Size> {
-  denied = Set.of(taken.placements.filter_map(other => {
+  denied = Set.of(taken.entries.filter_map(other => {
     if other.held.has_any(field.applies) { other.column } else { none }
   }))
 

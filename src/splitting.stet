@@ -1,5 +1,5 @@
 // Finds columns for a field one pair at a time.
-import ./column_map { ColumnMap, Placement }
+import ./column_map { ColumnMap, Entry }
 import ./fields { Field }
 import ./layout { Column, Pair }
 import ./seating
@@ -10,7 +10,7 @@ pub spec fn is_free(
   column: Int,
   pair: Pair,
   columns: [Column],
-  entries: [Placement],
+  entries: [Entry],
 ) -> Bool {
   0 <= column < columns.size
     and columns[column].shape.can_carry(field.shape)
@@ -18,14 +18,12 @@ pub spec fn is_free(
 }
 
 pub spec fn is_blocked(field: Field, pair: Pair, map: ColumnMap) -> Bool {
-  every column in 0..map.columns.size {
-    not is_free(field, column, pair, map.columns, map.placements)
-  }
+  every column in 0..map.columns.size { not is_free(field, column, pair, map.columns, map.entries) }
 }
 
 // The entry is for some of the field's pairs, and has no past: it reserves nothing, and has had no
 // other name.
-pub spec fn is_part(entry: Placement, field: Field) -> Bool {
+pub spec fn is_part(entry: Entry, field: Field) -> Bool {
   entry.field.name == field.name
     and entry.former_names.is_empty()
     and entry.field.shape == field.shape
@@ -34,12 +32,7 @@ pub spec fn is_part(entry: Placement, field: Field) -> Bool {
 }
 
 // Returns those of the field's pairs on which the column is free.
-pub fn free_pairs(
-  field: Field,
-  column: Size,
-  columns: [Column],
-  entries: [Placement],
-) -> Set<Pair> {
+pub fn free_pairs(field: Field, column: Size, columns: [Column], entries: [Entry]) -> Set<Pair> {
   claim every pair: Pair {
     result.has(pair) == (field.applies.has(pair) and is_free(field, column, pair, columns, entries))
   }
@@ -63,12 +56,11 @@ pub fn blocked_pairs(field: Field, map: ColumnMap) -> Set<Pair> {
   for column in 0..map.columns.size {
     invariant every pair: Pair {
       blocked.has(pair)
-        == (field.applies.has(pair) and every done in 0..column {
-          not is_free(field, done, pair, map.columns, map.placements)
-        })
+        == (field.applies.has(pair)
+          and every done in 0..column { not is_free(field, done, pair, map.columns, map.entries) })
     }
 
-    blocked = blocked.difference(free_pairs(field, column, map.columns, map.placements))
+    blocked = blocked.difference(free_pairs(field, column, map.columns, map.entries))
   }
 
   blocked
@@ -79,30 +71,30 @@ pub fn blocked_pairs(field: Field, map: ColumnMap) -> Set<Pair> {
 pub fn split(edit map: ColumnMap, field: Field) -> Bool {
   claim result == every pair in field.applies { not is_blocked(field, pair, old map) }
   claim column_map.extends(old map, map)
-  claim every at in (old map).placements.size..map.placements.size {
-    result and is_part(map.placements[at], field)
+  claim every at in (old map).entries.size..map.entries.size {
+    result and is_part(map.entries[at], field)
   }
 
   claim if result {
-    every pair in field.applies { column_map.is_held(map.placements, field.name, pair) }
+    every pair in field.applies { column_map.is_held(map.entries, field.name, pair) }
   }
 
   if not blocked_pairs(field, map).is_empty() { return false }
-  free = List.filled_by(map.columns.size, at => free_pairs(field, at, map.columns, map.placements))
+  free = List.filled_by(map.columns.size, at => free_pairs(field, at, map.columns, map.entries))
   var rest = copy field.applies
   while not rest.is_empty() {
     invariant column_map.extends(old map, map) and field.applies.has_all(rest)
-    invariant every at in (old map).placements.size..map.placements.size {
-      is_part(map.placements[at], field)
+    invariant every at in (old map).entries.size..map.entries.size {
+      is_part(map.entries[at], field)
     }
 
     invariant every pair in field.applies {
-      rest.has(pair) or column_map.is_held(map.placements, field.name, pair)
+      rest.has(pair) or column_map.is_held(map.entries, field.name, pair)
     }
 
     column = best_column(rest, free, map.columns)
     part = Field { ..field, applies: rest.intersection(free[column]) }
-    map.place(Placement(part, column)) catch e { panic("a split broke a rule: {e.message}") }
+    map.place(Entry(part, column)) catch e { panic("a split broke a rule: {e.message}") }
     rest = rest.difference(part.applies)
   }
 

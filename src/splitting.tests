@@ -3,14 +3,14 @@ import ./shapes { Shape }
 
 // Each column has a field of its own, on the pairs that `taken` gives for it.
 fn map_with(shapes: [Shape], taken: [Str]) -> ColumnMap {
-  entries = List.filled_by(taken.size, at => Placement(field("f{at}", taken[at], :date), at))
+  entries = List.filled_by(taken.size, at => Entry(field("f{at}", taken[at], :date), at))
   ColumnMap.of(columns(shapes), entries)
 }
 
 fn parts_of(applies: Str, shapes: [Shape], taken: [Str]) -> List<(Size, Text)> {
   var map = map_with(shapes, taken)
   expect split(edit map, field("due", applies, :date))
-  map.placements[taken.size..].map(entry => (entry.column, layout.describe(entry.field.applies)))
+  map.entries[taken.size..].map(entry => (entry.column, layout.describe(entry.field.applies)))
 }
 
 test "the column that's free on the most of the unplaced pairs is taken first" {
@@ -28,7 +28,7 @@ test "ties go to a column that isn't text, then the narrowest, then the first" {
 
 test "a field takes nothing if one of its pairs has no free column" {
   var map = map_with([:date, :text(10), :text(9)], ["a c", "b c"])
-  (before, due) = (copy map.placements, field("due", "a b c", :date))
+  (before, due) = (copy map.entries, field("due", "a b c", :date))
   expect blocked_pairs(due, map) == pairs_in("c")
-  expect not split(edit map, due) and map.placements == before
+  expect not split(edit map, due) and map.entries == before
 }

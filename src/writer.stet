@@ -28,23 +28,23 @@ fn spare_cells(map: ColumnMap, record: Record) -> List<Text?> {
   claim result.size == map.columns.size
 
   // Each field that applies has its own value in its column, so none overwrites another's.
-  claim every placement in map.placements {
-    if placement.field.applies.has(record.pair) {
-      result[placement.column] == record.values.get(placement.field.name)
+  claim every entry in map.entries {
+    if entry.field.applies.has(record.pair) {
+      result[entry.column] == record.values.get(entry.field.name)
     }
   }
 
   // A column that no field uses for this record is not applicable, and never blank.
   claim every column, cell in result {
-    cell is none or any placement in map.placements {
-      placement.column == column and placement.field.applies.has(record.pair)
+    cell is none or any entry in map.entries {
+      entry.column == column and entry.field.applies.has(record.pair)
     }
   }
 
   var cells = List<Text?>.filled(map.columns.size, none)
-  for placement in map.placements {
-    if placement.field.applies.has(record.pair) {
-      cells[placement.column] = record.values.get(placement.field.name)
+  for entry in map.entries {
+    if entry.field.applies.has(record.pair) {
+      cells[entry.column] = record.values.get(entry.field.name)
     }
   }
 

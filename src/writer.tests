@@ -1,4 +1,4 @@
-import ./column_map { Placement }
+import ./column_map { Entry }
 import ./layout { Layout }
 import ./samples { columns, field, pairs_in }
 
@@ -7,7 +7,7 @@ fn export_of(rows: Str) -> Text {
   vendor = Layout { pairs: pairs_in("order ticket note"), columns: columns([:text(10), :flag]) }
   wanted = [field("po", "order"), field("queue", "ticket")]
   var map = ColumnMap(vendor.columns)
-  for each in wanted { map.place(Placement(each, 0)) }
+  for each in wanted { map.place(Entry(each, 0)) }
   write(map, Records { text: "id,kind,status,po,queue\n{rows}", vendor, wanted })
 }
 
@@ -32,7 +32,7 @@ test "with no records there's just the header" { expect export_of("") == header 
 
 test "a split field's value is in the column that it has for that record" {
   vendor = Layout { pairs: pairs_in("order ticket"), columns: columns([:text(10), :text(10)]) }
-  entries = [Placement(field("po", "order"), 1), Placement(field("po", "ticket"), 0)]
+  entries = [Entry(field("po", "order"), 1), Entry(field("po", "ticket"), 0)]
   text = "id,kind,status,po\n1,order,open,A7\n2,ticket,open,\n"
   source = Records { text, vendor, wanted: [field("po", "order ticket")] }
   expect write(ColumnMap.of(vendor.columns, entries), source)
