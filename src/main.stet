@@ -6,15 +6,16 @@ import cli
 import file_changes
 import io
 import system { OpenFile }
+import ./carrying
 import ./client_folder { Changed, ClientFolder, Place }
 import ./column_map { ColumnMap }
 import ./fields { Field, FieldsFile }
+import ./history
 import ./layout { Layout }
 import ./links
 import ./map_file
 import ./old_export { aside_name }
 import ./planner
-import ./published
 import ./read_back { Mismatch }
 import ./records { Records }
 import ./refusal { Refusal }
@@ -60,7 +61,7 @@ claim before save(folder, found, map_json, _, _) {
       path == map_path(folder.path) and found == source and any was: ColumnMap, renamed: ColumnMap {
         map_file.is_file_of(source, was)
           and renaming.is_renamed(was, file.renames, renamed)
-          and published.is_kept(renamed, plan.map)
+          and history.is_kept(renamed, plan.map)
       }
     } else {
       found is none
@@ -172,7 +173,7 @@ fn run(options: Options) -> u8 {
   left_out = plan.left_out()
   read_back.verify(map_json, contents, source, left_out)
   if held is some(client) {
-    save(client, found.map, map_json, contents, published.reads_old_export(previous, plan.map))
+    save(client, found.map, map_json, contents, old_export.reads_old_export(previous, plan.map))
   }
 
   placed = "{wanted.size - left_out.size} of {wanted.size.with_noun("field", "fields")}"

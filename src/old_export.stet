@@ -3,6 +3,7 @@
 // the same folder, since that may be what keeps the records private.
 import file_changes
 import ./client_folder { Place }
+import ./column_map { ColumnMap }
 
 pub const aside_name = ".export.tsv.set-aside"
 
@@ -29,4 +30,11 @@ pub fn recover(export: Place) -> Bool {
   // The last run may have been killed before its rename was on the disk.
   export.parent().sync()
   not export.exists()
+}
+
+// Whether the old reader, given the `next` map, takes any export that was written with the
+// published one. It refuses another header, and a value that the column can't hold.
+pub fn reads_old_export(published: ColumnMap, next: ColumnMap) -> Bool {
+  published.columns.size == next.columns.size
+    and every at, column in published.columns { next.columns[at].shape.can_carry(column.shape) }
 }

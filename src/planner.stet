@@ -1,9 +1,10 @@
 // Decides which column each field goes in, and which fields won't fit.
+import ./carrying
 import ./column_map { ColumnMap, Entry, extends }
 import ./crowding
 import ./fields { Field }
+import ./history
 import ./layout { Column, Pair }
-import ./published
 import ./repair
 import ./search
 import ./seating { Puzzle, Seating }
@@ -51,19 +52,19 @@ pub fn plan(
   may_split: Bool = false,
 ) -> Plan {
   proved require fields.has_distinct_names(wanted) and fields.each_applies(wanted)
-  claim if published.can_stay(previous, columns, wanted) { succeeds }
-  claim if succeeds { published.is_kept(previous, result.map) }
-  claim if succeeds { published.adds_only(wanted, previous, result.map) }
+  claim if carrying.can_stay(previous, columns, wanted) { succeeds }
+  claim if succeeds { history.is_kept(previous, result.map) }
+  claim if succeeds { carrying.adds_only(wanted, previous, result.map) }
 
   // The map has the columns and the fields as they're defined now.
   claim if succeeds {
     result.map.columns == columns
-      and every entry in result.map.entries { published.is_current(entry, wanted) }
+      and every entry in result.map.entries { carrying.is_current(entry, wanted) }
   }
 
   // A field that's placed has a column on each of its pairs.
   claim if succeeds {
-    every field in wanted { published.is_complete(field, result.map.entries) }
+    every field in wanted { carrying.is_complete(field, result.map.entries) }
   }
 
   // Unless it may split, the only new entries are of whole new fields.
@@ -102,7 +103,7 @@ pub fn plan(
   // would excuse it from being read back.
   claim if succeeds { result.accounts_for(wanted) }
 
-  kept = published.carry_over(previous, columns, wanted, may_split)
+  kept = carrying.carry_over(previous, columns, wanted, may_split)
   whole = place_whole(kept, wanted, effort)
   if not may_split { return whole }
   split = split_misfits(whole)
@@ -288,5 +289,5 @@ pub proof fn splitting_spoils_nothing(
     }
   }
 
-  published.splits_only_if_needed(previous, columns, wanted)
+  carrying.splits_only_if_needed(previous, columns, wanted)
 }

@@ -1,9 +1,9 @@
 // Gives published fields their new names, before anything is placed.
 import ./column_map { ColumnMap, Entry }
 import ./fields { Field, Rename }
+import ./history
 import ./layout { Column }
 import ./planner
-import ./published
 import ./refusal { Refusal }
 
 // It's the same map, but for the names that the renames change.
@@ -156,8 +156,8 @@ pub proof fn run_continues(
   between: ColumnMap,
   saved: ColumnMap,
 ) {
-  require is_renamed(found, renames, between) and published.is_kept(between, saved)
-  claim published.is_continued(found, saved)
+  require is_renamed(found, renames, between) and history.is_kept(between, saved)
+  claim history.is_continued(found, saved)
 }
 
 // If a run accepts a fields file's renames, they're accepted on the map that it makes, and leave

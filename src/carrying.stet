@@ -1,28 +1,10 @@
-// What a new map owes to the one that a client already has.
+// Carries the published fields over to a new map, as the fields file defines them now.
 import ./column_map { ColumnMap, Entry, are_apart, extends, is_held }
 import ./fields { Field }
+import ./history
 import ./layout { Column, Pair }
 import ./refusal { Refusal }
 import ./splitting
-
-// Every published field is in the column of the same position and name, and still holds it
-// wherever it did.
-pub spec fn is_kept(published: ColumnMap, next: ColumnMap) -> Bool {
-  has_same_start(published.columns, next.columns)
-    and published.entries.size <= next.entries.size
-    and every at, was in published.entries { stays(was, next.entries[at]) }
-}
-
-spec fn has_same_start(published: [Column], next: [Column]) -> Bool {
-  published.size <= next.size and every at, column in published { next[at].name == column.name }
-}
-
-spec fn stays(was: Entry, now: Entry) -> Bool {
-  now.field.name == was.field.name
-    and now.former_names == was.former_names
-    and now.column == was.column
-    and now.held.has_all(was.held)
-}
 
 // Each entry that has been added is for one of these fields, and has had no other name.
 pub spec fn adds_only(wanted: [Field], published: ColumnMap, next: ColumnMap) -> Bool {
@@ -55,7 +37,7 @@ pub spec fn is_complete(field: Field, entries: [Entry]) -> Bool {
 // The published columns are still there, no field in the fields file has outgrown a column that it
 // uses, and on each of its new pairs, it has a column of its own that no other field could want.
 pub spec fn can_stay(published: ColumnMap, columns: [Column], wanted: [Field]) -> Bool {
-  has_same_start(published.columns, columns)
+  history.has_same_start(published.columns, columns)
     and every was in published.entries, field in wanted, pair in field.applies {
       if field.name == was.field.name {
         (if was.held.has(pair) { columns[was.column].shape.can_carry(field.shape) })
@@ -95,7 +77,10 @@ pub fn carry_over(
 ) -> ColumnMap {
   proved require fields.has_distinct_names(wanted)
   claim if can_stay(published, columns, wanted) { succeeds }
-  claim if succeeds { is_kept(published, result) and result.columns == columns }
+  claim if succeeds {
+    history.is_kept(published, result) and result.columns == columns
+  }
+
   claim if succeeds { adds_only(wanted, published, result) }
   claim if succeeds and not may_split { result.entries.size == published.entries.size }
   claim if succeeds {
@@ -123,7 +108,7 @@ pub fn carry_over(
 
   kept = current_map(entries, columns, wanted)
   next = with_splits(kept, rests)
-  prove every at, entry in entries { stays(entry, next.entries[at]) }
+  prove every at, entry in entries { history.stays(entry, next.entries[at]) }
   prove every field in wanted, pair in field.applies {
     if is_held(entries, field.name, pair) { is_held(next.entries, field.name, pair) }
   }
@@ -136,7 +121,7 @@ pub fn carry_over(
 }
 
 fn check_columns(published: [Column], columns: [Column]) {
-  claim succeeds == has_same_start(published, columns)
+  claim succeeds == history.has_same_start(published, columns)
 
   for at, column in published {
     if columns.get(at)?.name != column.name {
@@ -148,7 +133,7 @@ fn check_columns(published: [Column], columns: [Column]) {
 // They're the same entries, and each holds more only where its field now applies and fits.
 spec fn has_grown(was: [Entry], now: [Entry], columns: [Column], wanted: [Field]) -> Bool {
   now.size == was.size and every at, entry in was {
-    stays(entry, now[at]) and every pair in now[at].held {
+    history.stays(entry, now[at]) and every pair in now[at].held {
       entry.held.has(pair) or any field in wanted { can_take(entry, field, pair, columns) }
     }
   }
@@ -309,6 +294,21 @@ spec fn still_fits(entry: Entry, columns: [Column], wanted: [Field]) -> Bool {
   }
 }
 
+// It's the same field in the same place, and holds just what it did.
+spec fn is_update_of(now: Entry, was: Entry, wanted: [Field]) -> Bool {
+  history.stays(was, now) and was.held.has_all(now.held) and is_current(now, wanted)
+}
+
+fn updated(entry: Entry, wanted: [Field]) -> Entry {
+  proved require fields.has_distinct_names(wanted)
+  claim is_update_of(result, entry, wanted)
+
+  field = wanted.first_where(each => each.name == entry.field.name)
+    else return Entry { ..entry, field: Field { ..entry.field, applies: Set() } }
+
+  Entry { ..entry, field: Field { ..field, applies: field.applies.intersection(entry.held) } }
+}
+
 fn with_splits(kept: ColumnMap, rests: [Field]) -> ColumnMap {
   claim if rests.is_empty() { succeeds and identical(result, kept) }
   claim if succeeds {
@@ -328,74 +328,6 @@ fn with_splits(kept: ColumnMap, rests: [Field]) -> ColumnMap {
   }
 
   map
-}
-
-// Whether the old reader, given the `next` map, takes any export that was written with the
-// published one. It refuses another header, and a value that the column can't hold.
-pub fn reads_old_export(published: ColumnMap, next: ColumnMap) -> Bool {
-  published.columns.size == next.columns.size
-    and every at, column in published.columns { next.columns[at].shape.can_carry(column.shape) }
-}
-
-// It's the same field in the same place, and holds just what it did.
-spec fn is_update_of(now: Entry, was: Entry, wanted: [Field]) -> Bool {
-  stays(was, now) and was.held.has_all(now.held) and is_current(now, wanted)
-}
-
-fn updated(entry: Entry, wanted: [Field]) -> Entry {
-  proved require fields.has_distinct_names(wanted)
-  claim is_update_of(result, entry, wanted)
-
-  field = wanted.first_where(each => each.name == entry.field.name)
-    else return Entry { ..entry, field: Field { ..entry.field, applies: Set() } }
-
-  Entry { ..entry, field: Field { ..field, applies: field.applies.intersection(entry.held) } }
-}
-
-// What holds from one release to the next, in which fields may be renamed as well as kept.
-pub spec fn is_continued(older: ColumnMap, newer: ColumnMap) -> Bool {
-  has_same_start(older.columns, newer.columns)
-    and older.entries.size <= newer.entries.size
-    and every at, was in older.entries { continues(was, newer.entries[at]) }
-}
-
-spec fn continues(was: Entry, now: Entry) -> Bool {
-  now.column == was.column
-    and now.held.has_all(was.held)
-    and now.has_had(was.field.name)
-    and every name in was.former_names { now.has_had(name) }
-}
-
-// What's kept from each release to the next is kept over any number of them.
-pub proof fn is_kept_for_good(first: ColumnMap, second: ColumnMap, third: ColumnMap) {
-  claim if is_kept(first, second) and is_kept(second, third) { is_kept(first, third) }
-  claim if is_kept(first, second) { is_continued(first, second) }
-  claim if is_continued(first, second) and is_continued(second, third) {
-    is_continued(first, third)
-  }
-}
-
-// Where two releases of a map use one column on one pair, it's for the same field, under a name
-// that no other field has had. So neither map reads a value in the other's export as another's.
-pub proof fn is_never_misread(older: ColumnMap, newer: ColumnMap, pair: Pair) {
-  require is_continued(older, newer)
-  claim every was in older.entries, now in newer.entries {
-    if was.column == now.column and was.field.applies.has(pair) and now.field.applies.has(pair) {
-      now.has_had(was.field.name) and every other in newer.entries {
-        if other.has_had(was.field.name) { other.field.name == now.field.name }
-      }
-    }
-  }
-}
-
-// Wherever a field had a column in one release, a later one has it in no other, under any name.
-pub proof fn is_never_moved(older: ColumnMap, newer: ColumnMap, pair: Pair) {
-  require is_continued(older, newer)
-  claim every was in older.entries, now in newer.entries {
-    if now.has_had(was.field.name) and was.held.has(pair) and now.held.has(pair) {
-      was.column == now.column
-    }
-  }
 }
 
 // If no published field needs splitting, it makes no difference whether one may be.

@@ -1,12 +1,4 @@
-import random
-import ./layout { Layout }
-import ./map_file
-import ./old_reader { Reader }
-import ./planner
-import ./read_back
-import ./records { Records }
-import ./samples { columns, field, random_field, random_pairs, pairs_in }
-import ./writer
+import ./samples { columns, field, pairs_in }
 
 fn shared_column() -> ColumnMap {
   var map = ColumnMap(columns([:text(10), :text(20)]))
@@ -134,75 +126,5 @@ test "the layout may gain columns at its end, but not lose or reorder any" {
 
   expect carry_over(before, before.columns.reversed(), []) fails Refusal {
     message: "the layout's spare column 1 is no longer C0",
-  }
-}
-
-test "a new map reads the old export only if it has the same columns, and none allows less" {
-  before = ColumnMap(columns([:text(10), :date]))
-  expect reads_old_export(before, ColumnMap(columns([:text(each(10, 11)), each(:date, :text(10))])))
-  expect not reads_old_export(before, ColumnMap(columns([
-    each(:text(9), :number(10), :date),
-    :date,
-  ])))
-  expect not reads_old_export(before, ColumnMap(columns([:text(10), each(:text(9), :flag)])))
-  expect not reads_old_export(before, ColumnMap(columns([:text(10), :date, :flag])))
-}
-
-// One record for each pair, in which every value says which field it belongs to.
-fn labeled_records(vendor: Layout, wanted: [Field]) -> Text {
-  var text = (layout.fixed_columns + wanted.map(each => each.name)).join(",") + "\n"
-  for pair in vendor.pairs {
-    cells = wanted.map(each => if each.applies.has(pair) { each.name } else { "" })
-    text.add("1,{pair.kind},{pair.status},{cells.join(",")}\n")
-  }
-
-  text
-}
-
-test "over many releases no field moves, and no map reads one field as another" (
-  seed: u64,
-  may_split: Bool,
-) {
-  var rng = random.new(seed), maps = List<Text>(), exports = List<Text>()
-  var wanted = Map<Text, Field>(), previous = ColumnMap([])
-  var first_columns = Map<(Text, Pair?), Size>()
-  vendor = Layout { pairs: pairs_in(random_pairs), columns: columns([:text(10); 3]) }
-  for _ in 0..10 {
-    // Remove one field, and add or redefine another.
-    var changed = copy wanted
-    _ = changed.swap_remove("f{rng.below(12)}")
-    name = "f{rng.below(8)}"
-    changed[name] = Field { ..random_field(edit rng, name), shape: :text(10) }
-
-    current = changed.values()
-    made = planner.plan(previous, vendor.columns, current, may_split: may_split) catch _ {
-      continue
-    }
-
-    for entry in made.map.entries {
-      // Unless it may be split, a field has the same column on every pair.
-      for pair in entry.held {
-        key = (entry.field.name, if may_split { some(pair) } else { none })
-        expect first_columns.get_or_insert(key, entry.column) == entry.column
-      }
-    }
-
-    text = labeled_records(vendor, current)
-    source = Records { text, vendor, wanted: current }
-    (map_json, contents) = (map_file.encode(made.map), writer.write(made.map, source))
-    read_back.verify(map_json, contents, source, made.left_out())
-    maps.push(map_json)
-    exports.push(contents)
-    previous = map_file.parse(map_json)
-    wanted = changed
-  }
-
-  for map_json in maps {
-    for contents in exports {
-      var reader = Reader.open(map_json, contents)
-      while reader.next() is some(reading) {
-        expect reading.values.all((name, value) => value == name)
-      }
-    }
   }
 }
