@@ -38,9 +38,9 @@ pub spec fn is_complete(field: Field, entries: [Entry]) -> Bool {
 // uses, and on each of its new pairs, it has a column of its own that no other field could want.
 pub spec fn can_stay(published: ColumnMap, columns: [Column], wanted: [Field]) -> Bool {
   history.has_same_start(published.columns, columns)
-    and every was in published.entries, field in wanted, pair in field.applies {
-      if field.name == was.field.name {
-        (if was.held.has(pair) { columns[was.column].shape.can_carry(field.shape) })
+    and every entry in published.entries, field in wanted, pair in field.applies {
+      if field.name == entry.field.name {
+        (if entry.held.has(pair) { columns[entry.column].shape.can_carry(field.shape) })
           and (is_held(published.entries, field.name, pair) or any own in published.entries {
             own.field.name == field.name
               and is_clear(field, own.column, pair, published, columns, wanted)
@@ -60,9 +60,9 @@ spec fn is_clear(
   wanted: [Field],
 ) -> Bool {
   splitting.is_free(field, column, pair, columns, published.entries)
-    and every other in published.entries, now in wanted {
-      if other.column == column and now.name == other.field.name and now.name != field.name {
-        not now.applies.has(pair)
+    and every other in published.entries, rival in wanted {
+      if other.column == column and rival.name == other.field.name and rival.name != field.name {
+        not rival.applies.has(pair)
       }
     }
 }
@@ -131,9 +131,9 @@ fn check_columns(published: [Column], columns: [Column]) {
 }
 
 // They're the same entries, and each holds more only where its field now applies and fits.
-spec fn has_grown(was: [Entry], now: [Entry], columns: [Column], wanted: [Field]) -> Bool {
-  now.size == was.size and every at, entry in was {
-    history.stays(entry, now[at]) and every pair in now[at].held {
+spec fn has_grown(earlier: [Entry], later: [Entry], columns: [Column], wanted: [Field]) -> Bool {
+  later.size == earlier.size and every at, entry in earlier {
+    history.stays(entry, later[at]) and every pair in later[at].held {
       entry.held.has(pair) or any field in wanted { can_take(entry, field, pair, columns) }
     }
   }
@@ -223,8 +223,8 @@ spec fn is_rest_of(rest: Field, field: Field, entries: [Entry]) -> Bool {
 }
 
 spec fn holds_every_pair(published: ColumnMap, wanted: [Field], entries: [Entry]) -> Bool {
-  every field in wanted, was in published.entries, pair in field.applies {
-    if was.field.name == field.name { is_held(entries, field.name, pair) }
+  every field in wanted, entry in published.entries, pair in field.applies {
+    if entry.field.name == field.name { is_held(entries, field.name, pair) }
   }
 }
 
@@ -264,10 +264,10 @@ fn unplaced_part(field: Field, entries: [Entry]) -> Field {
 
 // Gives each field that has one entry its new pairs there, whether or not they're free.
 fn kept_whole(published: ColumnMap, wanted: [Field]) -> List<Entry> {
-  published.entries.map(was => {
-    field = wanted.first_where(each => each.name == was.field.name) else return was
-    if published.is_split(field.name) { return was }
-    Entry { ..was, held: was.held.union(field.applies) }
+  published.entries.map(entry => {
+    field = wanted.first_where(each => each.name == entry.field.name) else return entry
+    if published.is_split(field.name) { return entry }
+    Entry { ..entry, held: entry.held.union(field.applies) }
   })
 }
 
@@ -295,8 +295,8 @@ spec fn still_fits(entry: Entry, columns: [Column], wanted: [Field]) -> Bool {
 }
 
 // It's the same field in the same place, and holds just what it did.
-spec fn is_update_of(now: Entry, was: Entry, wanted: [Field]) -> Bool {
-  history.stays(was, now) and was.held.has_all(now.held) and is_current(now, wanted)
+spec fn is_update_of(later: Entry, earlier: Entry, wanted: [Field]) -> Bool {
+  history.stays(earlier, later) and earlier.held.has_all(later.held) and is_current(later, wanted)
 }
 
 fn updated(entry: Entry, wanted: [Field]) -> Entry {

@@ -47,21 +47,21 @@ pub fn ClientFolder.locate(self, name: Str) -> Place {
   Place { client: self, target, subfolder }
 }
 
-// Fails unless map.json is still the file at `place`, with the bytes that were `found`. If no map
-// was found, the folder still has to be a new client's.
-pub fn ClientFolder.check_is_unchanged(self, place: Place, found: List<u8>?) {
-  claim if succeeds and found is some(was) {
-    last io.Folder.read(_, name, _) returned now and name == place.target.name and now == was
+// Fails unless map.json is still the file at `place`, with the bytes that the run read. If there
+// was no map, the folder still has to be a new client's.
+pub fn ClientFolder.check_is_unchanged(self, place: Place, published_json: List<u8>?) {
+  claim if succeeds and published_json is some(expected) {
+    last io.Folder.read(_, name, _) returned now and name == place.target.name and now == expected
   }
 
-  claim if succeeds and found is none {
+  claim if succeeds and published_json is none {
     io.Folder.exists(_, "map.json") returned false
       and io.Folder.exists(_, "export.tsv") returned false
       and io.Folder.exists(_, old_export.aside_name) returned false
   }
 
   map = @locate("map.json")
-  was = found else {
+  expected = published_json else {
     for name in ["export.tsv", old_export.aside_name, "map.json"] {
       if @opened.exists(name) { fail Changed { message: "{name} has appeared" } }
     }
@@ -73,7 +73,7 @@ pub fn ClientFolder.check_is_unchanged(self, place: Place, found: List<u8>?) {
     fail Changed { message: "map.json has gone since it was read" }
   }
 
-  if now != was or map.target != place.target {
+  if now != expected or map.target != place.target {
     fail Changed { message: "map.json has changed since it was read" }
   }
 }

@@ -49,11 +49,11 @@ pub spec fn is_held(entries: [Entry], name: Str, pair: Pair) -> Bool {
   any entry in entries { entry.field.name == name and entry.held.has(pair) }
 }
 
-// `now` has all of `was` as it is, and then any more entries.
-pub spec fn extends(was: ColumnMap, now: ColumnMap) -> Bool {
-  now.columns == was.columns
-    and was.entries.size <= now.entries.size
-    and every at, entry in was.entries { identical(now.entries[at], entry) }
+// `later` has all of `earlier` as it is, and then any more entries.
+pub spec fn extends(earlier: ColumnMap, later: ColumnMap) -> Bool {
+  later.columns == earlier.columns
+    and earlier.entries.size <= later.entries.size
+    and every at, entry in earlier.entries { identical(later.entries[at], entry) }
 }
 
 fn Entry.clashes_with(self, other: Entry) -> Bool {

@@ -8,32 +8,32 @@ import ./layout { Column, Pair }
 pub spec fn is_kept(published: ColumnMap, next: ColumnMap) -> Bool {
   has_same_start(published.columns, next.columns)
     and published.entries.size <= next.entries.size
-    and every at, was in published.entries { stays(was, next.entries[at]) }
+    and every at, earlier in published.entries { stays(earlier, next.entries[at]) }
 }
 
 pub spec fn has_same_start(published: [Column], next: [Column]) -> Bool {
   published.size <= next.size and every at, column in published { next[at].name == column.name }
 }
 
-pub spec fn stays(was: Entry, now: Entry) -> Bool {
-  now.field.name == was.field.name
-    and now.former_names == was.former_names
-    and now.column == was.column
-    and now.held.has_all(was.held)
+pub spec fn stays(earlier: Entry, later: Entry) -> Bool {
+  later.field.name == earlier.field.name
+    and later.former_names == earlier.former_names
+    and later.column == earlier.column
+    and later.held.has_all(earlier.held)
 }
 
 // What holds from one release to the next, in which fields may be renamed as well as kept.
 pub spec fn is_continued(older: ColumnMap, newer: ColumnMap) -> Bool {
   has_same_start(older.columns, newer.columns)
     and older.entries.size <= newer.entries.size
-    and every at, was in older.entries { continues(was, newer.entries[at]) }
+    and every at, earlier in older.entries { continues(earlier, newer.entries[at]) }
 }
 
-spec fn continues(was: Entry, now: Entry) -> Bool {
-  now.column == was.column
-    and now.held.has_all(was.held)
-    and now.has_had(was.field.name)
-    and every name in was.former_names { now.has_had(name) }
+spec fn continues(earlier: Entry, later: Entry) -> Bool {
+  later.column == earlier.column
+    and later.held.has_all(earlier.held)
+    and later.has_had(earlier.field.name)
+    and every name in earlier.former_names { later.has_had(name) }
 }
 
 // What's kept from each release to the next is kept over any number of them.
@@ -49,10 +49,12 @@ pub proof fn is_kept_for_good(first: ColumnMap, second: ColumnMap, third: Column
 // that no other field has had. So neither map reads a value in the other's export as another's.
 pub proof fn is_never_misread(older: ColumnMap, newer: ColumnMap, pair: Pair) {
   require is_continued(older, newer)
-  claim every was in older.entries, now in newer.entries {
-    if was.column == now.column and was.field.applies.has(pair) and now.field.applies.has(pair) {
-      now.has_had(was.field.name) and every other in newer.entries {
-        if other.has_had(was.field.name) { other.field.name == now.field.name }
+  claim every earlier in older.entries, later in newer.entries {
+    if earlier.column == later.column
+        and earlier.field.applies.has(pair)
+        and later.field.applies.has(pair) {
+      later.has_had(earlier.field.name) and every other in newer.entries {
+        if other.has_had(earlier.field.name) { other.field.name == later.field.name }
       }
     }
   }
@@ -61,9 +63,9 @@ pub proof fn is_never_misread(older: ColumnMap, newer: ColumnMap, pair: Pair) {
 // Wherever a field had a column in one release, a later one has it in no other, under any name.
 pub proof fn is_never_moved(older: ColumnMap, newer: ColumnMap, pair: Pair) {
   require is_continued(older, newer)
-  claim every was in older.entries, now in newer.entries {
-    if now.has_had(was.field.name) and was.held.has(pair) and now.held.has(pair) {
-      was.column == now.column
+  claim every earlier in older.entries, later in newer.entries {
+    if later.has_had(earlier.field.name) and earlier.held.has(pair) and later.held.has(pair) {
+      earlier.column == later.column
     }
   }
 }

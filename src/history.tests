@@ -25,7 +25,7 @@ test "over many releases no field moves, and no map reads one field as another" 
   may_split: Bool,
 ) {
   var rng = random.new(seed), maps = List<Text>(), exports = List<Text>()
-  var wanted = Map<Text, Field>(), previous = ColumnMap([])
+  var wanted = Map<Text, Field>(), published = ColumnMap([])
   var first_columns = Map<(Text, Pair?), Size>()
   vendor = Layout { pairs: pairs_in(random_pairs), columns: columns([:text(10); 3]) }
   for _ in 0..10 {
@@ -36,7 +36,7 @@ test "over many releases no field moves, and no map reads one field as another" 
     changed[name] = Field { ..random_field(edit rng, name), shape: :text(10) }
 
     current = changed.values()
-    made = planner.plan(previous, vendor.columns, current, may_split: may_split) catch _ {
+    made = planner.plan(published, vendor.columns, current, may_split: may_split) catch _ {
       continue
     }
 
@@ -50,17 +50,17 @@ test "over many releases no field moves, and no map reads one field as another" 
 
     text = labeled_records(vendor, current)
     source = Records { text, vendor, wanted: current }
-    (map_json, contents) = (map_file.encode(made.map), writer.write(made.map, source))
-    read_back.verify(map_json, contents, source, made.left_out())
+    (map_json, export_tsv) = (map_file.encode(made.map), writer.write(made.map, source))
+    read_back.verify(map_json, export_tsv, source, made.left_out())
     maps.push(map_json)
-    exports.push(contents)
-    previous = map_file.parse(map_json)
+    exports.push(export_tsv)
+    published = map_file.parse(map_json)
     wanted = changed
   }
 
   for map_json in maps {
-    for contents in exports {
-      var reader = Reader.open(map_json, contents)
+    for export_tsv in exports {
+      var reader = Reader.open(map_json, export_tsv)
       while reader.next() is some(reading) {
         expect reading.values.all((name, value) => value == name)
       }

@@ -46,25 +46,27 @@ const exit_failed: u8 = 3
 data WriteFailed { cause: io.Error }
 
 // The only files that are saved are a map and an export that the old reader has read back.
-claim before save(_, _, map_json, contents, _) {
-  read_back.verify(map_json, contents, _, _) returned _
+claim before save(_, _, map_json, export_tsv, _) {
+  read_back.verify(map_json, export_tsv, _, _) returned _
 }
 
 // The map that's saved keeps every position in the one that was in that folder, and every name but
 // those that the fields file changes. It starts afresh only if the folder had neither a map nor an
 // export, even one that's set aside.
-claim before save(folder, found, map_json, _, _) {
+claim before save(folder, published_json, map_json, _, _) {
   last planner.plan returned plan
     and map_file.is_file_of(map_json, plan.map)
     and last fields.parse returned file
     and if last io.read(path, _) returned source {
-      path == map_path(folder.path) and found == source and any was: ColumnMap, renamed: ColumnMap {
-        map_file.is_file_of(source, was)
-          and renaming.is_renamed(was, file.renames, renamed)
-          and history.is_kept(renamed, plan.map)
-      }
+      path == map_path(folder.path)
+        and published_json == source
+        and any published: ColumnMap, renamed: ColumnMap {
+          map_file.is_file_of(source, published)
+            and renaming.is_renamed(published, file.renames, renamed)
+            and history.is_kept(renamed, plan.map)
+        }
     } else {
-      found is none
+      published_json is none
         and io.read(map_path(folder.path), _) failed io.Error { reason: :missing, .. }
         and io.exists(export_path(folder.path)) returned false
         and io.exists(aside_path(folder.path)) returned false
@@ -162,24 +164,24 @@ fn run(options: Options) -> u8 {
     none => read_folder(folder)
   }
 
-  previous = load_published(found, folder, options.new_client)
-  renamed = renaming.apply(previous, wanted, renames)
+  published = load_published(found, folder, options.new_client)
+  renamed = renaming.apply(published, wanted, renames)
   plan = planner.plan(renamed, vendor.columns, wanted, options.effort, options.split) catch e {
     fail Refusal { message: "a published field can't keep its position: {e.message}" }
   }
 
   map_json = map_file.encode(plan.map)
-  contents = writer.write(plan.map, source) catch e { fail about(options.records_file, e) }
+  export_tsv = writer.write(plan.map, source) catch e { fail about(options.records_file, e) }
   left_out = plan.left_out()
-  read_back.verify(map_json, contents, source, left_out)
+  read_back.verify(map_json, export_tsv, source, left_out)
   if held is some(client) {
-    save(client, found.map, map_json, contents, old_export.reads_old_export(previous, plan.map))
+    save(client, found.map, map_json, export_tsv, old_export.reads_old_export(published, plan.map))
   }
 
   placed = "{wanted.size - left_out.size} of {wanted.size.with_noun("field", "fields")}"
   outcome = if options.dry_run { "Nothing was written" } else { "Wrote map.json and export.tsv" }
   summary = "Placed {placed}, and the old reader read every value back. {outcome}.\n"
-  description = report.describe(plan, previous, options.dry_run, options.split)
+  description = report.describe(plan, published, options.dry_run, options.split)
   io.write_stdout("{description}\n{summary}") catch cause { fail WriteFailed { cause } }
 
   if left_out.is_empty() { 0 } else { exit_left_out }
@@ -283,12 +285,12 @@ spec fn is_place_of(file: Str, folder: ClientFolder, place: Place) -> Bool {
 // The two files can't be replaced in one step. The map goes first, so that no export ever has a
 // position that isn't on record, and an old export that it can't read is set aside before that. All
 // of this waits until both new files are on the disk, so that one that can't be written changes
-// nothing. `found` is the map that the run read, which may have changed during any of the waits.
+// nothing. `published_json` is what the run read, which may have changed during any of the waits.
 fn save(
   folder: ClientFolder,
-  found: List<u8>?,
+  published_json: List<u8>?,
   map_json: Str,
-  contents: Str,
+  export_tsv: Str,
   keeps_old_export: Bool,
 ) {
   // Each file gets its own text, and no failure is swallowed.
@@ -296,7 +298,7 @@ fn save(
     (is_place_of("map.json", folder, place) and name == place.target.name and text == map_json)
       or (is_place_of("export.tsv", folder, place)
         and (name == place.target.name or (name == aside_name and old_export.recover returned true))
-        and text == contents)
+        and text == export_tsv)
   }
 
   claim if succeeds {
@@ -309,14 +311,14 @@ fn save(
 
   // Neither file is replaced unless the last look at the map found the one that the run read.
   claim before file_changes.PendingFile.commit(_) {
-    last ClientFolder.check_is_unchanged(checked, _, was) returned _
+    last ClientFolder.check_is_unchanged(checked, _, expected) returned _
       and checked.path == folder.path
-      and was == found
+      and expected == published_json
   }
 
   // What was set aside comes back only with the new text in it, or if no file has been replaced.
   claim before old_export.put_back(_) {
-    save_after(_, aside_name, contents, _) returned _
+    save_after(_, aside_name, export_tsv, _) returned _
       or file_changes.PendingFile.commit never called
   }
 
@@ -333,14 +335,14 @@ fn save(
 
   {
     (map, export) = (folder.locate("map.json"), folder.locate("export.tsv"))
-    folder.check_is_unchanged(map, found)
+    folder.check_is_unchanged(map, published_json)
     is_aside = old_export.recover(export)
-    save_after(export, if is_aside { aside_name } else { export.target.name }, contents, () => {
+    save_after(export, if is_aside { aside_name } else { export.target.name }, export_tsv, () => {
       save_after(map, map.target.name, map_json, () => {
-        folder.check_is_unchanged(map, found)
+        folder.check_is_unchanged(map, published_json)
         if not keeps_old_export and old_export.set_aside(export) {
           // That waited for the disk too. An export that has come since is left where it is.
-          folder.check_is_unchanged(map, found) catch Changed(change) {
+          folder.check_is_unchanged(map, published_json) catch Changed(change) {
             if not export.exists() { old_export.put_back(export) }
             fail change
           }

@@ -10,12 +10,12 @@ import (
 
 type Reader struct{ records *legacy.Reader }
 
-func ReaderOpen(mapJSON string, contents string) (*Reader, error) {
+func ReaderOpen(mapJSON string, exportTSV string) (*Reader, error) {
 	columnMap, err := legacy.ParseMap([]byte(mapJSON))
 	if err != nil {
 		return nil, err
 	}
-	records, err := legacy.NewReader(strings.NewReader(contents), columnMap)
+	records, err := legacy.NewReader(strings.NewReader(exportTSV), columnMap)
 	if err != nil {
 		return nil, err
 	}

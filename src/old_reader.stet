@@ -7,7 +7,7 @@ pub data Reading { id: Text, kind: Text, status: Text, values: Map<Text, Text> }
 pub foreign type Reader
 
 pub port OldReader {
-  Reader.open(map_json: Str, contents: Str) -> Reader fails glue.LibraryError
+  Reader.open(map_json: Str, export_tsv: Str) -> Reader fails glue.LibraryError
 
   // Returns none after the last record.
   Reader.next(edit self) -> Reading? fails glue.LibraryError

@@ -26,9 +26,9 @@ func Write(mapJSON string, records []Reading) (Written, error) {
 	for i, record := range records {
 		converted[i] = legacy.Record(record)
 	}
-	var contents strings.Builder
-	if err := legacy.Write(&contents, columnMap, converted); err != nil {
+	var exportTSV strings.Builder
+	if err := legacy.Write(&exportTSV, columnMap, converted); err != nil {
 		return Written{}, err
 	}
-	return Written{MapJSON: string(encoded), Contents: contents.String()}, nil
+	return Written{MapJSON: string(encoded), ExportTsv: exportTSV.String()}, nil
 }

@@ -2,7 +2,7 @@
 import glue
 import ./old_reader { Reading }
 
-pub data Written { map_json: Text, contents: Text }
+pub data Written { map_json: Text, export_tsv: Text }
 
 pub port OldWriter {
   // Takes the columns and the fields from a map, and chooses each field's column anew.

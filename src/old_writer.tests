@@ -47,7 +47,7 @@ test "given the old writer's map, the export is the same byte for byte" (
   expect map_file.parse(legacy.map_json).entries.map(entry => entry.column) == [0, 2]
 
   kept = planner.plan(map_file.parse(legacy.map_json), vendor.columns, wanted).map
-  expect writer.write(kept, source) == legacy.contents
+  expect writer.write(kept, source) == legacy.export_tsv
 }
 
 // The Go module's types, where none stands for nil, and a width of 0 for no width.
@@ -136,7 +136,7 @@ test "whatever map the old writer makes, it's read as the old writer meant it" (
     + Kind.all.map(kind => "1,{kind.name},open" + ",".repeat(wanted.size) + "\n").join("")
   kept = planner.plan(map, vendor.columns, wanted).map
   expect kept.entries == map.entries
-  expect writer.write(kept, Records { text, vendor, wanted }) == legacy.contents
+  expect writer.write(kept, Records { text, vendor, wanted }) == legacy.export_tsv
 
   saved = map_file.encode(kept)
   expect not saved.contains("null")

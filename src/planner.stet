@@ -45,16 +45,16 @@ type Outcome = seated(Size) | left_out(Reason)
 // Published fields stay where they are, and are placed on their new pairs before any other field
 // is.
 pub fn plan(
-  previous: ColumnMap,
+  published: ColumnMap,
   columns: [Column],
   wanted: [Field],
   effort: Effort = default_effort,
   may_split: Bool = false,
 ) -> Plan {
   proved require fields.has_distinct_names(wanted) and fields.each_applies(wanted)
-  claim if carrying.can_stay(previous, columns, wanted) { succeeds }
-  claim if succeeds { history.is_kept(previous, result.map) }
-  claim if succeeds { carrying.adds_only(wanted, previous, result.map) }
+  claim if carrying.can_stay(published, columns, wanted) { succeeds }
+  claim if succeeds { history.is_kept(published, result.map) }
+  claim if succeeds { carrying.adds_only(wanted, published, result.map) }
 
   // The map has the columns and the fields as they're defined now.
   claim if succeeds {
@@ -69,9 +69,9 @@ pub fn plan(
 
   // Unless it may split, the only new entries are of whole new fields.
   claim if succeeds and not may_split {
-    every at in previous.entries.size..result.map.entries.size {
+    every at in published.entries.size..result.map.entries.size {
       entry = result.map.entries[at]
-      not previous.has(entry.field.name) and any field in wanted { identical(entry.field, field) }
+      not published.has(entry.field.name) and any field in wanted { identical(entry.field, field) }
     }
   }
 
@@ -103,15 +103,15 @@ pub fn plan(
   // would excuse it from being read back.
   claim if succeeds { result.accounts_for(wanted) }
 
-  kept = carrying.carry_over(previous, columns, wanted, may_split)
+  kept = carrying.carry_over(published, columns, wanted, may_split)
   whole = place_whole(kept, wanted, effort)
   if not may_split { return whole }
   split = split_misfits(whole)
-  map = in_order(split.map, previous.entries.size, wanted)
+  map = in_order(split.map, published.entries.size, wanted)
 
   // Sorting loses no entry, so it frees no column.
-  prove every was in split.map.entries {
-    any entry in map.entries { identical(was, entry) }
+  prove every unsorted in split.map.entries {
+    any entry in map.entries { identical(unsorted, entry) }
   }
 
   Plan { ..split, map }
@@ -216,12 +216,12 @@ fn in_order(map: ColumnMap, published_count: Size, wanted: [Field]) -> ColumnMap
   claim result.columns == map.columns and published_count <= result.entries.size
   claim every at in 0..published_count { identical(result.entries[at], map.entries[at]) }
   claim every entry in result.entries {
-    any was in map.entries { identical(was, entry) }
+    any unsorted in map.entries { identical(unsorted, entry) }
   }
 
-  claim every was in map.entries, field in wanted {
-    if was.field.name == field.name {
-      any entry in result.entries { identical(was, entry) }
+  claim every unsorted in map.entries, field in wanted {
+    if unsorted.field.name == field.name {
+      any entry in result.entries { identical(unsorted, entry) }
     }
   }
 
@@ -253,7 +253,7 @@ fn arrange(taken: ColumnMap, unplaced: [Field], effort: Effort) -> List<Outcome>
 
   List.filled_by(unplaced.size, at => match board.seats[at] {
     some(column) => Outcome.seated(column)
-    none => Outcome.left_out(reasons[at] else panic("a field that was admitted keeps a seat"))
+    none => Outcome.left_out(reasons[at] else panic("a field that unsorted admitted keeps a seat"))
   })
 }
 
@@ -275,19 +275,19 @@ fn admit(edit board: Seating, field: Size, unplaced: [Field], effort: Effort) ->
 
 // Allowing splits never moves or leaves out a field that would have been placed without them.
 pub proof fn splitting_spoils_nothing(
-  previous: ColumnMap,
+  published: ColumnMap,
   columns: [Column],
   wanted: [Field],
   effort: Effort,
 ) {
   require fields.has_distinct_names(wanted) and fields.each_applies(wanted)
-  claim if plan(previous, columns, wanted, effort, may_split: false) returns whole {
-    if plan(previous, columns, wanted, effort, may_split: true) returns split {
+  claim if plan(published, columns, wanted, effort, may_split: false) returns whole {
+    if plan(published, columns, wanted, effort, may_split: true) returns split {
       every entry in whole.map.entries {
         any same in split.map.entries { identical(same, entry) }
       }
     }
   }
 
-  carrying.splits_only_if_needed(previous, columns, wanted)
+  carrying.splits_only_if_needed(published, columns, wanted)
 }

@@ -8,8 +8,8 @@ pub data Mismatch { message: Text }
 
 // Fails unless the old reader gives back exactly the source's records, in order, with every field
 // but those in `left_out`. The reader gets nothing but the two files' own text.
-pub fn verify(map_json: Str, contents: Str, source: Records, left_out: Set<Text>) {
-  claim before Reader.open(map, export) { map == map_json and export == contents }
+pub fn verify(map_json: Str, export_tsv: Str, source: Records, left_out: Set<Text>) {
+  claim before Reader.open(map, export) { map == map_json and export == export_tsv }
   claim before Records.for_each(given, _) { identical(given, source) }
 
   // The writer goes through the rows in the same way, so comparing can't show that one was skipped
@@ -49,13 +49,13 @@ pub fn verify(map_json: Str, contents: Str, source: Records, left_out: Set<Text>
       and last Reader.next returned none
   }
 
-  compare(map_json, contents, source, left_out) catch glue.LibraryError(e) {
+  compare(map_json, export_tsv, source, left_out) catch glue.LibraryError(e) {
     fail Mismatch { message: e.message }
   }
 }
 
-fn compare(map_json: Str, contents: Str, source: Records, left_out: Set<Text>) {
-  var reader = Reader.open(map_json, contents)
+fn compare(map_json: Str, export_tsv: Str, source: Records, left_out: Set<Text>) {
+  var reader = Reader.open(map_json, export_tsv)
   source.for_each(record => {
     reading = reader.next() else fail Mismatch { message: "record {record.id} is missing" }
     if not is_same(record, reading, left_out) {

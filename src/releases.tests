@@ -203,8 +203,8 @@ fn revised(edit rng: Rng, take wanted: List<Field>) -> List<Field> {
   for _ in 0..=rng.below(3) {
     name = "f{rng.below(12)}"
     var shape = random_shape(edit rng, width: 10)
-    if wanted.first_where(field => field.name == name) is some(was) and rng.below(4) > 0 {
-      shape = was.shape
+    if wanted.first_where(field => field.name == name) is some(known) and rng.below(4) > 0 {
+      shape = known.shape
     }
 
     sure = pairs_in(random_pairs).keys()[rng.below(8)]
@@ -234,7 +234,7 @@ fn rename_some(edit rng: Rng, edit wanted: List<Field>) -> List<Rename> {
 }
 
 fn try_plan(
-  previous: ColumnMap,
+  published: ColumnMap,
   spare: [Column],
   wanted: [Field],
   renames: [Rename],
@@ -242,7 +242,7 @@ fn try_plan(
 ) -> Plan? {
   fields.check_renames(renames, wanted) catch _ { return none }
   planner.plan(
-    renaming.apply(previous, wanted, renames),
+    renaming.apply(published, wanted, renames),
     spare,
     wanted,
     may_split: may_split,
@@ -266,14 +266,14 @@ test "over many releases, fields are renamed as the model says" (seed: u64) {
 }
 
 fn expect_releases_match(seed: u64, has_renames: Bool) {
-  var rng = random.new(seed), last_wanted = List<Field>(), previous = ColumnMap([])
+  var rng = random.new(seed), last_wanted = List<Field>(), published = ColumnMap([])
   spare = columns(List.filled_by(3 + rng.below(3), _ => random_shape(edit rng, 10 + rng.below(2))))
   var before = Model { columns: spare }
   for _ in 0..16 {
     var wanted = revised(edit rng, last_wanted)
     may_split = rng.below(3) > 0
     renames = if has_renames { rename_some(edit rng, edit wanted) } else { [] }
-    outcome = try_plan(previous, spare, wanted, renames, may_split)
+    outcome = try_plan(published, spare, wanted, renames, may_split)
     model = before.renamed(wanted, renames)?.next(wanted, may_split) else {
       expect outcome is none
       continue
@@ -281,21 +281,21 @@ fn expect_releases_match(seed: u64, has_renames: Bool) {
 
     made = outcome else panic("the plan was refused")
     expect places(made.map) == places(model.as_map(wanted))
-    lines = report.describe(made, previous, false, may_split).lines().map(line => "{line}")
+    lines = report.describe(made, published, false, may_split).lines().map(line => "{line}")
     expect lines.filter(
       line => line.starts_with("C") or line.starts_with("Left") or line.starts_with("  Not")
     ) == model.lines(wanted, renames, before, may_split)
 
     // Allowing splits never moves or leaves out a field.
-    if try_plan(previous, spare, wanted, renames, may_split: false) is some(whole) {
+    if try_plan(published, spare, wanted, renames, may_split: false) is some(whole) {
       expect whole.map.entries.all(entry => made.map.entries.has(entry))
     }
 
     saved = map_file.encode(made.map)
-    (last_wanted, before, previous) = (wanted, model, map_file.parse(saved))
+    (last_wanted, before, published) = (wanted, model, map_file.parse(saved))
 
     // A second run is accepted, and saves the same map.
-    again = try_plan(previous, spare, wanted, renames, may_split)
+    again = try_plan(published, spare, wanted, renames, may_split)
     expect again is some(same) and map_file.encode(same.map) == saved
   }
 }

@@ -7,28 +7,28 @@ import ./planner
 import ./refusal { Refusal }
 
 // It's the same map, but for the names that the renames change.
-pub spec fn is_renamed(found: ColumnMap, renames: [Rename], next: ColumnMap) -> Bool {
-  next.columns == found.columns
-    and next.entries.size == found.entries.size
-    and every at, was in found.entries { carries_on(was, renames, next.entries[at]) }
+pub spec fn is_renamed(published: ColumnMap, renames: [Rename], next: ColumnMap) -> Bool {
+  next.columns == published.columns
+    and next.entries.size == published.entries.size
+    and every at, earlier in published.entries { carries_on(earlier, renames, next.entries[at]) }
 }
 
-spec fn carries_on(was: Entry, renames: [Rename], now: Entry) -> Bool {
-  has_only_new_name(was, now)
-    and (identical(now, was) or any rename in renames { rename.was == was.field.name })
+spec fn carries_on(earlier: Entry, renames: [Rename], later: Entry) -> Bool {
+  has_only_new_name(earlier, later)
+    and (identical(later, earlier) or any rename in renames { rename.was == earlier.field.name })
     and every rename in renames {
-      if rename.was == was.field.name { now.field.name == rename.name }
+      if rename.was == earlier.field.name { later.field.name == rename.name }
     }
 }
 
 // At most its name has changed, and it remembers the ones that it had.
-spec fn has_only_new_name(was: Entry, now: Entry) -> Bool {
-  now.column == was.column
-    and identical(now.held, was.held)
-    and now.field.shape == was.field.shape
-    and identical(now.field.applies, was.field.applies)
+spec fn has_only_new_name(earlier: Entry, later: Entry) -> Bool {
+  later.column == earlier.column
+    and identical(later.held, earlier.held)
+    and later.field.shape == earlier.field.shape
+    and identical(later.field.applies, earlier.field.applies)
     and every name: Text {
-      now.has_had(name) == (was.has_had(name) or name == now.field.name)
+      later.has_had(name) == (earlier.has_had(name) or name == later.field.name)
     }
 }
 
@@ -42,15 +42,15 @@ spec fn is_settled(map: ColumnMap, wanted: [Field], renames: [Rename]) -> Bool {
     }
 }
 
-// Returns the map that was `found`, under the names that the fields file now uses. A `was` that
+// Returns the published map, under the names that the fields file now uses. A `was` that
 // the map has never had is ignored, and so is one of the field's own former names.
-pub fn apply(found: ColumnMap, wanted: [Field], renames: [Rename]) -> ColumnMap {
+pub fn apply(published: ColumnMap, wanted: [Field], renames: [Rename]) -> ColumnMap {
   proved require fields.has_one_each(renames) and fields.are_renames_of(renames, wanted)
-  claim if succeeds { is_renamed(found, renames, result) }
+  claim if succeeds { is_renamed(published, renames, result) }
 
   // No two fields become one, and no field comes apart.
   claim if succeeds {
-    every i, a in found.entries, j, b in found.entries {
+    every i, a in published.entries, j, b in published.entries {
       (a.field.name == b.field.name)
         == (result.entries[i].field.name == result.entries[j].field.name)
     }
@@ -58,34 +58,34 @@ pub fn apply(found: ColumnMap, wanted: [Field], renames: [Rename]) -> ColumnMap 
 
   // No field has or gives a name that the map has ever had for another.
   claim if succeeds { is_settled(result, wanted, renames) }
-  claim if is_settled(found, wanted, renames) { succeeds and identical(result, found) }
+  claim if is_settled(published, wanted, renames) { succeeds and identical(result, published) }
 
   // This step does nothing to a client who has never renamed a field.
-  claim if every entry in found.entries {
+  claim if every entry in published.entries {
     entry.former_names.is_empty() and every rename in renames { rename.was != entry.field.name }
   } {
-    succeeds and identical(result, found)
+    succeeds and identical(result, published)
   }
 
-  due = renames.filter(rename => found.has(rename.was))
-  check_are_one_to_one(due, found)
-  check_are_own_names(renames.filter(rename => not found.has(rename.was)), found)
-  entries = found.entries.map(entry => renamed(entry, due))
+  due = renames.filter(rename => published.has(rename.was))
+  check_are_one_to_one(due, published)
+  check_are_own_names(renames.filter(rename => not published.has(rename.was)), published)
+  entries = published.entries.map(entry => renamed(entry, due))
   check_former_names(entries, wanted)
-  if due.is_empty() { return found }
-  ColumnMap.of(found.columns, entries)
+  if due.is_empty() { return published }
+  ColumnMap.of(published.columns, entries)
 }
 
 // Two fields can't become one, nor one two, or a map would read one's values as the other's.
-fn check_are_one_to_one(due: [Rename], found: ColumnMap) {
+fn check_are_one_to_one(due: [Rename], published: ColumnMap) {
   claim succeeds == every rename in due {
-    not found.has(rename.name) and every other in due {
+    not published.has(rename.name) and every other in due {
       if other.was == rename.was { other.name == rename.name }
     }
   }
 
   for rename in due {
-    if found.has(rename.name) { fail refusal(rename, "the map already has both") }
+    if published.has(rename.name) { fail refusal(rename, "the map already has both") }
     for other in due {
       if other.was == rename.was and other.name != rename.name {
         fail refusal(rename, "{other.name} also was {rename.was}")
@@ -95,13 +95,13 @@ fn check_are_one_to_one(due: [Rename], found: ColumnMap) {
 }
 
 // Ignoring another field's former name would remove that field, and publish this one as new.
-fn check_are_own_names(ignored: [Rename], found: ColumnMap) {
-  claim succeeds == every rename in ignored, entry in found.entries {
+fn check_are_own_names(ignored: [Rename], published: ColumnMap) {
+  claim succeeds == every rename in ignored, entry in published.entries {
     if entry.former_names.has(rename.was) { entry.field.name == rename.name }
   }
 
   for rename in ignored {
-    for entry in found.entries {
+    for entry in published.entries {
       if entry.former_names.has(rename.was) and entry.field.name != rename.name {
         fail refusal(rename, "that's a former name of {entry.field.name}")
       }
@@ -149,21 +149,21 @@ fn check_former_names(entries: [Entry], wanted: [Field]) {
   }
 }
 
-// A run renames fields and then keeps them, so its map continues the one that it found.
+// A run renames fields and then keeps them, so its map continues the published one.
 pub proof fn run_continues(
-  found: ColumnMap,
+  published: ColumnMap,
   renames: [Rename],
   between: ColumnMap,
   saved: ColumnMap,
 ) {
-  require is_renamed(found, renames, between) and history.is_kept(between, saved)
-  claim history.is_continued(found, saved)
+  require is_renamed(published, renames, between) and history.is_kept(between, saved)
+  claim history.is_continued(published, saved)
 }
 
 // If a run accepts a fields file's renames, they're accepted on the map that it makes, and leave
 // that as it is.
 pub proof fn is_accepted_again(
-  found: ColumnMap,
+  published: ColumnMap,
   wanted: [Field],
   renames: [Rename],
   columns: [Column],
@@ -172,7 +172,7 @@ pub proof fn is_accepted_again(
 ) {
   require fields.has_distinct_names(wanted) and fields.each_applies(wanted)
   require fields.has_one_each(renames) and fields.are_renames_of(renames, wanted)
-  claim if apply(found, wanted, renames) returns between
+  claim if apply(published, wanted, renames) returns between
       and planner.plan(between, columns, wanted, effort, may_split) returns made {
     apply(made.map, wanted, renames) returns again and identical(again, made.map)
   }

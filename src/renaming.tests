@@ -20,7 +20,7 @@ fn published_map() -> ColumnMap {
 }
 
 // Applies a fields file such as "queue ref<po", in which ref was po.
-fn apply_to(found: ColumnMap, file: Str) -> ColumnMap {
+fn apply_to(published: ColumnMap, file: Str) -> ColumnMap {
   renames = file.words().filter_map(word => {
     (name, was) = word.cut('<')
     Rename { name, was: try was }
@@ -28,7 +28,7 @@ fn apply_to(found: ColumnMap, file: Str) -> ColumnMap {
 
   wanted = file.words().map(word => field(word.cut('<').0, "order"))
   fields.check_renames(renames, wanted)
-  apply(found, wanted, renames)
+  apply(published, wanted, renames)
 }
 
 fn names_in(map: ColumnMap) -> Text {
@@ -51,16 +51,16 @@ test "several fields can be renamed at once, and so can one that was removed" {
 }
 
 test "a was that's unknown, or is one of the field's own former names, is ignored" {
-  found = apply_to(apply_to(published_map(), "code<po"), "ref<code")
+  published = apply_to(apply_to(published_map(), "code<po"), "ref<code")
   file = each("ref<po", "ref<code", "ref<old", "memo<old note<old")
-  expect apply_to(found, file).entries == found.entries
+  expect apply_to(published, file).entries == published.entries
 }
 
 test "a was can't be another field's former name, even if that field was removed" {
-  found = apply_to(published_map(), "ref<po left<gone")
+  published = apply_to(published_map(), "ref<po left<gone")
   (was, owner) = each(("po", "ref"), ("gone", "left"))
   (name, others) = (each("queue", "memo"), each("", " ref", " code<ref"))
-  expect apply_to(found, "{name}<{was}{others}") fails Refusal {
+  expect apply_to(published, "{name}<{was}{others}") fails Refusal {
     message: "field {name}: it can't be renamed from {was}, since that's a former name of {owner}",
   }
 }
@@ -74,8 +74,8 @@ test "a was can't be another field in the file, whatever the map has" {
     ("team<queue queue<po", "team", "queue"),
   )
 
-  found = each(ColumnMap([]), published_map(), apply_to(published_map(), "ref<po"))
-  expect apply_to(found, file) fails Refusal {
+  published = each(ColumnMap([]), published_map(), apply_to(published_map(), "ref<po"))
+  expect apply_to(published, file) fails Refusal {
     message: "field {name}: \"was\" can't be {was}, which is another field in this file",
   }
 }
@@ -124,7 +124,7 @@ test "whatever is renamed, every map reads a name in every export as the same fi
   seed: u64,
   may_split: Bool,
 ) {
-  var rng = random.new(seed), previous = ColumnMap(columns([:text(10); 3]))
+  var rng = random.new(seed), published = ColumnMap(columns([:text(10); 3]))
   var last_tags = Map<Text, Text>(), maps = List<Text>(), exports = List<Text>()
   for release in 0..16 {
     var wanted = List<Field>(), renames = List<Rename>(), tags = copy last_tags
@@ -140,8 +140,8 @@ test "whatever is renamed, every map reads a name in every export as the same fi
     }
 
     fields.check_renames(renames, wanted) catch _ { continue }
-    renamed_map = apply(previous, wanted, renames) catch _ { continue }
-    made = planner.plan(renamed_map, previous.columns, wanted, may_split: may_split) catch _ {
+    renamed_map = apply(published, wanted, renames) catch _ { continue }
+    made = planner.plan(renamed_map, published.columns, wanted, may_split: may_split) catch _ {
       continue
     }
 
@@ -152,13 +152,13 @@ test "whatever is renamed, every map reads a name in every export as the same fi
     map_json = map_file.encode(made.map)
     maps.push(map_json)
     exports.push(tagged_export(made.map, wanted, tags))
-    (previous, last_tags) = (map_file.parse(map_json), tags)
+    (published, last_tags) = (map_file.parse(map_json), tags)
   }
 
   var meanings = Map<Text, Text>()
   for map_json in maps {
-    for contents in exports {
-      var reader = Reader.open(map_json, contents)
+    for export_tsv in exports {
+      var reader = Reader.open(map_json, export_tsv)
       while reader.next() is some(reading) {
         for name, tag in reading.values { expect meanings.get_or_insert(name, tag) == tag }
       }

@@ -6,15 +6,15 @@ import ./layout
 import ./planner { Misfit, Plan, Shortage }
 import ./splitting
 
-// `previous` is the map that the run found, which says which of the entries are new or renamed.
+// The `published` map, from before any renames, says which of the entries are new or renamed.
 // The plan's map starts with the same entries, in the same order.
 pub fn describe(
   plan: Plan,
-  previous: ColumnMap,
+  published: ColumnMap,
   is_dry_run: Bool,
   may_split: Bool = false,
 ) -> Text {
-  var lines = column_lines(plan.map, previous)
+  var lines = column_lines(plan.map, published)
   for misfit in plan.misfits {
     lines.push("")
     lines.append(explanation(misfit, plan.map, is_dry_run))
@@ -28,12 +28,12 @@ pub fn describe(
   lines.map(line => printf.replace_control_chars(line) + "\n").join("")
 }
 
-fn column_lines(map: ColumnMap, previous: ColumnMap) -> List<Text> {
+fn column_lines(map: ColumnMap, published: ColumnMap) -> List<Text> {
   List.filled_by(map.columns.size, at => {
     var labels = List<Text>()
     for position, entry in map.entries {
       if entry.column == at {
-        labels.push(label(entry, map, previous.entries.get(position)))
+        labels.push(label(entry, map, published.entries.get(position)))
       }
     }
 
@@ -42,8 +42,8 @@ fn column_lines(map: ColumnMap, previous: ColumnMap) -> List<Text> {
   })
 }
 
-// `before` is the entry as the run found it, unless it's new.
-fn label(entry: Entry, map: ColumnMap, before: read Entry?) -> Text {
+// `published` is the entry as the published map has it, unless it's new.
+fn label(entry: Entry, map: ColumnMap, published: read Entry?) -> Text {
   (name, applies) = (entry.field.name, entry.field.applies)
   if applies.is_empty() {
     is_in_use =
@@ -52,8 +52,8 @@ fn label(entry: Entry, map: ColumnMap, before: read Entry?) -> Text {
   }
 
   shown = if map.is_split(name) { "{name} [{layout.describe(applies)}]" } else { name }
-  was = before else return "{shown} (new)"
-  if was.field.name == name { shown } else { "{shown} (was {was.field.name})" }
+  was = published?.field.name else return "{shown} (new)"
+  if was == name { shown } else { "{shown} (was {was})" }
 }
 
 // Gives the reason, and then what is in the way in each column that could carry the field.

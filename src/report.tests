@@ -3,8 +3,8 @@ import ./shapes { Shape }
 
 // The report for `wanted`, once `earlier` has been published.
 fn report_of(shapes: [Shape], wanted: [Field], earlier: [Field] = []) -> Text {
-  previous = planner.plan(ColumnMap([]), columns(shapes), earlier).map
-  describe(planner.plan(previous, columns(shapes), wanted), previous, is_dry_run: false)
+  published = planner.plan(ColumnMap([]), columns(shapes), earlier).map
+  describe(planner.plan(published, columns(shapes), wanted), published, is_dry_run: false)
 }
 
 test "each column lists its fields, and marks those that are new or removed" {
@@ -17,8 +17,8 @@ test "each column lists its fields, and marks those that are new or removed" {
 fn report_after_split(wanted: [Field]) -> Text {
   spare = columns([:text(10), :text(10)])
   entries = [Entry(field("po", "order/paid order"), 0), Entry(field("po", "ticket"), 1)]
-  previous = ColumnMap.of(spare, entries)
-  describe(planner.plan(previous, spare, wanted), previous, is_dry_run: false)
+  published = ColumnMap.of(spare, entries)
+  describe(planner.plan(published, spare, wanted), published, is_dry_run: false)
 }
 
 test "a split field shows its pairs in each column, or why it has none there" {
@@ -86,10 +86,10 @@ test "fields that are tangled across several kinds of record are named" {
 test "a field that isn't split is told of pairs that later splits took, too" {
   shapes: List<Shape> = [:text(10), :text(10)]
   earlier: List<Field> = [field("po", "a b"), field("queue", "a c")]
-  previous = planner.plan(ColumnMap([]), columns(shapes), earlier).map
+  published = planner.plan(ColumnMap([]), columns(shapes), earlier).map
   wanted = earlier + [field("memo", "a b"), field("owner", "b c")]
-  made = planner.plan(previous, columns(shapes), wanted, may_split: true)
-  expect describe(made, previous, is_dry_run: false, may_split: true).ends_with("""
+  made = planner.plan(published, columns(shapes), wanted, may_split: true)
+  expect describe(made, published, is_dry_run: false, may_split: true).ends_with("""
       C1: meets queue on a/open; meets owner on b/open
       Not split: no column is free on a/open, b/open.
 

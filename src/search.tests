@@ -39,13 +39,13 @@ test "a field is left out only if no assignment has room for it, and its reason 
   spare = columns(List.filled_by(2 + rng.below(3), _ => random_shape(edit rng, width: 12)))
   wanted = List.filled_by(12, at => random_field(edit rng, "f{at}"))
   published_count = rng.below(4)
-  previous = planner.plan(ColumnMap([]), spare, wanted[..published_count]).map
-  pinned = previous.entries.map(entry => (entry.field, Int(entry.column)))
+  published = planner.plan(ColumnMap([]), spare, wanted[..published_count]).map
+  pinned = published.entries.map(entry => (entry.field, Int(entry.column)))
 
-  made = planner.plan(previous, spare, wanted)
+  made = planner.plan(published, spare, wanted)
   var accepted = List<Field>()
   for field in wanted {
-    if previous.find(field.name) is not none { continue }
+    if published.find(field.name) is not none { continue }
     fits = can_all_fit(spare, pinned, accepted + [field])
     expect (made.map.find(field.name) is not none) == fits
     if fits {
