@@ -27,7 +27,7 @@ test "a field takes its new definition, and keeps holding what it gave up" {
 test "a removed field that comes back gets its old column" {
   without = changed_to([])
   again = carry_over(without, without.columns, [field("queue", "ticket")])
-  expect again.find("queue") == Entry(field("queue", "ticket"), 0)
+  expect again.entries[1..] == [Entry(field("queue", "ticket"), 0)]
 }
 
 test "a field isn't moved when it outgrows its column, though another is free" {

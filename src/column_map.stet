@@ -85,11 +85,6 @@ pub fn ColumnMap.of(columns: [Column], entries: [Entry]) -> ColumnMap {
   map
 }
 
-// Returns the field's first entry.
-pub fn ColumnMap.find(self, name: Str) -> read Entry? {
-  @entries.first_where(entry => entry.field.name == name)
-}
-
 pub fn ColumnMap.has(self, name: Str) -> Bool { @entries.any(entry => entry.field.name == name) }
 
 pub fn ColumnMap.is_split(self, name: Str) -> Bool {

@@ -21,7 +21,7 @@ test "fields that meet need different columns" {
   }
 
   map.place(Entry(paid_on, 1))
-  expect map.find("paid_on")?.column == 1
+  expect map.entries[1..] == [Entry(paid_on, 1)]
 }
 
 test "a field needs a column that exists and can carry it, and is in it only once" {

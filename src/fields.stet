@@ -107,7 +107,7 @@ pub fn parse(source: [u8], vendor: Layout) -> FieldsFile {
 }
 
 // This goes by the file alone, since a field that the map lacks today is in it once it's published.
-pub fn check_renames(renames: [Rename], fields: [Field]) {
+fn check_renames(renames: [Rename], fields: [Field]) {
   claim succeeds == every rename in renames, field in fields { field.name != rename.was }
 
   for rename in renames {

@@ -35,7 +35,7 @@ test "a removed field's column is reused only for records that it never applied 
   before = first_plan([:text(10)], [field("gone", "order")]).map
   after = plan(before, before.columns, [field("a", "order"), field("b", "ticket")])
   expect after.misfits == [Misfit { field: field("a", "order"), reason: :held }]
-  expect after.map.find("b")?.column == 0
+  expect after.map.entries[1..] == [Entry(field("b", "ticket"), 0)]
 }
 
 test "a published field is split before a new one is placed, though its entry comes after" {

@@ -122,9 +122,9 @@ fn Model.next(self, wanted: [Field], may_split: Bool) -> Model? {
 
   whole = planner.plan(model.as_map(wanted), @columns, wanted).map
   for field in wanted {
-    if not @knows(field.name) and whole.find(field.name) is some(entry) {
-      model.give(field, entry.column, field.applies.keys())
-    }
+    if @knows(field.name) { continue }
+    entry = whole.entries.first_where(each => each.field.name == field.name) else continue
+    model.give(field, entry.column, field.applies.keys())
   }
 
   for field in wanted {
@@ -240,15 +240,8 @@ fn try_plan(
   renames: [Rename],
   may_split: Bool,
 ) -> Plan? {
-  fields.check_renames(renames, wanted) catch _ { return none }
-  planner.plan(
-    renaming.apply(published, wanted, renames),
-    spare,
-    wanted,
-    may_split: may_split,
-  ) catch _ {
-    none
-  }
+  renamed = renaming.parse_and_apply(published, wanted, renames) catch _ { return none }
+  planner.plan(renamed, spare, wanted, may_split: may_split) catch _ { none }
 }
 
 fn places(map: ColumnMap) -> Set<(Text, Size, Pair, Bool)> {

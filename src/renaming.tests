@@ -19,6 +19,21 @@ fn published_map() -> ColumnMap {
   }
 }
 
+// Parses a fields file that has these names and renames, and applies it, as a run does.
+pub fn parse_and_apply(published: ColumnMap, wanted: [Field], renames: [Rename]) -> ColumnMap {
+  definitions = wanted.map(each => {
+    rename = renames.first_where(given => given.name == each.name)
+    member = if rename is some(given) { ", \"was\": \"{given.was}\"" } else { "" }
+    "\{\"name\": \"{each.name}\", \"type\": \"flag\"{member}}"
+  })
+
+  // Renaming goes by names alone, so any type and layout will do.
+  vendor = Layout { pairs: pairs_in("order"), columns: [] }
+  file = fields.parse("[{definitions.join(", ")}]", vendor)
+  expect file.renames == renames
+  apply(published, file.fields, file.renames)
+}
+
 // Applies a fields file such as "queue ref<po", in which ref was po.
 fn apply_to(published: ColumnMap, file: Str) -> ColumnMap {
   renames = file.words().filter_map(word => {
@@ -26,9 +41,7 @@ fn apply_to(published: ColumnMap, file: Str) -> ColumnMap {
     Rename { name, was: try was }
   })
 
-  wanted = file.words().map(word => field(word.cut('<').0, "order"))
-  fields.check_renames(renames, wanted)
-  apply(published, wanted, renames)
+  parse_and_apply(published, file.words().map(word => field(word.cut('<').0, "order")), renames)
 }
 
 fn names_in(map: ColumnMap) -> Text {
@@ -139,8 +152,7 @@ test "whatever is renamed, every map reads a name in every export as the same fi
       }
     }
 
-    fields.check_renames(renames, wanted) catch _ { continue }
-    renamed_map = apply(published, wanted, renames) catch _ { continue }
+    renamed_map = parse_and_apply(published, wanted, renames) catch _ { continue }
     made = planner.plan(renamed_map, published.columns, wanted, may_split: may_split) catch _ {
       continue
     }

@@ -45,9 +45,9 @@ test "a field is left out only if no assignment has room for it, and its reason 
   made = planner.plan(published, spare, wanted)
   var accepted = List<Field>()
   for field in wanted {
-    if published.find(field.name) is not none { continue }
+    if published.has(field.name) { continue }
     fits = can_all_fit(spare, pinned, accepted + [field])
-    expect (made.map.find(field.name) is not none) == fits
+    expect made.map.has(field.name) == fits
     if fits {
       accepted.push(field)
       continue

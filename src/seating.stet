@@ -3,7 +3,6 @@
 import ./column_map { ColumnMap }
 import ./fields { Field }
 import ./layout { Pair }
-import ./shapes { Shape }
 
 pub data Puzzle {
   column_count: Size,
@@ -27,8 +26,6 @@ pub fn Puzzle.new(taken: ColumnMap, unplaced: [Field]) -> Puzzle {
   }
 }
 
-// A position is for good once it's published, so a field prefers the column that other fields are
-// least likely to need: one that isn't text, and then the narrowest.
 fn options_of(field: Field, taken: ColumnMap) -> List<Size> {
   denied = Set.of(taken.entries.filter_map(other => {
     if other.held.has_any(field.applies) { other.column } else { none }
@@ -39,10 +36,8 @@ fn options_of(field: Field, taken: ColumnMap) -> List<Size> {
     if column.shape.can_carry(field.shape) and not denied.has(at) { options.push(at) }
   }
 
-  options.sorted_by(at => scarcity(taken.columns[at].shape))
+  options.sorted_by(at => taken.columns[at].shape.scarcity())
 }
-
-pub fn scarcity(column: Shape) -> (Bool, Int) { (column is :text(_), column.width()) }
 
 fn rivals_of(field: Size, unplaced: [Field], groups: Map<Pair, List<Size>>) -> List<Size> {
   var is_met = List.filled(unplaced.size, false), rivals = List<Size>()

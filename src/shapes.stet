@@ -63,6 +63,10 @@ pub fn Shape.takes_type_of(self, field: Shape) -> Bool {
   self is :text(_) or @type_name() == field.type_name()
 }
 
+// Ranks columns, lowest first. A position is for good once it's published, so a field prefers the
+// column that other fields are least likely to need: one that isn't text, and then the narrowest.
+pub fn Shape.scarcity(self) -> (Bool, Int) { (self is :text(_), @width()) }
+
 // Every shape allows a blank.
 pub fn Shape.allows(self, value: Str) -> Bool {
   if value.is_empty() { return true }

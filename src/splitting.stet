@@ -2,7 +2,6 @@
 import ./column_map { ColumnMap, Entry }
 import ./fields { Field }
 import ./layout { Column, Pair }
-import ./seating
 
 // The column can carry the field, and no entry uses or reserves it on that pair.
 pub spec fn is_free(
@@ -104,7 +103,7 @@ pub fn split(edit map: ColumnMap, field: Field) -> Bool {
 // It's free on the most of the pairs. Ties go as they do for a whole field.
 fn best_column(pairs: Set<Pair>, free: [Set<Pair>], columns: [Column]) -> Size {
   ranks = List.filled_by(columns.size, at => {
-    (-free[at].count(pair => pairs.has(pair)), seating.scarcity(columns[at].shape), at)
+    (-free[at].count(pair => pairs.has(pair)), columns[at].shape.scarcity(), at)
   })
 
   best = ranks.min() else panic("each pair has a free column")
