@@ -1,5 +1,6 @@
 import ./samples { columns, field, pairs_in }
 
+// po has C0 for invoices and orders, and queue has it for tickets. C1 is wider, and unused.
 fn shared_column() -> ColumnMap {
   var map = ColumnMap(columns([:text(10), :text(20)]))
   map.place(Entry(field("po", "invoice order"), 0))
@@ -7,38 +8,38 @@ fn shared_column() -> ColumnMap {
   map
 }
 
-fn changed_to(wanted: [Field]) -> ColumnMap {
-  carry_over(shared_column(), shared_column().columns, wanted)
+// Returns the entries of a map that has the same columns.
+fn carried(published: ColumnMap, wanted: [Field], may_split: Bool = false) -> List<Entry> {
+  carry_over(published, published.columns, wanted, may_split).entries
 }
 
 test "the order of the fields doesn't move them" {
-  expect changed_to([field("queue", "ticket"), field("po", "invoice order")]).entries
+  expect carried(shared_column(), [field("queue", "ticket"), field("po", "invoice order")])
     == shared_column().entries
 }
 
 test "a field takes its new definition, and keeps holding what it gave up" {
   po = field("po", "invoice quote", :number(8))
-  expect changed_to([po]).entries == [
+  expect carried(shared_column(), [po]) == [
     Entry { field: po, column: 0, held: pairs_in("invoice order quote") },
     Entry { field: field("queue", ""), column: 0, held: pairs_in("ticket") },
   ]
 }
 
 test "a removed field that comes back gets its old column" {
-  without = changed_to([])
-  again = carry_over(without, without.columns, [field("queue", "ticket")])
-  expect again.entries[1..] == [Entry(field("queue", "ticket"), 0)]
+  without = carry_over(shared_column(), shared_column().columns, [])
+  expect carried(without, [field("queue", "ticket")])[1..] == [Entry(field("queue", "ticket"), 0)]
 }
 
 test "a field isn't moved when it outgrows its column, though another is free" {
-  expect changed_to([field("po", "invoice order", :text(11))]) fails Refusal {
+  expect carried(shared_column(), [field("po", "invoice order", :text(11))]) fails Refusal {
     message: "field po is text(11), which doesn't fit its column C0, text(10)",
   }
 }
 
 test "a field can't grow into what another has, or once had" {
   po = field("po", each("invoice order", "invoice"))
-  expect changed_to([po, field("queue", "ticket order")]) fails Refusal {
+  expect carried(shared_column(), [po, field("queue", "ticket order")]) fails Refusal {
     message: "fields po and queue are both in column C0, and would meet on order/open",
   }
 }
@@ -54,67 +55,63 @@ fn split_po() -> ColumnMap {
   }
 }
 
-fn split_changed_to(wanted: [Field]) -> List<Entry> {
-  carry_over(split_po(), split_po().columns, wanted).entries
-}
-
 test "a split field stays split, and reserves each place that it gives up" {
-  expect split_changed_to([field("po", "order invoice"), field("queue", "ticket")])
+  expect carried(split_po(), [field("po", "order invoice"), field("queue", "ticket")])
     == split_po().entries
 
   left = each("order", "")
-  expect split_changed_to(if left == "" { [] } else { [field("po", left)] })[..2]
+  expect carried(split_po(), if left == "" { [] } else { [field("po", left)] })[..2]
     == [Entry(field("po", ""), 1).holding("invoice"), Entry(field("po", left), 0).holding("order")]
 }
 
 fn Entry.holding(self, pairs: Str) -> Entry { Entry { ..self, held: pairs_in(pairs) } }
 
 test "on a new pair, a split field takes the first of its columns in the layout that's free" {
-  expect split_changed_to([field("po", "invoice order quote ticket")])[..2]
+  expect carried(split_po(), [field("po", "invoice order quote ticket")])[..2]
     == [Entry(field("po", "invoice ticket"), 1), Entry(field("po", "order quote"), 0)]
 }
 
 test "of two fields that want a new pair in one column, the earlier in the file gets it" {
   (po, queue) = (field("po", "invoice order quote"), field("queue", "ticket quote"))
-  expect split_changed_to([queue, po])[0] == Entry(field("po", "invoice quote"), 1)
-  expect split_changed_to([po, queue]) fails Refusal {
+  expect carried(split_po(), [queue, po])[0] == Entry(field("po", "invoice quote"), 1)
+  expect carried(split_po(), [po, queue]) fails Refusal {
     message: "field queue: none of its columns is free on quote/open, and it takes --split to give "
       + "it another",
   }
 }
 
 test "a split field has to fit just the columns that it uses" {
-  expect split_changed_to([field("po", "invoice quote", :text(15))])[..2] == [
+  expect carried(split_po(), [field("po", "invoice quote", :text(15))])[..2] == [
     Entry(field("po", "invoice quote", :text(15)), 1),
     Entry(field("po", "", :text(15)), 0).holding("order"),
   ]
 
-  expect split_changed_to([field("po", "invoice order", :text(15))]) fails Refusal {
+  expect carried(split_po(), [field("po", "invoice order", :text(15))]) fails Refusal {
     message: "field po is text(15), which doesn't fit its column C0, text(10)",
   }
 }
 
-fn split_to(wanted: [Field]) -> List<Entry> {
-  carry_over(shared_column(), shared_column().columns, wanted, may_split: true).entries
-}
-
 test "splitting doesn't move a field out of a column that it has outgrown" {
-  expect split_to([field("po", "invoice ticket", :text(11))]) fails Refusal {
-    message: "field po is text(11), which doesn't fit its column C0, text(10)",
-  }
+  expect carried(
+    shared_column(),
+    [field("po", "invoice ticket", :text(11))],
+    may_split: true,
+  ) fails Refusal { message: "field po is text(11), which doesn't fit its column C0, text(10)" }
 
   // Here it no longer uses that column.
   po = field("po", "quote", :text(11))
-  expect split_to([po])[2] == Entry(po, 1)
-  expect changed_to([po]) fails Refusal {
+  expect carried(shared_column(), [po], may_split: true)[2] == Entry(po, 1)
+  expect carried(shared_column(), [po]) fails Refusal {
     message: "field po is text(11), which doesn't fit its column C0, text(10)",
   }
 }
 
 test "a published field that has a pair with no free column is refused, even if it may split" {
-  expect split_to([field("po", "quote ticket", :text(21))]) fails Refusal {
-    message: "field po: no column is free on quote/open, ticket/open",
-  }
+  expect carried(
+    shared_column(),
+    [field("po", "quote ticket", :text(21))],
+    may_split: true,
+  ) fails Refusal { message: "field po: no column is free on quote/open, ticket/open" }
 }
 
 test "the layout may gain columns at its end, but not lose or reorder any" {

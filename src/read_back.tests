@@ -3,18 +3,16 @@ import ./column_map { ColumnMap, Entry }
 import ./fields { Field }
 import ./layout { Column, Layout, Pair }
 import ./map_file
-import ./samples { columns, field, pairs_in }
+import ./sample_exports { sharing_a_column }
+import ./samples { field, pairs_in }
 import ./shapes { Shape }
 import ./writer
 
 // Exports the rows with po and queue in one column, and verifies that after making a change to it.
 fn verify_export(rows: Str, shape: Shape = :text(10), from: Str = "id", to: Str = "id") {
-  vendor = Layout { pairs: pairs_in("order ticket note"), columns: columns([shape]) }
-  wanted = [field("po", "order", shape), field("queue", "ticket", shape)]
-  var map = ColumnMap(vendor.columns)
-  for each in wanted { map.place(Entry(each, 0)) }
-  source = Records { text: "id,kind,status,po,queue\n{rows}", vendor, wanted }
-  verify(map_file.encode(map), writer.write(map, source).replace(from, to), source, Set())
+  sample = sharing_a_column([shape], rows)
+  export_tsv = writer.write(sample.map, sample.source()).replace(from, to)
+  verify(map_file.encode(sample.map), export_tsv, sample.source(), Set())
 }
 
 fn order_row(id: Str, po: Str) -> Text {

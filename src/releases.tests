@@ -9,7 +9,7 @@ import ./map_file
 import ./planner { Plan }
 import ./renaming
 import ./report
-import ./samples { columns, random_shape, random_pairs, pairs_in }
+import ./samples { columns, pairs_in, random_pairs, random_shape }
 
 data ModelEntry { name: Text, column: Size }
 

@@ -1,10 +1,9 @@
 import random
 import ./layout { Layout }
 import ./map_file
-import ./old_reader { Reader }
 import ./planner
-import ./records { Records }
-import ./samples { columns, field, random_field, random_pairs, pairs_in }
+import ./sample_exports { labeled, read_with_every_map }
+import ./samples { columns, field, pairs_in, random_field }
 import ./writer
 
 // po is split, and only reserves its second column. gone was removed.
@@ -119,19 +118,6 @@ test "an old name goes to no other field in a later run" {
   ) fails Refusal { message: "field po: that name is taken, since older maps use it for ref" }
 }
 
-// One record for each pair, in which each field that applies has its tag as its value.
-fn tagged_export(map: ColumnMap, wanted: [Field], tags: Map<Text, Text>) -> Text {
-  vendor = Layout { pairs: pairs_in(random_pairs), columns: map.columns }
-  var text = (layout.fixed_columns + wanted.map(each => each.name)).join(",") + "\n"
-  for pair in vendor.pairs {
-    cells =
-      wanted.map(each => if each.applies.has(pair) { tags.get(each.name) else "" } else { "" })
-    text.add("1,{pair.kind},{pair.status},{cells.join(",")}\n")
-  }
-
-  writer.write(map, Records { text, vendor, wanted })
-}
-
 // A field gets a tag when it's first published, and takes it along when it's renamed.
 test "whatever is renamed, every map reads a name in every export as the same field" (
   seed: u64,
@@ -163,17 +149,13 @@ test "whatever is renamed, every map reads a name in every export as the same fi
 
     map_json = map_file.encode(made.map)
     maps.push(map_json)
-    exports.push(tagged_export(made.map, wanted, tags))
+    sample = labeled(made.map, wanted, each => tags.get(each.name) else "")
+    exports.push(writer.write(made.map, sample.source()))
     (published, last_tags) = (map_file.parse(map_json), tags)
   }
 
   var meanings = Map<Text, Text>()
-  for map_json in maps {
-    for export_tsv in exports {
-      var reader = Reader.open(map_json, export_tsv)
-      while reader.next() is some(reading) {
-        for name, tag in reading.values { expect meanings.get_or_insert(name, tag) == tag }
-      }
-    }
+  for (name, tag) in read_with_every_map(maps, exports) {
+    expect meanings.get_or_insert(name, tag) == tag
   }
 }

@@ -1,14 +1,11 @@
 import ./column_map { Entry }
 import ./layout { Layout }
+import ./sample_exports { sharing_a_column }
 import ./samples { columns, field, pairs_in }
 
-// Exports the rows with po and queue both in the first column.
 fn export_of(rows: Str) -> Text {
-  vendor = Layout { pairs: pairs_in("order ticket note"), columns: columns([:text(10), :flag]) }
-  wanted = [field("po", "order"), field("queue", "ticket")]
-  var map = ColumnMap(vendor.columns)
-  for each in wanted { map.place(Entry(each, 0)) }
-  write(map, Records { text: "id,kind,status,po,queue\n{rows}", vendor, wanted })
+  sample = sharing_a_column([:text(10), :flag], rows)
+  write(sample.map, sample.source())
 }
 
 const header = "id\tkind\tstatus\tC0\tC1\n"
