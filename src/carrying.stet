@@ -98,12 +98,7 @@ pub fn carry_over(
   rests = unplaced_parts(published, wanted, entries)
   prove if can_stay(published, columns, wanted) { holds_every_pair(published, wanted, entries) }
   if not may_split and rests.first() is some(rest) {
-    // Trying the whole fields where they are says what's in the way of one.
-    _ = current_map(kept_whole(published, wanted), columns, wanted)
-    fail Refusal {
-      message: "field {rest.name}: none of its columns is free on {layout.describe(rest.applies)}"
-        + ", and it takes --split to give it another",
-    }
+    fail refusal_without_split(rest, published, columns, wanted)
   }
 
   kept = current_map(entries, columns, wanted)
@@ -262,13 +257,34 @@ fn unplaced_part(field: Field, entries: [Entry]) -> Field {
   Field { ..field, applies }
 }
 
-// Gives each field that has one entry its new pairs there, whether or not they're free.
-fn kept_whole(published: ColumnMap, wanted: [Field]) -> List<Entry> {
-  published.entries.map(entry => {
-    field = wanted.first_where(each => each.name == entry.field.name) else return entry
-    if published.is_split(field.name) { return entry }
-    Entry { ..entry, held: entry.held.union(field.applies) }
-  })
+// Says why the run is refused when `rest` has no column and can't be split. Usually a field that
+// has one column has outgrown it, or would meet another there. The first such conflict in the map's
+// order is named, even if it's another field's. Otherwise the trouble is with a split field's new
+// pairs, which no one column is to blame for, so this points to --split.
+fn refusal_without_split(
+  rest: Field,
+  published: ColumnMap,
+  columns: [Column],
+  wanted: [Field],
+) -> Refusal {
+  proved require fields.has_distinct_names(wanted)
+
+  entries = published.entries.map(entry => updated(kept_whole(entry, published, wanted), wanted))
+  for at, entry in entries {
+    if entry.conflict(columns, entries[..at]) is some(conflict) { return conflict }
+  }
+
+  Refusal {
+    message: "field {rest.name}: none of its columns is free on {layout.describe(rest.applies)}"
+      + ", and it takes --split to give it another",
+  }
+}
+
+// Unless its field is split, the entry takes all of its new pairs, whether or not they're free.
+fn kept_whole(entry: Entry, published: ColumnMap, wanted: [Field]) -> Entry {
+  field = wanted.first_where(each => each.name == entry.field.name) else return entry
+  if published.is_split(field.name) { return entry }
+  Entry { ..entry, held: entry.held.union(field.applies) }
 }
 
 fn current_map(entries: [Entry], columns: [Column], wanted: [Field]) -> ColumnMap {

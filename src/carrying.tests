@@ -80,6 +80,26 @@ test "of two fields that want a new pair in one column, the earlier in the file 
   }
 }
 
+test "without --split, a conflict in any column is named ahead of a split field's need for one" {
+  var published = split_po()
+  published.place(Entry(field("memo", "note"), 0))
+
+  // Neither of po's columns can carry this, and it's first in the file.
+  po = field("po", "quote", :text(21))
+  expect carried(published, [po]) fails Refusal {
+    message: "field po: none of its columns is free on quote/open, and it takes --split to give "
+      + "it another",
+  }
+
+  expect carried(published, [po, field("queue", "ticket", :text(11))]) fails Refusal {
+    message: "field queue is text(11), which doesn't fit its column C0, text(10)",
+  }
+
+  expect carried(published, [po, field("memo", "note ticket")]) fails Refusal {
+    message: "fields queue and memo are both in column C0, and would meet on ticket/open",
+  }
+}
+
 test "a split field has to fit just the columns that it uses" {
   expect carried(split_po(), [field("po", "invoice quote", :text(15))])[..2] == [
     Entry(field("po", "invoice quote", :text(15)), 1),

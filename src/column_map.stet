@@ -66,6 +66,49 @@ fn Entry.name_shared_with(self, other: Entry) -> read Name? {
   @former_names.first_where(name => other.has_had(name))
 }
 
+// Says why the entry can't go in a map that has these columns and other entries, if it can't.
+pub fn Entry.conflict(self, columns: [Column], others: [Entry]) -> Refusal? {
+  claim (result is none) == (@fits(columns) and every other in others { @is_apart_from(other) })
+
+  column = columns.get(@column)
+    else return Refusal { message: "field {@field.name}: its column isn't in the layout" }
+
+  if not @field.applies.is_empty() and not column.shape.can_carry(@field.shape) {
+    return Refusal {
+      message: "field {@field.name} is {@field.shape.describe()}, which doesn't fit its column "
+        + "{column.name}, {column.shape.describe()}",
+    }
+  }
+
+  for other in others {
+    if other.field.name == @field.name {
+      if other.column == @column {
+        return Refusal { message: "field {@field.name}: it's in the map twice" }
+      }
+
+      if other.held.has_any(@held) {
+        return Refusal {
+          message: "field {@field.name}: it's in both {columns[other.column].name} and "
+            + "{column.name} on {layout.describe(other.held.intersection(@held))}",
+        }
+      }
+    } else if @name_shared_with(other) is some(name) {
+      return Refusal {
+        message: "fields {other.field.name} and {@field.name} have both had the name {name}",
+      }
+    }
+
+    if @clashes_with(other) {
+      return Refusal {
+        message: "fields {other.field.name} and {@field.name} are both in column {column.name}, and "
+          + "would meet on {layout.describe(other.held.intersection(@held))}",
+      }
+    }
+  }
+
+  none
+}
+
 pub fn ColumnMap.new(columns: [Column]) -> ColumnMap { ColumnMap { columns: copy columns } }
 
 // Fails at the first entry that can't go beside the earlier ones.
@@ -99,43 +142,7 @@ pub fn ColumnMap.place(edit self, entry: Entry) {
     succeeds
   }
 
-  field = entry.field
-  column = @columns.get(entry.column)
-    else fail Refusal { message: "field {field.name}: its column isn't in the layout" }
-
-  if not field.applies.is_empty() and not column.shape.can_carry(field.shape) {
-    fail Refusal {
-      message: "field {field.name} is {field.shape.describe()}, which doesn't fit its column "
-        + "{column.name}, {column.shape.describe()}",
-    }
-  }
-
-  for other in @entries {
-    if other.field.name == field.name {
-      if other.column == entry.column {
-        fail Refusal { message: "field {field.name}: it's in the map twice" }
-      }
-
-      if other.held.has_any(entry.held) {
-        fail Refusal {
-          message: "field {field.name}: it's in both {@columns[other.column].name} and "
-            + "{column.name} on {layout.describe(other.held.intersection(entry.held))}",
-        }
-      }
-    } else if entry.name_shared_with(other) is some(name) {
-      fail Refusal {
-        message: "fields {other.field.name} and {field.name} have both had the name {name}",
-      }
-    }
-
-    if entry.clashes_with(other) {
-      fail Refusal {
-        message: "fields {other.field.name} and {field.name} are both in column {column.name}, and "
-          + "would meet on {layout.describe(other.held.intersection(entry.held))}",
-      }
-    }
-  }
-
+  if entry.conflict(@columns, @entries) is some(conflict) { fail conflict }
   @entries.push(entry)
 }
 
