@@ -1,22 +1,21 @@
 // These tests run the real main, and the real Go reader, on a simulated machine.
 import file_details
-import json
-import random { Rng }
+import random
 import sim
 import system { FakeDisk }
 import server/scenarios {
-  CommandResult, check_concurrent, main_host, read_file, start_command, run_command, write_file,
+  CommandResult, check_concurrent, main_host, read_file, run_command, start_command, write_file,
 }
+import ./command/clients {
+  LayoutChange, client_files, edit_file, expect_placed, expect_refused, first_export,
+  lost_map_of_aside, paid_on, po, publish_first, published_text, queue, read_by_client,
+  second_release, text_entry, text_field, vendor_json, write_client,
+}
+import ./command/machine {
+  Home, Mode, all_files, as_root, export_mode, move_export, set_mode, survey,
+}
+import ./command/random_clients { ModelField, model_table, revised, write_release }
 import ./old_reader { OldReader, Reader }
-
-const vendor_json = `{"kinds": {"order": ["open", "paid"], "ticket": ["open"]},`
-  + `"columns": [{"name": "T1", "type": "text", "width": 10}]}`
-
-const po = `{"name": "po", "type": "text", "width": 10, "kinds": ["order"]}`
-const queue = `{"name": "queue", "type": "text", "width": 10, "kinds": ["ticket"]}`
-const paid_on = `{"name": "paid_on", "type": "date", "statuses": ["paid"]}`
-
-const first_export = "id\tkind\tstatus\tT1\n1\torder\topen\tA7\n2\tticket\topen\t\n"
 
 fn with_tool(scene: fn()) {
   scenarios.run(
@@ -31,24 +30,6 @@ fn with_tool(scene: fn()) {
     ],
     scene,
   )
-}
-
-fn publish_first() {
-  expect run_command("layout fields records out --new-client") == CommandResult {
-    stdout: "T1 text(10): po (new), queue (new)\n\n"
-      + "Placed 2 of 2 fields, and the old reader read every value back. "
-      + "Wrote map.json and export.tsv.\n",
-  }
-}
-
-fn client_files() -> (Text?, Text?) { (read_file("out/map.json"), read_file("out/export.tsv")) }
-
-// Expects the command to be refused with this message, and to leave the client's files alone.
-fn expect_refused(arguments: Str, message: Str) {
-  before = client_files()
-  expect run_command(arguments)
-    == CommandResult { exit_code: 2, stderr: "spare-columns: {message}\n" }
-  expect client_files() == before
 }
 
 test "a second run with the same input writes the same files" with scenarios {
@@ -179,11 +160,6 @@ test "a folder that has lost its map isn't taken for a new client's" with scenar
   })
 }
 
-fn lost_map_of_aside(name: Str) -> Text {
-  "the folder has a set-aside export, out/{name}, but no map.json. Put back the map that it was "
-    + "written with, or its published fields could move"
-}
-
 test "a folder whose export is set aside isn't taken for a new client's" with scenarios {
   with_tool(() => {
     // Placed afresh, these two would change columns.
@@ -210,7 +186,7 @@ test "a folder whose export is set aside isn't taken for a new client's" with sc
       options: "--new-client",
     )
 
-    expect survey().map(found => found.name) == ["export.tsv", "map.json"]
+    expect survey().map(item => item.name) == ["export.tsv", "map.json"]
   })
 }
 
@@ -370,16 +346,6 @@ fn write_old_client(old_fields: Str, wanted: [Text], rows: Str, columns: Str = o
   write_file("out/map.json", "\{\"columns\": {columns}, \"fields\": {old_fields}}")
 }
 
-fn expect_placed(description: Str, placed: Str, exit_code: Int = 0, options: Str = "") {
-  expect run_command("layout fields records out {options}") == CommandResult {
-    exit_code,
-    stdout: "{description}\n\nPlaced {placed}, and the old reader read every value back. "
-      + "Wrote map.json and export.tsv.\n",
-  }
-
-  expect read_file("out/map.json") is some(saved) and not saved.contains("null")
-}
-
 test "an old map whose fields have no width is taken over" with scenarios {
   with_tool(() => {
     write_old_client(
@@ -493,30 +459,6 @@ test "an old map's width on a date is ignored" with scenarios {
       "1 of 1 field",
     )
   })
-}
-
-// Clients whose fields have to be split. Their columns are T1, T2 and so on, of these widths.
-fn write_client(widths: [Int], wanted: [Text], rows: Str, published_fields: [Text] = []) {
-  kinds = `{"invoice": ["open", "paid"], "order": ["open"], "ticket": ["open"]}`
-  spare = List.filled_by(widths.size, at => text_entry("T{at + 1}", widths[at])).join(", ")
-  write_file("layout", "\{\"kinds\": {kinds}, \"columns\": [{spare}]}")
-  write_file("fields", "[{wanted.join(", ")}]")
-  write_file("records", "id,kind,status,{rows}")
-  if published_fields.is_empty() { return }
-  entries = published_fields.join(", ")
-  write_file("out/map.json", "\{\"columns\": [{spare}], \"fields\": [{entries}]}")
-}
-
-fn text_entry(name: Str, width: Int, more: Str = "") -> Text {
-  "\{\"name\": \"{name}\", \"type\": \"text\", \"width\": {width}{more}}"
-}
-
-fn text_field(name: Str, width: Int, kinds: List<Text>) -> Text {
-  text_entry(name, width, ", \"kinds\": {json.encode(kinds)}")
-}
-
-fn published_text(name: Str, width: Int, column: Str, applies: Str) -> Text {
-  text_entry(name, width, ", \"column\": \"{column}\", \"applies\": {applies}")
 }
 
 test "a published field that gains a kind is split, but only with --split" with scenarios {
@@ -737,10 +679,6 @@ fn write_renaming_client(definition: Str) {
 
 const purchase_order = `{"name": "purchase_order", "was": "po_number", "type": "text", `
   + `"width": 10, "kinds": ["invoice", "order"]}`
-
-fn edit_file(path: Str, from: Str, to: Str) {
-  write_file(path, (read_file(path) else panic("it was written")).replace(from, to))
-}
 
 test "a renamed field keeps its column, and is read under its new name" with scenarios {
   with_tool(() => {
@@ -1019,9 +957,6 @@ fn meddle(meddling: Meddling) {
   })
 }
 
-// Every file on the machine, with what's in it.
-fn all_files() -> Map<Text, List<u8>> { main_host().edit_disk(disk => copy disk.files) }
-
 // Makes a change at the run's first step after reading its export back, and expects the run to stop
 // and write nothing. `prepare` returns the command line.
 fn expect_stopped(prepare: fn() -> Text, change: concurrent fn(), message: Str) {
@@ -1194,35 +1129,6 @@ test "a power cut or a disk error never leaves the export ahead of its map"
   if is_saved { expect found == "new map, new export" }
 }
 
-// Ways for the second release's layout to differ from the first's.
-table LayoutChange | from: Str | to: Str                               | keeps_export: Bool {
-  unchanged        | `10}`     | `10}`                                 | true
-  widened_column   | `10}`     | `20}`                                 | true
-  narrowed_column  | `10}`     | `1}`                                  | false
-  added_column     | `10}`     | `10}, {"name": "D1", "type": "date"}` | false
-}
-
-// Writes the inputs of a second release, which narrows both fields, and returns its
-// command line.
-fn second_release(change: LayoutChange) -> Text {
-  write_file("layout", vendor_json.replace(change.from, change.to))
-  write_file("fields", "[{po}, {queue}]".replace("10", "1"))
-  write_file("records", "id,kind,status,po,queue\n3,order,paid,B,\n")
-  "layout fields records out"
-}
-
-// Returns what a client gets from the folder's two files, or none if there's no export.
-fn read_by_client(export: Path = "out/export.tsv") -> Text? {
-  map_json = read_file("out/map.json") else panic("a published map is never lost")
-  var reader = Reader.open(map_json, try read_file(export.display())), found = List<Text>()
-  while reader.next() is some(reading) {
-    found.push(reading.id)
-    for name, value in reading.values { found.push("{name}={value}") }
-  }
-
-  found.join(" ")
-}
-
 test "whatever stops a run, the old reader reads what's left, and a rerun mends it" with scenarios {
   change = each(LayoutChange.all)
   with_tool(() => {
@@ -1273,25 +1179,6 @@ test "an export that's replaced keeps its permissions, and a link to it still wo
   })
 }
 
-// Runs `work` on the tool's machine, where no mode stands in its way.
-fn as_root<T: Owned>(work: fn() -> T fails io.Error) -> T {
-  ignored_modes = main_host().edit_disk(disk => replace(edit disk.ignores_modes, true))
-  outcome = main_host().run_function(() => work())
-  main_host().edit_disk(disk => { disk.ignores_modes = ignored_modes })
-  outcome
-}
-
-fn set_mode(path: Path, mode: Int) {
-  as_root(() => {
-    file_details.chmod(path, mode)
-    io.sync(path)
-  })
-}
-
-fn export_mode() -> Int? {
-  main_host().run_function(() => file_details.metadata("out/export.tsv", true)?.mode)
-}
-
 test "a private export is still private after a run that's killed and run again" with scenarios {
   with_tool(() => {
     publish_first()
@@ -1302,41 +1189,11 @@ test "a private export is still private after a run that's killed and run again"
   })
 }
 
-type Mode = Int where 0 <= it <= 0o777
 type Fault = kill | power_cut | disk_error
 
 // A run that's stopped after this many changes to the disk. A whole one makes fewer than 30.
 type Changes = Int where 0 <= it <= 30
 data Stop { fault: Fault, after: Changes, adds_column: Bool, seed: u8 }
-
-// Where the export is kept. Only the owner can look in out/safe.
-table Home      | file: Path            | prefix: Str {
-  in_place      | "out/export.tsv"      | ""
-  behind_link   | "out/linked.tsv"      | ""
-  in_own_folder | "out/safe/export.tsv" | "safe/"
-  by_detour     | "out/safe/export.tsv" | "safe/"
-}
-
-fn move_export(home: Home, mode: Mode) {
-  // Only root can replace a file that its owner may not write.
-  main_host().edit_disk(disk => { disk.ignores_modes = (mode & 0o200) == 0 })
-  set_mode("out/export.tsv", mode)
-  if home is :in_place { return }
-  main_host().run_function(() => {
-    file_details.make_folder("out/safe", 0o700)
-    io.rename("out/export.tsv", home.file)
-    file_details.make_symlink(
-      match home {
-        :behind_link => "linked.tsv"
-        :by_detour => system.any_path("{io.real_path("out")}/safe/../safe/export.tsv")
-        else => "safe/export.tsv"
-      },
-      "out/export.tsv",
-    )
-
-    io.sync("out")
-  })
-}
 
 fn run_until(stop: Stop) -> CommandResult {
   main_host().edit_disk(disk => match stop.fault {
@@ -1357,23 +1214,6 @@ fn run_until(stop: Stop) -> CommandResult {
   })
 
   ran
-}
-
-data Found { name: Text, mode: Int, is_link: Bool, has_records: Bool }
-
-// Everything in the client's folder, at any depth.
-fn survey() -> List<Found> {
-  folder: Path = "out"
-  as_root(() => io.walk(folder, _ => true).map(entry => {
-    path = folder.inside(entry.name) else panic("a listed name is valid")
-    details = file_details.metadata(path, false) else panic("it was just listed")
-    Found {
-      name: entry.name,
-      mode: details.mode,
-      is_link: details.kind is :link,
-      has_records: details.kind is :file and io.read(path).contains("named\t"),
-    }
-  }))
 }
 
 fn expect_stops_change_nothing(home: Home, mode: Mode, stops: [Stop]) {
@@ -1401,9 +1241,9 @@ fn expect_stops_change_nothing(home: Home, mode: Mode, stops: [Stop]) {
     if read_by_client(home.file) is some(left) { expect left == reading and export_mode() == mode }
 
     // After a power cut, an unfinished file may not have been given all of its mode yet.
-    for found in survey() {
-      if found.has_records {
-        expect (found.mode & ~mode) == 0 and found.name.starts_with(home.prefix)
+    for item in survey() {
+      if item.has_records {
+        expect (item.mode & ~mode) == 0 and item.name.starts_with(home.prefix)
       }
     }
   }
@@ -1558,7 +1398,7 @@ test "however a relative link is spelled, it works just if it ends in the folder
 
     expect ran.stderr == "" and ran.exit_code == 0
     expect read_file("{end}/real") != real and read_file("{end}/.export.tsv.set-aside") is none
-    expect survey().any(found => found.name == linked.link and found.is_link)
+    expect survey().any(item => item.name == linked.link and item.is_link)
     main_host().run_function(() => {
       expect Reader.open(io.read_text("out/map.json"), io.read_text("out/export.tsv")).next()?.id
         == "3"
@@ -1582,8 +1422,7 @@ test "whatever a stopped run leaves, a folder that then loses its map isn't star
     for options in ["", " --dry-run", " --new-client", " --new-client --dry-run"] {
       ran = run_command(command + options)
       expect ran.exit_code == 2 and ran.stderr.contains("Put back the map") and survey() == before
-      expect ran.stderr.contains(lost_map_of_aside(aside))
-        == before.any(found => found.name == aside)
+      expect ran.stderr.contains(lost_map_of_aside(aside)) == before.any(item => item.name == aside)
     }
   })
 }
@@ -1602,7 +1441,7 @@ test "a new client doesn't get the permissions that a stopped run left" with sce
       }
     )
     expect run_command("{command} --new-client").exit_code == 0 and export_mode() == default_mode
-    expect survey().map(found => found.name) == ["export.tsv", "map.json"]
+    expect survey().map(item => item.name) == ["export.tsv", "map.json"]
   })
 }
 
@@ -1661,75 +1500,7 @@ test "a command line that's wrong exits with 2" with scenarios {
   })
 }
 
-// What follows is a model of a client's releases. It calls none of the program's code, and learns
-// each field's position from the export alone.
-const model_pairs: List<Text> = ["a,open", "a,paid", "b,open", "b,paid", "c,open", "c,paid"]
-
-data ModelField { name: Text, kinds: List<Text>, statuses: List<Text> }
 data ModelPlace { column: Int, held: Set<Text> }
-
-fn ModelField.applies(self) -> Set<Text> {
-  Set.of(@kinds.flat_map(kind => @statuses.map(status => "{kind},{status}")))
-}
-
-// Each pair has two records: one with every field's name as its value, and one that's all blank.
-fn ModelField.value(self, pair: Str, id: Str) -> Text? {
-  if not @applies().has(pair) { none } else if id == "named" { @name } else { "" }
-}
-
-fn some_of(edit rng: Rng, words: Str) -> List<Text> {
-  var chosen: List<Text> = words.words().map(word => "{word}")
-  rng.shuffle(edit chosen)
-  chosen.truncate(1 + rng.below(2))
-  chosen
-}
-
-// Removes a field now and then, adds or redefines one or two, and changes their order.
-fn revised(edit rng: Rng, take wanted: List<ModelField>) -> List<ModelField> {
-  removed = "f{rng.below(12)}"
-  wanted.retain(field => field.name != removed)
-  for _ in 0..=rng.below(2) {
-    name = "f{rng.below(8)}"
-    wanted.retain(field => field.name != name)
-    wanted.push(ModelField {
-      name,
-      kinds: some_of(edit rng, "a b c"),
-      statuses: some_of(edit rng, "open paid"),
-    })
-  }
-
-  rng.shuffle(edit wanted)
-  wanted
-}
-
-// Has a line for each record, which ends with the cells that `cells_of` gives for its pair and id.
-fn model_table(names: [Text], separator: Str, cells_of: fn(Str, Str) -> List<Text>) -> Text {
-  var lines: List<Text> = ["id,kind,status" + names.map(name => ",{name}").join("")]
-  for pair in model_pairs {
-    for id in ["named", "blank"] {
-      lines.push("{id},{pair}" + cells_of(pair, id).map(cell => ",{cell}").join(""))
-    }
-  }
-
-  lines.join("\n").replace(",", separator) + "\n"
-}
-
-fn write_release(columns: [Text], wanted: [ModelField]) {
-  text = `"type": "text", "width": 10`
-  kinds = ["a", "b", "c"].map(kind => "\"{kind}\": [\"open\", \"paid\"]")
-  spare = columns.map(name => "\{\"name\": \"{name}\", {text}}")
-  write_file("layout", "\{\"kinds\": \{{kinds.join(",")}}, \"columns\": [{spare.join(",")}]}")
-
-  entries = wanted.map(field => {
-    choice = "\"kinds\": {json.encode(field.kinds)}, \"statuses\": {json.encode(field.statuses)}"
-    "\{\"name\": \"{field.name}\", {text}, {choice}}"
-  })
-
-  write_file("fields", "[{entries.join(",")}]")
-  write_file("records", model_table(wanted.map(field => field.name), ",", (pair, id) => {
-    wanted.map(field => field.value(pair, id) else "")
-  }))
-}
 
 fn is_taken(places: Map<Text, ModelPlace>, name: Str, place: ModelPlace) -> Bool {
   places.any(
