@@ -1,23 +1,22 @@
 // These tests run the real main, and the real Go reader, on a simulated machine.
 import file_details
-import random
 import sim
 import system { FakeDisk }
 import server/scenarios {
   CommandResult, check_concurrent, main_host, read_file, run_command, start_command, write_file,
 }
 import ./command/clients {
-  LayoutChange, client_files, edit_file, expect_placed, expect_refused, first_export,
-  lost_map_of_aside, paid_on, po, publish_first, published_text, queue, read_by_client,
-  second_release, text_entry, text_field, vendor_json, write_client,
+  LayoutChange, client_files, expect_placed, expect_refused, first_export, lost_map_of_aside,
+  paid_on, po, publish_first, published_text, queue, read_by_client, second_release, text_field,
+  vendor_json, write_client,
 }
 import ./command/machine {
   Home, Mode, all_files, as_root, export_mode, move_export, set_mode, survey,
 }
-import ./command/random_clients { ModelField, model_table, revised, write_release }
+import ./command/random_clients { ModelField, write_release }
 import ./old_reader { OldReader, Reader }
 
-fn with_tool(scene: fn()) {
+pub fn with_tool(scene: fn()) {
   scenarios.run(
     main,
     autostart: false,
@@ -70,62 +69,6 @@ test "a removed field's place stays reserved from run to run, until it returns" 
 
     expect run_command("layout fields records out").exit_code == 0
     expect read_file("out/map.json") == first_map
-  })
-}
-
-test "--effort says when the search gives up" with scenarios {
-  with_tool(() => {
-    // Each pair of these meets, and there are two columns. It takes a search two steps to see that.
-    write_file(
-      "layout",
-      """
-        \{"kinds": \{"p": ["open"], "q": ["open"], "r": ["open"]},
-         "columns": [\{"name": "F1", "type": "flag"}, \{"name": "F2", "type": "flag"}]}
-        """,
-    )
-    write_file(
-      "fields",
-      """
-        [\{"name": "a", "type": "flag", "kinds": ["p", "q"]},
-         \{"name": "b", "type": "flag", "kinds": ["q", "r"]},
-         \{"name": "c", "type": "flag", "kinds": ["r", "p"]}]
-        """,
-    )
-    write_file("records", "id,kind,status,a,b,c\n")
-
-    (option, reason) = each(
-      (" --effort 1 --dry-run", "The search gave up, so it may still fit. Try a larger --effort."),
-      (
-        " --effort 1",
-        "The search gave up, so it might have fit. Now that the other fields are published, "
-          + "they can't move to make room.",
-      ),
-      (" --effort 2", "No arrangement has room for it as well as a, b."),
-      ("", "No arrangement has room for it as well as a, b."),
-    )
-    ran = run_command("layout fields records out --new-client{option}")
-    expect ran.exit_code == 1 and ran.stdout.contains("Left out: c, flag\n  {reason}\n")
-  })
-}
-
-test "a run that has published its map doesn't suggest a larger --effort" with scenarios {
-  with_tool(() => {
-    // These all fit, but only if d or a is moved from the first column that's free.
-    write_release(
-      ["T0", "T1"],
-      [
-        ModelField { name: "a", kinds: ["a"], statuses: ["open"] },
-        ModelField { name: "d", kinds: ["c"], statuses: ["open"] },
-        ModelField { name: "b", kinds: ["a", "b"], statuses: ["open"] },
-        ModelField { name: "c", kinds: ["b", "c"], statuses: ["open"] },
-      ],
-    )
-
-    command = "layout fields records out --new-client"
-    expect run_command("{command} --dry-run").exit_code == 0
-    ran = run_command("{command} --effort 1")
-    expect ran.exit_code == 1 and run_command(command).exit_code == 1
-    expect not ran.stdout.contains("Try a larger --effort")
   })
 }
 
@@ -324,582 +267,6 @@ test "a damaged map isn't taken for a missing one" with scenarios {
     ran = run_command("layout fields records out --new-client")
     expect ran.exit_code == 2 and ran.stderr.starts_with("spare-columns: map.json: ")
     expect read_file("out/map.json") == ""
-  })
-}
-
-// A client whose map the old writer made.
-const old_columns = `[{"name": "T1", "type": "text", "width": 10},`
-  + `{"name": "T2", "type": "text", "width": 20},`
-  + `{"name": "N1", "type": "number", "width": 8}, {"name": "D1", "type": "date"}]`
-
-const fields_with_no_width =
-  `[{"name": "po", "type": "text", "column": "T2", "applies": {"invoice": ["open"]}},`
-    + `{"name": "amount", "type": "number", "column": "N1", "applies": {"invoice": ["open"]}}]`
-
-const invoice_po = `{"name": "po", "type": "text", "width": 10, "kinds": ["invoice"]}`
-
-fn write_old_client(old_fields: Str, wanted: [Text], rows: Str, columns: Str = old_columns) {
-  kinds = `{"invoice": ["open"], "ticket": ["open"]}`
-  write_file("layout", "\{\"kinds\": {kinds}, \"columns\": {old_columns}}")
-  write_file("fields", "[{wanted.join(", ")}]")
-  write_file("records", "id,kind,status,{rows}")
-  write_file("out/map.json", "\{\"columns\": {columns}, \"fields\": {old_fields}}")
-}
-
-test "an old map whose fields have no width is taken over" with scenarios {
-  with_tool(() => {
-    write_old_client(
-      fields_with_no_width,
-      [
-        invoice_po,
-        `{"name": "amount", "type": "number", "width": 6, "kinds": ["invoice"]}`,
-        `{"name": "queue", "type": "text", "width": 15, "kinds": ["ticket"]}`,
-      ],
-      "po,amount,queue\n1,invoice,open,PO-7,12.50,\n2,ticket,open,,,sales\n",
-    )
-
-    for label in ["queue (new)", "queue"] {
-      expect_placed(
-        "T1 text(10): unused\nT2 text(20): po, {label}\nN1 number(8): amount\nD1 date: unused",
-        "3 of 3 fields",
-      )
-    }
-  })
-}
-
-test "an old field with no width keeps its place when it's removed" with scenarios {
-  with_tool(() => {
-    write_old_client(
-      fields_with_no_width,
-      [`{"name": "memo", "type": "text", "width": 15, "kinds": ["invoice"]}`],
-      "memo\n1,invoice,open,rush\n",
-    )
-
-    expect_placed(
-      """
-        T1 text(10): unused
-        T2 text(20): po (removed)
-        N1 number(8): amount (removed)
-        D1 date: unused
-
-        Left out: memo, text(15)
-          Published fields, which can't move, are in every column that can carry it.
-          T2: older maps have po there on invoice/open
-        """,
-      "0 of 1 field",
-      exit_code: 1,
-    )
-  })
-}
-
-test "an old field with no width has to fit as the fields file defines it" with scenarios {
-  with_tool(() => {
-    write_old_client(
-      fields_with_no_width,
-      [invoice_po.replace("10", "21")],
-      "po\n1,invoice,open,PO-7\n",
-    )
-
-    expect_refused(
-      "layout fields records out",
-      "a published field can't keep its position: field po is text(21), which doesn't fit its "
-        + "column T2, text(20)",
-    )
-  })
-}
-
-test "an old map's null applies or statuses are empty" with scenarios {
-  with_tool(() => {
-    write_old_client(
-      `[{"name": "gone", "type": "text", "width": 5, "column": "T1", "applies": null},`
-        + `{"name": "po", "type": "text", "width": 10, "column": "T2",`
-        + ` "applies": {"invoice": ["open"], "ticket": null}},`
-        + `{"name": "hours", "type": "number", "width": 4, "column": "N1", "applies": null}]`,
-      [
-        invoice_po,
-        `{"name": "hours", "type": "number", "width": 4, "kinds": ["ticket"]}`,
-        `{"name": "memo", "type": "text", "width": 5, "kinds": ["invoice"]}`,
-      ],
-      "po,hours,memo\n1,invoice,open,PO-7,,rush\n2,ticket,open,,1.5,\n",
-    )
-
-    expect_placed(
-      "T1 text(10): gone (removed), memo (new)\nT2 text(20): po\n"
-        + "N1 number(8): hours\nD1 date: unused",
-      "3 of 3 fields",
-    )
-  })
-}
-
-test "an old map's fields may be null, but not missing" with scenarios {
-  with_tool(() => {
-    write_old_client("null", [invoice_po], "po\n1,invoice,open,PO-7\n")
-    expect_placed(
-      "T1 text(10): po (new)\nT2 text(20): unused\nN1 number(8): unused\nD1 date: unused",
-      "1 of 1 field",
-    )
-
-    write_file("out/map.json", "\{\"columns\": {old_columns}}")
-    expect_refused("layout fields records out", `map.json: "fields": is needed`)
-  })
-}
-
-test "an old map's width on a date is ignored" with scenarios {
-  with_tool(() => {
-    write_old_client(
-      `[{"name": "due", "type": "date", "width": 10, "column": "D1",`
-        + ` "applies": {"invoice": ["open"]}}]`,
-      [`{"name": "due", "type": "date", "kinds": ["invoice"]}`],
-      "due\n1,invoice,open,2027-02-01\n",
-      columns: old_columns.replace(`"date"`, `"date", "width": 10`),
-    )
-
-    expect_placed(
-      "T1 text(10): unused\nT2 text(20): unused\nN1 number(8): unused\nD1 date: due",
-      "1 of 1 field",
-    )
-  })
-}
-
-test "a published field that gains a kind is split, but only with --split" with scenarios {
-  with_tool(() => {
-    write_client(
-      [10, 20],
-      [
-        text_field("topic", 15, ["ticket"]),
-        text_field("po_number", 10, ["invoice", "order", "ticket"]),
-        text_field("queue", 10, ["ticket"]),
-      ],
-      "topic,po_number,queue\n1,invoice,open,,PO-7,\n2,order,open,,PO-8,\n"
-        + "3,ticket,open,late,PO-9,sales\n",
-      [
-        published_text("po_number", 10, "T1", `{"invoice": ["open", "paid"]}`),
-        published_text("queue", 10, "T1", `{"ticket": ["open"]}`),
-      ],
-    )
-
-    expect_refused(
-      "layout fields records out",
-      "a published field can't keep its position: fields po_number and queue are both in column "
-        + "T1, and would meet on ticket/open",
-    )
-
-    expect_placed(
-      """
-        T1 text(10): po_number [invoice/open, invoice/paid, order/open], queue
-        T2 text(20): po_number [ticket/open] (new)
-
-        Left out: topic, text(15)
-          Published fields, which can't move, are in every column that can carry it.
-          T2: meets po_number on ticket/open
-          Not split: no column is free on ticket/open.
-        """,
-      "2 of 3 fields",
-      exit_code: 1,
-      options: "--split",
-    )
-
-    expect read_file("out/export.tsv")
-      == "id\tkind\tstatus\tT1\tT2\n1\tinvoice\topen\tPO-7\t\\N\n2\torder\topen\tPO-8\t\\N\n"
-        + "3\tticket\topen\tsales\tPO-9\n"
-  })
-}
-
-test "if the vendor adds a status that two fields of a column want, the later is split"
-    with scenarios {
-  with_tool(() => {
-    kinds = `{"invoice": ["open", "paid"], "order": ["open"], "ticket": ["open", "paid"]}`
-    spare = `"columns": [{"name": "T1", "type": "text", "width": 10},`
-      + `{"name": "N1", "type": "number", "width": 8}, {"name": "N2", "type": "number", "width": 12}]`
-    (fee, hours) = (
-      `{"name": "fee", "type": "number", "width": 6, `,
-      `{"name": "hours", "type": "number", "width": 4, `,
-    )
-
-    entries = fee
-      + `"column": "N1", "applies": {"invoice": ["paid"]}}, `
-      + hours
-      + `"column": "N1", "applies": {"ticket": ["open"]}}`
-    write_file("layout", "\{\"kinds\": {kinds}, {spare}}")
-    write_file("fields", "[" + hours + `"kinds": ["ticket"]}, ` + fee + `"statuses": ["paid"]}]`)
-    write_file("out/map.json", "\{{spare}, \"fields\": [{entries}]}")
-    write_file(
-      "records",
-      "id,kind,status,hours,fee\n1,invoice,paid,,12.50\n2,ticket,open,1.5,\n3,ticket,paid,2,\n",
-    )
-
-    expect_placed(
-      """
-        T1 text(10): unused
-        N1 number(8): fee [invoice/paid], hours
-        N2 number(12): fee [ticket/paid] (new)
-        """,
-      "2 of 2 fields",
-      options: "--split",
-    )
-  })
-}
-
-test "a new field is split, keeps its places when it's narrowed, and stays split" with scenarios {
-  with_tool(() => {
-    whole: List<Text> = [
-      text_field("po", 10, ["invoice", "order"]),
-      text_field("carrier", 10, ["order", "ticket"]),
-    ]
-    wanted = whole + [text_field("owner", 10, ["invoice", "ticket"])]
-    rows = "po,carrier,owner\n1,invoice,open,PO-7,,Ada\n2,invoice,paid,PO-8,,\n"
-      + "3,order,open,,DHL,\n4,ticket,open,,UPS,Ben\n"
-    write_client([10, 20], wanted, rows)
-    expect_placed(
-      """
-        T1 text(10): po (new), owner [ticket/open] (new)
-        T2 text(20): carrier (new), owner [invoice/open, invoice/paid] (new)
-        """,
-      "3 of 3 fields",
-      options: "--new-client --split",
-    )
-
-    first_files = client_files()
-    write_client(
-      [10, 20],
-      whole + [text_field("owner", 10, ["invoice"]), text_field("queue", 10, ["ticket"])],
-      "po,carrier,owner,queue\n1,invoice,open,PO-7,,Ada,\n4,ticket,open,,UPS,,sales\n",
-    )
-
-    expect_placed(
-      """
-        T1 text(10): po, owner (reserved)
-        T2 text(20): carrier, owner [invoice/open, invoice/paid]
-
-        Left out: queue, text(10)
-          Published fields, which can't move, are in every column that can carry it.
-          T1: older maps have owner there on ticket/open
-          T2: meets carrier on ticket/open
-          Not split: no column is free on ticket/open.
-        """,
-      "3 of 4 fields",
-      exit_code: 1,
-      options: "--split",
-    )
-
-    write_client([10, 20], wanted, rows)
-    expect_placed(
-      """
-        T1 text(10): po, owner [ticket/open]
-        T2 text(20): carrier, owner [invoice/open, invoice/paid]
-        """,
-      "3 of 3 fields",
-    )
-
-    expect client_files() == first_files
-  })
-}
-
-test "a dry run shows whole fields placed first, and then the others split" with scenarios {
-  with_tool(() => {
-    write_client(
-      [10, 20, 30],
-      [
-        text_field("po", 10, ["invoice"]),
-        text_field("carrier", 20, ["order"]),
-        text_field("topic", 30, ["ticket"]),
-        text_entry("note", 25),
-        text_entry("owner", 10),
-        text_field("terms", 25, ["order"]),
-        text_entry("essay", 40),
-      ],
-      "po,carrier,topic,note,owner,terms,essay\n1,invoice,paid,PO-7,,,hello,Ada,,\n"
-        + "2,order,open,,DHL,,,,net 30,\n3,ticket,open,,,late,,Ben,,\n",
-      [
-        published_text("po", 10, "T1", `{"invoice": ["open", "paid"]}`),
-        published_text("carrier", 20, "T2", `{"order": ["open"]}`),
-        published_text("topic", 30, "T3", `{"ticket": ["open"]}`),
-      ],
-    )
-
-    before = client_files()
-    expect run_command("layout fields records out --split --dry-run") == CommandResult {
-      exit_code: 1,
-      stdout: """
-        T1 text(10): po, owner [order/open] (new)
-        T2 text(20): carrier, owner [invoice/open, invoice/paid, ticket/open] (new)
-        T3 text(30): topic, terms (new)
-
-        Left out: note, text(25)
-          Published fields, which can't move, are in every column that can carry it.
-          T3: meets topic on ticket/open; meets terms on order/open
-          Not split: no column is free on order/open, ticket/open.
-
-        Left out: essay, text(40)
-          No spare column can carry it. The widest that takes its type is T3, text(30).
-
-        Placed 5 of 7 fields, and the old reader read every value back. Nothing was written.
-
-        """,
-    }
-
-    expect client_files() == before
-  })
-}
-
-test "a map that gives a field two columns on one pair is refused" with scenarios {
-  with_tool(() => {
-    write_client(
-      [10, 20],
-      [text_field("po", 10, ["invoice", "order"])],
-      "po\n1,invoice,open,PO-7\n",
-      [
-        published_text("po", 10, "T1", `{"invoice": ["open", "paid"]}`),
-        published_text("po", 10, "T2", `{"order": ["open"]}, "reserved": {"invoice": ["paid"]}`),
-      ],
-    )
-
-    expect_refused(
-      "layout fields records out" + each("", " --split"),
-      "map.json: field po: it's in both T1 and T2 on invoice/paid",
-    )
-  })
-}
-
-// A client who has published po_number, queue and approver, and now gives po_number this
-// definition.
-fn write_renaming_client(definition: Str) {
-  write_client(
-    [10, 20],
-    [text_field("queue", 10, ["ticket"]), text_field("approver", 10, ["invoice"]), definition],
-    "queue,approver,purchase_order\n1,invoice,open,,Ada,PO-7\n2,order,open,,,\n"
-      + "3,ticket,open,sales,,\n",
-    [
-      published_text("po_number", 10, "T1", `{"invoice": ["open", "paid"], "order": ["open"]}`),
-      published_text("queue", 10, "T1", `{"ticket": ["open"]}`),
-      published_text("approver", 10, "T2", `{"invoice": ["open", "paid"]}`),
-    ],
-  )
-}
-
-const purchase_order = `{"name": "purchase_order", "was": "po_number", "type": "text", `
-  + `"width": 10, "kinds": ["invoice", "order"]}`
-
-test "a renamed field keeps its column, and is read under its new name" with scenarios {
-  with_tool(() => {
-    write_renaming_client(purchase_order)
-    before = client_files()
-    description = "T1 text(10): purchase_order (was po_number), queue\nT2 text(20): approver"
-    expect run_command("layout fields records out --dry-run") == CommandResult {
-      stdout: "{description}\n\nPlaced 3 of 3 fields, and the old reader read every value back. "
-        + "Nothing was written.\n",
-    }
-
-    expect client_files() == before
-    write_file("old", "id,kind,status,queue,approver,po_number\n1,invoice,open,,Ada,PO-7\n")
-    expect_refused("layout fields old out", "old: the column po_number isn't one of the fields")
-
-    expect_placed(description, "3 of 3 fields")
-    expect read_by_client() == "1 approver=Ada purchase_order=PO-7 2 purchase_order= 3 queue=sales"
-
-    // Afterwards, `was` makes no difference.
-    after = client_files()
-    edit_file("fields", `"was": "po_number", `, each(`"was": "po_number", `, ""))
-    expect_placed("T1 text(10): purchase_order, queue\nT2 text(20): approver", "3 of 3 fields")
-    expect client_files() == after
-  })
-}
-
-test "a split field that's renamed keeps its columns and what it reserves" with scenarios {
-  with_tool(() => {
-    write_client(
-      [10, 20],
-      [
-        text_field("po", 10, ["invoice", "order"]),
-        text_field("carrier", 10, ["order", "ticket"]),
-        text_entry("buyer", 10, `, "was": "owner", "kinds": ["invoice"]`),
-        text_field("queue", 10, ["ticket"]),
-      ],
-      "po,carrier,buyer,queue\n1,invoice,paid,PO-7,,Ada,\n2,ticket,open,,UPS,,sales\n",
-      [
-        published_text("po", 10, "T1", `{"invoice": ["open", "paid"], "order": ["open"]}`),
-        published_text("carrier", 10, "T2", `{"order": ["open"], "ticket": ["open"]}`),
-        published_text("owner", 10, "T1", `{"ticket": ["open"]}`),
-        published_text("owner", 10, "T2", `{"invoice": ["open", "paid"]}`),
-      ],
-    )
-
-    expect_placed(
-      """
-        T1 text(10): po, buyer (reserved)
-        T2 text(20): carrier, buyer [invoice/open, invoice/paid] (was owner)
-
-        Left out: queue, text(10)
-          Published fields, which can't move, are in every column that can carry it.
-          T1: older maps have buyer there on ticket/open
-          T2: meets carrier on ticket/open
-        """,
-      "3 of 4 fields",
-      exit_code: 1,
-    )
-  })
-}
-
-test "a renamed field is just new in a column that it gains" with scenarios {
-  with_tool(() => {
-    write_renaming_client(purchase_order.replace(`"order"]`, `"order", "ticket"]`))
-    write_file(
-      "records",
-      "id,kind,status,queue,approver,purchase_order\n1,invoice,open,,Ada,PO-7\n"
-        + "3,ticket,open,sales,,PO-9\n",
-    )
-
-    expect_placed(
-      """
-        T1 text(10): purchase_order [invoice/open, invoice/paid, order/open] (was po_number), queue
-        T2 text(20): approver, purchase_order [ticket/open] (new)
-        """,
-      "3 of 3 fields",
-      options: "--split",
-    )
-  })
-}
-
-test "a rename that's bad, or can't be made, is refused under the new name" with scenarios {
-  (from, to, message) = each(
-    (
-      "10",
-      "15",
-      "a published field can't keep its position: field purchase_order is text(15), which doesn't "
-        + "fit its column T1, text(10)",
-    ),
-    (`"po_number"`, `["po_number"]`, `fields: field purchase_order: "was" must be one name`),
-    (
-      "po_number",
-      "queue",
-      `fields: field purchase_order: "was" can't be queue, which is another field in this file`,
-    ),
-  )
-
-  with_tool(() => {
-    write_renaming_client(purchase_order.replace(from, to))
-    expect_refused("layout fields records out" + each("", " --dry-run"), message)
-  })
-}
-
-test "the file that renames a field serves a new client too" with scenarios {
-  with_tool(() => {
-    write_client(
-      [10, 20],
-      [purchase_order, text_field("approver", 20, ["invoice"])],
-      "purchase_order,approver\n1,invoice,open,PO-7,Ada\n",
-    )
-
-    expect_placed(
-      "T1 text(10): purchase_order (new)\nT2 text(20): approver (new)",
-      "2 of 2 fields",
-      options: "--new-client",
-    )
-
-    expect read_file("out/map.json") is some(saved) and not saved.contains("po_number")
-  })
-}
-
-test "an old name is refused to a new field, until it's deleted from the map" with scenarios {
-  with_tool(() => {
-    write_renaming_client(purchase_order)
-    expect run_command("layout fields records out").exit_code == 0
-    write_client(
-      [10, 20],
-      [text_field("purchase_order", 10, ["invoice"]), text_field("po_number", 10, ["order"])],
-      "purchase_order,po_number\n",
-    )
-
-    expect_refused(
-      "layout fields records out",
-      "field po_number: that name is taken, since older maps use it for purchase_order",
-    )
-
-    edit_file("out/map.json", `"po_number"`, "")
-    expect_placed(
-      "T1 text(10): purchase_order, queue (removed)\n"
-        + "T2 text(20): approver (removed), po_number (new)",
-      "2 of 2 fields",
-    )
-  })
-}
-
-// Writes the inputs of a client whose only field is for invoices.
-fn write_only_field(name: Str, was: Str, published_fields: [Text] = []) {
-  write_client(
-    [10, 20],
-    [text_entry(name, 10, ", \"was\": \"{was}\", \"kinds\": [\"invoice\"]")],
-    "{name}\n1,invoice,open,PO-7\n2,invoice,paid,\n3,order,open,\n",
-    published_fields,
-  )
-}
-
-test "a was that's left over from an earlier rename is refused, and can be corrected"
-    with scenarios {
-  with_tool(() => {
-    applies = `{"invoice": ["open", "paid"]}, "formerly": ["po_number"]`
-    write_only_field("order_ref", "po_number", [
-      published_text("purchase_order", 10, "T1", applies),
-    ])
-    expect_refused(
-      "layout fields records out" + each("", " --dry-run"),
-      "field order_ref: it can't be renamed from po_number, since that's a former name of "
-        + "purchase_order",
-    )
-
-    write_only_field("order_ref", "purchase_order")
-    expect_placed(
-      "T1 text(10): order_ref (was purchase_order)\nT2 text(20): unused",
-      "1 of 1 field",
-    )
-
-    // Now it's one of the field's own former names.
-    after = client_files()
-    write_only_field("order_ref", "po_number")
-    expect_placed("T1 text(10): order_ref\nT2 text(20): unused", "1 of 1 field")
-    expect client_files() == after
-  })
-}
-
-test "a was that names another field in the file is refused, even for a new client" with scenarios {
-  with_tool(() => {
-    write_client(
-      [10, 20],
-      [
-        text_field("po_number", 10, ["invoice"]),
-        text_entry("approver", 10, `, "was": "po_number", "kinds": ["invoice"]`),
-      ],
-      "po_number,approver\n1,invoice,open,PO-7,Ada\n2,order,open,,\n",
-    )
-
-    expect_refused(
-      "layout fields records out --new-client" + each("", " --dry-run"),
-      `fields: field approver: "was" can't be po_number, which is another field in this file`,
-    )
-
-    expect not as_root(() => io.exists("out"))
-  })
-}
-
-test "an old writer's field named status is renamed, and keeps its column" with scenarios {
-  with_tool(() => {
-    write_client(
-      [10, 20],
-      [
-        text_entry("approval", 10, `, "was": "status", "kinds": ["invoice"]`),
-        text_entry("queue", 10, `, "was": "kind", "kinds": ["ticket"]`),
-      ],
-      "approval,queue\n1,invoice,open,held,\n2,invoice,paid,,\n3,ticket,open,,sales\n",
-      [published_text("status", 10, "T2", `{"invoice": ["open", "paid"]}`)],
-    )
-
-    // The second of these runs loads the map that the first saved.
-    for (new, was) in [(" (new)", " (was status)"), ("", "")] {
-      expect_placed("T1 text(10): queue{new}\nT2 text(20): approval{was}", "2 of 2 fields")
-      expect read_file("out/export.tsv")
-        == "id\tkind\tstatus\tT1\tT2\n1\tinvoice\topen\t\\N\theld\n2\tinvoice\tpaid\t\\N\t\n"
-          + "3\tticket\topen\tsales\t\\N\n"
-    }
   })
 }
 
@@ -1498,143 +865,4 @@ test "a command line that's wrong exits with 2" with scenarios {
     ran = run_command("layout fields records" + each("", " out --new-client --effort 0", " out -x"))
     expect ran.exit_code == 2 and client_files() == (none, none)
   })
-}
-
-data ModelPlace { column: Int, held: Set<Text> }
-
-fn is_taken(places: Map<Text, ModelPlace>, name: Str, place: ModelPlace) -> Bool {
-  places.any(
-    (other, its) => other != name and its.column == place.column and its.held.has_any(place.held)
-  )
-}
-
-fn column_in(export: Str, name: Str) -> Int? {
-  for line in export.lines() {
-    if line.split('\t').list().find(name) is some(at) { return at - 3 }
-  }
-
-  none
-}
-
-fn model_export(columns: [Text], wanted: [ModelField], places: Map<Text, ModelPlace>) -> Text {
-  model_table(columns, "\t", (pair, id) => List.filled_by(columns.size, at => {
-    values = wanted.filter_map(field => {
-      if places.get(field.name)?.column == at { field.value(pair, id) } else { none }
-    })
-
-    if values.is_empty() { `\N` } else { values.join(" and ") }
-  }))
-}
-
-test "over many releases, the command agrees with a model of what's published" (seed: u64)
-    with scenarios {
-  var rng = random.new(seed), columns: List<Text> = ["T0", "T1"]
-  var last_wanted = List<ModelField>(), last_places = Map<Text, ModelPlace>()
-  with_tool(
-    () => for _ in 0..8 {
-      wanted = revised(edit rng, last_wanted)
-      if rng.below(6) == 0 { columns.push("T{columns.size}") }
-      write_release(columns, wanted)
-      before = client_files()
-      ran = run_command("layout fields records out --new-client")
-
-      // A published field holds its column wherever it has ever applied.
-      var places = copy last_places
-      for field in wanted {
-        if edit places.get(field.name) is some(place) { place.held.add_all(field.applies()) }
-      }
-
-      if places.any((name, place) => is_taken(places, name, place)) {
-        expect ran.exit_code == 2 and client_files() == before
-        continue
-      }
-
-      export = read_file("out/export.tsv") else panic("the run was refused: {ran.stderr}")
-      for field in wanted {
-        if not places.has(field.name) and column_in(export, field.name) is some(column) {
-          places[field.name] = ModelPlace { column, held: field.applies() }
-        }
-      }
-
-      expect export == model_export(columns, wanted, places)
-      expect not places.any((name, place) => is_taken(places, name, place))
-      expect ran.exit_code == if wanted.all(field => places.has(field.name)) { 0 } else { 1 }
-      for field in wanted {
-        expect ran.stdout.contains("Left out: {field.name},") != places.has(field.name)
-        expect places.has(field.name) or every column in 0..columns.size {
-          is_taken(places, field.name, ModelPlace { column, held: field.applies() })
-        }
-      }
-
-      (last_wanted, last_places) = (wanted, places)
-    }
-  )
-}
-
-// Changes the field's name in the inputs that `write_release` wrote, and nothing else.
-fn rename_in_release(was: Str, name: Str) {
-  edit_file("fields", "\"name\": \"{was}\"", "\"name\": \"{name}\", \"was\": \"{was}\"")
-  (header, rows) = (read_file("records") else panic("it was written")).cut('\n')
-  write_file("records", "{header.replace(was, name)}\n{rows else ""}")
-}
-
-test "renaming fields leaves the export the same, and doing it again changes neither file" (
-  seed: u64,
-  may_split: Bool,
-) with scenarios {
-  var rng = random.new(seed), wanted = List<ModelField>()
-  command = "layout fields records out --new-client" + if may_split { " --split" } else { "" }
-  with_tool(() => {
-    // These releases leave fields that are removed, narrowed, split or left out.
-    var exit_code = 0
-    for _ in 0..6 {
-      next = revised(edit rng, wanted)
-      write_release(["T0", "T1"], next)
-      ran = run_command(command)
-      if ran.exit_code != 2 { (wanted, exit_code) = (next, ran.exit_code) }
-    }
-
-    write_release(["T0", "T1"], wanted)
-    for at, field in wanted {
-      if at == 0 or rng.below(2) == 0 { rename_in_release(field.name, "new{at}") }
-    }
-
-    export = read_file("out/export.tsv")
-    expect run_command(command).exit_code == exit_code and read_file("out/export.tsv") == export
-    after = client_files()
-    again = run_command(command)
-    expect again.exit_code == exit_code and not again.stdout.contains("(was ")
-    expect client_files() == after
-  })
-}
-
-test "whatever stops a rename, the export has one name or the other, and a rerun ends it"
-    with scenarios {
-  with_tool(() => {
-    publish_first()
-    rename_in_release("po", "ref")
-    ran = simulate(() => run_command("layout fields records out"))
-    expect read_by_client() == "1 ref=A7 2 queue="
-      or (ran.exit_code != 0 and read_by_client() == "1 po=A7 2 queue=")
-    expect run_command("layout fields records out").exit_code == 0
-    expect read_by_client() == "1 ref=A7 2 queue=" and read_file("out/export.tsv") == first_export
-  })
-}
-
-test "if the report suggests a larger --effort, it's not too late for one" (seed: u64)
-    with scenarios {
-  var rng = random.new(seed), wanted = List<ModelField>()
-  command = "layout fields records out --new-client"
-  with_tool(
-    () => for _ in 0..2 {
-      for _ in 0..4 { wanted = revised(edit rng, wanted) }
-      write_release(["T0", "T1", "T2"], wanted)
-      at_best = run_command("{command} --dry-run")
-      for option in [" --dry-run", ""] {
-        if run_command("{command} --effort 1{option}").stdout.contains("Try a larger --effort") {
-          expect run_command("{command} --dry-run") == at_best
-        }
-      }
-    }
-  )
 }
