@@ -6,24 +6,18 @@ import server/scenarios {
   CommandResult, main_host, read_file, run_command, start_command, write_file,
 }
 import ./command/clients {
-  LayoutChange, client_files, expect_refused, first_export, paid_on, po, publish_first, queue,
-  second_release, vendor_json,
+  Client, LayoutChange, client_files, crowded_client, expect_refused, first_client, first_export,
+  paid_on, po, publish_first, queue, second_release, text_columns, text_field,
 }
 import ./old_reader { OldReader }
 
+// Plays a scene on a new machine, which has the program and two sets of inputs.
 pub fn with_tool(scene: fn()) {
-  scenarios.run(
-    main,
-    autostart: false,
-    files: [
-      ("layout", vendor_json),
-      ("fields", "[{po}, {queue}]"),
-      ("records", "id,kind,status,po,queue\n1,order,open,A7,\n2,ticket,open,,\n"),
-      ("fields2", "[{paid_on}, {po}]"),
-      ("records2", "id,kind,status,po,paid_on\n3,order,paid,B8,2027-01-09\n"),
-    ],
-    scene,
-  )
+  scenarios.run(main, autostart: false, () => {
+    first_client.write()
+    crowded_client.write("2")
+    scene()
+  })
 }
 
 test "a second run with the same input writes the same files" with scenarios {
@@ -52,8 +46,8 @@ test "a removed field's place stays reserved from run to run, until it returns" 
   with_tool(() => {
     publish_first()
     first_map = read_file("out/map.json")
-    write_file("fields3", "[{queue}, {paid_on}]")
-    write_file("records3", "id,kind,status,queue,paid_on\n3,order,paid,,2027-01-09\n")
+    records = "id,kind,status,queue,paid_on\n3,order,paid,,2027-01-09\n"
+    Client { ..first_client, fields: [queue, paid_on], records }.write("3")
 
     // The second of these runs knows of po only as a field that was removed.
     for _ in 0..2 {
@@ -91,12 +85,12 @@ test "a field that its column can no longer carry is placed afresh under a new n
     with scenarios {
   with_tool(() => {
     publish_first()
-    write_file(
-      "layout",
-      vendor_json.replace(`10}`, `1}, {"name": "T2", "type": "text", "width": 10}`),
-    )
-    write_file("fields", "[{po.replace(`"po"`, `"po2"`)}]")
-    write_file("records", "id,kind,status,po2\n1,order,open,A7\n")
+    Client {
+      ..first_client,
+      columns: text_columns([1, 10]),
+      fields: [text_field("po2", 10, ["order"])],
+      records: "id,kind,status,po2\n1,order,open,A7\n",
+    }.write()
 
     // The second of these runs loads the map that the first saved.
     for _ in 0..2 {

@@ -3,37 +3,45 @@ import json
 import server/scenarios { CommandResult, read_file, run_command, write_file }
 import ../old_reader { Reader }
 
-pub const vendor_json = `{"kinds": {"order": ["open", "paid"], "ticket": ["open"]},`
-  + `"columns": [{"name": "T1", "type": "text", "width": 10}]}`
+// A client's three inputs, and the entries of the map that they already have, if any. All but the
+// records are JSON.
+pub data Client {
+  kinds: Text = `{"invoice": ["open", "paid"], "order": ["open"], "ticket": ["open"]}`,
+  columns: List<Text> = text_columns([10, 20]),
+  fields: List<Text>,
+  records: Text,
+  published: List<Text> = [],
+}
 
-pub const po = `{"name": "po", "type": "text", "width": 10, "kinds": ["order"]}`
-pub const queue = `{"name": "queue", "type": "text", "width": 10, "kinds": ["ticket"]}`
-pub const paid_on = `{"name": "paid_on", "type": "date", "statuses": ["paid"]}`
+// Writes the inputs as layout, fields and records, each followed by the suffix. The folder is out,
+// and it's left alone unless there are `published` entries.
+pub fn Client.write(self, suffix: Str = "") {
+  write_file("layout{suffix}", "\{\"kinds\": {@kinds}, \"columns\": [{@columns.join(", ")}]}")
+  write_file("fields{suffix}", "[{@fields.join(", ")}]")
+  write_file("records{suffix}", @records)
+  if not @published.is_empty() { write_map(@columns, "[{@published.join(", ")}]") }
+}
 
-pub const first_export = "id\tkind\tstatus\tT1\n1\torder\topen\tA7\n2\tticket\topen\t\n"
+pub fn write_map(columns: [Text], entries: Str) {
+  write_file("out/map.json", "\{\"columns\": [{columns.join(", ")}], \"fields\": {entries}}")
+}
 
-pub fn text_entry(name: Str, width: Int, more: Str = "") -> Text {
+// They're T1, T2 and so on, of these widths.
+pub fn text_columns(widths: [Int]) -> List<Text> {
+  List.filled_by(widths.size, at => text_json("T{at + 1}", widths[at]))
+}
+
+// Defines a column or a field whose type is text. `more` has any other members.
+pub fn text_json(name: Str, width: Int, more: Str = "") -> Text {
   "\{\"name\": \"{name}\", \"type\": \"text\", \"width\": {width}{more}}"
 }
 
 pub fn text_field(name: Str, width: Int, kinds: List<Text>) -> Text {
-  text_entry(name, width, ", \"kinds\": {json.encode(kinds)}")
+  text_json(name, width, ", \"kinds\": {json.encode(kinds)}")
 }
 
-pub fn published_text(name: Str, width: Int, column: Str, applies: Str) -> Text {
-  text_entry(name, width, ", \"column\": \"{column}\", \"applies\": {applies}")
-}
-
-// The client's columns are T1, T2 and so on, of these widths.
-pub fn write_client(widths: [Int], wanted: [Text], rows: Str, published_fields: [Text] = []) {
-  kinds = `{"invoice": ["open", "paid"], "order": ["open"], "ticket": ["open"]}`
-  spare = List.filled_by(widths.size, at => text_entry("T{at + 1}", widths[at])).join(", ")
-  write_file("layout", "\{\"kinds\": {kinds}, \"columns\": [{spare}]}")
-  write_file("fields", "[{wanted.join(", ")}]")
-  write_file("records", "id,kind,status,{rows}")
-  if published_fields.is_empty() { return }
-  entries = published_fields.join(", ")
-  write_file("out/map.json", "\{\"columns\": [{spare}], \"fields\": [{entries}]}")
+pub fn published_entry(name: Str, width: Int, column: Str, applies: Str) -> Text {
+  text_json(name, width, ", \"column\": \"{column}\", \"applies\": {applies}")
 }
 
 pub fn edit_file(path: Str, from: Str, to: Str) {
@@ -72,6 +80,27 @@ pub fn expect_refused(arguments: Str, message: Str) {
   expect client_files() == before
 }
 
+pub const po = `{"name": "po", "type": "text", "width": 10, "kinds": ["order"]}`
+pub const queue = `{"name": "queue", "type": "text", "width": 10, "kinds": ["ticket"]}`
+pub const paid_on = `{"name": "paid_on", "type": "date", "statuses": ["paid"]}`
+
+// Every machine starts with this client's inputs.
+pub const first_client = Client {
+  kinds: `{"order": ["open", "paid"], "ticket": ["open"]}`,
+  columns: text_columns([10]),
+  fields: [po, queue],
+  records: "id,kind,status,po,queue\n1,order,open,A7,\n2,ticket,open,,\n",
+}
+
+// It has these too, with the suffix 2. There's only room for one of their fields.
+pub const crowded_client = Client {
+  ..first_client,
+  fields: [paid_on, po],
+  records: "id,kind,status,po,paid_on\n3,order,paid,B8,2027-01-09\n",
+}
+
+pub const first_export = "id\tkind\tstatus\tT1\n1\torder\topen\tA7\n2\tticket\topen\t\n"
+
 pub fn publish_first() {
   expect run_command("layout fields records out --new-client") == CommandResult {
     stdout: "T1 text(10): po (new), queue (new)\n\n"
@@ -81,19 +110,28 @@ pub fn publish_first() {
 }
 
 // Ways for the second release's layout to differ from the first's.
-pub table LayoutChange | from: Str | to: Str                               | keeps_export: Bool {
-  unchanged            | `10}`     | `10}`                                 | true
-  widened_column       | `10}`     | `20}`                                 | true
-  narrowed_column      | `10}`     | `1}`                                  | false
-  added_column         | `10}`     | `10}, {"name": "D1", "type": "date"}` | false
+pub table LayoutChange | width: Int | adds_column: Bool | keeps_export: Bool {
+  unchanged            | 10         | false             | true
+  widened_column       | 20         | false             | true
+  narrowed_column      | 1          | false             | false
+  added_column         | 10         | true              | false
 }
 
-// Writes the inputs of a second release, which narrows both fields, and returns its
-// command line.
+pub const date_column = `{"name": "D1", "type": "date"}`
+
+// The first client's next release, which narrows both fields.
+pub fn second_client(change: LayoutChange) -> Client {
+  Client {
+    ..first_client,
+    columns: text_columns([change.width]) + if change.adds_column { [date_column] } else { [] },
+    fields: [text_field("po", 1, ["order"]), text_field("queue", 1, ["ticket"])],
+    records: "id,kind,status,po,queue\n3,order,paid,B,\n",
+  }
+}
+
+// Writes that release's inputs, and returns its command line.
 pub fn second_release(change: LayoutChange) -> Text {
-  write_file("layout", vendor_json.replace(change.from, change.to))
-  write_file("fields", "[{po}, {queue}]".replace("10", "1"))
-  write_file("records", "id,kind,status,po,queue\n3,order,paid,B,\n")
+  second_client(change).write()
   "layout fields records out"
 }
 

@@ -1,28 +1,23 @@
 // What the report says when the search gives up.
 import random
-import server/scenarios { run_command, write_file }
+import server/scenarios { run_command }
 import ../main { with_tool }
-import ./random_clients { ModelField, revised, write_release }
+import ./clients { Client }
+import ./random_clients { ModelField, model_client, revised }
 
 test "--effort says when the search gives up" with scenarios {
   with_tool(() => {
     // Each pair of these meets, and there are two columns. It takes a search two steps to see that.
-    write_file(
-      "layout",
-      """
-        \{"kinds": \{"p": ["open"], "q": ["open"], "r": ["open"]},
-         "columns": [\{"name": "F1", "type": "flag"}, \{"name": "F2", "type": "flag"}]}
-        """,
-    )
-    write_file(
-      "fields",
-      """
-        [\{"name": "a", "type": "flag", "kinds": ["p", "q"]},
-         \{"name": "b", "type": "flag", "kinds": ["q", "r"]},
-         \{"name": "c", "type": "flag", "kinds": ["r", "p"]}]
-        """,
-    )
-    write_file("records", "id,kind,status,a,b,c\n")
+    Client {
+      kinds: `{"p": ["open"], "q": ["open"], "r": ["open"]}`,
+      columns: [`{"name": "F1", "type": "flag"}`, `{"name": "F2", "type": "flag"}`],
+      fields: [
+        `{"name": "a", "type": "flag", "kinds": ["p", "q"]}`,
+        `{"name": "b", "type": "flag", "kinds": ["q", "r"]}`,
+        `{"name": "c", "type": "flag", "kinds": ["r", "p"]}`,
+      ],
+      records: "id,kind,status,a,b,c\n",
+    }.write()
 
     (option, reason) = each(
       (" --effort 1 --dry-run", "The search gave up, so it may still fit. Try a larger --effort."),
@@ -39,19 +34,17 @@ test "--effort says when the search gives up" with scenarios {
   })
 }
 
+// These all fit in two columns, but only if d or a is moved from the first one that's free.
+const chain: List<ModelField> = [
+  ModelField { name: "a", kinds: ["a"], statuses: ["open"] },
+  ModelField { name: "d", kinds: ["c"], statuses: ["open"] },
+  ModelField { name: "b", kinds: ["a", "b"], statuses: ["open"] },
+  ModelField { name: "c", kinds: ["b", "c"], statuses: ["open"] },
+]
+
 test "a run that has published its map doesn't suggest a larger --effort" with scenarios {
   with_tool(() => {
-    // These all fit, but only if d or a is moved from the first column that's free.
-    write_release(
-      ["T0", "T1"],
-      [
-        ModelField { name: "a", kinds: ["a"], statuses: ["open"] },
-        ModelField { name: "d", kinds: ["c"], statuses: ["open"] },
-        ModelField { name: "b", kinds: ["a", "b"], statuses: ["open"] },
-        ModelField { name: "c", kinds: ["b", "c"], statuses: ["open"] },
-      ],
-    )
-
+    model_client(["T0", "T1"], chain).write()
     command = "layout fields records out --new-client"
     expect run_command("{command} --dry-run").exit_code == 0
     ran = run_command("{command} --effort 1")
@@ -67,7 +60,7 @@ test "if the report suggests a larger --effort, it's not too late for one" (seed
   with_tool(
     () => for _ in 0..2 {
       for _ in 0..4 { wanted = revised(edit rng, wanted) }
-      write_release(["T0", "T1", "T2"], wanted)
+      model_client(["T0", "T1", "T2"], wanted).write()
       at_best = run_command("{command} --dry-run")
       for option in [" --dry-run", ""] {
         if run_command("{command} --effort 1{option}").stdout.contains("Try a larger --effort") {

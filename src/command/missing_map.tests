@@ -4,8 +4,8 @@ import io
 import server/scenarios { main_host, read_file, run_command, write_file }
 import ../main { with_tool }
 import ./clients {
-  expect_placed, expect_refused, lost_map_of_aside, publish_first, published_text, text_field,
-  write_client,
+  Client, expect_placed, expect_refused, lost_map_of_aside, publish_first, published_entry,
+  text_field,
 }
 import ./machine { survey }
 
@@ -36,9 +36,9 @@ test "a folder whose export is set aside isn't taken for a new client's" with sc
   with_tool(() => {
     // Placed afresh, these two would change columns.
     wanted = [text_field("po_number", 10, ["invoice"]), text_field("approver", 10, ["invoice"])]
-    rows = "po_number,approver\n1,invoice,open,PO-7,Ada\n2,order,open,,\n"
+    records = "id,kind,status,po_number,approver\n1,invoice,open,PO-7,Ada\n2,order,open,,\n"
     last_export = "id\tkind\tstatus\tT1\tT2\n1\tinvoice\topen\tAda\tPO-7\n"
-    write_client([10, 20], wanted, rows)
+    Client { fields: wanted, records }.write()
     write_file("out/.export.tsv.set-aside", last_export)
     expect_refused(
       "layout fields records out" + each(" --new-client", "") + each("", " --dry-run"),
@@ -47,10 +47,14 @@ test "a folder whose export is set aside isn't taken for a new client's" with sc
 
     expect read_file("out/.export.tsv.set-aside") == last_export
     applies = `{"invoice": ["open", "paid"]}`
-    write_client([10, 20], wanted, rows, [
-      published_text("approver", 10, "T1", applies),
-      published_text("po_number", 10, "T2", applies),
-    ])
+    Client {
+      fields: wanted,
+      records,
+      published: [
+        published_entry("approver", 10, "T1", applies),
+        published_entry("po_number", 10, "T2", applies),
+      ],
+    }.write()
 
     expect_placed(
       "T1 text(10): approver\nT2 text(20): po_number",

@@ -4,7 +4,7 @@ import random
 import server/scenarios { read_file, run_command }
 import ../main { with_tool }
 import ./clients { client_files }
-import ./random_clients { ModelField, model_table, revised, write_release }
+import ./random_clients { ModelField, model_client, model_table, revised }
 
 data ModelPlace { column: Int, held: Set<Text> }
 
@@ -40,7 +40,7 @@ test "over many releases, the command agrees with a model of what's published" (
     () => for _ in 0..8 {
       wanted = revised(edit rng, last_wanted)
       if rng.below(6) == 0 { columns.push("T{columns.size}") }
-      write_release(columns, wanted)
+      model_client(columns, wanted).write()
       before = client_files()
       ran = run_command("layout fields records out --new-client")
 

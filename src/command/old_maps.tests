@@ -1,37 +1,34 @@
 // Clients whose maps the old writer made.
 import server/scenarios { write_file }
 import ../main { with_tool }
-import ./clients { expect_placed, expect_refused }
-
-const old_columns = `[{"name": "T1", "type": "text", "width": 10},`
-  + `{"name": "T2", "type": "text", "width": 20},`
-  + `{"name": "N1", "type": "number", "width": 8}, {"name": "D1", "type": "date"}]`
-
-const fields_with_no_width =
-  `[{"name": "po", "type": "text", "column": "T2", "applies": {"invoice": ["open"]}},`
-    + `{"name": "amount", "type": "number", "column": "N1", "applies": {"invoice": ["open"]}}]`
+import ./clients { Client, date_column, expect_placed, expect_refused, text_columns, write_map }
 
 const invoice_po = `{"name": "po", "type": "text", "width": 10, "kinds": ["invoice"]}`
 
-fn write_old_client(old_fields: Str, wanted: [Text], rows: Str, columns: Str = old_columns) {
-  kinds = `{"invoice": ["open"], "ticket": ["open"]}`
-  write_file("layout", "\{\"kinds\": {kinds}, \"columns\": {old_columns}}")
-  write_file("fields", "[{wanted.join(", ")}]")
-  write_file("records", "id,kind,status,{rows}")
-  write_file("out/map.json", "\{\"columns\": {columns}, \"fields\": {old_fields}}")
+// The fields in this client's map have no width.
+const old_client = Client {
+  kinds: `{"invoice": ["open"], "ticket": ["open"]}`,
+  columns: text_columns([10, 20]) + [`{"name": "N1", "type": "number", "width": 8}`, date_column],
+  fields: [invoice_po],
+  records: "id,kind,status,po\n1,invoice,open,PO-7\n",
+  published: [
+    `{"name": "po", "type": "text", "column": "T2", "applies": {"invoice": ["open"]}}`,
+    `{"name": "amount", "type": "number", "column": "N1", "applies": {"invoice": ["open"]}}`,
+  ],
 }
 
 test "an old map whose fields have no width is taken over" with scenarios {
   with_tool(() => {
-    write_old_client(
-      fields_with_no_width,
-      [
+    Client {
+      ..old_client,
+      fields: [
         invoice_po,
         `{"name": "amount", "type": "number", "width": 6, "kinds": ["invoice"]}`,
         `{"name": "queue", "type": "text", "width": 15, "kinds": ["ticket"]}`,
       ],
-      "po,amount,queue\n1,invoice,open,PO-7,12.50,\n2,ticket,open,,,sales\n",
-    )
+      records: "id,kind,status,po,amount,queue\n1,invoice,open,PO-7,12.50,\n"
+        + "2,ticket,open,,,sales\n",
+    }.write()
 
     for label in ["queue (new)", "queue"] {
       expect_placed(
@@ -44,11 +41,11 @@ test "an old map whose fields have no width is taken over" with scenarios {
 
 test "an old field with no width keeps its place when it's removed" with scenarios {
   with_tool(() => {
-    write_old_client(
-      fields_with_no_width,
-      [`{"name": "memo", "type": "text", "width": 15, "kinds": ["invoice"]}`],
-      "memo\n1,invoice,open,rush\n",
-    )
+    Client {
+      ..old_client,
+      fields: [`{"name": "memo", "type": "text", "width": 15, "kinds": ["invoice"]}`],
+      records: "id,kind,status,memo\n1,invoice,open,rush\n",
+    }.write()
 
     expect_placed(
       """
@@ -69,11 +66,7 @@ test "an old field with no width keeps its place when it's removed" with scenari
 
 test "an old field with no width has to fit as the fields file defines it" with scenarios {
   with_tool(() => {
-    write_old_client(
-      fields_with_no_width,
-      [invoice_po.replace("10", "21")],
-      "po\n1,invoice,open,PO-7\n",
-    )
+    Client { ..old_client, fields: [invoice_po.replace("10", "21")] }.write()
 
     expect_refused(
       "layout fields records out",
@@ -85,18 +78,21 @@ test "an old field with no width has to fit as the fields file defines it" with 
 
 test "an old map's null applies or statuses are empty" with scenarios {
   with_tool(() => {
-    write_old_client(
-      `[{"name": "gone", "type": "text", "width": 5, "column": "T1", "applies": null},`
-        + `{"name": "po", "type": "text", "width": 10, "column": "T2",`
-        + ` "applies": {"invoice": ["open"], "ticket": null}},`
-        + `{"name": "hours", "type": "number", "width": 4, "column": "N1", "applies": null}]`,
-      [
+    Client {
+      ..old_client,
+      fields: [
         invoice_po,
         `{"name": "hours", "type": "number", "width": 4, "kinds": ["ticket"]}`,
         `{"name": "memo", "type": "text", "width": 5, "kinds": ["invoice"]}`,
       ],
-      "po,hours,memo\n1,invoice,open,PO-7,,rush\n2,ticket,open,,1.5,\n",
-    )
+      records: "id,kind,status,po,hours,memo\n1,invoice,open,PO-7,,rush\n2,ticket,open,,1.5,\n",
+      published: [
+        `{"name": "gone", "type": "text", "width": 5, "column": "T1", "applies": null}`,
+        `{"name": "po", "type": "text", "width": 10, "column": "T2",`
+          + ` "applies": {"invoice": ["open"], "ticket": null}}`,
+        `{"name": "hours", "type": "number", "width": 4, "column": "N1", "applies": null}`,
+      ],
+    }.write()
 
     expect_placed(
       "T1 text(10): gone (removed), memo (new)\nT2 text(20): po\n"
@@ -108,25 +104,30 @@ test "an old map's null applies or statuses are empty" with scenarios {
 
 test "an old map's fields may be null, but not missing" with scenarios {
   with_tool(() => {
-    write_old_client("null", [invoice_po], "po\n1,invoice,open,PO-7\n")
+    old_client.write()
+    write_map(old_client.columns, "null")
     expect_placed(
       "T1 text(10): po (new)\nT2 text(20): unused\nN1 number(8): unused\nD1 date: unused",
       "1 of 1 field",
     )
 
-    write_file("out/map.json", "\{\"columns\": {old_columns}}")
+    write_file("out/map.json", "\{\"columns\": [{old_client.columns.join(", ")}]}")
     expect_refused("layout fields records out", `map.json: "fields": is needed`)
   })
 }
 
 test "an old map's width on a date is ignored" with scenarios {
   with_tool(() => {
-    write_old_client(
+    Client {
+      ..old_client,
+      fields: [`{"name": "due", "type": "date", "kinds": ["invoice"]}`],
+      records: "id,kind,status,due\n1,invoice,open,2027-02-01\n",
+    }.write()
+
+    write_map(
+      old_client.columns.map(column => column.replace(`"date"`, `"date", "width": 10`)),
       `[{"name": "due", "type": "date", "width": 10, "column": "D1",`
         + ` "applies": {"invoice": ["open"]}}]`,
-      [`{"name": "due", "type": "date", "kinds": ["invoice"]}`],
-      "due\n1,invoice,open,2027-02-01\n",
-      columns: old_columns.replace(`"date"`, `"date", "width": 10`),
     )
 
     expect_placed(

@@ -1,7 +1,7 @@
 // Clients whose fields change at random. Nothing here calls the program's code.
 import json
 import random { Rng }
-import server/scenarios { write_file }
+import ./clients { Client, text_json }
 
 const model_pairs: List<Text> = ["a,open", "a,paid", "b,open", "b,paid", "c,open", "c,paid"]
 
@@ -53,19 +53,16 @@ pub fn model_table(names: [Text], separator: Str, cells_of: fn(Str, Str) -> List
   lines.join("\n").replace(",", separator) + "\n"
 }
 
-pub fn write_release(columns: [Text], wanted: [ModelField]) {
-  text = `"type": "text", "width": 10`
-  kinds = ["a", "b", "c"].map(kind => "\"{kind}\": [\"open\", \"paid\"]")
-  spare = columns.map(name => "\{\"name\": \"{name}\", {text}}")
-  write_file("layout", "\{\"kinds\": \{{kinds.join(",")}}, \"columns\": [{spare.join(",")}]}")
-
-  entries = wanted.map(field => {
-    choice = "\"kinds\": {json.encode(field.kinds)}, \"statuses\": {json.encode(field.statuses)}"
-    "\{\"name\": \"{field.name}\", {text}, {choice}}"
-  })
-
-  write_file("fields", "[{entries.join(",")}]")
-  write_file("records", model_table(wanted.map(field => field.name), ",", (pair, id) => {
-    wanted.map(field => field.value(pair, id) else "")
-  }))
+pub fn model_client(columns: [Text], wanted: [ModelField]) -> Client {
+  Client {
+    kinds: `{"a": ["open", "paid"], "b": ["open", "paid"], "c": ["open", "paid"]}`,
+    columns: columns.map(name => text_json(name, 10)),
+    fields: wanted.map(field => {
+      (kinds, statuses) = (json.encode(field.kinds), json.encode(field.statuses))
+      text_json(field.name, 10, ", \"kinds\": {kinds}, \"statuses\": {statuses}")
+    }),
+    records: model_table(wanted.map(field => field.name), ",", (pair, id) => {
+      wanted.map(field => field.value(pair, id) else "")
+    }),
+  }
 }

@@ -4,11 +4,11 @@ import random
 import server/scenarios { CommandResult, read_file, run_command, write_file }
 import ../main { with_tool }
 import ./clients {
-  client_files, edit_file, expect_placed, expect_refused, first_export, publish_first,
-  published_text, read_by_client, text_entry, text_field, write_client,
+  Client, client_files, edit_file, expect_placed, expect_refused, first_export, publish_first,
+  published_entry, read_by_client, text_field, text_json,
 }
 import ./machine { as_root }
-import ./random_clients { ModelField, revised, write_release }
+import ./random_clients { ModelField, model_client, revised }
 
 const purchase_order = `{"name": "purchase_order", "was": "po_number", "type": "text", `
   + `"width": 10, "kinds": ["invoice", "order"]}`
@@ -16,17 +16,21 @@ const purchase_order = `{"name": "purchase_order", "was": "po_number", "type": "
 // A client who has published po_number, queue and approver, and now gives po_number this
 // definition.
 fn write_renaming_client(definition: Str) {
-  write_client(
-    [10, 20],
-    [text_field("queue", 10, ["ticket"]), text_field("approver", 10, ["invoice"]), definition],
-    "queue,approver,purchase_order\n1,invoice,open,,Ada,PO-7\n2,order,open,,,\n"
-      + "3,ticket,open,sales,,\n",
-    [
-      published_text("po_number", 10, "T1", `{"invoice": ["open", "paid"], "order": ["open"]}`),
-      published_text("queue", 10, "T1", `{"ticket": ["open"]}`),
-      published_text("approver", 10, "T2", `{"invoice": ["open", "paid"]}`),
+  Client {
+    fields: [
+      text_field("queue", 10, ["ticket"]),
+      text_field("approver", 10, ["invoice"]),
+      definition,
     ],
-  )
+    records: "id,kind,status,queue,approver,purchase_order\n1,invoice,open,,Ada,PO-7\n"
+      + "2,order,open,,,\n"
+      + "3,ticket,open,sales,,\n",
+    published: [
+      published_entry("po_number", 10, "T1", `{"invoice": ["open", "paid"], "order": ["open"]}`),
+      published_entry("queue", 10, "T1", `{"ticket": ["open"]}`),
+      published_entry("approver", 10, "T2", `{"invoice": ["open", "paid"]}`),
+    ],
+  }.write()
 }
 
 test "a renamed field keeps its column, and is read under its new name" with scenarios {
@@ -56,22 +60,22 @@ test "a renamed field keeps its column, and is read under its new name" with sce
 
 test "a split field that's renamed keeps its columns and what it reserves" with scenarios {
   with_tool(() => {
-    write_client(
-      [10, 20],
-      [
+    Client {
+      fields: [
         text_field("po", 10, ["invoice", "order"]),
         text_field("carrier", 10, ["order", "ticket"]),
-        text_entry("buyer", 10, `, "was": "owner", "kinds": ["invoice"]`),
+        text_json("buyer", 10, `, "was": "owner", "kinds": ["invoice"]`),
         text_field("queue", 10, ["ticket"]),
       ],
-      "po,carrier,buyer,queue\n1,invoice,paid,PO-7,,Ada,\n2,ticket,open,,UPS,,sales\n",
-      [
-        published_text("po", 10, "T1", `{"invoice": ["open", "paid"], "order": ["open"]}`),
-        published_text("carrier", 10, "T2", `{"order": ["open"], "ticket": ["open"]}`),
-        published_text("owner", 10, "T1", `{"ticket": ["open"]}`),
-        published_text("owner", 10, "T2", `{"invoice": ["open", "paid"]}`),
+      records: "id,kind,status,po,carrier,buyer,queue\n1,invoice,paid,PO-7,,Ada,\n"
+        + "2,ticket,open,,UPS,,sales\n",
+      published: [
+        published_entry("po", 10, "T1", `{"invoice": ["open", "paid"], "order": ["open"]}`),
+        published_entry("carrier", 10, "T2", `{"order": ["open"], "ticket": ["open"]}`),
+        published_entry("owner", 10, "T1", `{"ticket": ["open"]}`),
+        published_entry("owner", 10, "T2", `{"invoice": ["open", "paid"]}`),
       ],
-    )
+    }.write()
 
     expect_placed(
       """
@@ -133,11 +137,10 @@ test "a rename that's bad, or can't be made, is refused under the new name" with
 
 test "the file that renames a field serves a new client too" with scenarios {
   with_tool(() => {
-    write_client(
-      [10, 20],
-      [purchase_order, text_field("approver", 20, ["invoice"])],
-      "purchase_order,approver\n1,invoice,open,PO-7,Ada\n",
-    )
+    Client {
+      fields: [purchase_order, text_field("approver", 20, ["invoice"])],
+      records: "id,kind,status,purchase_order,approver\n1,invoice,open,PO-7,Ada\n",
+    }.write()
 
     expect_placed(
       "T1 text(10): purchase_order (new)\nT2 text(20): approver (new)",
@@ -153,11 +156,13 @@ test "an old name is refused to a new field, until it's deleted from the map" wi
   with_tool(() => {
     write_renaming_client(purchase_order)
     expect run_command("layout fields records out").exit_code == 0
-    write_client(
-      [10, 20],
-      [text_field("purchase_order", 10, ["invoice"]), text_field("po_number", 10, ["order"])],
-      "purchase_order,po_number\n",
-    )
+    Client {
+      fields: [
+        text_field("purchase_order", 10, ["invoice"]),
+        text_field("po_number", 10, ["order"]),
+      ],
+      records: "id,kind,status,purchase_order,po_number\n",
+    }.write()
 
     expect_refused(
       "layout fields records out",
@@ -174,13 +179,12 @@ test "an old name is refused to a new field, until it's deleted from the map" wi
 }
 
 // Writes the inputs of a client whose only field is for invoices.
-fn write_only_field(name: Str, was: Str, published_fields: [Text] = []) {
-  write_client(
-    [10, 20],
-    [text_entry(name, 10, ", \"was\": \"{was}\", \"kinds\": [\"invoice\"]")],
-    "{name}\n1,invoice,open,PO-7\n2,invoice,paid,\n3,order,open,\n",
-    published_fields,
-  )
+fn write_only_field(name: Str, was: Str, published: List<Text> = []) {
+  Client {
+    fields: [text_json(name, 10, ", \"was\": \"{was}\", \"kinds\": [\"invoice\"]")],
+    records: "id,kind,status,{name}\n1,invoice,open,PO-7\n2,invoice,paid,\n3,order,open,\n",
+    published,
+  }.write()
 }
 
 test "a was that's left over from an earlier rename is refused, and can be corrected"
@@ -188,7 +192,7 @@ test "a was that's left over from an earlier rename is refused, and can be corre
   with_tool(() => {
     applies = `{"invoice": ["open", "paid"]}, "formerly": ["po_number"]`
     write_only_field("order_ref", "po_number", [
-      published_text("purchase_order", 10, "T1", applies),
+      published_entry("purchase_order", 10, "T1", applies),
     ])
     expect_refused(
       "layout fields records out" + each("", " --dry-run"),
@@ -212,14 +216,13 @@ test "a was that's left over from an earlier rename is refused, and can be corre
 
 test "a was that names another field in the file is refused, even for a new client" with scenarios {
   with_tool(() => {
-    write_client(
-      [10, 20],
-      [
+    Client {
+      fields: [
         text_field("po_number", 10, ["invoice"]),
-        text_entry("approver", 10, `, "was": "po_number", "kinds": ["invoice"]`),
+        text_json("approver", 10, `, "was": "po_number", "kinds": ["invoice"]`),
       ],
-      "po_number,approver\n1,invoice,open,PO-7,Ada\n2,order,open,,\n",
-    )
+      records: "id,kind,status,po_number,approver\n1,invoice,open,PO-7,Ada\n2,order,open,,\n",
+    }.write()
 
     expect_refused(
       "layout fields records out --new-client" + each("", " --dry-run"),
@@ -232,15 +235,15 @@ test "a was that names another field in the file is refused, even for a new clie
 
 test "an old writer's field named status is renamed, and keeps its column" with scenarios {
   with_tool(() => {
-    write_client(
-      [10, 20],
-      [
-        text_entry("approval", 10, `, "was": "status", "kinds": ["invoice"]`),
-        text_entry("queue", 10, `, "was": "kind", "kinds": ["ticket"]`),
+    Client {
+      fields: [
+        text_json("approval", 10, `, "was": "status", "kinds": ["invoice"]`),
+        text_json("queue", 10, `, "was": "kind", "kinds": ["ticket"]`),
       ],
-      "approval,queue\n1,invoice,open,held,\n2,invoice,paid,,\n3,ticket,open,,sales\n",
-      [published_text("status", 10, "T2", `{"invoice": ["open", "paid"]}`)],
-    )
+      records: "id,kind,status,approval,queue\n1,invoice,open,held,\n2,invoice,paid,,\n"
+        + "3,ticket,open,,sales\n",
+      published: [published_entry("status", 10, "T2", `{"invoice": ["open", "paid"]}`)],
+    }.write()
 
     // The second of these runs loads the map that the first saved.
     for (new, was) in [(" (new)", " (was status)"), ("", "")] {
@@ -252,7 +255,7 @@ test "an old writer's field named status is renamed, and keeps its column" with 
   })
 }
 
-// Changes the field's name in the inputs that `write_release` wrote, and nothing else.
+// Changes the field's name in the inputs that were last written, and nothing else.
 fn rename_in_release(was: Str, name: Str) {
   edit_file("fields", "\"name\": \"{was}\"", "\"name\": \"{name}\", \"was\": \"{was}\"")
   (header, rows) = (read_file("records") else panic("it was written")).cut('\n')
@@ -270,12 +273,12 @@ test "renaming fields leaves the export the same, and doing it again changes nei
     var exit_code = 0
     for _ in 0..6 {
       next = revised(edit rng, wanted)
-      write_release(["T0", "T1"], next)
+      model_client(["T0", "T1"], next).write()
       ran = run_command(command)
       if ran.exit_code != 2 { (wanted, exit_code) = (next, ran.exit_code) }
     }
 
-    write_release(["T0", "T1"], wanted)
+    model_client(["T0", "T1"], wanted).write()
     for at, field in wanted {
       if at == 0 or rng.below(2) == 0 { rename_in_release(field.name, "new{at}") }
     }

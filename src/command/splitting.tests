@@ -1,26 +1,26 @@
 // Clients whose fields have to be split.
-import server/scenarios { CommandResult, read_file, run_command, write_file }
+import server/scenarios { CommandResult, read_file, run_command }
 import ../main { with_tool }
 import ./clients {
-  client_files, expect_placed, expect_refused, published_text, text_entry, text_field, write_client,
+  Client, client_files, expect_placed, expect_refused, published_entry, text_columns, text_field,
+  text_json,
 }
 
 test "a published field that gains a kind is split, but only with --split" with scenarios {
   with_tool(() => {
-    write_client(
-      [10, 20],
-      [
+    Client {
+      fields: [
         text_field("topic", 15, ["ticket"]),
         text_field("po_number", 10, ["invoice", "order", "ticket"]),
         text_field("queue", 10, ["ticket"]),
       ],
-      "topic,po_number,queue\n1,invoice,open,,PO-7,\n2,order,open,,PO-8,\n"
+      records: "id,kind,status,topic,po_number,queue\n1,invoice,open,,PO-7,\n2,order,open,,PO-8,\n"
         + "3,ticket,open,late,PO-9,sales\n",
-      [
-        published_text("po_number", 10, "T1", `{"invoice": ["open", "paid"]}`),
-        published_text("queue", 10, "T1", `{"ticket": ["open"]}`),
+      published: [
+        published_entry("po_number", 10, "T1", `{"invoice": ["open", "paid"]}`),
+        published_entry("queue", 10, "T1", `{"ticket": ["open"]}`),
       ],
-    )
+    }.write()
 
     expect_refused(
       "layout fields records out",
@@ -52,25 +52,23 @@ test "a published field that gains a kind is split, but only with --split" with 
 test "if the vendor adds a status that two fields of a column want, the later is split"
     with scenarios {
   with_tool(() => {
-    kinds = `{"invoice": ["open", "paid"], "order": ["open"], "ticket": ["open", "paid"]}`
-    spare = `"columns": [{"name": "T1", "type": "text", "width": 10},`
-      + `{"name": "N1", "type": "number", "width": 8}, {"name": "N2", "type": "number", "width": 12}]`
-    (fee, hours) = (
-      `{"name": "fee", "type": "number", "width": 6, `,
-      `{"name": "hours", "type": "number", "width": 4, `,
-    )
-
-    entries = fee
-      + `"column": "N1", "applies": {"invoice": ["paid"]}}, `
-      + hours
-      + `"column": "N1", "applies": {"ticket": ["open"]}}`
-    write_file("layout", "\{\"kinds\": {kinds}, {spare}}")
-    write_file("fields", "[" + hours + `"kinds": ["ticket"]}, ` + fee + `"statuses": ["paid"]}]`)
-    write_file("out/map.json", "\{{spare}, \"fields\": [{entries}]}")
-    write_file(
-      "records",
-      "id,kind,status,hours,fee\n1,invoice,paid,,12.50\n2,ticket,open,1.5,\n3,ticket,paid,2,\n",
-    )
+    fee = `{"name": "fee", "type": "number", "width": 6, `
+    hours = `{"name": "hours", "type": "number", "width": 4, `
+    Client {
+      kinds: `{"invoice": ["open", "paid"], "order": ["open"], "ticket": ["open", "paid"]}`,
+      columns: [
+        text_json("T1", 10),
+        `{"name": "N1", "type": "number", "width": 8}`,
+        `{"name": "N2", "type": "number", "width": 12}`,
+      ],
+      fields: [hours + `"kinds": ["ticket"]}`, fee + `"statuses": ["paid"]}`],
+      records: "id,kind,status,hours,fee\n1,invoice,paid,,12.50\n2,ticket,open,1.5,\n"
+        + "3,ticket,paid,2,\n",
+      published: [
+        fee + `"column": "N1", "applies": {"invoice": ["paid"]}}`,
+        hours + `"column": "N1", "applies": {"ticket": ["open"]}}`,
+      ],
+    }.write()
 
     expect_placed(
       """
@@ -91,9 +89,9 @@ test "a new field is split, keeps its places when it's narrowed, and stays split
       text_field("carrier", 10, ["order", "ticket"]),
     ]
     wanted = whole + [text_field("owner", 10, ["invoice", "ticket"])]
-    rows = "po,carrier,owner\n1,invoice,open,PO-7,,Ada\n2,invoice,paid,PO-8,,\n"
+    records = "id,kind,status,po,carrier,owner\n1,invoice,open,PO-7,,Ada\n2,invoice,paid,PO-8,,\n"
       + "3,order,open,,DHL,\n4,ticket,open,,UPS,Ben\n"
-    write_client([10, 20], wanted, rows)
+    Client { fields: wanted, records }.write()
     expect_placed(
       """
         T1 text(10): po (new), owner [ticket/open] (new)
@@ -104,11 +102,11 @@ test "a new field is split, keeps its places when it's narrowed, and stays split
     )
 
     first_files = client_files()
-    write_client(
-      [10, 20],
-      whole + [text_field("owner", 10, ["invoice"]), text_field("queue", 10, ["ticket"])],
-      "po,carrier,owner,queue\n1,invoice,open,PO-7,,Ada,\n4,ticket,open,,UPS,,sales\n",
-    )
+    Client {
+      fields: whole + [text_field("owner", 10, ["invoice"]), text_field("queue", 10, ["ticket"])],
+      records: "id,kind,status,po,carrier,owner,queue\n1,invoice,open,PO-7,,Ada,\n"
+        + "4,ticket,open,,UPS,,sales\n",
+    }.write()
 
     expect_placed(
       """
@@ -126,7 +124,7 @@ test "a new field is split, keeps its places when it's narrowed, and stays split
       options: "--split",
     )
 
-    write_client([10, 20], wanted, rows)
+    Client { fields: wanted, records }.write()
     expect_placed(
       """
         T1 text(10): po, owner [ticket/open]
@@ -141,25 +139,26 @@ test "a new field is split, keeps its places when it's narrowed, and stays split
 
 test "a dry run shows whole fields placed first, and then the others split" with scenarios {
   with_tool(() => {
-    write_client(
-      [10, 20, 30],
-      [
+    Client {
+      columns: text_columns([10, 20, 30]),
+      fields: [
         text_field("po", 10, ["invoice"]),
         text_field("carrier", 20, ["order"]),
         text_field("topic", 30, ["ticket"]),
-        text_entry("note", 25),
-        text_entry("owner", 10),
+        text_json("note", 25),
+        text_json("owner", 10),
         text_field("terms", 25, ["order"]),
-        text_entry("essay", 40),
+        text_json("essay", 40),
       ],
-      "po,carrier,topic,note,owner,terms,essay\n1,invoice,paid,PO-7,,,hello,Ada,,\n"
+      records: "id,kind,status,po,carrier,topic,note,owner,terms,essay\n"
+        + "1,invoice,paid,PO-7,,,hello,Ada,,\n"
         + "2,order,open,,DHL,,,,net 30,\n3,ticket,open,,,late,,Ben,,\n",
-      [
-        published_text("po", 10, "T1", `{"invoice": ["open", "paid"]}`),
-        published_text("carrier", 20, "T2", `{"order": ["open"]}`),
-        published_text("topic", 30, "T3", `{"ticket": ["open"]}`),
+      published: [
+        published_entry("po", 10, "T1", `{"invoice": ["open", "paid"]}`),
+        published_entry("carrier", 20, "T2", `{"order": ["open"]}`),
+        published_entry("topic", 30, "T3", `{"ticket": ["open"]}`),
       ],
-    )
+    }.write()
 
     before = client_files()
     expect run_command("layout fields records out --split --dry-run") == CommandResult {
@@ -188,15 +187,14 @@ test "a dry run shows whole fields placed first, and then the others split" with
 
 test "a map that gives a field two columns on one pair is refused" with scenarios {
   with_tool(() => {
-    write_client(
-      [10, 20],
-      [text_field("po", 10, ["invoice", "order"])],
-      "po\n1,invoice,open,PO-7\n",
-      [
-        published_text("po", 10, "T1", `{"invoice": ["open", "paid"]}`),
-        published_text("po", 10, "T2", `{"order": ["open"]}, "reserved": {"invoice": ["paid"]}`),
+    Client {
+      fields: [text_field("po", 10, ["invoice", "order"])],
+      records: "id,kind,status,po\n1,invoice,open,PO-7\n",
+      published: [
+        published_entry("po", 10, "T1", `{"invoice": ["open", "paid"]}`),
+        published_entry("po", 10, "T2", `{"order": ["open"]}, "reserved": {"invoice": ["paid"]}`),
       ],
-    )
+    }.write()
 
     expect_refused(
       "layout fields records out" + each("", " --split"),

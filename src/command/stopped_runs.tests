@@ -3,11 +3,11 @@ import io
 import server/scenarios { CommandResult, main_host, read_file, run_command, write_file }
 import ../main { with_tool }
 import ./clients {
-  LayoutChange, client_files, lost_map_of_aside, publish_first, read_by_client, second_release,
-  vendor_json,
+  Client, LayoutChange, client_files, lost_map_of_aside, publish_first, read_by_client,
+  second_client, second_release,
 }
 import ./machine { Home, Mode, export_mode, move_export, set_mode, survey }
-import ./random_clients { ModelField, write_release }
+import ./random_clients { ModelField, model_client }
 
 test "whatever stops a run, the old reader reads what's left, and a rerun mends it" with scenarios {
   change = each(LayoutChange.all)
@@ -79,7 +79,7 @@ fn run_until(stop: Stop) -> CommandResult {
 fn expect_stops_change_nothing(home: Home, mode: Mode, stops: [Stop]) {
   var columns: List<Text> = ["T0"]
   wanted = [ModelField { name: "po", kinds: ["a"], statuses: ["open"] }]
-  write_release(columns, wanted)
+  model_client(columns, wanted).write()
   expect run_command("layout fields records out --new-client").exit_code == 0
   (default_mode, reading) = (export_mode(), read_by_client())
   move_export(home, mode)
@@ -87,7 +87,7 @@ fn expect_stops_change_nothing(home: Home, mode: Mode, stops: [Stop]) {
 
   for stop in stops {
     if stop.adds_column { columns.push("T{columns.size}") }
-    write_release(columns, wanted)
+    model_client(columns, wanted).write()
     ran = run_until(stop)
 
     // An error in setting a new file's mode doesn't stop a run. std warns, and leaves that file to
@@ -176,13 +176,8 @@ test "a mode that's set after a stopped run is the one that's kept" with scenari
     _ = run_until(Stop { fault: :kill, after: first, adds_column: true, seed: 0 })
     if export_mode() is none { return }
     set_mode("out/export.tsv", 0o600)
-    write_file(
-      "layout",
-      vendor_json.replace(
-        "10}",
-        `10}, {"name": "D1", "type": "date"}, {"name": "F1", "type": "flag"}`,
-      ),
-    )
+    client = second_client(:added_column)
+    Client { ..client, columns: client.columns + [`{"name": "F1", "type": "flag"}`] }.write()
     _ = run_until(Stop { fault: :kill, after: second, adds_column: true, seed: 0 })
     expect run_command(command).exit_code == 0 and export_mode() == 0o600
   })
