@@ -55,18 +55,27 @@ test "a run that has published its map doesn't suggest a larger --effort" with s
 
 test "if the report suggests a larger --effort, it's not too late for one" (seed: u64)
     with scenarios {
-  var rng = random.new(seed), wanted = List<ModelField>()
+  // Random fields seldom make the search give up, but these do: one fills a column, and the chain
+  // needs the other two.
+  has_chain = each(false, true)
+  filler = ModelField { name: "filler", kinds: ["a", "b", "c"], statuses: ["open"] }
+  first_fields: List<ModelField> = if has_chain { [filler] + chain } else { [] }
+
+  var rng = random.new(seed), wanted = List<ModelField>(), was_suggested = false
   command = "layout fields records out --new-client"
   with_tool(
     () => for _ in 0..2 {
       for _ in 0..4 { wanted = revised(edit rng, wanted) }
-      model_client(["T0", "T1", "T2"], wanted).write()
+      model_client(["T0", "T1", "T2"], first_fields + wanted).write()
       at_best = run_command("{command} --dry-run")
       for option in [" --dry-run", ""] {
         if run_command("{command} --effort 1{option}").stdout.contains("Try a larger --effort") {
           expect run_command("{command} --dry-run") == at_best
+          was_suggested = true
         }
       }
     }
   )
+
+  expect was_suggested or not has_chain
 }
