@@ -9,6 +9,7 @@ import ./command/clients {
   Client, LayoutChange, client_files, crowded_client, expect_refused, first_client, first_export,
   paid_on, po, publish_first, queue, second_release, text_columns, text_field,
 }
+import ./command/machine { most_changes }
 import ./old_reader { OldReader }
 
 // Plays a scene on a new machine, which has the program and two sets of inputs.
@@ -157,7 +158,7 @@ test "a power cut or a disk error never leaves the export ahead of its map"
   lock = opened.lock()
   folder = ClientFolder { path: "out", opened, lock }
   save(folder, none, "old map", "old export", true)
-  change = each(0..16)
+  (change, count_before) = (each(0..=most_changes), Disk.changes_tried)
   if each(true, false) { Disk.power_loss_after = change } else { Fs.failing_changes = [change] }
   is_saved = {
     save(folder, copy "old map".bytes, "new map", "new export", true)
@@ -166,6 +167,7 @@ test "a power cut or a disk error never leaves the export ahead of its map"
     false
   }
 
+  expect Disk.changes_tried - count_before <= most_changes
   Disk.restart(each(0..10))
 
   found = "{io.read_text("out/map.json")}, {io.read_text("out/export.tsv")}"

@@ -23,6 +23,13 @@ pub fn export_mode() -> Int? {
   main_host().run_function(() => file_details.metadata("out/export.tsv", true)?.mode)
 }
 
+// A run makes no more changes to the disk than this, even after one that was killed. So a fault
+// after each number up to it meets every step of saving. stopped_runs.tests checks that.
+pub const most_changes = 22
+
+// How many writes, syncs, renames and other changes the machine has been asked for so far.
+pub fn change_count() -> Int { main_host().edit_disk(disk => disk.changes_tried) }
+
 // Every file on the machine, with what's in it.
 pub fn all_files() -> Map<Text, List<u8>> { main_host().edit_disk(disk => copy disk.files) }
 

@@ -6,7 +6,7 @@ import server/scenarios { CommandResult, check_concurrent, read_file, run_comman
 import ../main { with_tool }
 import ../old_reader { OldReader }
 import ./clients { publish_first, second_release }
-import ./machine { all_files, as_root }
+import ./machine { all_files, as_root, change_count }
 
 table Run | arguments: Str {
   first   | "layout fields records out --new-client"
@@ -141,6 +141,20 @@ fn ending_of(beginning: Beginning, meddling: Meddling, play: fn(Str) -> CommandR
   ending else panic("the scene was played")
 }
 
+// How far a run has got. The map that it saves is the first to have the column D1.
+data Progress { change_count: Int, has_replaced_map: Bool }
+
+fn progress() -> Progress {
+  map_json = as_root(() => io.read_text("current/map.json") catch _ { "" })
+  Progress { change_count: change_count(), has_replaced_map: map_json.contains("D1") }
+}
+
+// README.md gives the moment in which a change to the map is lost, from the run's last look at it
+// to replacing it. Its steps are a sync and a rename, and at most four that change nothing on the
+// disk.
+const unnoticed_changes = ["sync", "rename"].size
+const unnoticed_steps = unnoticed_changes + 4
+
 // A change that the run meets as it starts, or one that comes once it's saving, has to end as if it
 // came before the run or after it. Any in between has to stop the run.
 test "at whichever step the folder or its map changes, no map is lost and no records stray"
@@ -170,17 +184,22 @@ test "at whichever step the folder or its map changes, no map is lost and no rec
     ran
   })
 
-  var endings = List<Ending>(), is_over = false
+  var endings = List<Ending>(), steps = List<Progress>(), is_over = false
   while not is_over {
     ending = ending_of(beginning, meddling, command => {
-      (ran, meddled) = sim.pause_at_file_operation(
+      (ran, step) = sim.pause_at_file_operation(
         endings.size + 1,
         1m,
         () => run_command(command),
-        _ => meddle(meddling),
+        _ => {
+          reached = progress()
+          meddle(meddling)
+          reached
+        },
       )
-      is_over = meddled is none
-      if is_over { meddle(meddling) }
+
+      is_over = step is none
+      if step is some(reached) { steps.push(reached) } else { meddle(meddling) }
       ran
     })
 
@@ -194,7 +213,12 @@ test "at whichever step the folder or its map changes, no map is lost and no rec
   expect endings[..first].all(ending => ending == before) and (is_of_map or first == 1)
   expect endings[first..=last].all(ending => ending == stopped)
 
-  // README.md gives this moment, from the run's last look at the map to replacing it.
-  unnoticed = if is_of_map { 6 } else { 0 }
-  expect endings[last + 1 + unnoticed..].all(ending => ending == after)
+  if not is_of_map {
+    expect endings[last + 1..].all(ending => ending == after)
+    return
+  }
+
+  replaced = steps.find_where(step => step.has_replaced_map) else panic("the map was replaced")
+  expect steps[replaced].change_count - steps[last].change_count == unnoticed_changes
+  expect endings[min(replaced, last + 1 + unnoticed_steps)..].all(ending => ending == after)
 }

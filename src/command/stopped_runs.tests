@@ -6,7 +6,9 @@ import ./clients {
   Client, LayoutChange, client_files, lost_map_of_aside, publish_first, read_by_client,
   second_client, second_release,
 }
-import ./machine { Home, Mode, export_mode, move_export, set_mode, survey }
+import ./machine {
+  Home, Mode, change_count, export_mode, most_changes, move_export, set_mode, survey,
+}
 import ./random_clients { ModelField, model_client }
 
 test "whatever stops a run, the old reader reads what's left, and a rerun mends it" with scenarios {
@@ -51,8 +53,10 @@ test "a private export is still private after a run that's killed and run again"
 
 type Fault = kill | power_cut | disk_error
 
-// A run that's stopped after this many changes to the disk. A whole one makes fewer than 30.
-type Changes = Int where 0 <= it <= 30
+// Each of four stops in a row may leave two more unfinished files to clear.
+type Changes = Int where 0 <= it <= most_changes + 4 * 2
+
+// A run that's stopped after that many changes to the disk.
 data Stop { fault: Fault, after: Changes, adds_column: Bool, seed: u8 }
 
 fn run_until(stop: Stop) -> CommandResult {
@@ -74,6 +78,33 @@ fn run_until(stop: Stop) -> CommandResult {
   })
 
   ran
+}
+
+// It follows a second release that added a column, and adds another.
+fn write_third_release() {
+  client = second_client(:added_column)
+  Client { ..client, columns: client.columns + [`{"name": "F1", "type": "flag"}`] }.write()
+}
+
+test "most_changes reaches the last step of a run, and of one that follows a kill" with scenarios {
+  with_tool(() => {
+    publish_first()
+    move_export(each(Home.all), 0o640)
+    command = second_release(:added_column)
+    if each(true, false) {
+      _ = run_until(Stop {
+        fault: :kill,
+        after: each(0..=most_changes),
+        adds_column: true,
+        seed: 0,
+      })
+
+      write_third_release()
+    }
+
+    count_before = change_count()
+    expect run_command(command).exit_code == 0 and change_count() - count_before <= most_changes
+  })
 }
 
 fn expect_stops_change_nothing(home: Home, mode: Mode, stops: [Stop]) {
@@ -126,8 +157,14 @@ test "however many runs are stopped, the same people can read the records" (
 
 // Generated stops seldom meet the few steps at which one leaves something for the next to spoil.
 test "a run that's killed and one that then loses power lose no permissions" with scenarios {
-  first = Stop { fault: :kill, after: each(8..=18), adds_column: true, seed: 0 }
-  second = Stop { fault: :power_cut, after: each(0..=12), adds_column: false, seed: each(1, 2, 3) }
+  first = Stop { fault: :kill, after: each(0..=most_changes), adds_column: true, seed: 0 }
+  second = Stop {
+    fault: :power_cut,
+    after: each(0..=most_changes),
+    adds_column: false,
+    seed: each(1, 2, 3),
+  }
+
   with_tool(() => expect_stops_change_nothing(:in_own_folder, 0o640, [first, second]))
 }
 
@@ -151,7 +188,7 @@ test "whatever a stopped run leaves, a folder that then loses its map isn't star
 }
 
 test "a new client doesn't get the permissions that a stopped run left" with scenarios {
-  after = each(0..=20)
+  after = each(0..=most_changes)
   with_tool(() => {
     publish_first()
     default_mode = export_mode()
@@ -169,15 +206,14 @@ test "a new client doesn't get the permissions that a stopped run left" with sce
 }
 
 test "a mode that's set after a stopped run is the one that's kept" with scenarios {
-  (first, second) = (each(10..=20), each(5..=15))
+  (first, second) = (each(0..=most_changes), each(0..=most_changes))
   with_tool(() => {
     publish_first()
     command = second_release(:added_column)
     _ = run_until(Stop { fault: :kill, after: first, adds_column: true, seed: 0 })
     if export_mode() is none { return }
     set_mode("out/export.tsv", 0o600)
-    client = second_client(:added_column)
-    Client { ..client, columns: client.columns + [`{"name": "F1", "type": "flag"}`] }.write()
+    write_third_release()
     _ = run_until(Stop { fault: :kill, after: second, adds_column: true, seed: 0 })
     expect run_command(command).exit_code == 0 and export_mode() == 0o600
   })
