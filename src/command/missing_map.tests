@@ -18,6 +18,9 @@ test "a folder with no map needs --new-client" with scenarios {
   )
 }
 
+const lost_map = "the folder has an export.tsv but no map.json. Put back the map that it was "
+  + "written with, or its published fields could move"
+
 test "a folder that has lost its map isn't taken for a new client's" with scenarios {
   with_tool(() => {
     publish_first()
@@ -26,9 +29,20 @@ test "a folder that has lost its map isn't taken for a new client's" with scenar
     // Placed afresh, paid_on would take the column that po was published in.
     expect_refused(
       "layout fields2 records2 out" + each("", " --new-client") + each("", " --dry-run"),
-      "the folder has an export.tsv but no map.json. Put back the map that it was written with, "
-        + "or its published fields could move",
+      lost_map,
     )
+  })
+}
+
+test "a folder that has only an export isn't taken for a new client's" with scenarios {
+  with_tool(() => {
+    Client {
+      fields: [text_field("po", 10, ["invoice"])],
+      records: "id,kind,status,po\n1,invoice,open,PO-7\n",
+    }.write()
+
+    write_file("out/export.tsv", "id\tkind\tstatus\tT1\tT2\n1\tinvoice\topen\t\\N\tPO-7\n")
+    expect_refused("layout fields records out --new-client", lost_map)
   })
 }
 

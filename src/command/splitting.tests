@@ -49,6 +49,31 @@ test "a published field that gains a kind is split, but only with --split" with 
   })
 }
 
+test "a split field that needs another column is told to use --split" with scenarios {
+  with_tool(() => {
+    Client {
+      fields: [
+        text_json("po", 10),
+        text_field("queue", 10, ["ticket"]),
+        text_field("topic", 10, ["ticket"]),
+      ],
+      records: "id,kind,status,po,queue,topic\n1,ticket,open,PO-7,sales,late\n",
+      published: [
+        published_entry("po", 10, "T1", `{"invoice": ["open", "paid"]}`),
+        published_entry("po", 10, "T2", `{"order": ["open"]}`),
+        published_entry("queue", 10, "T1", `{"ticket": ["open"]}`),
+        published_entry("topic", 10, "T2", `{"ticket": ["open"]}`),
+      ],
+    }.write()
+
+    expect_refused(
+      "layout fields records out",
+      "a published field can't keep its position: field po: none of its columns is free on "
+        + "ticket/open, and it takes --split to give it another",
+    )
+  })
+}
+
 test "if the vendor adds a status that two fields of a column want, the later is split"
     with scenarios {
   with_tool(() => {
