@@ -322,6 +322,13 @@ fn save(
       or file_changes.PendingFile.commit never called
   }
 
+  // If the new text was saved under the set-aside name, it's put back after that.
+  claim if succeeds {
+    after save_after(place, name, _, _) returned _ {
+      name == place.target.name or old_export.put_back returned _
+    }
+  }
+
   claim if keeps_old_export { old_export.set_aside never called }
   claim never uses files except [
     files.read,
