@@ -100,8 +100,8 @@ pub fn Entry.conflict(self, columns: [Column], others: [Entry]) -> Refusal? {
 
     if @clashes_with(other) {
       return Refusal {
-        message: "fields {other.field.name} and {@field.name} are both in column {column.name}, and "
-          + "would meet on {layout.describe(other.held.intersection(@held))}",
+        message: "fields {other.field.name} and {@field.name} are both in column {column.name}, "
+          + "and would meet on {layout.describe(other.held.intersection(@held))}",
       }
     }
   }

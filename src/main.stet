@@ -7,12 +7,11 @@ import file_changes
 import io
 import system { OpenFile }
 import ./carrying
-import ./client_folder { Changed, ClientFolder, Place }
+import ./client_folder { Changed, ClientFile, ClientFolder, Location, WriteFailed }
 import ./column_map { ColumnMap }
 import ./fields { Field, FieldsFile }
 import ./history
 import ./layout { Layout }
-import ./links
 import ./map_file
 import ./old_export { aside_name }
 import ./planner
@@ -43,8 +42,6 @@ const exit_left_out: u8 = 1
 const exit_refused: u8 = 2
 const exit_failed: u8 = 3
 
-data WriteFailed { cause: io.Error }
-
 // The only files that are saved are a map and an export that the old reader has read back.
 claim before save(_, _, map_json, export_tsv, _) {
   read_back.verify(map_json, export_tsv, _, _) returned _
@@ -54,22 +51,16 @@ claim before save(_, _, map_json, export_tsv, _) {
 // those that the fields file changes. It starts afresh only if the folder had neither a map nor an
 // export, even one that's set aside.
 claim before save(folder, published_json, map_json, _, _) {
-  last planner.plan returned plan
+  client_folder.has_read(folder.path, published_json)
+    and last planner.plan returned plan
     and map_file.is_file_of(map_json, plan.map)
     and last fields.parse returned file
-    and if last io.read(path, _) returned source {
-      path == map_path(folder.path)
-        and published_json == source
-        and any published: ColumnMap, renamed: ColumnMap {
-          map_file.is_file_of(source, published)
-            and renaming.is_renamed(published, file.renames, renamed)
-            and history.is_kept(renamed, plan.map)
-        }
-    } else {
-      published_json is none
-        and io.read(map_path(folder.path), _) failed io.Error { reason: :missing, .. }
-        and io.exists(export_path(folder.path)) returned false
-        and io.exists(aside_path(folder.path)) returned false
+    and if published_json is some(source) {
+      any published: ColumnMap, renamed: ColumnMap {
+        map_file.is_file_of(source, published)
+          and renaming.is_renamed(published, file.renames, renamed)
+          and history.is_kept(renamed, plan.map)
+      }
     }
 }
 
@@ -95,8 +86,10 @@ spec fn was_read(options: Options, vendor: Layout, wanted: [Field]) -> Bool {
 
 fn run(options: Options) -> u8 {
   claim if options.dry_run { save never called }
-  claim before read_folder(_) { options.dry_run or io.Folder.lock returned _ }
-  claim before load_published(_, _, is_new_client) { is_new_client == options.new_client }
+  claim before client_folder.load(_, _, is_new_client) {
+    is_new_client == options.new_client and (options.dry_run or io.Folder.lock returned _)
+  }
+
   claim before save(folder, _, _, _, _) { folder.path == options.folder.path() }
   claim before planner.plan(_, _, _, effort, may_split) {
     effort == options.effort and may_split == options.split
@@ -143,29 +136,26 @@ fn run(options: Options) -> u8 {
   }
 
   // This comes first, since the folder's name may change hands while the inputs are being read.
-  at_start = open_folder(options)
+  folder = options.folder.path()
+  at_start = if options.dry_run { none } else { client_folder.open(folder) }
   vendor = parse_file(options.layout_file, source => Layout.parse(source))
   FieldsFile { fields: wanted, renames } =
     parse_file(options.fields_file, source => fields.parse(source, vendor))
   text = io.read_text(options.records_file.path())
   source = Records { text, vendor, wanted }
 
-  folder = options.folder.path()
-  for input in [options.layout_file, options.fields_file, options.records_file] {
-    check_is_not_export(input.path(), folder)
-  }
-
-  check_is_not_export(map_path(folder), folder)
+  inputs = [options.layout_file, options.fields_file, options.records_file]
+  client_folder.check_export_is_apart(folder, inputs.map(input => input.path()))
 
   // A dry run publishes nothing, so it needs no lock.
-  held = if options.dry_run { none } else { some(lock_folder(options, at_start)) }
-  found = match held {
-    some(client) => client.by_path(path => read_folder(path))
-    none => read_folder(folder)
+  held = if options.dry_run {
+    none
+  } else {
+    some(client_folder.lock(folder, at_start, options.new_client))
   }
 
-  published = load_published(found, folder, options.new_client)
-  renamed = renaming.apply(published, wanted, renames)
+  published = client_folder.load(folder, held, options.new_client)
+  renamed = renaming.apply(published.map, wanted, renames)
   plan = planner.plan(renamed, vendor.columns, wanted, options.effort, options.split) catch e {
     fail Refusal { message: "a published field can't keep its position: {e.message}" }
   }
@@ -175,13 +165,14 @@ fn run(options: Options) -> u8 {
   left_out = plan.left_out()
   read_back.verify(map_json, export_tsv, source, left_out)
   if held is some(client) {
-    save(client, found.map, map_json, export_tsv, old_export.reads_old_export(published, plan.map))
+    keeps_old_export = old_export.reads_old_export(published.map, plan.map)
+    save(client, published.source, map_json, export_tsv, keeps_old_export)
   }
 
   placed = "{wanted.size - left_out.size} of {wanted.size.with_noun("field", "fields")}"
   outcome = if options.dry_run { "Nothing was written" } else { "Wrote map.json and export.tsv" }
   summary = "Placed {placed}, and the old reader read every value back. {outcome}.\n"
-  description = report.describe(plan, published, options.dry_run, options.split)
+  description = report.describe(plan, published.map, options.dry_run, options.split)
   io.write_stdout("{description}\n{summary}") catch cause { fail WriteFailed { cause } }
 
   if left_out.is_empty() { 0 } else { exit_left_out }
@@ -196,89 +187,10 @@ fn about(file: cli.File, problem: Refusal) -> Refusal {
   Refusal { message: "{file}: {problem.message}" }
 }
 
-fn map_path(folder: Path) -> Path { "{folder}/map.json" }
-fn export_path(folder: Path) -> Path { "{folder}/export.tsv" }
-fn aside_path(folder: Path) -> Path { "{folder}/{aside_name}" }
-
-fn check_is_not_export(path: Path, folder: Path) {
-  if io.is_same_file(path, export_path(folder)) {
-    fail Refusal { message: "{path}: the export would replace it" }
-  }
-}
-
-// Returns none if it can't be opened yet. lock_folder then makes it, or says why.
-fn open_folder(options: Options) -> io.Folder? {
-  if options.dry_run { return none }
-  io.Folder.open_to_edit(options.folder.path()) catch _ { return none }
-}
-
-// Two runs that planned from the same map could each publish a different position for a field.
-// `at_start` is the folder that the run began with, if there was one.
-fn lock_folder(options: Options, take at_start: io.Folder?) -> ClientFolder {
-  path = options.folder.path()
-  if options.new_client {
-    // A run that made the folder may have been killed before its name was on the disk.
-    (if at_start is none { io.make_folders(path) } else { io.sync_parent(path) }) catch cause {
-      fail WriteFailed { cause }
-    }
-  }
-
-  opened = at_start
-    else (io.Folder.open_to_edit(path) catch io.Error { reason: :missing, .. } { fail no_map() })
-  lock = opened.lock()
-  ClientFolder { path, opened, lock }
-}
-
-// What a run finds in the folder. An export that's set aside counts as one.
-data Contents { map: List<u8>?, has_map_or_link: Bool, has_export: Bool }
-
-fn read_folder(folder: Path) -> Contents {
-  // These come first, since another run may save a map and then an export during a dry run.
-  has_export = io.exists(export_path(folder)) or io.exists(aside_path(folder))
-  has_map_or_link = io.exists(map_path(folder))
-  map = some(io.read(map_path(folder))) catch io.Error { reason: :missing, .. } { none }
-  Contents { map, has_map_or_link, has_export }
-}
-
-// Starting afresh has to be asked for, or a mistyped folder would move all of a client's fields. An
-// export shows that positions were published, so then it can't even be asked for.
-fn load_published(found: Contents, folder: Path, is_new_client: Bool) -> ColumnMap {
-  source = found.map else {
-    if found.has_export { fail lost_map(folder) }
-    if found.has_map_or_link {
-      fail Refusal { message: "map.json is a link to a file that's missing" }
-    }
-
-    if is_new_client { return ColumnMap([]) }
-    fail no_map()
-  }
-
-  map_file.parse(source) catch e { fail Refusal { message: "map.json: {e.message}" } }
-}
-
-fn no_map() -> Refusal {
-  Refusal { message: "there's no map.json in the folder. For a new client, add --new-client" }
-}
-
-fn lost_map(folder: Path) -> Refusal {
-  // Nothing can have been set aside through a link that can't be followed.
-  place = some(aside_path(links.follow(folder, "export.tsv").parent_in(folder))) catch _ { none }
-  export = if place is some(aside) and io.exists(aside) {
-    "a set-aside export, {aside},"
-  } else {
-    "an export.tsv"
-  }
-
-  Refusal {
-    message: "the folder has {export} but no map.json. Put back the map that it was written with, "
-      + "or its published fields could move",
-  }
-}
-
-// The run has found that place for the client's file of that name.
-spec fn is_place_of(file: Str, folder: ClientFolder, place: Place) -> Bool {
-  any ClientFolder.locate(within, name) returned located {
-    within.path == folder.path and name == file and identical(located, place)
+// The run has found that location for the file.
+spec fn is_location_of(file: ClientFile, folder: ClientFolder, location: Location) -> Bool {
+  any ClientFolder.locate(within, sought) returned located {
+    within.path == folder.path and sought == file and identical(located, location)
   }
 }
 
@@ -294,18 +206,19 @@ fn save(
   keeps_old_export: Bool,
 ) {
   // Each file gets its own text, and no failure is swallowed.
-  claim before save_after(place, name, text, _) {
-    (is_place_of("map.json", folder, place) and name == place.target.name and text == map_json)
-      or (is_place_of("export.tsv", folder, place)
-        and (name == place.target.name or (name == aside_name and old_export.recover returned true))
+  claim before save_after(location, name, text, _) {
+    (is_location_of(:map, folder, location) and name == location.target.name and text == map_json)
+      or (is_location_of(:export, folder, location)
+        and (name == location.target.name
+          or (name == aside_name and old_export.recover returned true))
         and text == export_tsv)
   }
 
   claim if succeeds {
-    (any save_after(place, _, _, _) returned _ { is_place_of("map.json", folder, place) })
-      and any save_after(place, name, _, _) returned _ {
-        is_place_of("export.tsv", folder, place)
-          and (name == place.target.name or old_export.put_back returned _)
+    (any save_after(location, _, _, _) returned _ { is_location_of(:map, folder, location) })
+      and any save_after(location, name, _, _) returned _ {
+        is_location_of(:export, folder, location)
+          and (name == location.target.name or old_export.put_back returned _)
       }
   }
 
@@ -324,8 +237,8 @@ fn save(
 
   // If the new text was saved under the set-aside name, it's put back after that.
   claim if succeeds {
-    after save_after(place, name, _, _) returned _ {
-      name == place.target.name or old_export.put_back returned _
+    after save_after(location, name, _, _) returned _ {
+      name == location.target.name or old_export.put_back returned _
     }
   }
 
@@ -341,7 +254,7 @@ fn save(
   ]
 
   {
-    (map, export) = (folder.locate("map.json"), folder.locate("export.tsv"))
+    (map, export) = (folder.locate(:map), folder.locate(:export))
     folder.check_is_unchanged(map, published_json)
     is_aside = old_export.recover(export)
     save_after(export, if is_aside { aside_name } else { export.target.name }, export_tsv, () => {
@@ -364,7 +277,7 @@ fn save(
 }
 
 // Puts the text on the disk, calls `first`, and only then replaces the file.
-fn save_after(place: Place, name: Str, text: Str, first: fn() fails io.Error | Changed) {
+fn save_after(location: Location, name: Str, text: Str, first: fn() fails io.Error | Changed) {
   claim before OpenFile.write_at(_, at, bytes) { at == 0 and bytes == text.bytes } except [first]
   claim if succeeds {
     OpenFile.write_at.calls.size == 1 and file_changes.PendingFile.commit returned _
@@ -372,12 +285,12 @@ fn save_after(place: Place, name: Str, text: Str, first: fn() fails io.Error | C
 
   // A file that's new gets the default permissions, as from any save.
   options = file_changes.SaveOptions { mode: 0o666 }
-  file_changes.with_uncommitted_file_in(place.parent(), name, options, draft => {
+  file_changes.with_uncommitted_file_in(location.parent(), name, options, draft => {
     {
       draft.file.write_at(0, text)
       draft.file.sync()
     } catch reason {
-      fail place.parent().error(name, reason)
+      fail location.parent().error(name, reason)
     }
 
     first()

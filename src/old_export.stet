@@ -2,26 +2,26 @@
 // removed, so that if the run stops, the next one can save over it, which keeps them. It stays in
 // the same folder, since that may be what keeps the records private.
 import file_changes
-import ./client_folder { Place }
+import ./client_folder { ClientFile, Location }
 import ./column_map { ColumnMap }
 
-pub const aside_name = ".export.tsv.set-aside"
+pub const aside_name = ClientFile.set_aside.file_name
 
 // Returns false if there's no export to set aside.
-pub fn set_aside(export: Place) -> Bool {
+pub fn set_aside(export: Location) -> Bool {
   if not export.exists() { return false }
   export.parent().rename(export.target.name, aside_name)
   true
 }
 
-pub fn put_back(export: Place) { export.parent().rename(aside_name, export.target.name) }
+pub fn put_back(export: Location) { export.parent().rename(aside_name, export.target.name) }
 
-pub fn discard(export: Place) {
+pub fn discard(export: Location) {
   if export.parent().exists(aside_name) { export.parent().remove(aside_name) }
 }
 
 // Clears up after any runs that were stopped. Returns whether the export is still set aside.
-pub fn recover(export: Place) -> Bool {
+pub fn recover(export: Location) -> Bool {
   if not export.parent().exists(aside_name) { return false }
 
   // A save only clears what an earlier one left for the same name, and here there are two names.
