@@ -3,23 +3,22 @@
 // Plans a client's column map, writes the export, has the old reader read both back, and only then
 // saves them in the client's folder.
 import cli
-import file_changes
 import io
-import system { OpenFile }
+import system
 import ./carrying
-import ./client_folder { Changed, ClientFile, ClientFolder, Location, WriteFailed }
+import ./client_folder { Changed, WriteFailed }
 import ./column_map { ColumnMap }
 import ./fields { Field, FieldsFile }
 import ./history
 import ./layout { Layout }
 import ./map_file
-import ./old_export { aside_name }
 import ./planner
 import ./read_back { Mismatch }
 import ./records { Records }
 import ./refusal { Refusal }
 import ./renaming
 import ./report
+import ./saving { save }
 import ./writer
 
 // Writes a client's map.json and export.tsv, sharing spare columns between fields that never meet.
@@ -165,7 +164,7 @@ fn run(options: Options) -> u8 {
   left_out = plan.left_out()
   read_back.verify(map_json, export_tsv, source, left_out)
   if held is some(client) {
-    keeps_old_export = old_export.reads_old_export(published.map, plan.map)
+    keeps_old_export = saving.reads_old_export(published.map, plan.map)
     save(client, published.source, map_json, export_tsv, keeps_old_export)
   }
 
@@ -185,117 +184,6 @@ fn parse_file<T: Owned>(file: cli.File, parse: fn([u8]) -> T fails Refusal) -> T
 
 fn about(file: cli.File, problem: Refusal) -> Refusal {
   Refusal { message: "{file}: {problem.message}" }
-}
-
-// The run has found that location for the file.
-spec fn is_location_of(file: ClientFile, folder: ClientFolder, location: Location) -> Bool {
-  any ClientFolder.locate(within, sought) returned located {
-    within.path == folder.path and sought == file and identical(located, location)
-  }
-}
-
-// The two files can't be replaced in one step. The map goes first, so that no export ever has a
-// position that isn't on record, and an old export that it can't read is set aside before that. All
-// of this waits until both new files are on the disk, so that one that can't be written changes
-// nothing. `published_json` is what the run read, which may have changed during any of the waits.
-fn save(
-  folder: ClientFolder,
-  published_json: List<u8>?,
-  map_json: Str,
-  export_tsv: Str,
-  keeps_old_export: Bool,
-) {
-  // Each file gets its own text, and no failure is swallowed.
-  claim before save_after(location, name, text, _) {
-    (is_location_of(:map, folder, location) and name == location.target.name and text == map_json)
-      or (is_location_of(:export, folder, location)
-        and (name == location.target.name
-          or (name == aside_name and old_export.recover returned true))
-        and text == export_tsv)
-  }
-
-  claim if succeeds {
-    (any save_after(location, _, _, _) returned _ { is_location_of(:map, folder, location) })
-      and any save_after(location, name, _, _) returned _ {
-        is_location_of(:export, folder, location)
-          and (name == location.target.name or old_export.put_back returned _)
-      }
-  }
-
-  // Neither file is replaced unless the last look at the map found the one that the run read.
-  claim before file_changes.PendingFile.commit(_) {
-    last ClientFolder.check_is_unchanged(checked, _, expected) returned _
-      and checked.path == folder.path
-      and expected == published_json
-  }
-
-  // What was set aside comes back only with the new text in it, or if no file has been replaced.
-  claim before old_export.put_back(_) {
-    save_after(_, aside_name, export_tsv, _) returned _
-      or file_changes.PendingFile.commit never called
-  }
-
-  // If the new text was saved under the set-aside name, it's put back after that.
-  claim if succeeds {
-    after save_after(location, name, _, _) returned _ {
-      name == location.target.name or old_export.put_back returned _
-    }
-  }
-
-  claim if keeps_old_export { old_export.set_aside never called }
-  claim never uses files except [
-    files.read,
-    ClientFolder.locate,
-    save_after,
-    old_export.recover,
-    old_export.set_aside,
-    old_export.put_back,
-    old_export.discard,
-  ]
-
-  {
-    (map, export) = (folder.locate(:map), folder.locate(:export))
-    folder.check_is_unchanged(map, published_json)
-    is_aside = old_export.recover(export)
-    save_after(export, if is_aside { aside_name } else { export.target.name }, export_tsv, () => {
-      save_after(map, map.target.name, map_json, () => {
-        folder.check_is_unchanged(map, published_json)
-        if not keeps_old_export and old_export.set_aside(export) {
-          // That waited for the disk too. An export that has come since is left where it is.
-          folder.check_is_unchanged(map, published_json) catch Changed(change) {
-            if not export.exists() { old_export.put_back(export) }
-            fail change
-          }
-        }
-      })
-    })
-
-    if is_aside { old_export.put_back(export) } else { old_export.discard(export) }
-  } catch io.Error(cause) {
-    fail WriteFailed { cause }
-  }
-}
-
-// Puts the text on the disk, calls `first`, and only then replaces the file.
-fn save_after(location: Location, name: Str, text: Str, first: fn() fails io.Error | Changed) {
-  claim before OpenFile.write_at(_, at, bytes) { at == 0 and bytes == text.bytes } except [first]
-  claim if succeeds {
-    OpenFile.write_at.calls.size == 1 and file_changes.PendingFile.commit returned _
-  } except [first]
-
-  // A file that's new gets the default permissions, as from any save.
-  options = file_changes.SaveOptions { mode: 0o666 }
-  file_changes.with_uncommitted_file_in(location.parent(), name, options, draft => {
-    {
-      draft.file.write_at(0, text)
-      draft.file.sync()
-    } catch reason {
-      fail location.parent().error(name, reason)
-    }
-
-    first()
-    draft.commit()
-  })
 }
 
 fn report_error(exit_code: u8, message: Str) -> u8 {

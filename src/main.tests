@@ -1,7 +1,6 @@
 // These tests run the real main, and the real old reader, on a simulated machine. They cover
 // ordinary runs and exit codes, and command/ has a file for each other topic.
 import file_details
-import system { FakeDisk }
 import server/scenarios {
   CommandResult, main_host, read_file, run_command, start_command, write_file,
 }
@@ -9,7 +8,6 @@ import ./command/clients {
   Client, LayoutChange, client_files, crowded_client, expect_refused, first_client, first_export,
   paid_on, po, publish_first, queue, second_release, text_columns, text_field,
 }
-import ./command/machine { most_changes }
 import ./old_reader { OldReader }
 
 // Plays a scene on a new machine, which has the program and two sets of inputs.
@@ -150,29 +148,6 @@ test "nothing is written if the old reader can't read it" with scenarios {
 
     expect read_file("out/map.json") is none and read_file("out/export.tsv") is none
   })
-}
-
-test "a power cut or a disk error never leaves the export ahead of its map"
-    with Fs, Disk, FileInfo, FileControl = FakeDisk.new() {
-  opened = io.Folder.open_or_create("out")
-  lock = opened.lock()
-  folder = ClientFolder { path: "out", opened, lock }
-  save(folder, none, "old map", "old export", true)
-  (change, count_before) = (each(0..=most_changes), Disk.changes_tried)
-  if each(true, false) { Disk.power_loss_after = change } else { Fs.failing_changes = [change] }
-  is_saved = {
-    save(folder, copy "old map".bytes, "new map", "new export", true)
-    true
-  } catch _ {
-    false
-  }
-
-  expect Disk.changes_tried - count_before <= most_changes
-  Disk.restart(each(0..10))
-
-  found = "{io.read_text("out/map.json")}, {io.read_text("out/export.tsv")}"
-  expect found is "old map, old export" | "new map, old export" | "new map, new export"
-  if is_saved { expect found == "new map, new export" }
 }
 
 test "a file that can't be written exits with 3, and is named" with scenarios {
