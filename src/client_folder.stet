@@ -14,6 +14,11 @@ pub table ClientFile | file_name: Str {
   map                | "map.json"
 }
 
+// The claims about saving go by that table, so a slip in it is caught here.
+claim ClientFile.map.file_name == "map.json"
+  and ClientFile.export.file_name == "export.tsv"
+  and ClientFile.set_aside.file_name == ".export.tsv.set-aside"
+
 // This is only for reading, which a dry run does without opening the folder. To save, use `locate`.
 // The names have to be written out. With `file_name` in its place, a path would count as data, and
 // a link that leaves the folder and comes back would be denied.
@@ -81,11 +86,11 @@ pub spec fn has_read(folder: Path, published_json: List<u8>?) -> Bool {
   }
 }
 
-// `held` is that same folder, unless this is a dry run. Starting afresh has to be asked for, or a
+// `locked` is that same folder, unless this is a dry run. Starting afresh has to be asked for, or a
 // mistyped folder would move all of a client's fields. An export shows that positions were
 // published, so then it can't even be asked for.
-pub fn load(folder: Path, held: ClientFolder?, is_new_client: Bool) -> Published {
-  (first_file, source) = match held {
+pub fn load(folder: Path, locked: ClientFolder?, is_new_client: Bool) -> Published {
+  (first_file, source) = match locked {
     some(client) => client.by_path(path => read_files(path))
     none => read_files(folder)
   }
@@ -153,7 +158,7 @@ pub inline fn ClientFolder.by_path<T: Owned>(self, call: fn(Path) -> T fails io.
 }
 
 fn ClientFolder.check_is_in_place(self) {
-  if io.stat(@path) is some(named) and @opened.stat() is some(held) and named.is_same_file(held) {
+  if io.stat(@path) is some(named) and @opened.stat() is some(own) and named.is_same_file(own) {
     return
   }
 
@@ -187,11 +192,10 @@ pub fn ClientFolder.check_is_unchanged(self, location: Location, published_json:
       and now == expected
   }
 
-  // The names are spelled out, so that a slip in their table is caught too.
   claim if succeeds and published_json is none {
-    io.Folder.exists(_, "map.json") returned false
-      and io.Folder.exists(_, "export.tsv") returned false
-      and io.Folder.exists(_, ".export.tsv.set-aside") returned false
+    io.Folder.exists(_, ClientFile.map.file_name) returned false
+      and io.Folder.exists(_, ClientFile.export.file_name) returned false
+      and io.Folder.exists(_, ClientFile.set_aside.file_name) returned false
   }
 
   map = @locate(:map)

@@ -5,7 +5,6 @@
 import cli
 import io
 import system
-import ./carrying
 import ./client_folder { Changed, WriteFailed }
 import ./column_map { ColumnMap }
 import ./fields { Field, FieldsFile }
@@ -147,13 +146,13 @@ fn run(options: Options) -> u8 {
   client_folder.check_export_is_apart(folder, inputs.map(input => input.path()))
 
   // A dry run publishes nothing, so it needs no lock.
-  held = if options.dry_run {
+  locked = if options.dry_run {
     none
   } else {
     some(client_folder.lock(folder, at_start, options.new_client))
   }
 
-  published = client_folder.load(folder, held, options.new_client)
+  published = client_folder.load(folder, locked, options.new_client)
   renamed = renaming.apply(published.map, wanted, renames)
   plan = planner.plan(renamed, vendor.columns, wanted, options.effort, options.split) catch e {
     fail Refusal { message: "a published field can't keep its position: {e.message}" }
@@ -163,7 +162,7 @@ fn run(options: Options) -> u8 {
   export_tsv = writer.write(plan.map, source) catch e { fail about(options.records_file, e) }
   left_out = plan.left_out()
   read_back.verify(map_json, export_tsv, source, left_out)
-  if held is some(client) {
+  if locked is some(client) {
     keeps_old_export = saving.reads_old_export(published.map, plan.map)
     save(client, published.source, map_json, export_tsv, keeps_old_export)
   }
