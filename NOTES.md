@@ -60,17 +60,17 @@ same map.
 - The layout may gain columns at its end, but a published map's columns can't be renamed, reordered
   or removed. The old reader needs the new map once the header has changed, or a column holds values
   that it couldn't before.
-- Once no client has an older map, deleting a removed field's entries from map.json frees its places,
-  deleting a `reserved` frees those, and deleting a `formerly` frees its names.
+- Once no client has an older map, deleting a removed field's entries from map.json frees its places.
+  So does deleting a narrowed field's `reserved`, and deleting a `formerly` frees those names.
 
 ### Renaming
 - `was` is one name: text that isn't empty or the field's own. Anything else, null included, is
   refused. A `was` of id, kind or status never means the record's own, and can't be renamed back.
 - A removed field can be renamed too, and a field can be renamed back. All of its entries take the new
   name before anything is placed.
-- A `was` that's refused for being another field's name or former name is refused naming both fields,
-  even if the other was removed. Two fields can't be renamed from one, so fields can't merge, divide or
-  swap names.
+- If a `was` is another field's name in the fields file, or another's former name in the map, even a
+  removed one's, the refusal names both fields.
+- Two fields can't be renamed from one, and fields can't merge or swap names.
 
 ### The report
 - The map and the report list published entries first, and then new ones in the fields file's order.

@@ -159,7 +159,11 @@ These still go unnoticed:
   left out.
 - **Published fields stay put.** Over any number of runs, no field moves on a pair where it has had a
   column, and no column on a pair, nor any name, passes to another field. That includes the fields in an
-  old writer's map, but not a map.json that's edited, replaced or removed between runs.
+  old writer's map, but not a map.json that's edited, replaced or removed between runs. Fields are known
+  by name, so a renamed one is the same field, and so is one that reuses a removed field's name.
+- **Harmless changes are let through.** Placing the fields refuses a run only if a published column has
+  lost its name or position, or a published field has outgrown a column that it uses, or has a new pair
+  on which each of its columns can't carry it or is wanted or reserved by another field.
 - **A rename changes only that field's name,** and is accepted again on the map that it makes.
 - **Splitting does no harm.** Only `--split` splits a field, and adding it never moves or leaves out one
   that would have been placed. With it, a field is left out only if one of its pairs has no free column.
@@ -182,9 +186,27 @@ These are only tested, by `stet test --scripts`:
   writer's map gives the same export as before, and so does a rename.
 - A field is called impossible only when it is, and gets the columns that NOTES.md says. The tests compare
   the program with trying every assignment, and with slow models over many releases.
-- The layout, the types' rules, the report and the Go module work as described.
+- The layout, the report and the Go module work as described, and so do the types' rules. The proofs use
+  the program's own rule for which columns can carry a field, and don't show that it isn't too strict.
 - A cell that no field uses is written as `\N`. A client with an older map relies on that.
 - The files are written safely, through links, with two runs at once, and after a kill, a power cut or a
   disk error. The export keeps its permissions, and never replaces the map or an input.
 - A run saves in the folder whose map it read, or stops, and its last look at the map comes as late as
   this page says.
+
+## Finding your way in the code
+src/main.stet is the command, and its `run` calls the other modules in this order. NOTES.md has the
+detailed rules.
+
+| Job | Modules in src/ |
+|-|-|
+| Reading the inputs | layout, fields, records, shapes |
+| Opening, locking and reading the client's folder | client_folder, links, map_file |
+| Bringing the published map up to date | renaming, carrying |
+| Placing new fields | planner, with seating, search, repair, crowding and splitting |
+| Writing the export, and reading it back | writer, read_back, old_reader |
+| Saving and reporting | saving, report |
+
+column_map has the rules for one map, and history has what holds from one to the next. A module's tests
+are beside it. The whole command's are in src/main.tests and src/command/, and the scripts in test/ run
+the built program.
