@@ -105,8 +105,10 @@ pub fn plan(
 
   kept = carrying.carry_over(published, columns, wanted, may_split)
   whole = place_whole(kept, wanted, effort)
+  prove every field in wanted { carrying.is_complete(field, whole.map.entries) }
   if not may_split { return whole }
   split = split_misfits(whole)
+  prove every field in wanted { carrying.is_complete(field, split.map.entries) }
   map = in_order(split.map, published.entries.size, wanted)
 
   // Sorting loses no entry, so it frees no column.
