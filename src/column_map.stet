@@ -119,11 +119,7 @@ pub fn ColumnMap.of(columns: [Column], entries: [Entry]) -> ColumnMap {
   }
 
   var map = ColumnMap(columns)
-  for at, entry in entries {
-    invariant map.columns == columns and identical(map.entries, entries[..at])
-
-    map.place(entry)
-  }
+  for entry in entries { map.place(entry) }
 
   map
 }

@@ -109,6 +109,7 @@ pub fn plan(
   if not may_split { return whole }
   split = split_misfits(whole)
   prove every field in wanted { carrying.is_complete(field, split.map.entries) }
+  prove split.accounts_for(wanted)
   map = in_order(split.map, published.entries.size, wanted)
 
   // Sorting loses no entry, so it frees no column.
